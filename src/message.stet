@@ -1,0 +1,149 @@
+// The feed's messages, each of which is one line of text. The source and the readers share this
+// format, so one distributor can feed another.
+
+pub type Natural = Int where 0 <= it
+pub type Sequence = Natural
+pub type OrderId = Natural
+
+// An order's "SYMBOL SIDE PRICE QUANTITY". It's kept as the source spelled it, so that no price is
+// ever rounded, and is shared by the list, the backlog and the snapshots.
+pub type Terms = Frozen<Text>
+
+pub data Order { id: OrderId, terms: Terms }
+pub type Action = add(Terms) | change(Terms) | remove
+pub data Update { sequence: Sequence, id: OrderId, action: Action }
+
+pub table StaleReason | explanation: LogLine {
+  gap                 | "the source's sequence numbers have a gap"
+  conflict            | "an update doesn't fit the list"
+  malformed           | "the source sent a damaged message or refresh"
+  source              | "the source says that it's stale"
+}
+
+pub type Message =
+  | update(Update)
+  | snapshot(sequence: Sequence, orders: Natural)
+  | order(Order)
+  | ready(Sequence)
+  | stale(StaleReason)
+  | end
+
+// Reads a line without its ending, and returns none if it isn't a message.
+pub fn parse(line: [u8]) -> Message? {
+  if line == "end" { return :end }
+  (kind, some(fields)) = line.cut(' ') else return none
+  if kind == "stale" { return :stale(try StaleReason.from_name(try fields.utf8())) }
+  if kind == "ready" { return :ready(try fields.parse_digits(10)) }
+
+  (number, rest) = try cut_number(fields)
+  if kind == "snapshot" { return :snapshot(number, try rest.parse_digits(10)) }
+  if kind == "order" {
+    return :order(Order { id: number, terms: try parse_terms(rest) })
+  }
+
+  :update(try parse_update(kind, number, rest))
+}
+
+fn parse_update(kind: [u8], sequence: Sequence, fields: [u8]) -> Update? {
+  if kind == "remove" {
+    return Update { sequence, id: try fields.parse_digits(10), action: :remove }
+  }
+
+  (id, rest) = try cut_number(fields)
+  terms = try parse_terms(rest)
+  if kind == "add" { return Update { sequence, id, action: :add(terms) } }
+  if kind == "change" { return Update { sequence, id, action: :change(terms) } }
+  none
+}
+
+fn cut_number(fields: [u8]) -> (Natural, [u8])? {
+  (digits, rest) = fields.cut(' ')
+  (try digits.parse_digits(10), try rest)
+}
+
+fn parse_terms(fields: [u8]) -> Terms? {
+  (symbol, some(after_symbol)) = fields.cut(' ') else return none
+  (side, some(after_side)) = after_symbol.cut(' ') else return none
+  (price, some(quantity)) = after_side.cut(' ') else return none
+  if symbol.is_empty() or not symbol.all(byte => byte is '!'..='~') { return none }
+  if side != "buy" and side != "sell" { return none }
+  if not is_decimal(price.strip_prefix("-") else price) or not is_decimal(quantity) { return none }
+
+  text: Text = try fields.utf8()
+  Frozen.of(text)
+}
+
+fn is_decimal(field: [u8]) -> Bool {
+  (whole, fraction) = field.cut('.')
+  is_digits(whole) and is_digits(fraction else "0")
+}
+
+fn is_digits(field: [u8]) -> Bool { not field.is_empty() and field.all(byte => byte.is_digit()) }
+
+// Appends the message's line, with its ending.
+pub fn Message.write(self, edit out: List<u8>) {
+  match self {
+    :update(update) => {
+      out.extend(update.action.word())
+      write_number(edit out, update.sequence)
+      write_number(edit out, update.id)
+      if update.action is :add(terms) | :change(terms) { write_text(edit out, terms.value) }
+    }
+    :snapshot(sequence, orders) => {
+      out.extend("snapshot")
+      write_number(edit out, sequence)
+      write_number(edit out, orders)
+    }
+    :order(order) => {
+      out.extend("order")
+      write_number(edit out, order.id)
+      write_text(edit out, order.terms.value)
+    }
+    :ready(sequence) => {
+      out.extend("ready")
+      write_number(edit out, sequence)
+    }
+    :stale(reason) => out.extend("stale {reason.name}")
+    :end => out.extend("end")
+  }
+
+  out.push('\n')
+}
+
+fn Action.word(self) -> Str {
+  match self {
+    :add(_) => "add"
+    :change(_) => "change"
+    :remove => "remove"
+  }
+}
+
+fn write_number(edit out: List<u8>, number: Natural) {
+  out.push(' ')
+  out.extend_number(number, 10)
+}
+
+fn write_text(edit out: List<u8>, text: Str) {
+  out.push(' ')
+  out.extend(text)
+}
+
+// The sizes below are what `write` would append. They let a backlog be weighed against a snapshot
+// without writing either.
+
+pub fn Update.byte_size(self) -> Size {
+  terms_size = if @action is :add(terms) | :change(terms) { 1 + terms.value.size } else { 0 }
+  @action.word().size + number_size(@sequence) + number_size(@id) + terms_size + "\n".size
+}
+
+pub fn order_byte_size(id: OrderId, terms: Terms) -> Size {
+  "order \n".size + number_size(id) + terms.value.size
+}
+
+// The size of the two lines that begin and end a snapshot.
+pub fn frame_byte_size(sequence: Sequence, orders: Natural) -> Size {
+  "snapshot\nready\n".size + 2 * number_size(sequence) + number_size(orders)
+}
+
+// This counts the space before the number too.
+fn number_size(number: Natural) -> Size { max(number, 1).ilog10() + 2 }
