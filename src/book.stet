@@ -1,0 +1,119 @@
+// The list of open orders.
+//
+// The orders are spread over many shards, which copies of a Book share until one of them changes.
+// So a snapshot of a million orders costs one pointer for each shard, and the feed doesn't stop for
+// it.
+import ./message { Order, OrderId, Terms, Update }
+
+const shard_bits = 10
+const shard_count = 1 << shard_bits
+
+type Shard = Frozen<Map<OrderId, Terms>>
+
+pub type Book {
+  shards: List<Shard>,
+  pub readonly order_count: Size = 0,
+  // The size of all the orders' lines in a snapshot.
+  pub readonly byte_size: Size = 0,
+} where shards.size == shard_count
+  claim are_in_their_shards(@shards)
+
+// Fibonacci hashing, since a venue's ids often have their low bits in common.
+fn shard_of(id: OrderId) -> Size {
+  claim result < shard_count
+
+  Int((u64(id) *% 0x9e37_79b9_7f4a_7c15) >> (64 - shard_bits))
+}
+
+spec fn are_in_their_shards(shards: [Shard]) -> Bool {
+  every index, shard in shards {
+    every id, _ in shard.value { shard_of(id) == index }
+  }
+}
+
+pub fn Book.new() -> Book {
+  claim every id: OrderId { result.get(id) is none }
+
+  Book { shards: List.filled(shard_count, Frozen.of(Map<OrderId, Terms>())) }
+}
+
+pub fn Book.get(self, id: OrderId) -> read Terms? { @shards[shard_of(id)].value.get(id) }
+
+// Only a new order can be added, and only an open one can be changed or removed.
+pub fn Book.fits(self, update: Update) -> Bool {
+  (update.action is :add(_)) == (@get(update.id) is none)
+}
+
+// Gives the order these terms, or closes it if they're none.
+pub fn Book.set_order(edit self, id: OrderId, take terms: Terms?) {
+  claim every other: OrderId {
+    @get(other) == if other == id { old terms } else { (old self).get(other) }
+  }
+
+  edit shard = @shards[shard_of(id)]
+  replaced = if terms is some(added) {
+    @order_count += 1
+    @byte_size += message.order_byte_size(id, added)
+    shard.edit_value(orders => orders.put(id, added))
+  } else {
+    shard.edit_value(orders => orders.swap_remove(id))
+  }
+
+  if replaced is some(removed) {
+    @order_count -= 1
+    @byte_size -= message.order_byte_size(id, removed)
+  }
+}
+
+pub fn Book.has_same_orders(self, other: Book) -> Bool {
+  claim if result {
+    every id: OrderId { @get(id) == other.get(id) }
+  }
+
+  @shards == other.shards
+}
+
+// Goes through the orders that a Book had at one moment, whatever happens to it afterward. It lets
+// go of each shard as it finishes it, starting from the last.
+pub type Listing { shards: List<Shard>, listed_in_last: Size = 0 }
+  claim are_in_their_shards(@shards)
+
+pub fn Book.listing(self) -> Listing {
+  claim every id: OrderId { result.unlisted(id) == @get(id) }
+
+  Listing { shards: @shards }
+}
+
+// The order's terms, if it's still to come.
+pub spec fn Listing.unlisted(self, id: OrderId) -> Terms? {
+  shard = try @shards.get(shard_of(id))
+  position = try shard.value.position(id)
+  if shard_of(id) == @shards.size - 1 and position < @listed_in_last { return none }
+  shard.value.get(id)
+}
+
+pub fn Listing.next(edit self) -> Order? {
+  claim if result is some(order) { (old self).unlisted(order.id) == order.terms }
+  claim if result is none {
+    every id: OrderId { (old self).unlisted(id) is none }
+  }
+
+  claim every id: OrderId {
+    @unlisted(id) == if result?.id == id { none } else { (old self).unlisted(id) }
+  }
+
+  while @shards.last() is some(shard) {
+    invariant every id: OrderId { @unlisted(id) == (old self).unlisted(id) }
+
+    position = @listed_in_last
+    if position < shard.value.size {
+      @listed_in_last += 1
+      return Order { id: shard.value.key_at(position), terms: shard.value.value_at(position) }
+    }
+
+    @shards.pop()
+    @listed_in_last = 0
+  }
+
+  none
+}

@@ -1,0 +1,42 @@
+fn terms_of(quantity: Int) -> Terms { Frozen.of("ACME buy 10 {quantity}") }
+
+fn orders_in(take listing: Listing) -> Map<OrderId, Terms> {
+  var orders = Map<OrderId, Terms>()
+  while listing.next() is some(order) { expect orders.put(order.id, order.terms) is none }
+  orders
+}
+
+test "a book agrees with a plain map" (steps: List<(u8, u16?)>) {
+  var book = Book.new(), model = Map<OrderId, Terms>()
+  for (id, quantity) in steps {
+    book.set_order(id, quantity.map(number => terms_of(number)))
+    if quantity is some(number) { model[id] = terms_of(number) } else { model.swap_remove(id) }
+    expect book.get(id) == model.get(id)
+  }
+
+  expect orders_in(book.listing()) == model
+  expect book.order_count == model.size
+  expect book.byte_size == model.map((id, terms) => "order {id} {terms.value}\n".size).sum()
+}
+
+test "a listing isn't disturbed by later changes" {
+  var book = Book.new()
+  for id in 0..5000 { book.set_order(id, terms_of(1)) }
+  listing = book.listing()
+  for id in 0..6000 {
+    book.set_order(id, if id % 2 == 0 { none } else { terms_of(2) })
+  }
+
+  orders = orders_in(listing)
+  expect orders.size == 5000 and orders.all((id, terms) => id < 5000 and terms == terms_of(1))
+}
+
+test "books are the same whatever order they were filled in" {
+  var forward = Book.new(), backward = Book.new()
+  for id in 0..3000 { forward.set_order(id, terms_of(id)) }
+  for id in reverse 0..3000 { backward.set_order(id, terms_of(id)) }
+  expect forward.has_same_orders(backward)
+
+  backward.set_order(7, terms_of(8))
+  expect not forward.has_same_orders(backward)
+}
