@@ -13,6 +13,11 @@ pub data Order { id: OrderId, terms: Terms }
 pub type Action = add(Terms) | change(Terms) | remove
 pub data Update { sequence: Sequence, id: OrderId, action: Action }
 
+// Returns the order's terms after the update, or none if it's removed.
+pub fn Update.terms(self) -> read Terms? {
+  if @action is :add(terms) | :change(terms) { terms } else { none }
+}
+
 pub table StaleReason | explanation: LogLine {
   gap                 | "the source's sequence numbers have a gap"
   conflict            | "an update doesn't fit the list"
@@ -87,7 +92,7 @@ pub fn Message.write(self, edit out: List<u8>) {
       out.extend(update.action.word())
       write_number(edit out, update.sequence)
       write_number(edit out, update.id)
-      if update.action is :add(terms) | :change(terms) { write_text(edit out, terms.value) }
+      if update.terms() is some(terms) { write_text(edit out, terms.value) }
     }
     :snapshot(sequence, orders) => {
       out.extend("snapshot")
@@ -132,7 +137,7 @@ fn write_text(edit out: List<u8>, text: Str) {
 // without writing either.
 
 pub fn Update.byte_size(self) -> Size {
-  terms_size = if @action is :add(terms) | :change(terms) { 1 + terms.value.size } else { 0 }
+  terms_size = if @terms() is some(terms) { 1 + terms.value.size } else { 0 }
   @action.word().size + number_size(@sequence) + number_size(@id) + terms_size + "\n".size
 }
 

@@ -1,0 +1,62 @@
+// The latest updates, kept once for all readers. A reader's place in them is how many it's behind.
+import ./message { Update }
+
+// `offset` is the size of all the updates that were pushed before this one.
+data Entry { update: Update, offset: Size }
+
+pub type Backlog { entries: Deque<Entry> = Deque(), end_offset: Size = 0 }
+
+pub fn Backlog.new() -> Backlog { Backlog {} }
+
+pub fn Backlog.count(self) -> Size { @entries.size }
+
+// Returns the next update for a reader that's this far behind, unless it has been dropped.
+pub fn Backlog.next_update(self, behind: Int) -> read Update? {
+  (try @entries.get(@entries.size - behind)).update
+}
+
+// Returns the size of that update and all the later ones.
+pub fn Backlog.byte_size(self, behind: Int) -> Int? {
+  if behind == 0 { return 0 }
+  @end_offset - (try @entries.get(@entries.size - behind)).offset
+}
+
+// Adds an update, and then drops the oldest ones until the rest fit in `max_bytes`.
+pub fn Backlog.push(edit self, update: Update, max_bytes: Size) {
+  claim @count() <= (old self).count() + 1
+  claim every behind in 1..=@count() {
+    @next_update(behind) == if behind == 1 { update } else { (old self).next_update(behind - 1) }
+  }
+
+  claim @byte_size(@count()) is some(kept) and kept <= max_bytes
+
+  // Nothing is dropped that would have fitted.
+  claim every behind in @count()..=(old self).count() {
+    (old self).byte_size(behind) is some(bytes) and bytes + update.byte_size() > max_bytes
+  }
+
+  @entries.push_back(Entry { update, offset: @end_offset })
+  @end_offset += update.byte_size()
+
+  spec all = @entries
+  while @entries.first() is some(oldest) and @end_offset - oldest.offset > max_bytes {
+    invariant @entries.size <= all.size
+    invariant every at in 0..@entries.size { @entries[at] == all[all.size - @entries.size + at] }
+    invariant every at in 0..all.size - @entries.size { @end_offset - all[at].offset > max_bytes }
+
+    @entries.pop_front()
+  }
+}
+
+test "the oldest updates go once the rest no longer fit" {
+  var backlog = Backlog.new()
+  for sequence in 1..=4 {
+    backlog.push(Update { sequence, id: 7, action: :remove }, 33)
+  }
+
+  // Each line, such as "remove 1 7", has 11 bytes with its ending.
+  expect backlog.next_update(1)?.sequence == 4 and backlog.byte_size(1) == 11
+  expect backlog.next_update(3)?.sequence == 2 and backlog.byte_size(3) == 33
+  expect backlog.next_update(4) is none and backlog.byte_size(4) is none
+  expect backlog.next_update(0) is none and backlog.byte_size(0) == 0
+}

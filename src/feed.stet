@@ -1,0 +1,142 @@
+// What the distributor knows: the list, the updates that led to it, and whether it can be trusted.
+// The feed knows nothing of its readers, so none of them can hold it up.
+import ./backlog { Backlog }
+import ./book { Book }
+import ./message { OrderId, Sequence, StaleReason, Terms, Update }
+
+// The list at one sequence number.
+pub data State { sequence: Sequence, book: Book }
+
+pub type Event = update(Update) | refresh(State) | outage(StaleReason)
+
+// Counts the updates, refreshes and outages so far. Unlike a sequence number, which the source can
+// reset by a refresh, it never names two different lists.
+pub type Version = Size
+
+pub data Outage { version: Version, reason: StaleReason }
+
+pub type Feed {
+  pub readonly state: State,
+  pub readonly version: Version,
+  pub readonly last_outage: Outage?,
+  pub readonly backlog: Backlog,
+  // A reader is far behind when its backlog is larger than this.
+  pub readonly far_bytes: Size,
+  // The state at each version.
+  pub readonly history: ProofOnly<List<State>>,
+}
+  claim @history.size == @version + 1 and identical(@history[@version], @state)
+  claim @backlog.count() <= @version
+  claim every version in @version - @backlog.count()..@version {
+    @backlog.next_update(@version - version) is some(update)
+      and leads_to(@history[version], update, @history[version + 1])
+  }
+  // No run of updates leads across an outage, or out of one.
+  claim if @last_outage is some(outage) {
+    outage.version <= @version
+      and (@backlog.count() == 0 or outage.version < @version - @backlog.count())
+  }
+
+// What an update means.
+pub spec fn leads_to(before: State, update: Update, after: State) -> Bool {
+  update.sequence == before.sequence + 1
+    and after.sequence == update.sequence
+    and (update.action is :add(_)) == (before.book.get(update.id) is none)
+    and every id: OrderId {
+      after.book.get(id) == if id == update.id { update.terms() } else { before.book.get(id) }
+    }
+}
+
+// The list starts empty, at sequence number 0.
+pub fn Feed.new(far_bytes: Size) -> Feed {
+  state = State { sequence: 0, book: Book.new() }
+  history: ProofOnly<List<State>> = proof_only([state])
+  Feed { state, version: 0, last_outage: none, backlog: Backlog.new(), far_bytes, history }
+}
+
+pub fn Feed.stale_reason(self) -> StaleReason? {
+  outage = try @last_outage
+  if outage.version == @version { outage.reason } else { none }
+}
+
+pub fn Feed.is_stale(self) -> Bool { @stale_reason() is not none }
+
+pub fn State.snapshot_byte_size(self) -> Size {
+  @book.byte_size + message.frame_byte_size(@sequence, @book.order_count)
+}
+
+// Returns why the update can't come next, or none if it can.
+fn State.refusal(self, update: Update) -> StaleReason? {
+  if update.sequence - 1 != @sequence { return :gap }
+  if not @book.fits(update) { return :conflict }
+  none
+}
+
+pub fn Feed.apply(edit self, event: Event) {
+  claim (old @history).is_prefix_of(@history)
+
+  // A gap makes the feed stale, and only a refresh ends that.
+  claim if event is :update(update) {
+    @is_stale()
+      == ((old self).is_stale()
+        or update.sequence != old @state.sequence + 1
+        or (update.action is :add(_)) != ((old @state.book).get(update.id) is none))
+  }
+
+  claim if event is :outage(_) { @is_stale() }
+  claim if @is_stale() { identical(@state, old @state) }
+
+  claim if event is :update(update) and not @is_stale() { leads_to(old @state, update, @state) }
+  claim if event is :refresh(fresh) {
+    not @is_stale()
+      and @state.sequence == fresh.sequence
+      and every id: OrderId { @state.book.get(id) == fresh.book.get(id) }
+  }
+
+  match event {
+    :refresh(fresh) => @refresh(fresh)
+    :update(_) | :outage(_) if @is_stale() => {}
+    :outage(reason) => @begin_outage(reason)
+    :update(update) => if @state.refusal(update) is some(reason) {
+      @begin_outage(reason)
+    } else {
+      @advance(update)
+    }
+  }
+}
+
+fn Feed.advance(edit self, update: Update) {
+  proved require not @is_stale() and @state.refusal(update) is none
+
+  @state.sequence = update.sequence
+  @state.book.set_order(update.id, update.terms())
+  @version += 1
+  @history = proof_only(@history + [@state])
+
+  // This is the choice between a backlog and a new snapshot. An update is dropped when whoever
+  // needs it is far behind and a snapshot would be smaller, and a reader that finds it gone gets
+  // one.
+  @backlog.push(update, max(@far_bytes, @state.snapshot_byte_size()))
+}
+
+fn Feed.begin_outage(edit self, reason: StaleReason) {
+  @version += 1
+  @history = proof_only(@history + [@state])
+  @backlog = Backlog.new()
+  @last_outage = Outage { version: @version, reason }
+}
+
+fn Feed.refresh(edit self, fresh: State) {
+  // Many sources send a refresh at intervals. One that only confirms the list needn't cost every
+  // reader a snapshot.
+  if not @is_stale()
+      and fresh.sequence == @state.sequence
+      and fresh.book.has_same_orders(@state.book) {
+    return
+  }
+
+  @state = fresh
+  @version += 1
+  @history = proof_only(@history + [@state])
+  @backlog = Backlog.new()
+}

@@ -1,0 +1,60 @@
+fn terms() -> Terms { Frozen.of("ACME buy 10 1") }
+
+fn add(sequence: Sequence, id: OrderId) -> Event {
+  :update(Update { sequence, id, action: :add(terms()) })
+}
+
+fn change(sequence: Sequence, id: OrderId) -> Event {
+  :update(Update { sequence, id, action: :change(terms()) })
+}
+
+fn refresh(sequence: Sequence, ids: [OrderId]) -> Event {
+  var book = Book.new()
+  for id in ids { book.set_order(id, terms()) }
+  :refresh(State { sequence, book })
+}
+
+fn feed_after(events: [Event], far_bytes: Size = 1000) -> Feed {
+  var feed = Feed.new(far_bytes)
+  for event in events { feed.apply(event) }
+  feed
+}
+
+test "any sequence number but the next is a gap" {
+  feed = feed_after([add(1, 7), add(each(0, 1, 3, Int.max_value()), 8)])
+  expect feed.stale_reason() == :gap
+  expect feed.state.sequence == 1 and feed.state.book.get(8) is none
+}
+
+test "an update that doesn't fit the list makes it stale" {
+  expect feed_after([add(1, 7), add(2, 7)]).stale_reason() == :conflict
+  expect feed_after([add(1, 7), change(2, 8)]).stale_reason() == :conflict
+}
+
+test "the missing update doesn't end an outage, but a refresh does" {
+  var feed = feed_after([add(1, 7), add(3, 9), add(2, 8)])
+  expect feed.is_stale()
+
+  feed.apply(refresh(0, [5]))
+  feed.apply(add(1, 7))
+  expect not feed.is_stale() and feed.state.book.order_count == 2
+}
+
+test "nothing follows the largest sequence number" {
+  expect feed_after([refresh(Int.max_value(), []), add(0, 7)]).stale_reason() == :gap
+}
+
+test "a refresh keeps the backlog only if it confirms the list" {
+  expect feed_after([add(1, 7), refresh(1, [7])]).backlog.count() == 1
+  expect feed_after([add(1, 7), refresh(1, [8])]).backlog.count() == 0
+}
+
+test "a backlog is kept while it's no larger than the snapshot, or isn't far" {
+  events = [refresh(0, [1, 2, 3]), change(1, 1), change(2, 1), change(3, 1), change(4, 1)]
+
+  // The snapshot has 87 bytes, and each update 25.
+  expect feed_after(events).state.snapshot_byte_size() == 87
+  expect feed_after(events, far_bytes: 0).backlog.count() == 3
+  expect feed_after(events, far_bytes: 99).backlog.count() == 3
+  expect feed_after(events, far_bytes: 100).backlog.count() == 4
+}
