@@ -7,7 +7,7 @@ import ./message { OrderId, Sequence, StaleReason, Terms, Update }
 // The list at one sequence number.
 pub data State { sequence: Sequence, book: Book }
 
-pub type Event = update(Update) | refresh(State) | outage(StaleReason)
+pub type Event = update(Update) | refresh_start(Sequence) | refresh(State) | outage(StaleReason)
 
 // Counts the updates, refreshes and outages so far. Unlike a sequence number, which the source can
 // reset by a refresh, it never names two different lists.
@@ -83,8 +83,12 @@ pub fn Feed.apply(edit self, event: Event) {
         or (update.action is :add(_)) != ((old @state.book).get(update.id) is none))
   }
 
+  claim if event is :refresh_start(sequence) {
+    @is_stale() == ((old self).is_stale() or sequence != old @state.sequence)
+  }
+
   claim if event is :outage(_) { @is_stale() }
-  claim if @is_stale() { identical(@state, old @state) }
+  claim if @is_stale() or event is :refresh_start(_) { identical(@state, old @state) }
 
   claim if event is :update(update) and not @is_stale() { leads_to(old @state, update, @state) }
   claim if event is :refresh(fresh) {
@@ -95,7 +99,9 @@ pub fn Feed.apply(edit self, event: Event) {
 
   match event {
     :refresh(fresh) => @refresh(fresh)
-    :update(_) | :outage(_) if @is_stale() => {}
+    :update(_) | :refresh_start(_) | :outage(_) if @is_stale() => {}
+    // A refresh from another point shows that there was a gap, well before it can mend that.
+    :refresh_start(sequence) => if sequence != @state.sequence { @begin_outage(:gap) }
     :outage(reason) => @begin_outage(reason)
     :update(update) => if @state.refusal(update) is some(reason) {
       @begin_outage(reason)

@@ -58,3 +58,8 @@ test "a backlog is kept while it's no larger than the snapshot, or isn't far" {
   expect feed_after(events, far_bytes: 99).backlog.count() == 3
   expect feed_after(events, far_bytes: 100).backlog.count() == 4
 }
+
+test "the start of a refresh from another sequence number is a gap" {
+  expect not feed_after([add(1, 7), :refresh_start(1)]).is_stale()
+  expect feed_after([add(1, 7), :refresh_start(each(0, 2))]).stale_reason() == :gap
+}

@@ -1,0 +1,80 @@
+// Turns the source's bytes into events. It gathers a refresh on the side, so that only a complete
+// one ever replaces the list.
+import streams
+import ./book { Book }
+import ./feed { Event, State }
+import ./message { Message, Natural }
+
+// Far longer than any real message. It keeps a source with no line endings from using up memory.
+const max_line_bytes = 4096
+
+data PartialRefresh { state: State, promised_orders: Natural }
+
+pub type Source {
+  unread: List<u8> = [],
+  lines: streams.LineReader,
+  is_mid_line: Bool = false,
+  refresh: PartialRefresh? = none,
+  pub readonly has_ended: Bool = false,
+}
+
+pub fn Source.new() -> Source { Source { lines: streams.LineReader.new(max_line_bytes) } }
+
+pub fn Source.receive(edit self, bytes: [u8]) {
+  @unread.extend(bytes)
+  if bytes.last() is some(byte) { @is_mid_line = byte != '\n' }
+}
+
+// Ends the input. An unfinished line is never read, since a quantity of 100 could have become 10.
+pub fn Source.close(edit self) -> Event? {
+  @has_ended = true
+  if @is_mid_line { :outage(:malformed) } else { none }
+}
+
+// Returns none when it needs more bytes, or the source has ended.
+pub fn Source.next(edit self) -> Event? {
+  while not @has_ended {
+    has_line = @lines.next_from_buffer(edit @unread, ended: false) catch _ { return @reject() }
+    if not has_line { break }
+    parsed = message.parse(@lines.line()) else return @reject()
+    if take @interpret(parsed) is some(event) { return event }
+  }
+
+  none
+}
+
+fn Source.interpret(edit self, take parsed: Message) -> Event? {
+  match take parsed {
+    :update(update) => if @refresh is none { :update(update) } else { @reject() }
+    :snapshot(sequence, promised_orders) => {
+      is_interruption = @refresh is not none
+      @refresh = PartialRefresh { state: State { sequence, book: Book.new() }, promised_orders }
+      if is_interruption { :outage(:malformed) } else { :refresh_start(sequence) }
+    }
+    :order(order) => {
+      edit refresh = @refresh else return @reject()
+      if refresh.state.book.get(order.id) is not none { return @reject() }
+      refresh.state.book.set_order(order.id, order.terms)
+      none
+    }
+    :ready(sequence) => {
+      PartialRefresh { state, promised_orders } = @refresh.take() else return @reject()
+      is_whole = sequence == state.sequence and state.book.order_count == promised_orders
+      if is_whole { :refresh(state) } else { @reject() }
+    }
+    :stale(_) => {
+      @refresh = none
+      :outage(:source)
+    }
+    :end => {
+      @has_ended = true
+      none
+    }
+  }
+}
+
+// A line that makes no sense may have been an update, so it counts as a gap.
+fn Source.reject(edit self) -> Event {
+  @refresh = none
+  :outage(:malformed)
+}
