@@ -5,6 +5,14 @@ import ./message { Update }
 data Entry { update: Update, offset: Size }
 
 pub type Backlog { entries: Deque<Entry> = Deque(), end_offset: Size = 0 }
+  claim offsets_rise(@entries, @end_offset)
+
+spec fn offsets_rise(entries: Deque<Entry>, end_offset: Int) -> Bool {
+  every later in 0..entries.size {
+    entries[later].offset <= end_offset
+      and every earlier in 0..later { entries[earlier].offset <= entries[later].offset }
+  }
+}
 
 pub fn Backlog.new() -> Backlog { Backlog {} }
 
@@ -30,17 +38,19 @@ pub fn Backlog.push(edit self, update: Update, max_bytes: Size) {
 
   claim @byte_size(@count()) is some(kept) and kept <= max_bytes
 
-  // Nothing is dropped that would have fitted.
-  claim every behind in @count()..=(old self).count() {
-    (old self).byte_size(behind) is some(bytes) and bytes + update.byte_size() > max_bytes
+  // An update stays exactly if it fits, along with all the later ones.
+  claim every behind in 0..=(old self).count() {
+    (old self).byte_size(behind) is some(bytes)
+      and (behind < @count()) == (bytes + update.byte_size() <= max_bytes)
   }
 
   @entries.push_back(Entry { update, offset: @end_offset })
   @end_offset += update.byte_size()
 
   spec all = @entries
+  prove offsets_rise(all, @end_offset)
   while @entries.first() is some(oldest) and @end_offset - oldest.offset > max_bytes {
-    invariant @entries.size <= all.size
+    invariant @entries.size <= all.size and offsets_rise(@entries, @end_offset)
     invariant every at in 0..@entries.size { @entries[at] == all[all.size - @entries.size + at] }
     invariant every at in 0..all.size - @entries.size { @end_offset - all[at].offset > max_bytes }
 

@@ -1,7 +1,8 @@
 // One reader's place in the feed, which decides the message that it gets next.
 import ./book { Listing }
 import ./feed { Feed, Outage, Version }
-import ./message { Message, Sequence }
+import ./message { Message, OrderId, Sequence }
+import ./view { View }
 
 // Names the list at one moment.
 pub data Point { version: Version, sequence: Sequence }
@@ -17,7 +18,11 @@ pub type Cursor {
   untold_from: Version,
 }
 
-pub fn Cursor.new(feed: Feed) -> Cursor { Cursor { untold_from: feed.version } }
+pub fn Cursor.new(feed: Feed) -> Cursor {
+  claim result.describes(View {}, feed)
+
+  Cursor { untold_from: feed.version }
+}
 
 fn Cursor.untold_outage(self, feed: Feed) -> Outage? {
   outage = try feed.last_outage
@@ -26,6 +31,27 @@ fn Cursor.untold_outage(self, feed: Feed) -> Outage? {
 
 // Returns none if there's nothing to send until the feed changes.
 pub fn Cursor.next(edit self, feed: Feed) -> Message? {
+  claim every seen: View {
+    if (old self).describes(seen, feed) {
+      @describes(if result is some(sent) { seen.after(sent) } else { seen }, feed)
+    }
+  }
+
+  // It only falls silent when the reader is current, or knows that it's stale.
+  claim every seen: View {
+    if (old self).describes(seen, feed) and result is none {
+      seen.is_stale == feed.is_stale()
+        and (seen.is_stale or (seen.list is some(list) and list.reproduces(feed.state)))
+    }
+  }
+
+  claim if feed.is_stale() { result is none or result is some(:stale(_)) }
+
+  // A reader that has a list gets another only if the next update isn't in the backlog.
+  claim if result is some(:snapshot(_, _)) and old @point is some(held) {
+    held.version != feed.version and feed.backlog.next_update(feed.version - held.version) is none
+  }
+
   // The warning goes ahead of everything else, even if a refresh has come since.
   if @untold_outage(feed) is some(outage) {
     @untold_from = outage.version + 1
@@ -56,4 +82,46 @@ pub fn Cursor.next(edit self, feed: Feed) -> Message? {
   point = Point { version: feed.version, sequence: feed.state.sequence }
   @snapshot = Snapshot { point, listing: feed.state.book.listing() }
   :snapshot(point.sequence, feed.state.book.order_count)
+}
+
+// Whether this cursor is right about what its reader has seen.
+pub spec fn Cursor.describes(self, seen: View, feed: Feed) -> Bool {
+  not seen.is_confused
+    and @describes_list(seen, feed)
+    and @describes_loading(seen, feed)
+    and @describes_staleness(seen, feed)
+}
+
+spec fn Cursor.describes_list(self, seen: View, feed: Feed) -> Bool {
+  point = @point else return seen.list is none
+  point.version <= feed.version
+    and seen.list is some(list)
+    and list.reproduces(feed.history[point.version])
+}
+
+// Each of the snapshot's orders has either been sent or is still to come.
+spec fn Cursor.describes_loading(self, seen: View, feed: Feed) -> Bool {
+  snapshot = @snapshot else return seen.loading is none
+  loading = seen.loading else return false
+  state = feed.history.get(snapshot.point.version) else return false
+  loading.sequence == state.sequence
+    and snapshot.point.sequence == state.sequence
+    and every id: OrderId {
+      if snapshot.listing.unlisted(id) is some(terms) {
+        state.book.get(id) == terms and not loading.orders.has(id)
+      } else {
+        state.book.get(id) == loading.orders.get(id)
+      }
+    }
+}
+
+spec fn Cursor.describes_staleness(self, seen: View, feed: Feed) -> Bool {
+  if @untold_from > feed.version + 1 { return false }
+  outage = feed.last_outage else return not seen.is_stale
+  is_untold = outage.version >= @untold_from
+  if seen.is_stale or is_untold {
+    not (@point is some(point) and point.version >= outage.version)
+  } else {
+    not feed.is_stale()
+  }
 }

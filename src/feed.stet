@@ -97,6 +97,16 @@ pub fn Feed.apply(edit self, event: Event) {
       and every id: OrderId { @state.book.get(id) == fresh.book.get(id) }
   }
 
+  // After an update, a backlog is kept exactly if it isn't far or a snapshot would be no smaller.
+  claim if event is :update(update) and not @is_stale() {
+    every behind in 0..=(old @backlog).count() {
+      (old @backlog).byte_size(behind) is some(bytes)
+        and (behind < @backlog.count())
+          == (bytes + update.byte_size() <= @far_bytes
+            or bytes + update.byte_size() <= @state.snapshot_byte_size())
+    }
+  }
+
   match event {
     :refresh(fresh) => @refresh(fresh)
     :update(_) | :refresh_start(_) | :outage(_) if @is_stale() => {}

@@ -1,0 +1,31 @@
+// The main rule, proved for a whole day: whatever the source sends, whenever a reader joins and
+// however slowly it reads. The program doesn't call this.
+import ./cursor { Cursor }
+import ./feed { Event, Feed }
+import ./view { View }
+
+pub type Step = publish(Event) | deliver
+
+pub fn reader_has_exact_list(take morning: Feed, afternoon: [Step]) -> ProofOnly<Bool> {
+  claim result
+
+  var feed = morning, cursor = Cursor.new(feed)
+  spec var seen = View {}
+  for step in afternoon {
+    invariant cursor.describes(seen, feed)
+
+    match step {
+      :publish(event) => feed.apply(event)
+      :deliver => if cursor.next(feed) is some(sent) {
+        spec seen = seen.after(sent)
+      }
+    }
+  }
+
+  proof_only(
+    not seen.is_confused
+      and if seen.list is some(list) {
+        cursor.point is some(point) and list.reproduces(feed.history[point.version])
+      }
+  )
+}
