@@ -72,6 +72,10 @@ fn State.refusal(self, update: Update) -> StaleReason? {
   none
 }
 
+pub fn Feed.may_drop_backlog(self, event: Event) -> Bool {
+  @backlog.count() > 0 and not (event is :update(update) and @state.refusal(update) is none)
+}
+
 pub fn Feed.apply(edit self, event: Event) {
   claim (old @history).is_prefix_of(@history)
 

@@ -22,6 +22,7 @@ pub table StaleReason | explanation: LogLine {
   gap                 | "the source's sequence numbers have a gap"
   conflict            | "an update doesn't fit the list"
   malformed           | "the source sent a damaged message or refresh"
+  unreadable          | "the source can't be read"
   source              | "the source says that it's stale"
 }
 

@@ -1,0 +1,85 @@
+// The event loop. It owns the feed, and waits for the source, the readers and newcomers together.
+import net
+import tasks
+import ./client { Client }
+import ./feed { Event, Feed }
+import ./source { Source }
+
+const read_bytes = 64 << 10
+
+type Distributor { source: Source, feed: Feed, clients: List<Client> = [] }
+
+// Serves the feed on standard input until it has ended and every reader has been sent all of it.
+// Returns whether the list was still good at the end.
+pub fn run(listener: net.Conn, far_bytes: Size) -> Bool {
+  // A write that waited for one reader would hold up all the others.
+  claim Net.write never called
+
+  var distributor = Distributor { source: Source.new(), feed: Feed.new(far_bytes) }
+  distributor.serve(listener)
+  not distributor.feed.is_stale()
+}
+
+fn Distributor.serve(edit self, listener: net.Conn) {
+  while not tasks.is_canceled() and not (@source.has_ended and @clients.is_empty()) {
+    sockets = @clients.map(client => client.socket.id())
+    backed_up =
+      @clients.filter_map(client => if client.has_unsent() { client.socket.id() } else { none })
+    has_ended = @source.has_ended
+    (input, readiness, caller) = tasks.race(
+      () => read_source(has_ended),
+      () => Net.wait_for_any(sockets, backed_up),
+      () => Net.accept(listener),
+    )
+
+    if take caller is :ok(socket) { @clients.push(Client.new(socket, @feed)) }
+    if readiness is :ready(indexes) {
+      for index in indexes {
+        if index < sockets.size { @clients[index].receive() }
+      }
+    }
+
+    @take_input(input)
+    @send_to_all()
+    @clients.retain(client => not client.is_finished())
+  }
+}
+
+fn read_source(has_ended: Bool) -> Stdin.read {
+  if not has_ended { return Stdin.read(read_bytes) }
+  _ = tasks.sleep(forever)
+  :canceled
+}
+
+fn Distributor.take_input(edit self, input: Stdin.read) {
+  match input {
+    :ok(bytes) => {
+      @source.receive(bytes)
+      while @source.next() is some(event) { @publish(event) }
+    }
+    :closed => if @source.close() is some(event) { @publish(event) }
+    :failed(_) | :malformed => {
+      _ = @source.close()
+      @publish(:outage(:unreadable))
+    }
+    :timed_out | :canceled => {}
+  }
+}
+
+fn Distributor.publish(edit self, event: Event) {
+  // A reader that's keeping up gets every update up to a gap or a refresh.
+  if @feed.may_drop_backlog(event) { @send_to_all() }
+
+  was_stale = @feed.is_stale()
+  @feed.apply(event)
+  if @feed.is_stale() == was_stale { return }
+  if @feed.stale_reason() is some(reason) {
+    Log.line("stale after {@feed.state.sequence}: {reason.explanation}")
+  } else {
+    Log.line("refreshed at {@feed.state.sequence}")
+  }
+}
+
+fn Distributor.send_to_all(edit self) {
+  for edit client in @clients { client.send(@feed, @source.has_ended) }
+}
