@@ -1,5 +1,6 @@
 // The reader's end of the distributor's socket.
 import error
+import exec
 import io
 import net
 
@@ -16,4 +17,15 @@ pub fn print_feed(distributor: net.Conn) {
   }
 
   fail error.other("the distributor went away before the end of the feed")
+}
+
+// Turns this process into the command, with the socket as its standard input. No relay is left in
+// between to add delay or to hide the command's lag. It only returns if the command can't be run,
+// and then with the exit code that a shell would give.
+pub fn become_reader(distributor: net.Conn, command: [Text]) -> u8 {
+  require not command.is_empty()
+
+  options = exec.Start { input: :conn(distributor.id()), passes_inherited_fds: true }
+  failure = exec.replace(exec.any_program(command[0], command[1..]), options)
+  io.report(if failure is :missing { 127 } else { 126 }, "noon: can't run {command[0]}: {failure}")
 }

@@ -1,5 +1,5 @@
 // noon serve SOCKET [--far BYTES] < FEED
-// noon attach SOCKET
+// noon attach SOCKET [-- COMMAND...]
 import cli
 import io
 import net
@@ -8,8 +8,8 @@ import ./distributor
 
 // Gives each reader a snapshot of a live order feed, and then exactly the updates that follow it.
 type Noon =
-  | serve(socket: cli.File, Serve)  // distribute the feed on standard input
-  | attach(socket: cli.File)        // join the feed
+  | serve(socket: cli.File, Serve)                 // distribute the feed on standard input
+  | attach(socket: cli.File, command: List<Text>)  // run a command on the feed, or print it
 
 data Serve {
   far: Size = 1_048_576,  // a larger backlog gives way to a snapshot, if that's smaller
@@ -23,7 +23,11 @@ fn run(command: Noon) -> u8 {
     :serve(socket, options) => if not distributor.run(net.listen_at(socket.path()), options.far) {
       return io.report(1, "noon: the feed ended while it was stale")
     }
-    :attach(socket) => attach.print_feed(net.connect_at(socket.path()))
+    :attach(socket, words) => {
+      connection = net.connect_at(socket.path())
+      if not words.is_empty() { return attach.become_reader(connection, words) }
+      attach.print_feed(connection)
+    }
   }
 
   0
