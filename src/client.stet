@@ -1,12 +1,7 @@
 // One connection to the distributor. Nothing here ever waits for the other end.
 import net
-import ./cursor { Cursor }
 import ./feed { Feed }
-import ./message { Message }
-
-// With its last line, a batch is under 32 KiB, which Linux puts in a Unix socket whole or not at
-// all. So even a distributor that's killed leaves no half message behind.
-const batch_bytes = 16 << 10
+import ./reader { Reader }
 
 // One turn can send more than one read of the source brings, so a reader can catch up, but a large
 // snapshot takes many turns, and the feed moves on between them.
@@ -14,14 +9,14 @@ const batches_per_turn = 8
 
 pub type Client {
   pub readonly socket: net.Conn,
-  cursor: Cursor,
+  reader: Reader,
   unsent: List<u8> = [],
   // Nothing will follow what's unsent.
   is_closing: Bool = false,
 }
 
 pub fn Client.new(take socket: net.Conn, feed: Feed) -> Client {
-  Client { socket, cursor: Cursor.new(feed) }
+  Client { socket, reader: Reader.new(feed) }
 }
 
 pub fn Client.has_unsent(self) -> Bool { not @unsent.is_empty() }
@@ -36,6 +31,7 @@ pub fn Client.receive(edit self) {
 
 // Sends what the socket has room for, up to one turn's worth.
 pub fn Client.send(edit self, feed: Feed, has_feed_ended: Bool) {
+  @check_progress()
   @refill(feed, has_feed_ended)
   for _ in 0..batches_per_turn {
     if @unsent.is_empty() { return }
@@ -46,17 +42,19 @@ pub fn Client.send(edit self, feed: Feed, has_feed_ended: Bool) {
   }
 }
 
-// The cursor is only asked for more between batches of whole messages. That's why no change of
-// course, to a snapshot or a warning, can cut a message in half.
 fn Client.refill(edit self, feed: Feed, has_feed_ended: Bool) {
   claim if (old self).has_unsent() { @unsent == old @unsent }
 
   if @has_unsent() or @is_closing { return }
-  while @unsent.size < batch_bytes and @cursor.next(feed) is some(next) { next.write(edit @unsent) }
-  if @unsent.is_empty() and has_feed_ended {
-    Message.end.write(edit @unsent)
-    @is_closing = true
-  }
+  @reader.next_batch(feed, has_feed_ended, edit @unsent)
+  @is_closing = @reader.has_ended
+}
+
+// Asks the kernel how much is still in the socket (SIOCOUTQ). Its answer may be too high, but never
+// too low.
+fn Client.check_progress(edit self) {
+  if @reader.progress.unconfirmed.is_empty() { return }
+  @reader.confirm(Net.unacked_bytes(@socket) + @unsent.size)
 }
 
 fn Client.disconnect(edit self) {

@@ -1,0 +1,67 @@
+// What the distributor keeps about one reader: what to send it next, and how far behind it is.
+import ./cursor { Cursor }
+import ./feed { Feed, Version }
+import ./message { Message }
+import ./progress { Progress }
+
+// With its last line, a batch is under 32 KiB, which Linux puts in a Unix socket whole or not at
+// all. So even a distributor that's killed leaves no half message behind.
+const batch_bytes = 16 << 10
+
+pub type Standing = joining | current | behind | stale
+
+pub type Reader {
+  cursor: Cursor,
+  joined_at: Version,
+  pub readonly progress: Progress,
+  pub readonly snapshot_count: Size = 0,
+  pub readonly has_ended: Bool = false,
+}
+
+pub fn Reader.new(feed: Feed) -> Reader {
+  Reader { cursor: Cursor.new(feed), joined_at: feed.version, progress: Progress.new() }
+}
+
+// Fills `batch` with whole messages, if there are any to send.
+pub fn Reader.next_batch(edit self, feed: Feed, has_feed_ended: Bool, edit batch: List<u8>) {
+  // All of the last batch has to have gone. That's why no change of course, to a snapshot or a
+  // warning, can cut a message in half.
+  proved require batch.is_empty()
+
+  if @has_ended { return }
+  while batch.size < batch_bytes and @cursor.next(feed) is some(next) {
+    if next is :snapshot(_, _) { @snapshot_count += 1 }
+    next.write(edit batch)
+  }
+
+  if batch.is_empty() and has_feed_ended {
+    Message.end.write(edit batch)
+    @has_ended = true
+  }
+
+  if not batch.is_empty() { @progress.add_batch(batch.size, @cursor.point) }
+}
+
+pub fn Reader.confirm(edit self, max_unread_bytes: Size) { @progress.confirm(max_unread_bytes) }
+
+// How many times the list has changed since the last one that the reader has read.
+pub fn Reader.lag(self, feed: Feed) -> Size? {
+  if @is_stale(feed) { return none }  // Nobody knows how much a gap hid.
+  feed.version - (try @progress.point).version
+}
+
+// A reader stays stale after a refresh, until it has read a list from after it.
+fn Reader.is_stale(self, feed: Feed) -> Bool {
+  feed.is_stale()
+    or (feed.last_outage is some(outage)
+      and outage.version >= (@progress.point?.version else @joined_at))
+}
+
+pub fn Reader.standing(self, feed: Feed) -> Standing {
+  claim if feed.is_stale() { result is :stale }
+  claim if result is :current { @progress.point?.version == feed.version }
+
+  if @is_stale(feed) { return :stale }
+  lag = @lag(feed) else return :joining
+  if lag == 0 { :current } else { :behind }
+}

@@ -1,0 +1,54 @@
+import ./helpers { publish }
+
+fn Reader.batch(edit self, feed: Feed, has_feed_ended: Bool = false) -> List<u8> {
+  var batch = List<u8>()
+  @next_batch(feed, has_feed_ended, edit batch)
+  batch
+}
+
+test "lag goes by what was read, and not by what was sent" {
+  var feed = Feed.new(1000), reader = Reader.new(feed)
+  _ = reader.batch(feed)
+  expect reader.standing(feed) is :joining and reader.lag(feed) is none
+  reader.confirm(0)
+  expect reader.standing(feed) is :current
+
+  publish(edit feed, ["add 1 7 A buy 1 1", "remove 2 7"])
+  _ = reader.batch(feed)
+  reader.confirm(1)
+  expect reader.standing(feed) is :behind and reader.lag(feed) == 2
+  reader.confirm(0)
+  expect reader.standing(feed) is :current and reader.lag(feed) == 0
+}
+
+test "a reader is stale from the gap until it has read the refresh" {
+  var feed = Feed.new(1000), reader = Reader.new(feed)
+  if each(true, false) {
+    _ = reader.batch(feed)
+    reader.confirm(0)
+  }
+
+  publish(edit feed, ["remove 2 7"])
+  expect reader.standing(feed) is :stale
+  publish(edit feed, ["snapshot 2 0", "ready 2"])
+  expect reader.batch(feed) == "stale gap\nsnapshot 2 0\nready 2\n"
+  expect reader.standing(feed) is :stale and Reader.new(feed).standing(feed) is :joining
+  reader.confirm(0)
+  expect reader.standing(feed) is :current
+}
+
+test "a long snapshot comes in batches of whole lines, and the end comes once, after it" {
+  var feed = Feed.new(1000)
+  for id in 1..=100 {
+    publish(edit feed, ["add {id} {id} A buy 1 {"9".repeat(4000)}"])
+  }
+
+  var reader = Reader.new(feed), sent = List<u8>()
+  while not reader.has_ended {
+    batch = reader.batch(feed, has_feed_ended: true)
+    expect batch.size < 32 << 10 and batch.ends_with("\n")
+    sent.append(batch)
+  }
+
+  expect sent.ends_with("\nready 100\nend\n") and reader.batch(feed, true).is_empty()
+}
