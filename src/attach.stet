@@ -1,8 +1,25 @@
-// The reader's end of the distributor's socket.
+// The client's end of the distributor's socket.
 import error
 import exec
 import io
 import net
+import ./request { Request }
+
+pub fn connect(socket: Path, request: Request) -> net.Conn {
+  distributor = net.connect_at(socket)
+  distributor.add(request.line())
+  distributor
+}
+
+pub fn print_status(distributor: net.Conn) {
+  var report = List<u8>()
+  while distributor.next() is some(bytes) { report.append(bytes) }
+  if not report.ends_with("\n") {
+    fail error.other("the distributor went away before it answered")
+  }
+
+  io.write_stdout(report)
+}
 
 // Copies the feed to standard output, in whole lines only. Fails unless it lasts to its `end`.
 pub fn print_feed(distributor: net.Conn) {

@@ -4,6 +4,7 @@ import tasks
 import ./client { Client }
 import ./feed { Event, Feed }
 import ./source { Source }
+import ./status
 
 const read_bytes = 64 << 10
 
@@ -21,7 +22,7 @@ pub fn run(listener: net.Conn, far_bytes: Size) -> Bool {
 }
 
 fn Distributor.serve(edit self, listener: net.Conn) {
-  while not tasks.is_canceled() and not (@source.has_ended and @clients.is_empty()) {
+  while not tasks.is_canceled() and not @is_finished() {
     sockets = @clients.map(client => client.socket.id())
     backed_up =
       @clients.filter_map(client => if client.has_unsent() { client.socket.id() } else { none })
@@ -32,17 +33,23 @@ fn Distributor.serve(edit self, listener: net.Conn) {
       () => Net.accept(listener),
     )
 
-    if take caller is :ok(socket) { @clients.push(Client.new(socket, @feed)) }
+    if take caller is :ok(socket) { @clients.push(Client.new(socket)) }
     if readiness is :ready(indexes) {
       for index in indexes {
-        if index < sockets.size { @clients[index].receive() }
+        if index < sockets.size { @clients[index].receive(@feed) }
       }
     }
 
     @take_input(input)
+    @answer_status_requests()
     @send_to_all()
     @clients.retain(client => not client.is_finished())
   }
+}
+
+// A client that hasn't asked for anything isn't owed anything.
+fn Distributor.is_finished(self) -> Bool {
+  @source.has_ended and @clients.all(client => client.role is :asking(_))
 }
 
 fn read_source(has_ended: Bool) -> Stdin.read {
@@ -78,6 +85,13 @@ fn Distributor.publish(edit self, event: Event) {
   } else {
     Log.line("refreshed at {@feed.state.sequence}")
   }
+}
+
+fn Distributor.answer_status_requests(edit self) {
+  if not @clients.any(client => client.role is :awaiting_status) { return }
+  for edit client in @clients { client.check_progress() }
+  report = status.report(@feed, @source.has_ended, @clients)
+  for edit client in @clients { client.answer_status(report) }
 }
 
 fn Distributor.send_to_all(edit self) {

@@ -1,5 +1,6 @@
 // noon serve SOCKET [--far BYTES] < FEED
-// noon attach SOCKET [-- COMMAND...]
+// noon attach SOCKET [--name NAME] [-- COMMAND...]
+// noon status SOCKET
 import cli
 import io
 import net
@@ -8,26 +9,34 @@ import ./distributor
 
 // Gives each reader a snapshot of a live order feed, and then exactly the updates that follow it.
 type Noon =
-  | serve(socket: cli.File, Serve)                 // distribute the feed on standard input
-  | attach(socket: cli.File, command: List<Text>)  // run a command on the feed, or print it
+  | serve(socket: cli.File, Serve)                         // distribute the feed on standard input
+  | attach(socket: cli.File, command: List<Text>, Attach)  // run a command on the feed, or print it
+  | status(socket: cli.File)                               // report each reader's lag
 
 data Serve {
   far: Size = 1_048_576,  // a larger backlog gives way to a snapshot, if that's smaller
 }
 
+data Attach {
+  name: Text?,  // what status calls this reader, in place of its command
+}
+
 Noon is cli.Cli
 Serve is cli.Cli { far as "--far BYTES" }
+Attach is cli.Cli { name as "--name NAME" }
 
 fn run(command: Noon) -> u8 {
   match command {
     :serve(socket, options) => if not distributor.run(net.listen_at(socket.path()), options.far) {
       return io.report(1, "noon: the feed ended while it was stale")
     }
-    :attach(socket, words) => {
-      connection = net.connect_at(socket.path())
+    :attach(socket, words, options) => {
+      name = options.name else if words.is_empty() { "-" } else { words.join(" ") }
+      connection = attach.connect(socket.path(), :attach(name))
       if not words.is_empty() { return attach.become_reader(connection, words) }
       attach.print_feed(connection)
     }
+    :status(socket) => attach.print_status(attach.connect(socket.path(), :status))
   }
 
   0

@@ -86,3 +86,32 @@ test "a second distributor can't take the socket" with scenarios {
     expect started("attach feed.sock").stdout() == "snapshot 0 0\nready 0\n"
   })
 }
+
+// Returns the report's summary, and each reader's row without its process id or padding.
+fn status() -> List<Text> {
+  report = run_command("status feed.sock")
+  expect report.exit_code == 0
+  lines = report.stdout.lines()
+  summary: List<Text> = [lines[0]]
+  summary + lines[2..].map(line => line.words().list()[1..].join(" "))
+}
+
+test "status reports the feed and each reader that's still there" with scenarios {
+  with_distributor(server => {
+    (ann, _) = (started("attach feed.sock --name ann"), started("attach feed.sock"))
+    publish(server, "add 1 7 A buy 1 1\n")
+    expect status() == [
+      "live at sequence 1: 1 order, 39 bytes as a snapshot",
+      "current 1 0 0 1 ann",
+      "current 1 0 0 1 -",
+    ]
+
+    ann.signal(:kill)
+    wait(1s)
+    expect status().size == 2
+
+    publish(server, "remove 3 7\n")
+    expect status()
+      == ["stale (gap) at sequence 1: 1 order, 39 bytes as a snapshot", "stale 1 - - 1 -"]
+  })
+}

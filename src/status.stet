@@ -1,0 +1,41 @@
+// The report on the feed and on each reader's lag.
+import unicode
+import ./client { Client }
+import ./feed { Feed }
+
+pub fn report(feed: Feed, has_feed_ended: Bool, clients: [Client]) -> Text {
+  var rows: List<List<Text>> = [["PID", "STATE", "SEQUENCE", "LAG", "BACKLOG", "SNAPSHOTS", "NAME"]]
+  for client in clients {
+    :reading(name, reader) = client.role else continue
+    lag = reader.lag(feed)
+    rows.push([
+      cell(client.process_id()),
+      reader.standing(feed).name,
+      cell(reader.progress.point?.sequence),
+      cell(lag),
+      cell(if lag is some(behind) { feed.backlog.byte_size(behind) } else { none }),
+      cell(reader.snapshot_count),
+      name,
+    ])
+  }
+
+  summary(feed, has_feed_ended)
+    + unicode.format_table(rows, [:left, :left, :right, :right, :right, :right])
+}
+
+fn summary(feed: Feed, has_ended: Bool) -> Text {
+  health: Text = if feed.stale_reason() is some(reason) {
+    "stale ({reason.name})"
+  } else if has_ended {
+    "ended"
+  } else {
+    "live"
+  }
+
+  orders = feed.state.book.order_count.with_noun("order", "orders")
+  "{health} at sequence {feed.state.sequence}: {orders}, {feed.state.snapshot_byte_size()} bytes as a snapshot\n"
+}
+
+fn cell(number: Int?) -> Text {
+  if number is some(known) { "{known}" } else { "-" }
+}
