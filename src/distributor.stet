@@ -8,16 +8,28 @@ import ./status
 
 const read_bytes = 64 << 10
 
+// How long readers get to catch up when the distributor is told to stop.
+pub const grace = 2s
+
 type Distributor { source: Source, feed: Feed, clients: List<Client> = [] }
 
 // Serves the feed on standard input until it has ended and every reader has been sent all of it.
-// Returns whether the list was still good at the end.
+// A cancel ends the feed early. Returns whether the list was still good at the end.
 pub fn run(listener: net.Conn, far_bytes: Size) -> Bool {
   // A write that waited for one reader would hold up all the others.
   claim Net.write never called
 
   var distributor = Distributor { source: Source.new(), feed: Feed.new(far_bytes) }
   distributor.serve(listener)
+  if tasks.is_canceled() {
+    // A line that we stopped reading partway through is no fault of the source's.
+    _ = distributor.source.close()
+    tasks.uncanceled(grace, () => {
+      distributor.send_to_all()
+      distributor.serve(listener)
+    })
+  }
+
   not distributor.feed.is_stale()
 }
 
@@ -49,7 +61,7 @@ fn Distributor.serve(edit self, listener: net.Conn) {
 
 // A client that hasn't asked for anything isn't owed anything.
 fn Distributor.is_finished(self) -> Bool {
-  @source.has_ended and @clients.all(client => client.role is :asking(_))
+  @source.has_ended and @clients.all(client => client.is_finished() or client.role is :asking(_))
 }
 
 fn read_source(has_ended: Bool) -> Stdin.read {

@@ -4,6 +4,7 @@
 import cli
 import io
 import net
+import sockets
 import ./attach
 import ./distributor
 
@@ -25,11 +26,18 @@ Noon is cli.Cli
 Serve is cli.Cli { far as "--far BYTES" }
 Attach is cli.Cli { name as "--name NAME" }
 
+fn serve(listener: net.Conn, options: Serve) -> u8 {
+  (ended_fresh, received) = sockets.until_signal([:int, :term, :hup], distributor.grace * 2, () => {
+    distributor.run(listener, options.far)
+  })
+
+  if received is some(signal) { Signals.exit_with_signal(signal) }
+  if ended_fresh { 0 } else { io.report(1, "noon: the feed ended while it was stale") }
+}
+
 fn run(command: Noon) -> u8 {
   match command {
-    :serve(socket, options) => if not distributor.run(net.listen_at(socket.path()), options.far) {
-      return io.report(1, "noon: the feed ended while it was stale")
-    }
+    :serve(socket, options) => return serve(net.listen_at(socket.path()), options)
     :attach(socket, words, options) => {
       name = options.name else if words.is_empty() { "-" } else { words.join(" ") }
       connection = attach.connect(socket.path(), :attach(name))

@@ -115,3 +115,16 @@ test "status reports the feed and each reader that's still there" with scenarios
       == ["stale (gap) at sequence 1: 1 order, 39 bytes as a snapshot", "stale 1 - - 1 -"]
   })
 }
+
+test "a signal ends the feed properly for every reader" with scenarios {
+  with_distributor(server => {
+    readers = [started("attach feed.sock"), started("attach feed.sock")]
+    publish(server, "add 1 7 A buy 1 1\nremo")
+    server.signal(:term)
+    expect server.wait_for_exit(1s) == 143
+    for reader in readers {
+      expect reader.wait_for_exit(1s) == 0
+      expect reader.stdout() == "snapshot 0 0\nready 0\nadd 1 7 A buy 1 1\nend\n"
+    }
+  })
+}
