@@ -1,0 +1,140 @@
+"""What the scripts share: a running distributor, a venue that feeds it, and a strict reader."""
+import os
+import random
+import socket
+import subprocess
+import time
+
+PROGRAM = os.environ["PROGRAM"]
+SOCKET = "feed.sock"
+
+
+def wait_until(test):
+    deadline = time.monotonic() + 60
+    while not test():
+        assert time.monotonic() < deadline, "timed out"
+        time.sleep(0.01)
+
+
+def connect(request):
+    connection = socket.socket(socket.AF_UNIX)
+    connection.connect(SOCKET)
+    connection.settimeout(60)
+    connection.sendall(request)
+    return connection
+
+
+class Distributor:
+    def __init__(self, *options):
+        self.process = subprocess.Popen([PROGRAM, "serve", SOCKET, *options], stdin=subprocess.PIPE)
+
+    def __enter__(self):
+        command = [PROGRAM, "status", SOCKET]
+        wait_until(lambda: subprocess.run(command, capture_output=True).returncode == 0)
+        return self
+
+    def __exit__(self, *_):
+        self.process.kill()
+        self.process.wait()
+
+    def send(self, text):
+        self.process.stdin.write(text.encode())
+        self.process.stdin.flush()
+
+    def status(self):
+        with connect(b"status\n") as connection:
+            return connection.makefile().read().splitlines()
+
+    def wait_for(self, summary):
+        wait_until(lambda: summary in self.status()[0])
+
+    def row(self, name):
+        _, header, *rows = self.status()
+        readers = [dict(zip(header.split(), row.split())) for row in rows]
+        return next((reader for reader in readers if reader["NAME"] == name), None)
+
+    def attach(self, name):
+        reader = Reader(connect(f"attach {name}\n".encode()).makefile())
+        wait_until(lambda: self.row(name))
+        return reader
+
+
+class Orders:
+    """A list of orders, with a digest that's cheap to compare at every sequence number."""
+
+    def __init__(self):
+        self.terms, self.digest = {}, 0
+
+    def set(self, id, terms):
+        if id in self.terms:
+            self.digest ^= hash((id, self.terms.pop(id)))
+        if terms:
+            self.terms[id] = terms
+            self.digest ^= hash((id, terms))
+
+
+class Venue:
+    def __init__(self, id_count):
+        self.random, self.id_count = random.Random(1), id_count
+        self.orders, self.sequence, self.digests = Orders(), 0, [0]
+
+    def updates(self, count):
+        return "".join(self.update() for _ in range(count))
+
+    def update(self):
+        below = self.random.randrange
+        id = str(below(self.id_count))
+        kind = "add" if id not in self.orders.terms else "change" if below(4) else "remove"
+        terms = "" if kind == "remove" else f"ACME sell {below(999)}.{below(99)} {below(9999)}"
+        self.orders.set(id, terms)
+        self.sequence += 1
+        self.digests.append(self.orders.digest)
+        return f"{kind} {self.sequence} {id} {terms}".rstrip() + "\n"
+
+    def refresh(self):
+        lines = "".join(f"order {id} {terms}\n" for id, terms in self.orders.terms.items())
+        return f"snapshot {self.sequence} {len(self.orders.terms)}\n{lines}ready {self.sequence}\n"
+
+
+class Reader:
+    """Reads only when it's asked to, and checks its list against the venue's at every step."""
+
+    def __init__(self, lines):
+        self.lines, self.sequence, self.notices = lines, None, []
+
+    def catch_up(self, venue):
+        while self.sequence != venue.sequence:
+            assert self.read_line(venue), "the feed broke off"
+
+    def read_to_end(self, venue):
+        while self.read_line(venue):
+            pass
+
+    def read_line(self, venue):
+        line = self.lines.readline()
+        if not line:
+            return False
+        assert line.endswith("\n"), f"half a message: {line!r}"
+        kind, *fields = line.split()
+        if kind == "order":
+            assert self.sequence is None and fields[0] not in self.orders.terms, line
+            self.orders.set(fields[0], " ".join(fields[1:]))
+        elif kind in ("add", "change", "remove"):
+            self.sequence += 1
+            assert int(fields[0]) == self.sequence, line
+            self.orders.set(fields[1], " ".join(fields[2:]))
+        else:
+            self.take_notice(kind, fields)
+        assert self.sequence is None or self.orders.digest == venue.digests[self.sequence], line
+        return True
+
+    def take_notice(self, kind, fields):
+        assert kind in ("snapshot", "ready", "stale", "end"), kind
+        self.notices.append(kind)
+        if kind == "snapshot":
+            self.orders, self.sequence, self.promised = Orders(), None, fields
+        elif kind == "ready":
+            assert self.promised == [*fields, str(len(self.orders.terms))]
+            self.sequence = int(fields[0])
+        elif kind == "stale":
+            self.orders = self.sequence = None

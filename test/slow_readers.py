@@ -1,0 +1,114 @@
+#!/usr/bin/env python3
+"""Slow and stuck readers of the built program, on real sockets that really fill up."""
+import signal
+
+from harness import Distributor, Venue, connect
+
+
+def publish(distributor, venue, count):
+    distributor.send(venue.updates(count))
+    distributor.wait_for(f"live at sequence {venue.sequence}:")
+
+
+def lag_counts_what_is_unread_in_the_socket():
+    with Distributor() as distributor:
+        venue, reader = Venue(10), distributor.attach("ann")
+        assert distributor.row("ann")["STATE"] == "joining"
+        reader.catch_up(venue)
+        updates = venue.updates(3)
+        distributor.send(updates)
+        distributor.wait_for("sequence 3:")
+        row = distributor.row("ann")
+        assert (row["STATE"], row["LAG"], row["BACKLOG"]) == ("behind", "3", str(len(updates))), row
+        reader.catch_up(venue)
+        assert distributor.row("ann")["LAG"] == "0"
+
+
+def a_stuck_reader_gets_whichever_is_smaller():
+    with Distributor("--far", "0") as distributor:
+        venue = Venue(60_000)
+        publish(distributor, venue, 100_000)
+        keen, stuck = distributor.attach("keen"), distributor.attach("stuck")
+        stuck.catch_up(venue)
+
+        # The snapshot is about as large as 40,000 updates, and a socket holds about 6,000.
+        for missed, snapshots in [(20_000, 1), (80_000, 2)]:
+            for _ in range(missed // 10_000):
+                publish(distributor, venue, 10_000)
+                keen.catch_up(venue)
+            assert distributor.row("stuck")["LAG"] == str(missed)
+            stuck.catch_up(venue)
+            assert stuck.notices == ["snapshot", "ready"] * snapshots
+            assert distributor.row("stuck")["SNAPSHOTS"] == str(snapshots)
+        assert keen.notices == ["snapshot", "ready"]
+
+
+def a_reader_slower_than_the_feed_still_gets_whole_lists():
+    with Distributor("--far", "0") as distributor:
+        venue = Venue(25_000)
+        publish(distributor, venue, 50_000)
+        slow = distributor.attach("slow")
+        for _ in range(8):
+            publish(distributor, venue, 25_000)
+            for _ in range(6_000):
+                slow.read_line(venue)
+        assert slow.notices[:4] == ["snapshot", "ready"] * 2
+
+
+def a_gap_interrupts_a_snapshot_between_messages():
+    with Distributor() as distributor:
+        venue = Venue(50_000)
+        publish(distributor, venue, 50_000)
+        reader = distributor.attach("ann")
+        venue.update()  # This one is lost.
+        distributor.send(venue.updates(5) + venue.refresh())
+        publish(distributor, venue, 100)
+        assert distributor.row("ann")["STATE"] == "stale"
+        reader.catch_up(venue)
+        assert reader.notices == ["snapshot", "stale", "snapshot", "ready"]
+        assert distributor.row("ann")["STATE"] == "current"
+
+
+def the_end_waits_for_a_slow_reader_but_not_for_a_silent_client():
+    with Distributor() as distributor, connect(b"att"):
+        venue = Venue(50_000)
+        publish(distributor, venue, 50_000)
+        reader = distributor.attach("ann")
+        distributor.process.stdin.close()
+        distributor.wait_for("ended")
+        reader.read_to_end(venue)
+        assert reader.notices == ["snapshot", "ready", "end"]
+        assert distributor.process.wait(60) == 0
+
+
+def a_signal_leaves_a_stuck_reader_whole_messages(number):
+    with Distributor() as distributor:
+        venue = Venue(50_000)
+        publish(distributor, venue, 50_000)
+        keen, stuck = distributor.attach("keen"), distributor.attach("stuck")
+        keen.catch_up(venue)
+        distributor.process.send_signal(number)
+        assert distributor.process.wait(60) == -number
+        keen.read_to_end(venue)
+        stuck.read_to_end(venue)
+        assert ("end" in keen.notices) == (number == signal.SIGTERM)
+        assert stuck.notices == ["snapshot"]
+
+
+def requests_may_come_in_pieces_and_bad_ones_are_dropped():
+    with Distributor() as distributor, connect(b"atta") as pieces:
+        for request in [b"hello\n", b"x" * 200]:
+            assert connect(request).recv(1) == b""
+        pieces.sendall(b"ch ann\nchatter")
+        assert pieces.recv(100) == b"snapshot 0 0\nready 0\n"
+        assert distributor.row("ann")["STATE"] == "current"
+
+
+lag_counts_what_is_unread_in_the_socket()
+a_stuck_reader_gets_whichever_is_smaller()
+a_reader_slower_than_the_feed_still_gets_whole_lists()
+a_gap_interrupts_a_snapshot_between_messages()
+the_end_waits_for_a_slow_reader_but_not_for_a_silent_client()
+a_signal_leaves_a_stuck_reader_whole_messages(signal.SIGTERM)
+a_signal_leaves_a_stuck_reader_whole_messages(signal.SIGKILL)
+requests_may_come_in_pieces_and_bad_ones_are_dropped()
