@@ -4,6 +4,7 @@
 import cli
 import io
 import net
+import serving
 import sockets
 import ./attach
 import ./distributor
@@ -26,7 +27,9 @@ Noon is cli.Cli
 Serve is cli.Cli { far as "--far BYTES" }
 Attach is cli.Cli { name as "--name NAME" }
 
-fn serve(listener: net.Conn, options: Serve) -> u8 {
+fn serve(socket: Path, options: Serve) -> u8 {
+  _serving = serving.begin()  // Without this, a log that nobody reads would stop the feed.
+  listener = net.listen_at(socket)
   (ended_fresh, received) = sockets.until_signal([:int, :term, :hup], distributor.grace * 2, () => {
     distributor.run(listener, options.far)
   })
@@ -37,7 +40,7 @@ fn serve(listener: net.Conn, options: Serve) -> u8 {
 
 fn run(command: Noon) -> u8 {
   match command {
-    :serve(socket, options) => return serve(net.listen_at(socket.path()), options)
+    :serve(socket, options) => return serve(socket.path(), options)
     :attach(socket, words, options) => {
       name = options.name else if words.is_empty() { "-" } else { words.join(" ") }
       connection = attach.connect(socket.path(), :attach(name))

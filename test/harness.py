@@ -25,8 +25,9 @@ def connect(request):
 
 
 class Distributor:
-    def __init__(self, *options):
-        self.process = subprocess.Popen([PROGRAM, "serve", SOCKET, *options], stdin=subprocess.PIPE)
+    def __init__(self, *options, log=None):
+        command = [PROGRAM, "serve", SOCKET, *options]
+        self.process = subprocess.Popen(command, stdin=subprocess.PIPE, stderr=log)
 
     def __enter__(self):
         command = [PROGRAM, "status", SOCKET]

@@ -1,6 +1,7 @@
 #!/usr/bin/env python3
 """Slow and stuck readers of the built program, on real sockets that really fill up."""
 import signal
+import subprocess
 
 from harness import Distributor, Venue, connect
 
@@ -104,6 +105,15 @@ def requests_may_come_in_pieces_and_bad_ones_are_dropped():
         assert distributor.row("ann")["STATE"] == "current"
 
 
+def a_log_that_nobody_reads_does_not_stop_the_feed():
+    with Distributor(log=subprocess.PIPE) as distributor:
+        venue, reader = Venue(10), distributor.attach("ann")
+        for _ in range(5_000):
+            venue.update()  # Losing this one costs two lines in the log.
+            distributor.send(venue.refresh())
+            reader.catch_up(venue)
+
+
 lag_counts_what_is_unread_in_the_socket()
 a_stuck_reader_gets_whichever_is_smaller()
 a_reader_slower_than_the_feed_still_gets_whole_lists()
@@ -112,3 +122,4 @@ the_end_waits_for_a_slow_reader_but_not_for_a_silent_client()
 a_signal_leaves_a_stuck_reader_whole_messages(signal.SIGTERM)
 a_signal_leaves_a_stuck_reader_whole_messages(signal.SIGKILL)
 requests_may_come_in_pieces_and_bad_ones_are_dropped()
+a_log_that_nobody_reads_does_not_stop_the_feed()
