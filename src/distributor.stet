@@ -52,8 +52,9 @@ fn Distributor.serve(edit self, listener: net.Conn) {
       }
     }
 
-    @take_input(input)
+    // This comes first, so that no reader is blamed for updates that it hasn't been offered yet.
     @answer_status_requests()
+    @take_input(input)
     @send_to_all()
     @clients.retain(client => not client.is_finished())
   }
