@@ -18,3 +18,23 @@
 5. I only lose updates to a new snapshot when I'm far behind and the snapshot is smaller than my
    backlog, or when the source itself broke off or replaced the list.
 6. The report of my lag never makes me look more current than I am.
+
+## Other rules
+- A line that can't be understood counts as a gap. That includes a blank one, one over 4,096 bytes and
+  a last one with no ending. So does adding an open order, or changing or removing an unknown one.
+- SEQ, ID and COUNT are whole numbers below 2^63, and a symbol is printable ASCII. Prices and
+  quantities are decimals, passed on as they were spelled. Only a price can be negative.
+- A refresh counts only if it's whole: COUNT different orders, with no other line among them. It may
+  have any sequence number. One that isn't at the list's own makes readers stale until it's ready, and
+  one that only confirms the list isn't passed on.
+- A snapshot's orders come in no particular order, so it doesn't show their time priority.
+- `stale` goes ahead of a reader's backlog, which is dropped, but behind what's already in its socket.
+  A newcomer to a stale feed gets `stale`, and no list until the refresh.
+- Only `stale` interrupts a snapshot, so a reader that's slower than the feed still gets whole lists.
+- No reader is dropped for being slow. One that's stuck in a snapshot keeps that old list in memory.
+- When the source ends, `serve` goes on until every reader has been sent the rest and `end`. After
+  SIGINT, SIGTERM or SIGHUP they get two seconds, and then it ends by that signal.
+- `serve` exits with 1 if the feed was stale at its end, or the socket is in use. `attach` without a
+  command exits with 1 if the feed is cut off, and with one that can't be run, 126 or 127.
+- Whoever may write to the socket's file may attach, which the umask decides. The file stays after
+  `serve` ends, and the next run replaces it.
