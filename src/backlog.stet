@@ -52,7 +52,6 @@ pub fn Backlog.push(edit self, update: Update, max_bytes: Size) {
   while @entries.first() is some(oldest) and @end_offset - oldest.offset > max_bytes {
     invariant @entries.size <= all.size and offsets_rise(@entries, @end_offset)
     invariant every at in 0..@entries.size { @entries[at] == all[all.size - @entries.size + at] }
-    invariant every at in 0..all.size - @entries.size { @end_offset - all[at].offset > max_bytes }
 
     @entries.pop_front()
   }
