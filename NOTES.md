@@ -1,12 +1,7 @@
 # Notes
 
 ## Open questions
-- SPEC.md gives no format for the feed, so the program has its own: lines of text on standard input.
-  A real venue needs an adapter in front of it.
-- Is a repeated or earlier sequence number a harmless duplicate? Here it counts as a gap, because a
-  source that has restarted its numbering looks the same, and ignoring that would corrupt the list.
-- Who asks for the full refresh after a gap? The feed goes one way, so the distributor logs the gap
-  and waits for the source to send one.
+None.
 
 ## Rules that must always hold
 1. My snapshot and the updates after it give me exactly the distributor's list at that sequence
@@ -20,6 +15,9 @@
 6. The report of my lag never makes me look more current than I am.
 
 ## Other rules
+- The feed is the lines of text that README.md lists. A venue needs an adapter in front of it.
+- A repeated or earlier sequence number is a gap.
+- The distributor doesn't ask for a refresh. It logs the gap, and waits for the source to send one.
 - A line that can't be understood counts as a gap. That includes a blank one, one over 4,096 bytes and
   a last one with no ending. So does adding an open order, or changing or removing an unknown one.
 - SEQ, ID and COUNT are whole numbers below 2^63, and a symbol is printable ASCII. Prices and
