@@ -10,10 +10,11 @@ SOCKET = "feed.sock"
 
 
 def wait_until(test):
-    deadline = time.monotonic() + 60
+    deadline, pause = time.monotonic() + 60, 0.0001
     while not test():
         assert time.monotonic() < deadline, "timed out"
-        time.sleep(0.01)
+        time.sleep(pause)
+        pause = min(pause * 2, 0.01)
 
 
 def connect(request):
@@ -41,6 +42,11 @@ class Distributor:
     def send(self, text):
         self.process.stdin.write(text.encode())
         self.process.stdin.flush()
+
+    def publish(self, text, sequence):
+        """Sends lines that lead to this sequence number, and waits until they've been taken in."""
+        self.send(text)
+        self.wait_for(f"live at sequence {sequence}:")
 
     def status(self):
         with connect(b"status\n") as connection:

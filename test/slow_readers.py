@@ -7,8 +7,7 @@ from harness import Distributor, Venue, connect
 
 
 def publish(distributor, venue, count):
-    distributor.send(venue.updates(count))
-    distributor.wait_for(f"live at sequence {venue.sequence}:")
+    distributor.publish(venue.updates(count), venue.sequence)
 
 
 def lag_counts_what_is_unread_in_the_socket():
