@@ -1,4 +1,5 @@
 """What the scripts share: a running distributor, a venue that feeds it, and a strict reader."""
+import itertools
 import os
 import random
 import socket
@@ -81,8 +82,9 @@ class Orders:
 
 
 class Venue:
-    def __init__(self, id_count):
+    def __init__(self, id_count, symbols=("ACME",)):
         self.random, self.id_count = random.Random(1), id_count
+        self.symbols = itertools.cycle(symbols)
         self.orders, self.sequence, self.digests = Orders(), 0, [0]
 
     def updates(self, count):
@@ -92,7 +94,8 @@ class Venue:
         below = self.random.randrange
         id = str(below(self.id_count))
         kind = "add" if id not in self.orders.terms else "change" if below(4) else "remove"
-        terms = "" if kind == "remove" else f"ACME sell {below(999)}.{below(99)} {below(9999)}"
+        symbol = next(self.symbols)
+        terms = "" if kind == "remove" else f"{symbol} sell {below(999)}.{below(99)} {below(9999)}"
         self.orders.set(id, terms)
         self.sequence += 1
         self.digests.append(self.orders.digest)

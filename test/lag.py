@@ -1,6 +1,9 @@
 #!/usr/bin/env python3
 """Compares the report with what a reader has really taken out of a real socket."""
-from harness import Distributor, connect, wait_until
+import random
+from concurrent.futures import ThreadPoolExecutor
+
+from harness import Distributor, Venue, connect, wait_until
 
 MAX_TRAIL = 32 << 10
 
@@ -30,6 +33,10 @@ class Meter:
         while self.line_count < line_count:
             self.read(max_bytes)
 
+    def read_to_sequence(self, sequence, max_bytes):
+        while str(sequence) not in self.offsets:
+            self.read(max_bytes)
+
     def figures(self):
         row = self.distributor.row(self.name)
         return [row[column] for column in ("STATE", "SEQUENCE", "LAG", "BACKLOG")]
@@ -37,6 +44,14 @@ class Meter:
     def expect(self, expected):
         figures = self.figures()
         assert figures == expected.split(), f"shown as {figures}, and not {expected}"
+
+    def expect_exact(self, updates):
+        """For a reader that joined before these updates, which are all that there have been."""
+        if self.sequence == "-":
+            return self.expect("joining - - -")
+        unread = updates[int(self.sequence):]
+        state = "behind" if unread else "current"
+        self.expect(f"{state} {self.sequence} {len(unread)} {sum(map(len, unread))}")
 
     def expect_close(self):
         shown = self.figures()[1]
@@ -86,6 +101,57 @@ def a_buffered_reader_that_falls_behind_is_shown_closely():
                 ann.expect_close()
 
 
+def varied_venue(draw):
+    """Its lines run from the shortest to nearly the longest that the feed allows."""
+    return Venue(500, ["A" * draw.randint(1, draw.choice([4, 300, 4000])) for _ in range(1000)])
+
+
+def single_updates_are_counted_exactly_however_they_are_read(draw):
+    with Distributor() as distributor, ThreadPoolExecutor() as threads:
+        venue, updates = varied_venue(draw), []
+        readers = [Meter(distributor, name) for name in ("ann", "bo", "cy")]
+        for _ in range(40):
+            # They read while these are written. None is ever more than 40 lines behind, which fit
+            # in a socket, so no update has to wait and go together with the next.
+            last = venue.sequence + draw.randint(1, 20)
+            stops = [max(last - draw.randint(0, 20), 0) for _ in readers]
+            sizes = [draw.choice([13, 200, 4096]) for _ in readers]
+            reads = threads.map(Meter.read_to_sequence, readers, stops, sizes)
+            while venue.sequence < last:
+                updates.append(venue.update())
+                distributor.publish(updates[-1], venue.sequence)
+            for reader, _ in zip(readers, reads):
+                reader.expect_exact(updates)
+
+
+def the_report_is_never_ahead_or_far_behind(draw):
+    with Distributor("--far", draw.choice(["0", "1000000"])) as distributor:
+        venue = varied_venue(draw) if draw.random() < 0.5 else Venue(5000)
+        distributor.publish(venue.updates(draw.choice([0, 3000])), venue.sequence)
+        readers = [Meter(distributor, name) for name in ("ann", "bo")]
+        for _ in range(300):
+            match draw.choices(["trickle", "burst", "gap", "read"], [3, 2, 1, 20]):
+                case ["trickle"]:
+                    for _ in range(draw.choice([1, 10, 300])):
+                        distributor.publish(venue.update(), venue.sequence)
+                case ["burst"]:
+                    distributor.publish(venue.updates(draw.choice([5, 100, 2000])), venue.sequence)
+                case ["gap"]:
+                    venue.update()  # This one is lost.
+                    distributor.publish(venue.refresh() + venue.updates(100), venue.sequence)
+                case ["read"]:
+                    reader, max_bytes = draw.choice(readers), draw.choice([40, 1000, 4096, 30_000])
+                    for _ in range(20):
+                        if reader.sequence != str(venue.sequence):
+                            reader.read(max_bytes)
+                            reader.expect_close()
+            for reader in readers:
+                reader.expect_close()
+
+
 a_paused_reader_is_shown_exactly()
 a_steady_lag_stays_steady()
 a_buffered_reader_that_falls_behind_is_shown_closely()
+for seed in range(6):
+    single_updates_are_counted_exactly_however_they_are_read(random.Random(seed))
+    the_report_is_never_ahead_or_far_behind(random.Random(seed))
