@@ -2,6 +2,7 @@
 import net
 import sockets
 import ./feed { Feed }
+import ./gauge { Gauge, unread_charge }
 import ./reader { Reader }
 import ./request
 
@@ -58,12 +59,16 @@ pub fn Client.answer_status(edit self, report: Str) {
 }
 
 // Sends what the socket has room for, up to one turn's worth.
-pub fn Client.send(edit self, feed: Feed, has_feed_ended: Bool) {
+pub fn Client.send(edit self, feed: Feed, has_feed_ended: Bool, edit gauge: Gauge) {
   @check_progress()
   @refill(feed, has_feed_ended)
   for _ in 0..batches_per_turn {
     if @unsent.is_empty() { return }
     :sent(count) = Net.write_some(@socket, @unsent) else return @disconnect()
+    if edit @role is :reading(_, reader) and count > 0 {
+      reader.add_write(gauge.charge_for(@unsent[..count]), ends_batch: count == @unsent.size)
+    }
+
     @unsent.remove_range(0, count)
     if @has_unsent() { return }
     @refill(feed, has_feed_ended)
@@ -80,11 +85,10 @@ fn Client.refill(edit self, feed: Feed, has_feed_ended: Bool) {
   }
 }
 
-// Asks the kernel how much is still in the socket (SIOCOUTQ). Its answer may be too high, but never
-// too low.
+// Asks the kernel how much is still in the socket.
 pub fn Client.check_progress(edit self) {
   if edit @role is :reading(_, reader) and not reader.progress.unconfirmed.is_empty() {
-    reader.confirm(Net.unacked_bytes(@socket) + @unsent.size)
+    reader.confirm(unread_charge(@socket))
   }
 }
 

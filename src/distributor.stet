@@ -3,6 +3,7 @@ import net
 import tasks
 import ./client { Client }
 import ./feed { Event, Feed }
+import ./gauge { Gauge }
 import ./source { Source }
 import ./status
 
@@ -11,7 +12,7 @@ const read_bytes = 64 << 10
 // How long readers get to catch up when the distributor is told to stop.
 pub const grace = 2s
 
-type Distributor { source: Source, feed: Feed, clients: List<Client> = [] }
+type Distributor { source: Source, feed: Feed, gauge: Gauge, clients: List<Client> = [] }
 
 // Serves the feed on standard input until it has ended and every reader has been sent all of it.
 // A cancel ends the feed early. Returns whether the list was still good at the end.
@@ -19,7 +20,12 @@ pub fn run(listener: net.Conn, far_bytes: Size) -> Bool {
   // A write that waited for one reader would hold up all the others.
   claim Net.write never called
 
-  var distributor = Distributor { source: Source.new(), feed: Feed.new(far_bytes) }
+  var distributor = Distributor {
+    source: Source.new(),
+    feed: Feed.new(far_bytes),
+    gauge: Gauge.open(),
+  }
+
   distributor.serve(listener)
   if tasks.is_canceled() {
     // A line that we stopped reading partway through is no fault of the source's.
@@ -108,5 +114,5 @@ fn Distributor.answer_status_requests(edit self) {
 }
 
 fn Distributor.send_to_all(edit self) {
-  for edit client in @clients { client.send(@feed, @source.has_ended) }
+  for edit client in @clients { client.send(@feed, @source.has_ended, edit @gauge) }
 }

@@ -1,6 +1,7 @@
 // What the distributor keeps about one reader: what to send it next, and how far behind it is.
 import ./cursor { Cursor }
 import ./feed { Feed, Version }
+import ./gauge { Charge }
 import ./message { Message }
 import ./progress { Progress }
 
@@ -38,11 +39,15 @@ pub fn Reader.next_batch(edit self, feed: Feed, has_feed_ended: Bool, edit batch
     Message.end.write(edit batch)
     @has_ended = true
   }
-
-  if not batch.is_empty() { @progress.add_batch(batch.size, @cursor.point) }
 }
 
-pub fn Reader.confirm(edit self, max_unread_bytes: Size) { @progress.confirm(max_unread_bytes) }
+// Notes that some or all of the latest batch has gone into the socket.
+pub fn Reader.add_write(edit self, charge: Charge, ends_batch: Bool) {
+  @progress.add_write(charge)
+  if ends_batch { @progress.end_batch(@cursor.point) }
+}
+
+pub fn Reader.confirm(edit self, unread: Charge) { @progress.confirm(unread) }
 
 // How many times the list has changed since the last one that the reader has read.
 pub fn Reader.lag(self, feed: Feed) -> Size? {

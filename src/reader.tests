@@ -3,6 +3,7 @@ import ./helpers { publish }
 fn Reader.batch(edit self, feed: Feed, has_feed_ended: Bool = false) -> List<u8> {
   var batch = List<u8>()
   @next_batch(feed, has_feed_ended, edit batch)
+  @add_write(Charge(batch.size), ends_batch: true)
   batch
 }
 

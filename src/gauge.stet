@@ -1,0 +1,36 @@
+// Measures what's unread in a Unix socket. Linux doesn't tell the sender that in bytes. It charges
+// the socket for the memory that holds each write, until all of that write has been read, and
+// reports the total (SIOCOUTQ).
+import error
+import net
+import sockets
+
+// A line of 30 bytes may be charged 768, so a charge mustn't be taken for a count of bytes.
+pub type Charge = distinct Int
+
+pub fn unread_charge(socket: net.Conn) -> Charge { Charge(Net.unacked_bytes(socket)) }
+
+// Finds what this kernel charges for a write of each size, by trying one on a socket of its own.
+// Looking at a reader's socket before and after a write wouldn't do, as it may read in between.
+pub type Gauge { sender: net.Conn, receiver: net.Conn, charges: Map<Size, Charge> = Map() }
+
+pub fn Gauge.open() -> Gauge {
+  match take Sockets.pair() {
+    :ok(sender, receiver) => Gauge { sender, receiver }
+    :failed(reason) => fail error.other("can't open a socket to measure lag with: {reason}")
+  }
+}
+
+pub fn Gauge.charge_for(edit self, written: [u8]) -> Charge {
+  if @charges.get(written.size) is some(known) { return known }
+
+  is_whole = Net.write_some(@sender, written) == :sent(written.size)
+  charge = unread_charge(@sender)
+  var discarded = List<u8>()
+  while Net.read_some(@receiver, edit discarded, written.size) is :ok(count) and count > 0 {}
+
+  // A kernel that's short of memory may not take it all. That charge is too low, so the report
+  // errs toward behind until the write has been read.
+  if is_whole { @charges[written.size] = charge }
+  charge
+}
