@@ -12,7 +12,8 @@ None.
 4. A newcomer, or a reader that's slow or stuck, never holds up my feed.
 5. I only lose updates to a new snapshot when I'm far behind and the snapshot is smaller than my
    backlog, or when the source itself broke off or replaced the list.
-6. The report of my lag never makes me look more current than I am.
+6. The report of my lag never makes me look more current than I am, and never puts me more than
+   32 KiB of lines behind where I am.
 
 ## Other rules
 - The feed is the lines of text that README.md lists. A venue needs an adapter in front of it.

@@ -6,7 +6,8 @@ import ./message { Message }
 import ./progress { Progress }
 
 // With its last line, a batch is under 32 KiB, which Linux puts in a Unix socket whole or not at
-// all. So even a distributor that's killed leaves no half message behind.
+// all. So even a distributor that's killed leaves no half message behind. A batch counts as unread
+// until all of it is read, so that's also the most that the report of a reader's lag can trail by.
 const batch_bytes = 16 << 10
 
 pub type Standing = joining | current | behind | stale
@@ -33,6 +34,9 @@ pub fn Reader.next_batch(edit self, feed: Feed, has_feed_ended: Bool, edit batch
   while batch.size < batch_bytes and @cursor.next(feed) is some(next) {
     if next is :snapshot(_, _) { @snapshot_count += 1 }
     next.write(edit batch)
+
+    // If updates shared this batch, the whole snapshot would count as unread until they were read.
+    if next is :ready(_) { break }
   }
 
   if batch.is_empty() and has_feed_ended {

@@ -22,6 +22,22 @@ test "lag goes by what was read, and not by what was sent" {
   expect reader.standing(feed) is :current and reader.lag(feed) == 0
 }
 
+test "a snapshot counts once it's read, even if updates were waiting behind it" {
+  var feed = Feed.new(1000)
+  for id in 1..=8 {
+    publish(edit feed, ["add {id} {id} A buy 1 {"9".repeat(4000)}"])
+  }
+
+  var reader = Reader.new(feed)
+  _ = reader.batch(feed)
+  publish(edit feed, ["remove 9 7"])
+
+  expect reader.batch(feed).ends_with("\nready 8\n")
+  unread = reader.batch(feed)
+  reader.confirm(Charge(unread.size))
+  expect unread == "remove 9 7\n" and reader.lag(feed) == 1
+}
+
 test "a reader is stale from the gap until it has read the refresh" {
   var feed = Feed.new(1000), reader = Reader.new(feed)
   if each(true, false) {

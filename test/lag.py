@@ -2,6 +2,7 @@
 """Compares the report with what a reader has really taken out of a real socket."""
 import random
 from concurrent.futures import ThreadPoolExecutor
+from subprocess import DEVNULL
 
 from harness import Distributor, Venue, connect, wait_until
 
@@ -125,7 +126,7 @@ def single_updates_are_counted_exactly_however_they_are_read(draw):
 
 
 def the_report_is_never_ahead_or_far_behind(draw):
-    with Distributor("--far", draw.choice(["0", "1000000"])) as distributor:
+    with Distributor("--far", draw.choice(["0", "1000000"]), log=DEVNULL) as distributor:
         venue = varied_venue(draw) if draw.random() < 0.5 else Venue(5000)
         distributor.publish(venue.updates(draw.choice([0, 3000])), venue.sequence)
         readers = [Meter(distributor, name) for name in ("ann", "bo")]
