@@ -21,7 +21,7 @@ test "each reader gets a snapshot from when it joined, and what follows" with sc
     early = started("attach feed.sock")
     publish(server, "add 1 7 A buy 1 1\nchange 2 7 A buy 1 5\n")
     late = started("attach feed.sock")
-    publish(server, "remove 3 7\n")
+    publish(server, "remove 3 7\nend\n")
     server.close_input()
 
     for process in [server, early, late] { expect process.wait_for_exit(1m) == 0 }
@@ -56,8 +56,23 @@ test "a source that's cut off in a line leaves its readers stale" with scenarios
     reader = started("attach feed.sock")
     publish(server, "add 1 7 A buy 1 10")
     server.close_input()
-    expect server.wait_for_exit(1m) == 1 and reader.wait_for_exit(1m) == 0
-    expect reader.stdout() == "snapshot 0 0\nready 0\nstale malformed\nend\n"
+    expect server.wait_for_exit(1m) == 1 and reader.wait_for_exit(1m) == 1
+    expect reader.stdout() == "snapshot 0 0\nready 0\nstale malformed\n"
+  })
+}
+
+test "serve fails unless its input has an end" with scenarios {
+  update = "add 1 1 ACME buy 10.25 100\n"
+  (input, exit_code) = each(
+    ("{update}", 1),
+    ("{update}end\n", 0),
+    ("", 1),
+    ("{update}snapshot 1 1\norder 1 ACME buy 10.25 100\n", 1),
+  )
+  scenarios.run(main, autostart: false, () => {
+    server = run_command("serve feed.sock", input: input)
+    expect server.exit_code == exit_code and server.stdout == ""
+    expect server.stderr.contains("cut off") == (exit_code == 1)
   })
 }
 

@@ -29,6 +29,7 @@ DESK=rates "$PROGRAM" attach feed.sock -- sh -c 'echo $$ $DESK >&4; exec cat' > 
 reader=$!
 wait_for grep -qs ready seen
 echo 'add 1 7 A buy 1 1' >&3
+echo end >&3
 exec 3>&-
 wait $reader
 wait $server

@@ -19,6 +19,7 @@ status_has() { "$PROGRAM" status feed.sock 2> /dev/null | grep -q "$1"; }
 awk -v orders=1000000 'BEGIN {
   while ((getline _ < "stop") < 0 && n < 200 * orders)
     for (i = 0; i < 10000; i++) print (++n <= orders ? "add" : "change"), n, n % orders, "A buy 1", n
+  print "end"
 }' | "$PROGRAM" serve feed.sock &
 server=$!
 stuck=

@@ -18,16 +18,17 @@ expect_text() {
   grep -qF -- "$2" "$1" || { echo "expected '$2' in $1, but got: $(cat "$1")"; exit 1; }
 }
 
-echo 'add 1 7 A buy 1 1' > whole
+printf 'add 1 7 A buy 1 1\nend\n' > whole
 expect_exit 0 "$PROGRAM" serve feed.sock < whole
 
 # This run also replaces the socket that the last one left.
-echo 'add 2 7 A buy 1 1' > gap
+printf 'add 2 7 A buy 1 1\nend\n' > gap
 expect_exit 1 "$PROGRAM" serve feed.sock < gap
 expect_text err 'stale after 0'
 
 expect_exit 1 "$PROGRAM" serve feed.sock < .
 expect_text err "can't be read"
+expect_text err 'cut off'
 
 expect_exit 1 "$PROGRAM" attach feed.sock
 expect_exit 2 "$PROGRAM" serve feed.sock --far=-1

@@ -74,6 +74,7 @@ def the_end_waits_for_a_slow_reader_but_not_for_a_silent_client():
         venue = Venue(50_000)
         publish(distributor, venue, 50_000)
         reader = distributor.attach("ann")
+        distributor.send("end\n")
         distributor.process.stdin.close()
         distributor.wait_for("ended")
         reader.read_to_end(venue)
