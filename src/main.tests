@@ -143,3 +143,89 @@ test "a signal ends the feed properly for every reader" with scenarios {
     }
   })
 }
+
+// The rest is a model of how a day can finish. Its venue adds and removes one order in turn.
+
+type Step = update | outage | refresh | join
+type Day = List<Step> where it.size <= 6
+type Leftover = nothing | part_of_a_line | part_of_a_refresh
+type Finish = end_line | closed_input | signal
+
+data Follower { process: HostProcess, expected: Text }
+data Venue { sequence: Int = 0, is_stale: Bool = false, followers: List<Follower> = [] }
+
+fn Venue.snapshot(self) -> Text {
+  count = @sequence % 2
+  "snapshot {@sequence} {count}\n{"order 7 A buy 1 1\n".repeat(count)}ready {@sequence}\n"
+}
+
+fn Venue.tell_followers(edit self, lines: Str) {
+  for edit follower in @followers { follower.expected.add(lines) }
+}
+
+fn Venue.go_stale(edit self, reason: Str) {
+  if not @is_stale { @tell_followers("stale {reason}\n") }
+  @is_stale = true
+}
+
+fn Venue.take_step(edit self, server: HostProcess, step: Step) {
+  match step {
+    :update => {
+      @sequence += 1
+      line = if @sequence % 2 == 1 { "add {@sequence} 7 A buy 1 1" } else { "remove {@sequence} 7" }
+      publish(server, "{line}\n")
+      if not @is_stale { @tell_followers("{line}\n") }
+    }
+    :outage => {
+      publish(server, "stale gap\n")
+      @go_stale("source")
+    }
+    :refresh => {
+      publish(server, @snapshot())
+      if @is_stale { @tell_followers(@snapshot()) }
+      @is_stale = false
+    }
+    :join => {
+      expected: Text = if @is_stale { "stale source\n" } else { @snapshot() }
+      @followers.push(Follower { process: started("attach feed.sock"), expected })
+    }
+  }
+}
+
+fn check_finish(day: [Step], leftover: Leftover, finish: Finish) {
+  with_distributor(server => {
+    var venue = Venue {}
+    venue.take_step(server, :join)
+    for step in day { venue.take_step(server, step) }
+
+    if leftover is :part_of_a_refresh { publish(server, "snapshot {venue.sequence} 1\n") }
+    unfinished = if leftover is :part_of_a_line { "end" } else { "" }
+    publish(server, if finish is :end_line { "end\n{unfinished}" } else { unfinished })
+    if finish is :signal { server.signal(:term) } else { server.close_input() }
+
+    is_cut_off = finish is :closed_input
+    if is_cut_off and leftover is :part_of_a_line { venue.go_stale("malformed") }
+    if not is_cut_off { venue.tell_followers("end\n") }
+    for follower in venue.followers {
+      exit_code = follower.process.wait_for_exit(1m)
+      expect follower.process.stdout() == follower.expected
+      expect exit_code == if is_cut_off { 1 } else { 0 }
+    }
+
+    expect server.wait_for_exit(1m)
+      == if finish is :signal { 143 } else if is_cut_off or venue.is_stale { 1 } else { 0 }
+    expect server.stderr().contains("cut off") == is_cut_off
+  })
+}
+
+test "any day's readers get all of it, and an end only if it had one" (
+  day: Day,
+  leftover: Leftover,
+  finish: Finish,
+) with scenarios {
+  check_finish(day, leftover, finish)
+}
+
+test "a day of one update can finish in every way" with scenarios {
+  check_finish([:update], each(Leftover.all), each(Finish.all))
+}

@@ -1,9 +1,10 @@
 #!/usr/bin/env python3
 """Slow and stuck readers of the built program, on real sockets that really fill up."""
+import io
 import signal
 import subprocess
 
-from harness import Distributor, Venue, connect
+from harness import Distributor, Venue, connect, wait_until
 
 
 def publish(distributor, venue, count):
@@ -82,6 +83,38 @@ def the_end_waits_for_a_slow_reader_but_not_for_a_silent_client():
         assert distributor.process.wait(60) == 0
 
 
+def whichever_stops_the_feed_first_decides_whether_it_has_an_end(first, second):
+    with Distributor(log=subprocess.PIPE) as distributor:
+        venue, process = Venue(50_000), distributor.process
+        behind = distributor.attach("behind")
+        publish(distributor, venue, 20_000)
+        joining = distributor.attach("joining")
+        stops = {
+            "end": lambda: distributor.send("end\n"),
+            "close": process.stdin.close,
+            "signal": process.terminate,
+            None: lambda: None,
+        }
+        is_cut_off = first == "close"
+        for stop in (first, second):
+            stops[stop]()
+            wait_until(lambda: not distributor.status()[0].startswith("live"))
+            summary = distributor.status()[0]
+            assert summary.startswith("cut off at" if is_cut_off else "ended at"), summary
+
+        late = distributor.attach("late")
+        for reader in (behind, joining, late):
+            # After a signal there are only two seconds, so the checking comes after the reading.
+            reader.lines = io.StringIO(reader.lines.read())
+        for reader in (behind, joining, late):
+            reader.read_to_end(venue)
+            assert reader.sequence == venue.sequence
+            assert reader.notices == ["snapshot", "ready"] + ([] if is_cut_off else ["end"])
+        exit_code = -signal.SIGTERM if "signal" in (first, second) else int(is_cut_off)
+        assert process.wait(60) == exit_code
+        assert (b"cut off" in process.stderr.read()) == is_cut_off
+
+
 def a_signal_leaves_a_stuck_reader_whole_messages(number):
     with Distributor() as distributor:
         venue = Venue(50_000)
@@ -119,6 +152,9 @@ a_stuck_reader_gets_whichever_is_smaller()
 a_reader_slower_than_the_feed_still_gets_whole_lists()
 a_gap_interrupts_a_snapshot_between_messages()
 the_end_waits_for_a_slow_reader_but_not_for_a_silent_client()
+for first in ("end", "close", "signal"):
+    for second in (None, "close", "signal"):
+        whichever_stops_the_feed_first_decides_whether_it_has_an_end(first, second)
 a_signal_leaves_a_stuck_reader_whole_messages(signal.SIGTERM)
 a_signal_leaves_a_stuck_reader_whole_messages(signal.SIGKILL)
 requests_may_come_in_pieces_and_bad_ones_are_dropped()
