@@ -14,6 +14,7 @@ None.
    backlog, or when the source itself broke off or replaced the list.
 6. The report of my lag never makes me look more current than I am, and never puts me more than
    32 KiB of lines behind where I am.
+7. I get `end` only if the source sent it, or `serve` was told to stop before the source was cut off.
 
 ## Other rules
 - The feed is the lines of text that README.md lists. A venue needs an adapter in front of it.
@@ -31,8 +32,10 @@ None.
   A newcomer to a stale feed gets `stale`, and no list until the refresh.
 - Only `stale` interrupts a snapshot, so a reader that's slower than the feed still gets whole lists.
 - No reader is dropped for being slow. One that's stuck in a snapshot keeps that old list in memory.
-- When the source ends, `serve` goes on until every reader has been sent the rest and `end`. After
-  SIGINT, SIGTERM or SIGHUP they get two seconds, and then it ends by that signal.
+- When the source ends or is cut off, `serve` goes on until every reader has been sent the rest. After
+  SIGINT, SIGTERM or SIGHUP they get two seconds, and then it ends by that signal, even if the feed was
+  cut off.
+- The first line of `status` says `stale` if the feed is, even once it has ended or been cut off.
 - `serve` exits with 1 if the feed was stale at its end, or the socket is in use. `attach` without a
   command exits with 1 if the feed is cut off, and with one that can't be run, 126 or 127.
 - Whoever may write to the socket's file may attach, which the umask decides. The file stays after

@@ -5,6 +5,7 @@ import ./feed { Feed }
 import ./gauge { Gauge, unread_charge }
 import ./reader { Reader }
 import ./request
+import ./source { Phase }
 
 // One turn can send more than one read of the source brings, so a reader can catch up, but a large
 // snapshot takes many turns, and the feed moves on between them.
@@ -59,9 +60,9 @@ pub fn Client.answer_status(edit self, report: Str) {
 }
 
 // Sends what the socket has room for, up to one turn's worth.
-pub fn Client.send(edit self, feed: Feed, has_feed_ended: Bool, edit gauge: Gauge) {
+pub fn Client.send(edit self, feed: Feed, phase: Phase, edit gauge: Gauge) {
   @check_progress()
-  @refill(feed, has_feed_ended)
+  @refill(feed, phase)
   for _ in 0..batches_per_turn {
     if @unsent.is_empty() { return }
     :sent(count) = Net.write_some(@socket, @unsent) else return @disconnect()
@@ -71,16 +72,16 @@ pub fn Client.send(edit self, feed: Feed, has_feed_ended: Bool, edit gauge: Gaug
 
     @unsent.remove_range(0, count)
     if @has_unsent() { return }
-    @refill(feed, has_feed_ended)
+    @refill(feed, phase)
   }
 }
 
-fn Client.refill(edit self, feed: Feed, has_feed_ended: Bool) {
+fn Client.refill(edit self, feed: Feed, phase: Phase) {
   claim if (old self).has_unsent() { @unsent == old @unsent }
 
   if @has_unsent() { return }
   if edit @role is :reading(_, reader) {
-    reader.next_batch(feed, has_feed_ended, edit @unsent)
+    reader.next_batch(feed, phase, edit @unsent)
     if reader.has_ended { @role = :closing }
   }
 }

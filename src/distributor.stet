@@ -4,7 +4,7 @@ import tasks
 import ./client { Client }
 import ./feed { Event, Feed }
 import ./gauge { Gauge }
-import ./source { Source }
+import ./source { Phase, Source }
 import ./status
 
 const read_bytes = 64 << 10
@@ -12,11 +12,14 @@ const read_bytes = 64 << 10
 // How long readers get to catch up when the distributor is told to stop.
 pub const grace = 2s
 
+// How the feed finished.
+pub type Outcome = fresh | stale | cut_off
+
 type Distributor { source: Source, feed: Feed, gauge: Gauge, clients: List<Client> = [] }
 
-// Serves the feed on standard input until it has ended and every reader has been sent all of it.
-// A cancel ends the feed early. Returns whether the list was still good at the end.
-pub fn run(listener: net.Conn, far_bytes: Size) -> Bool {
+// Serves the feed on standard input until it's over and every reader has been sent all of it.
+// A cancel ends the feed early, unless it has been cut off.
+pub fn run(listener: net.Conn, far_bytes: Size) -> Outcome {
   // A write that waited for one reader would hold up all the others.
   claim Net.write never called
 
@@ -28,15 +31,15 @@ pub fn run(listener: net.Conn, far_bytes: Size) -> Bool {
 
   distributor.serve(listener)
   if tasks.is_canceled() {
-    // A line that we stopped reading partway through is no fault of the source's.
-    _ = distributor.source.close()
+    distributor.source.stop()
     tasks.uncanceled(grace, () => {
-      distributor.send_to_all()
+      distributor.send_to_all(distributor.source.phase)
       distributor.serve(listener)
     })
   }
 
-  not distributor.feed.is_stale()
+  if distributor.source.phase is :cut_off { return :cut_off }
+  if distributor.feed.is_stale() { :stale } else { :fresh }
 }
 
 fn Distributor.serve(edit self, listener: net.Conn) {
@@ -44,9 +47,9 @@ fn Distributor.serve(edit self, listener: net.Conn) {
     sockets = @clients.map(client => client.socket.id())
     backed_up =
       @clients.filter_map(client => if client.has_unsent() { client.socket.id() } else { none })
-    has_ended = @source.has_ended
+    phase = @source.phase
     (input, readiness, caller) = tasks.race(
-      () => read_source(has_ended),
+      () => read_source(phase),
       () => Net.wait_for_any(sockets, backed_up),
       () => Net.accept(listener),
     )
@@ -61,18 +64,19 @@ fn Distributor.serve(edit self, listener: net.Conn) {
     // This comes first, so that no reader is blamed for updates that it hasn't been offered yet.
     @answer_status_requests()
     @take_input(input)
-    @send_to_all()
+    @send_to_all(@source.phase)
     @clients.retain(client => not client.is_finished())
   }
 }
 
 // A client that hasn't asked for anything isn't owed anything.
 fn Distributor.is_finished(self) -> Bool {
-  @source.has_ended and @clients.all(client => client.is_finished() or client.role is :asking(_))
+  @source.phase is not :live
+    and @clients.all(client => client.is_finished() or client.role is :asking(_))
 }
 
-fn read_source(has_ended: Bool) -> Stdin.read {
-  if not has_ended { return Stdin.read(read_bytes) }
+fn read_source(phase: Phase) -> Stdin.read {
+  if phase is :live { return Stdin.read(read_bytes) }
   _ = tasks.sleep(forever)
   :canceled
 }
@@ -88,13 +92,19 @@ fn Distributor.take_input(edit self, input: Stdin.read) {
       _ = @source.close()
       @publish(:outage(:unreadable))
     }
-    :timed_out | :canceled => {}
+    :timed_out | :canceled => return
+  }
+
+  // This can't wait for the exit, which a stuck reader can put off for good.
+  if @source.phase is :cut_off {
+    Log.line("cut off after {@feed.state.sequence}: the source stopped without sending end")
   }
 }
 
 fn Distributor.publish(edit self, event: Event) {
-  // A reader that's keeping up gets every update up to a gap or a refresh.
-  if @feed.may_drop_backlog(event) { @send_to_all() }
+  // A reader that's keeping up gets every update up to a gap or a refresh. Even if the source has
+  // just stopped, the feed isn't over for that reader until it has heard of this event.
+  if @feed.may_drop_backlog(event) { @send_to_all(:live) }
 
   was_stale = @feed.is_stale()
   @feed.apply(event)
@@ -109,10 +119,10 @@ fn Distributor.publish(edit self, event: Event) {
 fn Distributor.answer_status_requests(edit self) {
   if not @clients.any(client => client.role is :awaiting_status) { return }
   for edit client in @clients { client.check_progress() }
-  report = status.report(@feed, @source.has_ended, @clients)
+  report = status.report(@feed, @source.phase, @clients)
   for edit client in @clients { client.answer_status(report) }
 }
 
-fn Distributor.send_to_all(edit self) {
-  for edit client in @clients { client.send(@feed, @source.has_ended, edit @gauge) }
+fn Distributor.send_to_all(edit self, phase: Phase) {
+  for edit client in @clients { client.send(@feed, phase, edit @gauge) }
 }

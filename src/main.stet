@@ -30,12 +30,16 @@ Attach is cli.Cli { name as "--name NAME" }
 fn serve(socket: Path, options: Serve) -> u8 {
   _serving = serving.begin()  // Without this, a log that nobody reads would stop the feed.
   listener = net.listen_at(socket)
-  (ended_fresh, received) = sockets.until_signal([:int, :term, :hup], distributor.grace * 2, () => {
+  (outcome, received) = sockets.until_signal([:int, :term, :hup], distributor.grace * 2, () => {
     distributor.run(listener, options.far)
   })
 
   if received is some(signal) { Signals.exit_with_signal(signal) }
-  if ended_fresh { 0 } else { io.report(1, "noon: the feed ended while it was stale") }
+  match outcome {
+    :fresh => 0
+    :stale => io.report(1, "noon: the feed ended while it was stale")
+    :cut_off => io.report(1, "noon: the feed was cut off")
+  }
 }
 
 fn run(command: Noon) -> u8 {

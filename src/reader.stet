@@ -4,6 +4,7 @@ import ./feed { Feed, Version }
 import ./gauge { Charge }
 import ./message { Message }
 import ./progress { Progress }
+import ./source { Phase }
 
 // With its last line, a batch is under 32 KiB, which Linux puts in a Unix socket whole or not at
 // all. So even a distributor that's killed leaves no half message behind. A batch counts as unread
@@ -25,10 +26,13 @@ pub fn Reader.new(feed: Feed) -> Reader {
 }
 
 // Fills `batch` with whole messages, if there are any to send.
-pub fn Reader.next_batch(edit self, feed: Feed, has_feed_ended: Bool, edit batch: List<u8>) {
+pub fn Reader.next_batch(edit self, feed: Feed, phase: Phase, edit batch: List<u8>) {
   // All of the last batch has to have gone. That's why no change of course, to a snapshot or a
   // warning, can cut a message in half.
   proved require batch.is_empty()
+
+  // A feed that's live, or was cut off, never looks as if it had ended.
+  claim before Message.write(written, _) { written is not :end or phase is :ended }
 
   if @has_ended { return }
   while batch.size < batch_bytes and @cursor.next(feed) is some(next) {
@@ -39,8 +43,8 @@ pub fn Reader.next_batch(edit self, feed: Feed, has_feed_ended: Bool, edit batch
     if next is :ready(_) { break }
   }
 
-  if batch.is_empty() and has_feed_ended {
-    Message.end.write(edit batch)
+  if batch.is_empty() and phase is not :live {
+    if phase is :ended { Message.end.write(edit batch) }
     @has_ended = true
   }
 }

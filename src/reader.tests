@@ -1,8 +1,8 @@
 import ./helpers { publish }
 
-fn Reader.batch(edit self, feed: Feed, has_feed_ended: Bool = false) -> List<u8> {
+fn Reader.batch(edit self, feed: Feed, phase: Phase = :live) -> List<u8> {
   var batch = List<u8>()
-  @next_batch(feed, has_feed_ended, edit batch)
+  @next_batch(feed, phase, edit batch)
   @add_write(Charge(batch.size), ends_batch: true)
   batch
 }
@@ -62,10 +62,10 @@ test "a long snapshot comes in batches of whole lines, and the end comes once, a
 
   var reader = Reader.new(feed), sent = List<u8>()
   while not reader.has_ended {
-    batch = reader.batch(feed, has_feed_ended: true)
+    batch = reader.batch(feed, :ended)
     expect batch.size < 32 << 10 and batch.ends_with("\n")
     sent.append(batch)
   }
 
-  expect sent.ends_with("\nready 100\nend\n") and reader.batch(feed, true).is_empty()
+  expect sent.ends_with("\nready 100\nend\n") and reader.batch(feed, :ended).is_empty()
 }

@@ -10,12 +10,19 @@ const max_line_bytes = 4096
 
 data PartialRefresh { state: State, promised_orders: Natural }
 
+// Whether the feed is over, and if so, whether readers may take it for the whole day's.
+pub table Phase | label: Str {
+  live          | "live"
+  ended         | "ended"
+  cut_off       | "cut off"
+}
+
 pub type Source {
   unread: List<u8> = [],
   lines: streams.LineReader,
   is_mid_line: Bool = false,
   refresh: PartialRefresh? = none,
-  pub readonly has_ended: Bool = false,
+  pub readonly phase: Phase = :live,
 }
 
 pub fn Source.new() -> Source { Source { lines: streams.LineReader.new(max_line_bytes) } }
@@ -25,15 +32,22 @@ pub fn Source.receive(edit self, bytes: [u8]) {
   if bytes.last() is some(byte) { @is_mid_line = byte != '\n' }
 }
 
-// Ends the input. An unfinished line is never read, since a quantity of 100 could have become 10.
+// Notes that the input has stopped. An unfinished line is never read, since a quantity of 100 could
+// have become 10.
 pub fn Source.close(edit self) -> Event? {
-  @has_ended = true
+  if @phase is not :live { return none }
+  @phase = :cut_off
   if @is_mid_line { :outage(:malformed) } else { none }
 }
 
-// Returns none when it needs more bytes, or the source has ended.
+// Ends the feed by choice. A line that we stop reading partway through is no fault of the source's.
+pub fn Source.stop(edit self) {
+  if @phase is :live { @phase = :ended }
+}
+
+// Returns none when it needs more bytes, or the feed is over.
 pub fn Source.next(edit self) -> Event? {
-  while not @has_ended {
+  while @phase is :live {
     has_line = @lines.next_from_buffer(edit @unread, ended: false) catch _ { return @reject() }
     if not has_line { break }
     parsed = message.parse(@lines.line()) else return @reject()
@@ -67,7 +81,7 @@ fn Source.interpret(edit self, take parsed: Message) -> Event? {
       :outage(:source)
     }
     :end => {
-      @has_ended = true
+      @phase = :ended
       none
     }
   }

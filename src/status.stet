@@ -2,8 +2,9 @@
 import unicode
 import ./client { Client }
 import ./feed { Feed }
+import ./source { Phase }
 
-pub fn report(feed: Feed, has_feed_ended: Bool, clients: [Client]) -> Text {
+pub fn report(feed: Feed, phase: Phase, clients: [Client]) -> Text {
   var rows: List<List<Text>> = [["PID", "STATE", "SEQUENCE", "LAG", "BACKLOG", "SNAPSHOTS", "NAME"]]
   for client in clients {
     :reading(name, reader) = client.role else continue
@@ -19,17 +20,14 @@ pub fn report(feed: Feed, has_feed_ended: Bool, clients: [Client]) -> Text {
     ])
   }
 
-  summary(feed, has_feed_ended)
-    + unicode.format_table(rows, [:left, :left, :right, :right, :right, :right])
+  summary(feed, phase) + unicode.format_table(rows, [:left, :left, :right, :right, :right, :right])
 }
 
-fn summary(feed: Feed, has_ended: Bool) -> Text {
+fn summary(feed: Feed, phase: Phase) -> Text {
   health: Text = if feed.stale_reason() is some(reason) {
     "stale ({reason.name})"
-  } else if has_ended {
-    "ended"
   } else {
-    "live"
+    phase.label
   }
 
   orders = feed.state.book.order_count.with_noun("order", "orders")
