@@ -1,6 +1,8 @@
 #!/usr/bin/env python3
 """Slow and stuck readers of the built program, on real sockets that really fill up."""
+import fcntl
 import io
+import os
 import signal
 import subprocess
 
@@ -115,6 +117,23 @@ def whichever_stops_the_feed_first_decides_whether_it_has_an_end(first, second):
         assert (b"cut off" in process.stderr.read()) == is_cut_off
 
 
+def a_signal_sends_no_end_if_the_source_died_unnoticed(unread_updates):
+    with Distributor() as distributor:
+        venue, process, reader = Venue(10), distributor.process, distributor.attach("ann")
+        process.send_signal(signal.SIGSTOP)
+        os.waitpid(process.pid, os.WUNTRACED)
+        fcntl.fcntl(process.stdin, fcntl.F_SETPIPE_SZ, 1 << 20)
+        distributor.send(venue.updates(unread_updates))
+        process.stdin.close()
+        process.terminate()
+        process.send_signal(signal.SIGCONT)
+        reader.lines = io.StringIO(reader.lines.read())
+        reader.read_to_end(venue)
+        assert reader.notices == ["snapshot", "ready"], reader.notices
+        assert reader.sequence == venue.sequence
+        assert process.wait(60) == -signal.SIGTERM
+
+
 def a_signal_leaves_a_stuck_reader_whole_messages(number):
     with Distributor() as distributor:
         venue = Venue(50_000)
@@ -155,6 +174,8 @@ the_end_waits_for_a_slow_reader_but_not_for_a_silent_client()
 for first in ("end", "close", "signal"):
     for second in (None, "close", "signal"):
         whichever_stops_the_feed_first_decides_whether_it_has_an_end(first, second)
+for unread_updates in (0, 1, 20_000):
+    a_signal_sends_no_end_if_the_source_died_unnoticed(unread_updates)
 a_signal_leaves_a_stuck_reader_whole_messages(signal.SIGTERM)
 a_signal_leaves_a_stuck_reader_whole_messages(signal.SIGKILL)
 requests_may_come_in_pieces_and_bad_ones_are_dropped()
