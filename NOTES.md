@@ -1,7 +1,10 @@
 # Notes
 
 ## Open questions
-None.
+- Should Ctrl-C on a whole pipeline, `adapter | noon serve`, end the feed properly? It kills the source
+  within milliseconds of signaling `serve`, which can't tell that from a source that died just before
+  the signal. To keep rule 7, both count as cut off. For an `end`, signal `serve` alone, or have the
+  adapter send one as it stops.
 
 ## Rules that must always hold
 1. My snapshot and the updates after it give me exactly the distributor's list at that sequence
@@ -35,6 +38,8 @@ None.
 - When the source ends or is cut off, `serve` goes on until every reader has been sent the rest. After
   SIGINT, SIGTERM or SIGHUP they get two seconds, and then it ends by that signal, even if the feed was
   cut off.
+- At a signal, `serve` first takes in the input that is already waiting, up to 4 MiB, to see whether
+  the source has been cut off.
 - The first line of `status` says `stale` if the feed is, even once it has ended or been cut off.
 - `serve` exits with 1 if the feed was stale at its end, or the socket is in use. `attach` without a
   command exits with 1 if the feed is cut off, and with one that can't be run, 126 or 127.

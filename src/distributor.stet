@@ -9,6 +9,10 @@ import ./status
 
 const read_bytes = 64 << 10
 
+// This is four times the largest pipe that Linux allows by default. A source that has more to read
+// than that is still writing.
+const max_waiting_bytes = 4 << 20
+
 // How long readers get to catch up when the distributor is told to stop.
 pub const grace = 2s
 
@@ -31,8 +35,9 @@ pub fn run(listener: net.Conn, far_bytes: Size) -> Outcome {
 
   distributor.serve(listener)
   if tasks.is_canceled() {
-    distributor.source.stop()
     tasks.uncanceled(grace, () => {
+      distributor.take_waiting_input()
+      distributor.source.stop()
       distributor.send_to_all(distributor.source.phase)
       distributor.serve(listener)
     })
@@ -79,6 +84,17 @@ fn read_source(phase: Phase) -> Stdin.read {
   if phase is :live { return Stdin.read(read_bytes) }
   _ = tasks.sleep(forever)
   :canceled
+}
+
+// The source may be dead already, with the end of its input waiting behind the last of its lines.
+fn Distributor.take_waiting_input(edit self) {
+  for _ in 0..max_waiting_bytes / read_bytes {
+    if @source.phase is not :live { return }
+    input = tasks.limit_waits(1ms, () => Stdin.read(read_bytes))  // With 0s, it wouldn't even try.
+    if input is :timed_out | :canceled { return }
+    @take_input(input)
+    @send_to_all(@source.phase)
+  }
 }
 
 fn Distributor.take_input(edit self, input: Stdin.read) {
