@@ -23,10 +23,13 @@
 - The feed is the lines of text that README.md lists. A venue needs an adapter in front of it.
 - A repeated or earlier sequence number is a gap.
 - The distributor doesn't ask for a refresh. It logs the gap, and waits for the source to send one.
-- A line that can't be understood counts as a gap. That includes a blank one, one over 4,096 bytes and
+- A line from the source ends in LF or CR LF, and has at most 4,096 bytes, counting that ending.
+  Readers always get LF.
+- A line that can't be understood counts as a gap. That includes a blank one, one that's too long and
   a last one with no ending. So does adding an open order, or changing or removing an unknown one.
-- SEQ, ID and COUNT are whole numbers below 2^63, and a symbol is printable ASCII. Prices and
-  quantities are decimals, passed on as they were spelled. Only a price can be negative.
+- SEQ, ID and COUNT are whole numbers below 2^63, passed on without leading zeros. A symbol is
+  printable ASCII. Prices and quantities are decimals, passed on as they were spelled. Only a price
+  can be negative.
 - A refresh counts only if it's whole: COUNT different orders, with no other line among them. It may
   have any sequence number. One that isn't at the list's own makes readers stale until it's ready, and
   one that only confirms the list isn't passed on.

@@ -31,6 +31,15 @@ test "each reader gets a snapshot from when it joined, and what follows" with sc
   })
 }
 
+test "readers get no CR, and no zeros in front of a sequence number or an id" with scenarios {
+  with_distributor(server => {
+    reader = started("attach feed.sock")
+    publish(server, "add 01 007 A buy 01 010\r\nend\r\n")
+    expect server.wait_for_exit(1m) == 0
+    expect reader.stdout() == "snapshot 0 0\nready 0\nadd 1 7 A buy 01 010\nend\n"
+  })
+}
+
 test "a gap marks every reader stale until a refresh" with scenarios {
   with_distributor(server => {
     early = started("attach feed.sock")

@@ -49,7 +49,13 @@ test "a last line with no ending isn't trusted" {
 }
 
 test "a line over the limit is damage, and reading goes on after it" {
-  longest = "add 1 7 A buy 1 ".pad_end(max_line_bytes - 1, '9')
-  expect events_in("{longest}\n{longest}9\nremove 2 7\n", each(100, 10_000))
+  ending = each("\n", "\r\n")
+  longest = "add 1 7 A buy 1 ".pad_end(4096 - ending.size, '9')
+  expect events_in("{longest}{ending}{longest}9{ending}remove 2 7\n", each(100, 10_000))
     == "update 1, malformed, update 2"
+}
+
+test "a CR is only accepted as part of CR LF" {
+  input = each("remove 1 7\r", "remove 1 7\r\r\n", "remove 1 7\rremove 2 8\n", "\r\n")
+  expect events_in(input) == "malformed"
 }
