@@ -70,6 +70,20 @@ test "a source that's cut off in a line leaves its readers stale" with scenarios
   })
 }
 
+test "a line makes readers stale once it's too long, even if it never ends" with scenarios {
+  with_distributor(server => {
+    reader = started("attach feed.sock")
+    publish(server, "add 1 7 A buy 1 ".pad_end(4095, '9'))
+    expect reader.stdout() == "snapshot 0 0\nready 0\n"
+    publish(server, "9")
+    expect reader.stdout() == "snapshot 0 0\nready 0\nstale malformed\n"
+
+    // This `end` is only the tail of that line.
+    publish(server, "end\nsnapshot 1 0\nready 1\n")
+    expect reader.stdout() == "snapshot 0 0\nready 0\nstale malformed\nsnapshot 1 0\nready 1\n"
+  })
+}
+
 test "serve fails unless its input has an end" with scenarios {
   update = "add 1 1 ACME buy 10.25 100\n"
   (input, exit_code) = each(

@@ -20,7 +20,10 @@ pub table Phase | label: Str {
 pub type Source {
   unread: List<u8> = [],
   lines: streams.LineReader,
-  is_mid_line: Bool = false,
+  // How much has come since the last line ending.
+  unfinished_bytes: Size = 0,
+  // That is too much for a line, and `next` has yet to say so.
+  has_overrun: Bool = false,
   refresh: PartialRefresh? = none,
   pub readonly phase: Phase = :live,
 }
@@ -29,7 +32,8 @@ pub fn Source.new() -> Source { Source { lines: streams.LineReader.new(max_line_
 
 pub fn Source.receive(edit self, bytes: [u8]) {
   @unread.extend(bytes)
-  if bytes.last() is some(byte) { @is_mid_line = byte != '\n' }
+  @unfinished_bytes = bytes.cut_last('\n').1?.size else (@unfinished_bytes + bytes.size)
+  @has_overrun = @unfinished_bytes >= max_line_bytes
 }
 
 // Notes that the input has stopped. An unfinished line is never read, since a quantity of 100 could
@@ -37,7 +41,7 @@ pub fn Source.receive(edit self, bytes: [u8]) {
 pub fn Source.close(edit self) -> Event? {
   if @phase is not :live { return none }
   @phase = :cut_off
-  if @is_mid_line { :outage(:malformed) } else { none }
+  if @unfinished_bytes > 0 { :outage(:malformed) } else { none }
 }
 
 // Ends the feed by choice. A line that we stop reading partway through is no fault of the source's.
@@ -49,7 +53,11 @@ pub fn Source.stop(edit self) {
 pub fn Source.next(edit self) -> Event? {
   while @phase is :live {
     has_line = @lines.next_from_buffer(edit @unread, ended: false) catch _ { return @reject() }
-    if not has_line { break }
+    if not has_line {
+      // A LineReader only reports a long line at its ending, which may never come.
+      return if replace(edit @has_overrun, false) { @reject() } else { none }
+    }
+
     parsed = message.parse(@lines.line()) else return @reject()
     if take @interpret(parsed) is some(event) { return event }
   }
