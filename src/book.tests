@@ -1,4 +1,4 @@
-fn terms_of(quantity: Int) -> Terms { Frozen.of("ACME buy 10 {quantity}") }
+import ./helpers { terms_of }
 
 fn orders_in(take listing: Listing) -> Map<OrderId, Terms> {
   var orders = Map<OrderId, Terms>()
@@ -16,7 +16,7 @@ test "a book agrees with a plain map" (steps: List<(u8, u16?)>) {
 
   expect orders_in(book.listing()) == model
   expect book.order_count == model.size
-  expect book.byte_size == model.map((id, terms) => "order {id} {terms.value}\n".size).sum()
+  expect book.byte_size == model.map((id, terms) => "order {id} {terms.text.value}\n".size).sum()
 }
 
 test "a listing isn't disturbed by later changes" {

@@ -1,16 +1,16 @@
-fn terms() -> Terms { Frozen.of("ACME buy 10 1") }
+import ./helpers { terms_of }
 
 fn add(sequence: Sequence, id: OrderId) -> Event {
-  :update(Update { sequence, id, action: :add(terms()) })
+  :update(Update { sequence, id, action: :add(terms_of(1)) })
 }
 
 fn change(sequence: Sequence, id: OrderId) -> Event {
-  :update(Update { sequence, id, action: :change(terms()) })
+  :update(Update { sequence, id, action: :change(terms_of(1)) })
 }
 
 fn refresh(sequence: Sequence, ids: [OrderId]) -> Event {
   var book = Book.new()
-  for id in ids { book.set_order(id, terms()) }
+  for id in ids { book.set_order(id, terms_of(1)) }
   :refresh(State { sequence, book })
 }
 

@@ -1,13 +1,17 @@
 // The feed's messages, each of which is one line of text. The source and the readers share this
 // format, so one distributor can feed another.
 
+// This counts the line's ending, and is far longer than any real message.
+pub const max_line_bytes = 4096
+
 pub type Natural = Int where 0 <= it
 pub type Sequence = Natural
 pub type OrderId = Natural
 
 // An order's "SYMBOL SIDE PRICE QUANTITY". It's kept as the source spelled it, so that no price is
 // ever rounded, and is shared by the list, the backlog and the snapshots.
-pub type Terms = Frozen<Text>
+pub type Terms { pub readonly text: Frozen<Text> }
+  claim @text.value.size <= max_line_bytes and not @text.value.has('\n')
 
 pub data Order { id: OrderId, terms: Terms }
 pub type Action = add(Terms) | change(Terms) | remove
@@ -67,7 +71,8 @@ fn cut_number(fields: [u8]) -> (Natural, [u8])? {
   (try digits.parse_digits(10), try rest)
 }
 
-fn parse_terms(fields: [u8]) -> Terms? {
+pub fn parse_terms(fields: [u8]) -> Terms? {
+  if fields.size > max_line_bytes { return none }
   (symbol, some(after_symbol)) = fields.cut(' ') else return none
   (side, some(after_side)) = after_symbol.cut(' ') else return none
   (price, some(quantity)) = after_side.cut(' ') else return none
@@ -75,25 +80,59 @@ fn parse_terms(fields: [u8]) -> Terms? {
   if side != "buy" and side != "sell" { return none }
   if not is_decimal(price.strip_prefix("-") else price) or not is_decimal(quantity) { return none }
 
+  prove not price.has('\n')
+  prove not after_side.has('\n')
+  prove not after_symbol.has('\n')
+  prove not fields.has('\n')
   text: Text = try fields.utf8()
-  Frozen.of(text)
+  Terms { text: Frozen.of(text) }
 }
 
 fn is_decimal(field: [u8]) -> Bool {
+  claim if result { not field.has('\n') }
+
   (whole, fraction) = field.cut('.')
   is_digits(whole) and is_digits(fraction else "0")
 }
 
 fn is_digits(field: [u8]) -> Bool { not field.is_empty() and field.all(byte => byte.is_digit()) }
 
+// The table of lines in README.md.
+spec fn Message.spelling(self) -> [u8] {
+  match self {
+    :update(Update { sequence, id, action }) => match action {
+      :add(terms) => "add {sequence} {id} {terms.text.value}"
+      :change(terms) => "change {sequence} {id} {terms.text.value}"
+      :remove => "remove {sequence} {id}"
+    }
+    :snapshot(sequence, orders) => "snapshot {sequence} {orders}"
+    :order(order) => "order {order.id} {order.terms.text.value}"
+    :ready(sequence) => "ready {sequence}"
+    :stale(reason) => "stale {reason.name}"
+    :end => "end"
+  }
+}
+
+pub spec fn Message.line(self) -> [u8] {
+  opaque
+
+  // Nothing that the source sends can make one message look like two.
+  claim result.find('\n') == result.size - 1
+  claim 0 < result.size < 2 * max_line_bytes
+
+  @spelling() + "\n"
+}
+
 // Appends the message's line, with its ending.
 pub fn Message.write(self, edit out: List<u8>) {
+  claim out == old out + @line()
+
   match self {
     :update(update) => {
       out.extend(update.action.word())
       write_number(edit out, update.sequence)
       write_number(edit out, update.id)
-      if update.terms() is some(terms) { write_text(edit out, terms.value) }
+      if update.terms() is some(terms) { write_text(edit out, terms.text.value) }
     }
     :snapshot(sequence, orders) => {
       out.extend("snapshot")
@@ -103,7 +142,7 @@ pub fn Message.write(self, edit out: List<u8>) {
     :order(order) => {
       out.extend("order")
       write_number(edit out, order.id)
-      write_text(edit out, order.terms.value)
+      write_text(edit out, order.terms.text.value)
     }
     :ready(sequence) => {
       out.extend("ready")
@@ -138,18 +177,44 @@ fn write_text(edit out: List<u8>, text: Str) {
 // without writing either.
 
 pub fn Update.byte_size(self) -> Size {
-  terms_size = if @terms() is some(terms) { 1 + terms.value.size } else { 0 }
+  claim result == Message.update(self).line().size
+
+  terms_size = if @terms() is some(terms) { 1 + terms.text.value.size } else { 0 }
   @action.word().size + number_size(@sequence) + number_size(@id) + terms_size + "\n".size
 }
 
 pub fn order_byte_size(id: OrderId, terms: Terms) -> Size {
-  "order \n".size + number_size(id) + terms.value.size
+  claim result == Message.order(Order { id, terms }).line().size
+
+  "order \n".size + number_size(id) + terms.text.value.size
 }
 
 // The size of the two lines that begin and end a snapshot.
 pub fn frame_byte_size(sequence: Sequence, orders: Natural) -> Size {
+  claim result
+    == Message.snapshot(sequence, orders).line().size + Message.ready(sequence).line().size
+
   "snapshot\nready\n".size + 2 * number_size(sequence) + number_size(orders)
 }
 
 // This counts the space before the number too.
-fn number_size(number: Natural) -> Size { max(number, 1).ilog10() + 2 }
+fn number_size(number: Natural) -> Size {
+  claim result == " {number}".size
+
+  exponent = max(number, 1).ilog10()
+  prove number < pow10(exponent + 1) and (exponent == 0 or pow10(exponent) <= number) by {
+    cases exponent
+  }
+
+  proof digit_count(number, exponent)
+  exponent + 2
+}
+
+proof fn digit_count(number: Int, exponent: Int) {
+  require 0 <= exponent,
+    0 <= number < pow10(exponent + 1),
+    exponent == 0 or pow10(exponent) <= number
+  claim decimal(number).size == exponent + 1
+
+  if exponent > 0 { digit_count(number / 10, exponent - 1) }
+}

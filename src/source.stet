@@ -3,10 +3,7 @@
 import streams
 import ./book { Book }
 import ./feed { Event, State }
-import ./message { Message, Natural }
-
-// Far longer than any real message. It keeps a source with no line endings from using up memory.
-const max_line_bytes = 4096
+import ./message { Message, Natural, max_line_bytes }
 
 data PartialRefresh { state: State, promised_orders: Natural }
 
