@@ -1,5 +1,6 @@
 // The feed's messages, each of which is one line of text. The source and the readers share this
 // format, so one distributor can feed another.
+part message_lemmas
 
 // This counts the line's ending, and is far longer than any real message.
 pub const max_line_bytes = 4096
@@ -40,6 +41,8 @@ pub type Message =
 
 // Reads a line without its ending, and returns none if it isn't a message.
 pub fn parse(line: [u8]) -> Message? {
+  claim (result is some(:end)) == (line == "end")
+
   if line == "end" { return :end }
   (kind, some(fields)) = line.cut(' ') else return none
   if kind == "stale" { return :stale(try StaleReason.from_name(try fields.utf8())) }
@@ -72,6 +75,8 @@ fn cut_number(fields: [u8]) -> (Natural, [u8])? {
 }
 
 pub fn parse_terms(fields: [u8]) -> Terms? {
+  claim if result is some(terms) { terms.text.value == fields }
+
   if fields.size > max_line_bytes { return none }
   (symbol, some(after_symbol)) = fields.cut(' ') else return none
   (side, some(after_side)) = after_symbol.cut(' ') else return none
@@ -121,6 +126,27 @@ pub spec fn Message.line(self) -> [u8] {
   claim 0 < result.size < 2 * max_line_bytes
 
   @spelling() + "\n"
+}
+
+spec fn Message.terms(self) -> Terms? {
+  match self {
+    :update(update) => update.terms()
+    :order(order) => order.terms
+    else => none
+  }
+}
+
+// A line is read as the message that it spells, unless the order's terms are refused.
+pub proof fn reads_back(sent: Message, line: [u8]) {
+  require line == sent.spelling()
+  require if sent.terms() is some(terms) { parse_terms(terms.text.value) is not none }
+  claim parse(line) == sent
+
+  if sent is :update(update) { update_reads_back(update, line) }
+  if sent is :snapshot(sequence, orders) { snapshot_reads_back(sequence, orders, line) }
+  if sent is :order(order) { order_reads_back(order, line) }
+  if sent is :ready(sequence) { ready_reads_back(sequence, line) }
+  if sent is :stale(reason) { stale_reads_back(reason, line) }
 }
 
 // Appends the message's line, with its ending.
@@ -208,13 +234,4 @@ fn number_size(number: Natural) -> Size {
 
   proof digit_count(number, exponent)
   exponent + 2
-}
-
-proof fn digit_count(number: Int, exponent: Int) {
-  require 0 <= exponent,
-    0 <= number < pow10(exponent + 1),
-    exponent == 0 or pow10(exponent) <= number
-  claim decimal(number).size == exponent + 1
-
-  if exponent > 0 { digit_count(number / 10, exponent - 1) }
 }
