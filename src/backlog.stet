@@ -1,16 +1,24 @@
 // The latest updates, kept once for all readers. A reader's place in them is how many it's behind.
-import ./message { Update }
+import ./message { Message, Update }
 
 // `offset` is the size of all the updates that were pushed before this one.
 data Entry { update: Update, offset: Size }
 
 pub type Backlog { entries: Deque<Entry> = Deque(), end_offset: Size = 0 }
   claim offsets_rise(@entries, @end_offset)
+  claim offsets_count_lines(@entries, @end_offset)
 
 spec fn offsets_rise(entries: Deque<Entry>, end_offset: Int) -> Bool {
   every later in 0..entries.size {
     entries[later].offset <= end_offset
       and every earlier in 0..later { entries[earlier].offset <= entries[later].offset }
+  }
+}
+
+spec fn offsets_count_lines(entries: Deque<Entry>, end_offset: Int) -> Bool {
+  every at in 0..entries.size {
+    entries[at].offset + Message.update(entries[at].update).line().size
+      == if at + 1 < entries.size { entries[at + 1].offset } else { end_offset }
   }
 }
 
@@ -27,6 +35,16 @@ pub fn Backlog.next_update(self, behind: Int) -> read Update? {
 pub fn Backlog.byte_size(self, behind: Int) -> Int? {
   if behind == 0 { return 0 }
   @end_offset - (try @entries.get(@entries.size - behind)).offset
+}
+
+// So a backlog's size is that of all the lines that it would take to catch up.
+pub proof fn size_counts_lines(backlog: Backlog, behind: Size) {
+  claim backlog.byte_size(0) == 0
+  claim if backlog.next_update(behind) is some(update) {
+    backlog.byte_size(behind - 1) is some(later)
+      and backlog.byte_size(behind) is some(all)
+      and all == Message.update(update).line().size + later
+  }
 }
 
 // Adds an update, and then drops the oldest ones until the rest fit in `max_bytes`.
@@ -49,8 +67,10 @@ pub fn Backlog.push(edit self, update: Update, max_bytes: Size) {
 
   spec all = @entries
   prove offsets_rise(all, @end_offset)
+  prove offsets_count_lines(all, @end_offset)
   while @entries.first() is some(oldest) and @end_offset - oldest.offset > max_bytes {
     invariant @entries.size <= all.size and offsets_rise(@entries, @end_offset)
+    invariant offsets_count_lines(@entries, @end_offset)
     invariant every at in 0..@entries.size { @entries[at] == all[all.size - @entries.size + at] }
 
     @entries.pop_front()

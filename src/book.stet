@@ -3,7 +3,7 @@
 // The orders are spread over many shards, which copies of a Book share until one of them changes.
 // So a snapshot of a million orders costs one pointer for each shard, and the feed doesn't stop for
 // it.
-import ./message { Order, OrderId, Terms, Update }
+import ./message { Message, Order, OrderId, Terms, Update }
 
 const shard_bits = 10
 const shard_count = 1 << shard_bits
@@ -17,6 +17,8 @@ pub type Book {
   pub readonly byte_size: Size = 0,
 } where shards.size == shard_count
   claim are_in_their_shards(@shards)
+  claim @order_count == total_count(@shards)
+  claim @byte_size == total_bytes(@shards)
 
 // Fibonacci hashing, since a venue's ids often have their low bits in common.
 fn shard_of(id: OrderId) -> Size {
@@ -31,7 +33,18 @@ spec fn are_in_their_shards(shards: [Shard]) -> Bool {
   }
 }
 
+spec fn total_count(shards: [Shard]) -> Int { shards.sum(shard => shard.value.size) }
+
+spec fn total_bytes(shards: [Shard]) -> Int {
+  shards.sum(shard => line_bytes(shard.value.entry_list()))
+}
+
+spec fn line_bytes(orders: [MapEntry<OrderId, Terms>]) -> Int {
+  orders.sum(order => Message.order(Order { id: order.key, terms: order.value }).line().size)
+}
+
 pub fn Book.new() -> Book {
+  claim result.order_count == 0
   claim every id: OrderId { result.get(id) is none }
 
   Book { shards: List.filled(shard_count, Frozen.of(Map<OrderId, Terms>())) }
@@ -49,6 +62,9 @@ pub fn Book.set_order(edit self, id: OrderId, take terms: Terms?) {
   claim every other: OrderId {
     @get(other) == if other == id { old terms } else { (old self).get(other) }
   }
+
+  claim @order_count
+    == old @order_count + Int(old terms is not none) - Int((old self).get(id) is not none)
 
   edit shard = @shards[shard_of(id)]
   replaced = if terms is some(added) {
@@ -77,9 +93,11 @@ pub fn Book.has_same_orders(self, other: Book) -> Bool {
 // go of each shard as it finishes it, starting from the last.
 pub type Listing { shards: List<Shard>, listed_in_last: Size = 0 }
   claim are_in_their_shards(@shards)
+  claim @listed_in_last <= (@shards.last()?.value.size else 0)
 
 pub fn Book.listing(self) -> Listing {
   claim every id: OrderId { result.unlisted(id) == @get(id) }
+  claim result.unlisted_count() == @order_count and result.unlisted_bytes() == @byte_size
 
   Listing { shards: @shards }
 }
@@ -92,7 +110,19 @@ pub spec fn Listing.unlisted(self, id: OrderId) -> Terms? {
   shard.value.get(id)
 }
 
+pub spec fn Listing.unlisted_count(self) -> Int { total_count(@shards) - @listed_in_last }
+
+pub spec fn Listing.unlisted_bytes(self) -> Int {
+  last = @shards.last() else return 0
+  total_bytes(@shards) - line_bytes(last.value.entry_list()[..@listed_in_last])
+}
+
 pub fn Listing.next(edit self) -> Order? {
+  // So the orders that it gives before it runs out add up to the Book's count and size.
+  claim (old self).unlisted_count() == if result is none { 0 } else { 1 + @unlisted_count() }
+  claim (old self).unlisted_bytes()
+    == if result is some(order) { Message.order(order).line().size + @unlisted_bytes() } else { 0 }
+
   claim if result is some(order) { (old self).unlisted(order.id) == order.terms }
   claim if result is none {
     every id: OrderId { (old self).unlisted(id) is none }
@@ -104,6 +134,8 @@ pub fn Listing.next(edit self) -> Order? {
 
   while @shards.last() is some(shard) {
     invariant every id: OrderId { @unlisted(id) == (old self).unlisted(id) }
+    invariant @unlisted_count() == (old self).unlisted_count()
+    invariant @unlisted_bytes() == (old self).unlisted_bytes()
 
     position = @listed_in_last
     if position < shard.value.size {

@@ -2,7 +2,7 @@
 // The feed knows nothing of its readers, so none of them can hold it up.
 import ./backlog { Backlog }
 import ./book { Book }
-import ./message { OrderId, Sequence, StaleReason, Terms, Update }
+import ./message { Message, OrderId, Sequence, StaleReason, Terms, Update }
 
 // The list at one sequence number.
 pub data State { sequence: Sequence, book: Book }
@@ -62,6 +62,11 @@ pub fn Feed.stale_reason(self) -> StaleReason? {
 pub fn Feed.is_stale(self) -> Bool { @stale_reason() is not none }
 
 pub fn State.snapshot_byte_size(self) -> Size {
+  claim result
+    == Message.snapshot(@sequence, @book.order_count).line().size
+      + @book.listing().unlisted_bytes()
+      + Message.ready(@sequence).line().size
+
   @book.byte_size + message.frame_byte_size(@sequence, @book.order_count)
 }
 
