@@ -39,10 +39,7 @@ pub fn Cursor.next(edit self, feed: Feed) -> Message? {
 
   // It only falls silent when the reader is current, or knows that it's stale.
   claim every seen: View {
-    if (old self).describes(seen, feed) and result is none {
-      seen.is_stale == feed.is_stale()
-        and (seen.is_stale or (seen.list is some(list) and list.reproduces(feed.state)))
-    }
+    if (old self).describes(seen, feed) and result is none { seen.is_up_to_date(feed) }
   }
 
   claim if feed.is_stale() { result is none or result is some(:stale(_)) }
@@ -87,6 +84,7 @@ pub fn Cursor.next(edit self, feed: Feed) -> Message? {
 // Whether this cursor is right about what its reader has seen.
 pub spec fn Cursor.describes(self, seen: View, feed: Feed) -> Bool {
   not seen.is_confused
+    and not seen.has_ended
     and @describes_list(seen, feed)
     and @describes_loading(seen, feed)
     and @describes_staleness(seen, feed)
@@ -96,6 +94,7 @@ spec fn Cursor.describes_list(self, seen: View, feed: Feed) -> Bool {
   point = @point else return seen.list is none
   point.version <= feed.version
     and seen.list is some(list)
+    and list.sequence == point.sequence
     and list.reproduces(feed.history[point.version])
 }
 
@@ -106,6 +105,7 @@ spec fn Cursor.describes_loading(self, seen: View, feed: Feed) -> Bool {
   state = feed.history.get(snapshot.point.version) else return false
   loading.sequence == state.sequence
     and snapshot.point.sequence == state.sequence
+    and loading.orders.size() + snapshot.listing.unlisted_count() == seen.promised_orders
     and every id: OrderId {
       if snapshot.listing.unlisted(id) is some(terms) {
         state.book.get(id) == terms and not loading.orders.has(id)
@@ -119,6 +119,7 @@ spec fn Cursor.describes_staleness(self, seen: View, feed: Feed) -> Bool {
   if @untold_from > feed.version + 1 { return false }
   outage = feed.last_outage else return not seen.is_stale
   is_untold = outage.version >= @untold_from
+  if feed.is_stale() and not is_untold and @snapshot is not none { return false }
   if seen.is_stale or is_untold {
     not (@point is some(point) and point.version >= outage.version)
   } else {

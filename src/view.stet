@@ -1,6 +1,6 @@
 // What a reader makes of the messages that it gets. This is the standard that the cursor's claims
 // are judged by, and none of it runs.
-import ./feed { State }
+import ./feed { Feed, State }
 import ./message { Message, OrderId, Terms, Update }
 
 pub spec data Replica { sequence: Int, orders: SpecMap<OrderId, Terms> }
@@ -9,13 +9,23 @@ pub spec data View {
   list: Replica? = none,
   // A snapshot that isn't ready yet.
   loading: Replica? = none,
+  // That snapshot's COUNT.
+  promised_orders: Int = 0,
   is_stale: Bool = false,
+  has_ended: Bool = false,
   // Some message made no sense where it came.
   is_confused: Bool = false,
 }
 
 pub spec fn Replica.reproduces(self, state: State) -> Bool {
   @sequence == state.sequence and every id: OrderId { @orders.get(id) == state.book.get(id) }
+}
+
+// The reader has the feed's latest list, or else knows that the feed is stale.
+pub spec fn View.is_up_to_date(self, feed: Feed) -> Bool {
+  @loading is none
+    and @is_stale == feed.is_stale()
+    and (@is_stale or (@list is some(list) and list.reproduces(feed.state)))
 }
 
 pub spec fn Replica.after(self, update: Update) -> Replica? {
@@ -31,6 +41,7 @@ pub spec fn Replica.after(self, update: Update) -> Replica? {
 
 pub spec fn View.after(self, received: Message) -> View {
   confused = View { ..self, is_confused: true }
+  if @has_ended { return confused }
   match received {
     :update(update) => {
       if @is_stale or @loading is not none { return confused }
@@ -38,9 +49,10 @@ pub spec fn View.after(self, received: Message) -> View {
       updated = list.after(update) else return confused
       View { ..self, list: updated }
     }
-    :snapshot(sequence, _) => {
+    :snapshot(sequence, promised_orders) => {
       if @loading is not none { return confused }
-      View { ..self, loading: Replica { sequence, orders: SpecMap<OrderId, Terms>() } }
+      loading = Replica { sequence, orders: SpecMap<OrderId, Terms>() }
+      View { ..self, loading, promised_orders }
     }
     :order(order) => {
       loading = @loading else return confused
@@ -50,10 +62,13 @@ pub spec fn View.after(self, received: Message) -> View {
     }
     :ready(sequence) => {
       loading = @loading else return confused
-      if loading.sequence != sequence { return confused }
+      if loading.sequence != sequence or loading.orders.size() != @promised_orders {
+        return confused
+      }
+
       View { ..self, list: loading, loading: none, is_stale: false }
     }
     :stale(_) => View { ..self, loading: none, is_stale: true }
-    :end => self
+    :end => if @loading is none { View { ..self, has_ended: true } } else { confused }
   }
 }
