@@ -128,6 +128,8 @@ pub spec fn Message.line(self) -> [u8] {
   @spelling() + "\n"
 }
 
+pub spec fn lines_of(messages: [Message]) -> [u8] { messages.flat_map(sent => sent.line()) }
+
 spec fn Message.terms(self) -> Terms? {
   match self {
     :update(update) => update.terms()

@@ -2,9 +2,10 @@
 import ./cursor { Cursor }
 import ./feed { Feed, Version }
 import ./gauge { Charge }
-import ./message { Message }
+import ./message { Message, lines_of }
 import ./progress { Progress }
 import ./source { Phase }
+import ./view { View }
 
 // With its last line, a batch is under 32 KiB, which Linux puts in a Unix socket whole or not at
 // all. So even a distributor that's killed leaves no half message behind. A batch counts as unread
@@ -19,9 +20,21 @@ pub type Reader {
   pub readonly progress: Progress,
   pub readonly snapshot_count: Size = 0,
   pub readonly has_ended: Bool = false,
+  // All the messages in its batches so far.
+  pub readonly messages: ProofOnly<List<Message>> = proof_only([]),
+}
+
+pub spec fn Reader.seen(self) -> View { View.of(@messages) }
+
+// Whether its messages all made sense, and add up to the feed's list at the cursor's point.
+pub spec fn Reader.follows(self, feed: Feed) -> Bool {
+  @cursor.describes(View { ..@seen(), has_ended: false }, feed)
+    and (@has_ended or not @seen().has_ended)
 }
 
 pub fn Reader.new(feed: Feed) -> Reader {
+  claim result.follows(feed) and result.messages.is_empty() and not result.has_ended
+
   Reader { cursor: Cursor.new(feed), joined_at: feed.version, progress: Progress.new() }
 }
 
@@ -31,22 +44,54 @@ pub fn Reader.next_batch(edit self, feed: Feed, phase: Phase, edit batch: List<u
   // warning, can cut a message in half.
   proved require batch.is_empty()
 
+  // The batch is the lines of the next messages, and nothing else.
+  claim (old @messages).is_prefix_of(@messages)
+  claim lines_of(@messages) == lines_of(old @messages) + batch
+  claim batch.is_empty() or batch.ends_with("\n")
+  claim batch.size < 32 << 10
+  claim if (old self).follows(feed) { @follows(feed) }
+
+  // It only runs dry, or ends, once the reader has been given all that the feed has.
+  claim if (old self).follows(feed) and not old @has_ended {
+    (if batch.is_empty() or @has_ended { @seen().is_up_to_date(feed) })
+      and @seen().has_ended == (@has_ended and phase is :ended)
+  }
+
+  claim if phase is :live {
+    @has_ended == old @has_ended
+  } else {
+    @has_ended or not batch.is_empty()
+  }
+
+  claim if old @has_ended { @has_ended and @messages == old @messages }
+
   // A feed that's live, or was cut off, never looks as if it had ended.
   claim before Message.write(written, _) { written is not :end or phase is :ended }
 
   if @has_ended { return }
   while batch.size < batch_bytes and @cursor.next(feed) is some(next) {
+    invariant (old @messages).is_prefix_of(@messages)
+    invariant lines_of(@messages) == lines_of(old @messages) + batch
+    invariant batch.is_empty() or batch.ends_with("\n")
+    invariant batch.size < 32 << 10
+    invariant if (old self).follows(feed) { @follows(feed) }
+
     if next is :snapshot(_, _) { @snapshot_count += 1 }
-    next.write(edit batch)
+    @add_message(next, edit batch)
 
     // If updates shared this batch, the whole snapshot would count as unread until they were read.
     if next is :ready(_) { break }
   }
 
   if batch.is_empty() and phase is not :live {
-    if phase is :ended { Message.end.write(edit batch) }
+    if phase is :ended { @add_message(:end, edit batch) }
     @has_ended = true
   }
+}
+
+fn Reader.add_message(edit self, next: Message, edit batch: List<u8>) {
+  next.write(edit batch)
+  @messages = proof_only(@messages + [next])
 }
 
 // Notes that some or all of the latest batch has gone into the socket.

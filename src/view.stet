@@ -72,3 +72,9 @@ pub spec fn View.after(self, received: Message) -> View {
     :end => if @loading is none { View { ..self, has_ended: true } } else { confused }
   }
 }
+
+// A reader that has had these messages, and no others.
+pub spec fn View.of(messages: [Message]) -> View {
+  last = messages.last() else return View {}
+  View.of(messages[..messages.size - 1]).after(last)
+}
