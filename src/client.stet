@@ -3,6 +3,7 @@ import net
 import sockets
 import ./feed { Feed }
 import ./gauge { Gauge, unread_charge }
+import ./message { lines_of }
 import ./reader { Reader }
 import ./request
 import ./source { Phase }
@@ -15,19 +16,39 @@ pub type Role =
   | asking(received: List<u8>)
   | reading(name: Text, reader: Reader)
   | awaiting_status
-  | closing  // Nothing will follow what's unsent.
+  | closing  // It's not a reader, or has gone. Nothing will follow what's unsent.
 
 pub type Client {
   pub readonly socket: net.Conn,
   pub readonly role: Role = :asking([]),
   unsent: List<u8> = [],
+  // All that the socket has accepted.
+  pub readonly sent: ProofOnly<List<u8>> = proof_only([]),
 }
+  // However the socket divides the writes, a reader gets the lines of its messages and nothing
+  // else.
+  claim match @role {
+    :asking(_) | :awaiting_status => @sent.is_empty() and @unsent.is_empty()
+    :reading(_, reader) => @sent + @unsent == lines_of(reader.messages) and @unsent.size < 32 << 10
+    :closing => true
+  }
+  claim every method except [write_unsent, send] { @sent == old @sent }
 
-pub fn Client.new(take socket: net.Conn) -> Client { Client { socket } }
+pub fn Client.new(take socket: net.Conn) -> Client {
+  claim result.role is :asking(_)
+
+  Client { socket }
+}
 
 pub fn Client.has_unsent(self) -> Bool { not @unsent.is_empty() }
 
-pub fn Client.is_finished(self) -> Bool { @role is :closing and @unsent.is_empty() }
+pub fn Client.is_finished(self) -> Bool {
+  claim if result and @role is :reading(_, reader) {
+    reader.has_ended and @sent == lines_of(reader.messages)
+  }
+
+  @unsent.is_empty() and (@role is :closing or (@role is :reading(_, reader) and reader.has_ended))
+}
 
 pub fn Client.process_id(self) -> Int? {
   if Sockets.peer_credentials(@socket) is :known(peer) { peer.process } else { none }
@@ -61,29 +82,49 @@ pub fn Client.answer_status(edit self, report: Str) {
 
 // Sends what the socket has room for, up to one turn's worth.
 pub fn Client.send(edit self, feed: Feed, phase: Phase, edit gauge: Gauge) {
+  // No reader is dropped for being slow.
+  claim before Client.disconnect(_) { last Client.write_unsent returned none }
+
   @check_progress()
   @refill(feed, phase)
   for _ in 0..batches_per_turn {
     if @unsent.is_empty() { return }
-    :sent(count) = Net.write_some(@socket, @unsent) else return @disconnect()
+    count = @write_unsent() else return @disconnect()
     if edit @role is :reading(_, reader) and count > 0 {
-      reader.add_write(gauge.charge_for(@unsent[..count]), ends_batch: count == @unsent.size)
+      reader.add_write(gauge.charge_for(count), ends_batch: @unsent.is_empty())
     }
 
-    @unsent.remove_range(0, count)
     if @has_unsent() { return }
     @refill(feed, phase)
   }
+}
+
+// Returns how many bytes the socket took, or none if the client has gone.
+fn Client.write_unsent(edit self) -> Size? {
+  claim Net.write_some.calls.size == 1
+  claim before Net.write_some(socket, bytes) {
+    socket.id() == old @socket.id() and bytes == old @unsent
+  }
+
+  claim every Net.write_some returned answer {
+    if answer is :sent(count) {
+      result == count and @sent == old @sent + (old @unsent)[..count]
+    } else {
+      result is none and @sent == old @sent
+    }
+  }
+
+  :sent(count) = Net.write_some(@socket, @unsent) else return none
+  @sent = proof_only(@sent + @unsent[..count])
+  @unsent.remove_range(0, count)
+  count
 }
 
 fn Client.refill(edit self, feed: Feed, phase: Phase) {
   claim if (old self).has_unsent() { @unsent == old @unsent }
 
   if @has_unsent() { return }
-  if edit @role is :reading(_, reader) {
-    reader.next_batch(feed, phase, edit @unsent)
-    if reader.has_ended { @role = :closing }
-  }
+  if edit @role is :reading(_, reader) { reader.next_batch(feed, phase, edit @unsent) }
 }
 
 // Asks the kernel how much is still in the socket.

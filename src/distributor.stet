@@ -27,6 +27,9 @@ pub fn run(listener: net.Conn, far_bytes: Size) -> Outcome {
   // A write that waited for one reader would hold up all the others.
   claim Net.write never called
 
+  // Nothing reaches a client but what its claims account for.
+  claim never uses Net.write except [Client.write_unsent, Gauge.charge_for]
+
   var distributor = Distributor {
     source: Source.new(),
     feed: Feed.new(far_bytes),

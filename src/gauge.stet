@@ -21,16 +21,16 @@ pub fn Gauge.open() -> Gauge {
   }
 }
 
-pub fn Gauge.charge_for(edit self, written: [u8]) -> Charge {
-  if @charges.get(written.size) is some(known) { return known }
+pub fn Gauge.charge_for(edit self, size: Size) -> Charge {
+  if @charges.get(size) is some(known) { return known }
 
-  is_whole = Net.write_some(@sender, written) == :sent(written.size)
+  is_whole = Net.write_some(@sender, List.filled(size, u8(0))) == :sent(size)
   charge = unread_charge(@sender)
   var discarded = List<u8>()
-  while Net.read_some(@receiver, edit discarded, written.size) is :ok(count) and count > 0 {}
+  while Net.read_some(@receiver, edit discarded, size) is :ok(count) and count > 0 {}
 
   // A kernel that's short of memory may not take it all. That charge is too low, so the report
   // errs toward behind until the write has been read.
-  if is_whole { @charges[written.size] = charge }
+  if is_whole { @charges[size] = charge }
   charge
 }

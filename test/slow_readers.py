@@ -2,8 +2,10 @@
 """Slow and stuck readers of the built program, on real sockets that really fill up."""
 import fcntl
 import io
+import itertools
 import os
 import signal
+import socket
 import subprocess
 
 from harness import Distributor, Venue, connect, wait_until
@@ -11,6 +13,16 @@ from harness import Distributor, Venue, connect, wait_until
 
 def publish(distributor, venue, count):
     distributor.publish(venue.updates(count), venue.sequence)
+
+
+def short_writes_that_fit():
+    sender, receiver = socket.socketpair()
+    with sender, receiver:
+        for count in itertools.count():
+            try:
+                sender.send(b"x" * 30, socket.MSG_DONTWAIT)
+            except BlockingIOError:
+                return count
 
 
 def lag_counts_what_is_unread_in_the_socket():
@@ -82,6 +94,22 @@ def the_end_waits_for_a_slow_reader_but_not_for_a_silent_client():
         distributor.wait_for("ended")
         reader.read_to_end(venue)
         assert reader.notices == ["snapshot", "ready", "end"]
+        assert distributor.process.wait(60) == 0
+
+
+def status_lists_a_reader_whose_socket_has_no_room_for_its_end():
+    with Distributor() as distributor, connect(b"attach ann\n") as connection:
+        wait_until(lambda: distributor.row("ann"))
+        venue, size = Venue(10), len("snapshot 0 0\nready 0\n")
+        for _ in range(short_writes_that_fit() - 1):
+            update = venue.update()
+            distributor.publish(update, venue.sequence)
+            size += len(update)
+        distributor.send("end\n")
+        distributor.wait_for("ended")
+        assert len(connection.recv(size + 1, socket.MSG_PEEK)) == size
+        assert distributor.row("ann")
+        assert connection.makefile().read()[size:] == "end\n"
         assert distributor.process.wait(60) == 0
 
 
@@ -171,6 +199,7 @@ a_stuck_reader_gets_whichever_is_smaller()
 a_reader_slower_than_the_feed_still_gets_whole_lists()
 a_gap_interrupts_a_snapshot_between_messages()
 the_end_waits_for_a_slow_reader_but_not_for_a_silent_client()
+status_lists_a_reader_whose_socket_has_no_room_for_its_end()
 for first in ("end", "close", "signal"):
     for second in (None, "close", "signal"):
         whichever_stops_the_feed_first_decides_whether_it_has_an_end(first, second)
