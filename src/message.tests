@@ -35,10 +35,15 @@ test "a damaged line isn't a message" {
     "remove -1 2",
     "remove 9223372036854775808 2",
     "amend 1 7 A buy 1 1",
+    "add 1 7 A",
+    "add 1 7 A buy",
     "add 1 7 A buy 1",
     "add 1 7 A buy 1 1 1",
     "add 1 7  buy 1 1",
+    "add 1 7 É buy 1 1",
     "add 1 7 A hold 1 1",
+    "add 1 7 A buy 1.2.3 1",
+    "add 1 7 A buy --1 1",
     "add 1 7 A buy 1. 1",
     "add 1 7 A buy .5 1",
     "add 1 7 A buy - 1",

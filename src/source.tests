@@ -59,3 +59,42 @@ test "a CR is only accepted as part of CR LF" {
   input = each("remove 1 7\r", "remove 1 7\r\r\n", "remove 1 7\rremove 2 8\n", "\r\n")
   expect events_in(input) == "malformed"
 }
+
+// The proofs start from whole lines, so this checks how the bytes are divided into those.
+
+type Length = empty | short | just_under | limit | just_over | huge
+
+fn line_of(sequence: Int, length: Length, ending: Str) -> Text {
+  size = match length {
+    :empty => return ending
+    :short => 40
+    :just_under => 4095
+    :limit => 4096
+    :just_over => 4097
+    :huge => 10_000
+  }
+
+  "add {sequence} 7 A buy 1 ".pad_end(size - ending.size, '9') + ending
+}
+
+type Lines = List<(Length, Bool)> where it.size <= 6
+type ReadSize = Int where 1 <= it <= 12_000
+
+test "each line that fits is an update, and any other is damage" (
+  lines: Lines,
+  read_size: ReadSize,
+) {
+  var input = "", expected = List<Text>()
+  for sequence, (length, has_cr) in lines {
+    input.add(line_of(sequence, length, if has_cr { "\r\n" } else { "\n" }))
+    expected.push(
+      if length is :short | :just_under | :limit { "update {sequence}" } else { "malformed" }
+    )
+  }
+
+  // A long line may be reported at each read, and an outage that follows another changes nothing.
+  var events: List<Text> = events_in(input, read_size).split_text(", ").map(event => "{event}")
+  events.dedup()
+  expected.dedup()
+  expect events.join(", ") == expected.join(", ")
+}
