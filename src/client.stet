@@ -40,6 +40,21 @@ pub fn Client.new(take socket: net.Conn) -> Client {
   Client { socket }
 }
 
+// If it's a reader, its messages add up to the feed's list. They only stop once the feed is over
+// and it has had all of that, and then they have an `end` unless the feed was cut off.
+pub spec fn Client.follows(self, feed: Feed, phase: Phase) -> Bool {
+  :reading(_, reader) = @role else return true
+  reader.follows(feed)
+    and reader.seen().has_ended == (reader.has_ended and phase is :ended)
+    and if reader.has_ended { phase is not :live and reader.seen().is_up_to_date(feed) }
+}
+
+// If it's a reader, it has been sent all that the feed has, or its next batch is ready to go.
+pub spec fn Client.is_served(self, feed: Feed, phase: Phase) -> Bool {
+  :reading(_, reader) = @role else return true
+  @has_unsent() or (reader.seen().is_up_to_date(feed) and (phase is :live or reader.has_ended))
+}
+
 pub fn Client.has_unsent(self) -> Bool { not @unsent.is_empty() }
 
 pub fn Client.is_finished(self) -> Bool {
@@ -56,6 +71,10 @@ pub fn Client.process_id(self) -> Int? {
 
 // Reads the client's request, and notices if it has gone. Anything after the request is ignored.
 pub fn Client.receive(edit self, feed: Feed) {
+  claim every phase: Phase {
+    if (old self).follows(feed, phase) { @follows(feed, phase) }
+  }
+
   var bytes = List<u8>()
   if Net.read_some(@socket, edit bytes, 4096) is :closed | :broken { return @disconnect() }
   :asking(earlier) = @role else return
@@ -82,12 +101,18 @@ pub fn Client.answer_status(edit self, report: Str) {
 
 // Sends what the socket has room for, up to one turn's worth.
 pub fn Client.send(edit self, feed: Feed, phase: Phase, edit gauge: Gauge) {
+  claim if (old self).follows(feed, phase) { @follows(feed, phase) and @is_served(feed, phase) }
+
   // No reader is dropped for being slow.
   claim before Client.disconnect(_) { last Client.write_unsent returned none }
 
   @check_progress()
   @refill(feed, phase)
   for _ in 0..batches_per_turn {
+    invariant if (old self).follows(feed, phase) {
+      @follows(feed, phase) and @is_served(feed, phase)
+    }
+
     if @unsent.is_empty() { return }
     count = @write_unsent() else return @disconnect()
     if edit @role is :reading(_, reader) and count > 0 {
@@ -122,6 +147,7 @@ fn Client.write_unsent(edit self) -> Size? {
 
 fn Client.refill(edit self, feed: Feed, phase: Phase) {
   claim if (old self).has_unsent() { @unsent == old @unsent }
+  claim if (old self).follows(feed, phase) { @follows(feed, phase) and @is_served(feed, phase) }
 
   if @has_unsent() { return }
   if edit @role is :reading(_, reader) { reader.next_batch(feed, phase, edit @unsent) }

@@ -20,6 +20,15 @@ pub const grace = 2s
 pub type Outcome = fresh | stale | cut_off
 
 type Distributor { source: Source, feed: Feed, gauge: Gauge, clients: List<Client> = [] }
+  claim all_follow(@clients, @feed, @source.phase)
+
+spec fn all_follow(clients: [Client], feed: Feed, phase: Phase) -> Bool {
+  every client in clients { client.follows(feed, phase) }
+}
+
+spec fn all_are_served(clients: [Client], feed: Feed, phase: Phase) -> Bool {
+  every client in clients { client.is_served(feed, phase) }
+}
 
 // Serves the feed on standard input until it's over and every reader has been sent all of it.
 // A cancel ends the feed early, unless it has been cut off.
@@ -30,6 +39,15 @@ pub fn run(listener: net.Conn, far_bytes: Size) -> Outcome {
   // Nothing reaches a client but what its claims account for.
   claim never uses Net.write except [Client.write_unsent, Gauge.charge_for]
 
+  // Apart from an outage, the feed only changes by what the source sent.
+  claim before Feed.apply(_, event) {
+    event is :outage(_) or (last Source.next returned some(heard) and identical(heard, event))
+  }
+
+  claim before Source.stop(_) {
+    is_told_to_stop returned true and Distributor.take_waiting_input returned _
+  }
+
   var distributor = Distributor {
     source: Source.new(),
     feed: Feed.new(far_bytes),
@@ -37,7 +55,7 @@ pub fn run(listener: net.Conn, far_bytes: Size) -> Outcome {
   }
 
   distributor.serve(listener)
-  if tasks.is_canceled() {
+  if is_told_to_stop() {
     tasks.uncanceled(grace, () => {
       distributor.take_waiting_input()
       distributor.source.stop()
@@ -50,8 +68,17 @@ pub fn run(listener: net.Conn, far_bytes: Size) -> Outcome {
   if distributor.feed.is_stale() { :stale } else { :fresh }
 }
 
+// A signal cancels the task. This has a name of its own so that a claim can ask about it.
+fn is_told_to_stop() -> Bool { tasks.is_canceled() }
+
 fn Distributor.serve(edit self, listener: net.Conn) {
-  while not tasks.is_canceled() and not @is_finished() {
+  // It never waits while a reader is owed something that isn't ready to go.
+  proved require all_are_served(@clients, @feed, @source.phase)
+  claim all_are_served(@clients, @feed, @source.phase)
+
+  while not is_told_to_stop() and not @is_finished() {
+    invariant all_are_served(@clients, @feed, @source.phase)
+
     sockets = @clients.map(client => client.socket.id())
     backed_up =
       @clients.filter_map(client => if client.has_unsent() { client.socket.id() } else { none })
@@ -79,11 +106,17 @@ fn Distributor.serve(edit self, listener: net.Conn) {
 
 // A client that hasn't asked for anything isn't owed anything.
 fn Distributor.is_finished(self) -> Bool {
+  claim if result {
+    every client in @clients { not (client.role is :reading(_, _)) or client.is_finished() }
+  }
+
   @source.phase is not :live
     and @clients.all(client => client.is_finished() or client.role is :asking(_))
 }
 
 fn read_source(phase: Phase) -> Stdin.read {
+  claim phase is :live or result is :canceled
+
   if phase is :live { return Stdin.read(read_bytes) }
   _ = tasks.sleep(forever)
   :canceled
@@ -101,6 +134,19 @@ fn Distributor.take_waiting_input(edit self) {
 }
 
 fn Distributor.take_input(edit self, input: Stdin.read) {
+  proved require @source.phase is :live or input is :canceled
+
+  // Every event in the input reaches the feed, and input that has stopped cuts the feed off.
+  claim if input is :ok(bytes) {
+    Source.receive(bytes: bytes) called and last Source.next returned none
+  }
+
+  claim after Source.next returned some(event) {
+    any Feed.apply(_, applied) returned _ { identical(applied, event) }
+  }
+
+  claim if input is :closed | :failed(_) | :malformed { @source.phase is :cut_off }
+
   match input {
     :ok(bytes) => {
       @source.receive(bytes)
@@ -121,6 +167,9 @@ fn Distributor.take_input(edit self, input: Stdin.read) {
 }
 
 fn Distributor.publish(edit self, event: Event) {
+  proved require all_follow(@clients, @feed, :live)
+  claim all_follow(@clients, @feed, :live)
+
   // A reader that's keeping up gets every update up to a gap or a refresh. Even if the source has
   // just stopped, the feed isn't over for that reader until it has heard of this event.
   if @feed.may_drop_backlog(event) { @send_to_all(:live) }
@@ -143,5 +192,14 @@ fn Distributor.answer_status_requests(edit self) {
 }
 
 fn Distributor.send_to_all(edit self, phase: Phase) {
-  for edit client in @clients { client.send(@feed, phase, edit @gauge) }
+  proved require phase is :live or phase == @source.phase
+  proved require all_follow(@clients, @feed, phase)
+  claim all_follow(@clients, @feed, phase) and all_are_served(@clients, @feed, phase)
+
+  for done, edit client in @clients {
+    invariant all_follow(@clients, @feed, phase)
+    invariant every at in 0..done { @clients[at].is_served(@feed, phase) }
+
+    client.send(@feed, phase, edit @gauge)
+  }
 }
