@@ -100,7 +100,6 @@ fn Distributor.serve(edit self, listener: net.Conn) {
     @answer_status_requests()
     @take_input(input)
     @send_to_all(@source.phase)
-    @clients.retain(client => not client.is_finished())
   }
 }
 
@@ -202,4 +201,6 @@ fn Distributor.send_to_all(edit self, phase: Phase) {
 
     client.send(@feed, phase, edit @gauge)
   }
+
+  @clients.retain(client => not client.is_finished())
 }

@@ -176,6 +176,19 @@ def a_signal_leaves_a_stuck_reader_whole_messages(number):
         assert stuck.notices == ["snapshot"]
 
 
+def a_stuck_reader_does_not_delay_the_close_of_another_after_a_signal():
+    with Distributor() as distributor:
+        venue = Venue(50_000)
+        publish(distributor, venue, 50_000)
+        keen, stuck = distributor.attach("keen"), distributor.attach("stuck")
+        keen.catch_up(venue)
+        distributor.process.terminate()
+        keen.read_to_end(venue)
+
+        # If that had taken the whole two seconds, there would be no time left for this one.
+        assert stuck.lines.read().endswith("\nend\n")
+
+
 def requests_may_come_in_pieces_and_bad_ones_are_dropped():
     with Distributor() as distributor, connect(b"atta") as pieces:
         for request in [b"hello\n", b"x" * 200]:
@@ -207,5 +220,6 @@ for unread_updates in (0, 1, 20_000):
     a_signal_sends_no_end_if_the_source_died_unnoticed(unread_updates)
 a_signal_leaves_a_stuck_reader_whole_messages(signal.SIGTERM)
 a_signal_leaves_a_stuck_reader_whole_messages(signal.SIGKILL)
+a_stuck_reader_does_not_delay_the_close_of_another_after_a_signal()
 requests_may_come_in_pieces_and_bad_ones_are_dropped()
 a_log_that_nobody_reads_does_not_stop_the_feed()
