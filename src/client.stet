@@ -7,6 +7,7 @@ import ./message { lines_of }
 import ./reader { Reader }
 import ./request
 import ./source { Phase }
+import ./progress { Progress }
 
 // One turn can send more than one read of the source brings, so a reader can catch up, but a large
 // snapshot takes many turns, and the feed moves on between them.
@@ -45,6 +46,7 @@ pub fn Client.new(take socket: net.Conn) -> Client {
 pub spec fn Client.follows(self, feed: Feed, phase: Phase) -> Bool {
   :reading(_, reader) = @role else return true
   reader.follows(feed)
+    and (@has_unsent() or reader.is_accounted_for())
     and reader.seen().has_ended == (reader.has_ended and phase is :ended)
     and if reader.has_ended { phase is not :live and reader.seen().is_up_to_date(feed) }
 }
@@ -103,6 +105,17 @@ pub fn Client.answer_status(edit self, report: Str) {
 pub fn Client.send(edit self, feed: Feed, phase: Phase, edit gauge: Gauge) {
   claim if (old self).follows(feed, phase) { @follows(feed, phase) and @is_served(feed, phase) }
 
+  // A write is charged for what the socket took, and a batch isn't counted until all of it has
+  // gone.
+  claim before Progress.add_write(_, charge) {
+    last Client.write_unsent returned some(count)
+      and last Gauge.charge_for(size: count) returned charge
+  }
+
+  claim before Progress.end_batch(_, _) {
+    last Client.write_unsent(client) returned _ and not client.has_unsent()
+  }
+
   // No reader is dropped for being slow.
   claim before Client.disconnect(_) { last Client.write_unsent returned none }
 
@@ -155,6 +168,11 @@ fn Client.refill(edit self, feed: Feed, phase: Phase) {
 
 // Asks the kernel how much is still in the socket.
 pub fn Client.check_progress(edit self) {
+  claim before Progress.confirm(_, unread) { last unread_charge returned unread }
+  claim if @role is :reading(_, reader) and reader.progress.unconfirmed.first() is some(oldest) {
+    last unread_charge returned unread and oldest.end_charge + unread > reader.progress.total_charge
+  }
+
   if edit @role is :reading(_, reader) and not reader.progress.unconfirmed.is_empty() {
     reader.confirm(unread_charge(@socket))
   }

@@ -13,6 +13,7 @@ pub fn unread_charge(socket: net.Conn) -> Charge { Charge(Net.unacked_bytes(sock
 // Finds what this kernel charges for a write of each size, by trying one on a socket of its own.
 // Looking at a reader's socket before and after a write wouldn't do, as it may read in between.
 pub type Gauge { sender: net.Conn, receiver: net.Conn, charges: Map<Size, Charge> = Map() }
+  claim every _, charge in @charges { charge >= 0 }
 
 pub fn Gauge.open() -> Gauge {
   match take Sockets.pair() {
@@ -22,6 +23,8 @@ pub fn Gauge.open() -> Gauge {
 }
 
 pub fn Gauge.charge_for(edit self, size: Size) -> Charge {
+  claim result >= 0
+
   if @charges.get(size) is some(known) { return known }
 
   is_whole = Net.write_some(@sender, List.filled(size, u8(0))) == :sent(size)

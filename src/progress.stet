@@ -13,12 +13,39 @@ pub type Progress {
   pub readonly total_charge: Charge = 0,
   pub readonly unconfirmed: Deque<Batch> = Deque(),
 }
+  claim charges_rise(@unconfirmed, @total_charge)
 
-pub fn Progress.new() -> Progress { Progress {} }
+spec fn charges_rise(batches: Deque<Batch>, total_charge: Charge) -> Bool {
+  every later in 0..batches.size {
+    batches[later].end_charge <= total_charge
+      and every earlier in 0..later { batches[earlier].end_charge <= batches[later].end_charge }
+  }
+}
 
-pub fn Progress.add_write(edit self, charge: Charge) { @total_charge += charge }
+// The list that the reader will have once it has emptied its socket.
+pub spec fn Progress.last_sent(self) -> Point? {
+  if @unconfirmed.last() is some(batch) { batch.point } else { @point }
+}
+
+pub fn Progress.new() -> Progress {
+  claim result.point is none and result.unconfirmed.is_empty()
+
+  Progress {}
+}
+
+pub fn Progress.add_write(edit self, charge: Charge) {
+  proved require charge >= 0
+  claim @total_charge == old @total_charge + charge
+  claim @point == old @point and @unconfirmed == old @unconfirmed
+
+  @total_charge += charge
+}
 
 pub fn Progress.end_batch(edit self, point: Point?) {
+  claim @unconfirmed.items()
+    == (old @unconfirmed).items() + [Batch { end_charge: @total_charge, point }]
+  claim @point == old @point and @total_charge == old @total_charge
+
   @unconfirmed.push_back(Batch { end_charge: @total_charge, point })
 }
 
@@ -30,9 +57,28 @@ pub fn Progress.confirm(edit self, unread: Charge) {
       and (old @unconfirmed)[at].end_charge + unread <= @total_charge
   }
 
+  // It gets credit for every batch that it has finished.
+  claim @total_charge == old @total_charge
+  claim every at, batch in (old @unconfirmed).items() {
+    finished = (old @unconfirmed).size - @unconfirmed.size
+    (at < finished) == (batch.end_charge + unread <= @total_charge)
+      and (at != finished - 1 or @point == batch.point)
+      and (at < finished or @unconfirmed.get(at - finished) == batch)
+  }
+
+  claim if unread == 0 { @point == (old self).last_sent() }
+  claim @last_sent() == (old self).last_sent()
+
   spec all = @unconfirmed
   while @unconfirmed.first() is some(batch) and batch.end_charge + unread <= @total_charge {
-    invariant @unconfirmed.size <= all.size
+    invariant @unconfirmed.size <= all.size and charges_rise(@unconfirmed, @total_charge)
+    invariant @point
+      == if @unconfirmed.size == all.size {
+        old @point
+      } else {
+        all[all.size - @unconfirmed.size - 1].point
+      }
+
     invariant every at in 0..@unconfirmed.size {
       @unconfirmed[at] == all[all.size - @unconfirmed.size + at]
     }

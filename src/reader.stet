@@ -32,6 +32,9 @@ pub spec fn Reader.follows(self, feed: Feed) -> Bool {
     and (@has_ended or not @seen().has_ended)
 }
 
+// Whether it will be credited with all of its messages, once it has emptied its socket.
+pub spec fn Reader.is_accounted_for(self) -> Bool { @progress.last_sent() == @cursor.point }
+
 pub fn Reader.new(feed: Feed) -> Reader {
   claim result.follows(feed) and result.messages.is_empty() and not result.has_ended
 
@@ -65,6 +68,9 @@ pub fn Reader.next_batch(edit self, feed: Feed, phase: Phase, edit batch: List<u
 
   claim if old @has_ended { @has_ended and @messages == old @messages }
 
+  claim identical(@progress, old @progress)
+  claim if batch.is_empty() { @cursor.point == old @cursor.point }
+
   // A feed that's live, or was cut off, never looks as if it had ended.
   claim before Message.write(written, _) { written is not :end or phase is :ended }
 
@@ -73,6 +79,7 @@ pub fn Reader.next_batch(edit self, feed: Feed, phase: Phase, edit batch: List<u
     invariant (old @messages).is_prefix_of(@messages)
     invariant lines_of(@messages) == lines_of(old @messages) + batch
     invariant batch.is_empty() or batch.ends_with("\n")
+    invariant if batch.is_empty() { @cursor.point == old @cursor.point }
     invariant batch.size < 32 << 10
     invariant if (old self).follows(feed) { @follows(feed) }
 
@@ -96,6 +103,13 @@ fn Reader.add_message(edit self, next: Message, edit batch: List<u8>) {
 
 // Notes that some or all of the latest batch has gone into the socket.
 pub fn Reader.add_write(edit self, charge: Charge, ends_batch: Bool) {
+  proved require charge >= 0
+
+  // A batch is worth just the list that the messages so far add up to.
+  claim every feed: Feed {
+    if ends_batch and @follows(feed) { @progress.last_sent()?.sequence == @seen().list?.sequence }
+  }
+
   @progress.add_write(charge)
   if ends_batch { @progress.end_batch(@cursor.point) }
 }
@@ -117,7 +131,11 @@ fn Reader.is_stale(self, feed: Feed) -> Bool {
 
 pub fn Reader.standing(self, feed: Feed) -> Standing {
   claim if feed.is_stale() { result is :stale }
-  claim if result is :current { @progress.point?.version == feed.version }
+  claim if feed.last_outage is some(outage) and @progress.point is some(held) {
+    (result is :stale) == (feed.is_stale() or held.version <= outage.version)
+  }
+
+  claim (result is :current) == (not feed.is_stale() and @progress.point?.version == feed.version)
 
   if @is_stale(feed) { return :stale }
   lag = @lag(feed) else return :joining
