@@ -82,8 +82,18 @@ pub fn Book.set_order(edit self, id: OrderId, take terms: Terms?) {
 }
 
 pub fn Book.has_same_orders(self, other: Book) -> Bool {
-  claim if result {
-    every id: OrderId { @get(id) == other.get(id) }
+  claim result == every id: OrderId { @get(id) == other.get(id) }
+
+  prove every index in 0..shard_count {
+    if every id: OrderId { @get(id) == other.get(id) } { @shards[index] == other.shards[index] }
+  } by {
+    prove every id, terms in @shards[index].value {
+      @get(id) == terms and other.shards[index].value.get(id) == terms
+    }
+
+    prove every id, terms in other.shards[index].value {
+      other.get(id) == terms and @shards[index].value.get(id) == terms
+    }
   }
 
   @shards == other.shards

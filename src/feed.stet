@@ -49,6 +49,9 @@ pub spec fn leads_to(before: State, update: Update, after: State) -> Bool {
 
 // The list starts empty, at sequence number 0.
 pub fn Feed.new(far_bytes: Size) -> Feed {
+  claim result.state.sequence == 0 and every id: OrderId { result.state.book.get(id) is none }
+  claim not result.is_stale() and result.far_bytes == far_bytes
+
   state = State { sequence: 0, book: Book.new() }
   history: ProofOnly<List<State>> = proof_only([state])
   Feed { state, version: 0, last_outage: none, backlog: Backlog.new(), far_bytes, history }
@@ -82,7 +85,7 @@ pub fn Feed.may_drop_backlog(self, event: Event) -> Bool {
 }
 
 pub fn Feed.apply(edit self, event: Event) {
-  claim (old @history).is_prefix_of(@history)
+  claim (old @history).is_prefix_of(@history) and @far_bytes == old @far_bytes
 
   // A gap makes the feed stale, and only a refresh ends that.
   claim if event is :update(update) {
@@ -114,6 +117,20 @@ pub fn Feed.apply(edit self, event: Event) {
           == (bytes + update.byte_size() <= @far_bytes
             or bytes + update.byte_size() <= @state.snapshot_byte_size())
     }
+  }
+
+  // A refresh that only confirms the list costs no reader its backlog, or a new snapshot.
+  claim if event is :refresh_start(_) and not @is_stale() { identical(self, old self) }
+  claim if event is :refresh(fresh)
+      and not (old self).is_stale()
+      and fresh.sequence == old @state.sequence
+      and every id: OrderId { fresh.book.get(id) == (old @state.book).get(id) } {
+    identical(self, old self)
+  }
+
+  // The distributor has warning of any other event that could take a backlog away.
+  claim if (old @backlog).count() > 0 and not (old self).may_drop_backlog(event) {
+    event is :update(_) and not @is_stale()
   }
 
   match event {

@@ -60,6 +60,15 @@ test "a gap marks every reader stale until a refresh" with scenarios {
   })
 }
 
+test "a current reader gets the updates that came just before a new list" with scenarios {
+  with_distributor(server => {
+    reader = started("attach feed.sock")
+    lines = "add 1 7 A buy 1 1\nsnapshot 1 0\nready 1\n"
+    publish(server, lines)
+    expect reader.stdout() == "snapshot 0 0\nready 0\n{lines}"
+  })
+}
+
 test "a source that's cut off in a line leaves its readers stale" with scenarios {
   with_distributor(server => {
     reader = started("attach feed.sock")
