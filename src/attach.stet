@@ -23,6 +23,11 @@ pub fn print_status(distributor: net.Conn) {
 
 // Copies the feed to standard output, in whole lines only. Fails unless it lasts to its `end`.
 pub fn print_feed(distributor: net.Conn) {
+  claim before io.write_stdout(lines) { lines.ends_with("\n") }
+  claim if succeeds {
+    last io.write_stdout(lines) returned _ and ("\n" + lines).ends_with("\nend\n")
+  }
+
   var pending = List<u8>()
   while distributor.next() is some(bytes) {
     pending.append(bytes)

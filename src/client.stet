@@ -1,4 +1,5 @@
 // One connection to the distributor. Nothing here ever waits for the other end.
+import cost
 import net
 import sockets
 import ./feed { Feed }
@@ -73,6 +74,7 @@ pub fn Client.process_id(self) -> Int? {
 
 // Reads the client's request, and notices if it has gone. Anything after the request is ignored.
 pub fn Client.receive(edit self, feed: Feed) {
+  claim cost.wait_time() <= 0s
   claim every phase: Phase {
     if (old self).follows(feed, phase) { @follows(feed, phase) }
   }
@@ -115,6 +117,9 @@ pub fn Client.send(edit self, feed: Feed, phase: Phase, edit gauge: Gauge) {
   claim before Progress.end_batch(_, _) {
     last Client.write_unsent(client) returned _ and not client.has_unsent()
   }
+
+  // However large a newcomer's snapshot is, the others soon get their turn.
+  claim Client.write_unsent.calls.size <= 8
 
   // No reader is dropped for being slow.
   claim before Client.disconnect(_) { last Client.write_unsent returned none }

@@ -1,4 +1,5 @@
 // The event loop. It owns the feed, and waits for the source, the readers and newcomers together.
+import cost
 import net
 import tasks
 import ./client { Client }
@@ -194,6 +195,7 @@ fn Distributor.send_to_all(edit self, phase: Phase) {
   proved require phase is :live or phase == @source.phase
   proved require all_follow(@clients, @feed, phase)
   claim all_follow(@clients, @feed, phase) and all_are_served(@clients, @feed, phase)
+  claim cost.wait_time() <= 0s
 
   for done, edit client in @clients {
     invariant all_follow(@clients, @feed, phase)

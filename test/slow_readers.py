@@ -4,11 +4,12 @@ import fcntl
 import io
 import itertools
 import os
+import resource
 import signal
 import socket
 import subprocess
 
-from harness import Distributor, Venue, connect, wait_until
+from harness import Distributor, Reader, Venue, connect, wait_until
 
 
 def publish(distributor, venue, count):
@@ -198,6 +199,32 @@ def requests_may_come_in_pieces_and_bad_ones_are_dropped():
         assert distributor.row("ann")["STATE"] == "current"
 
 
+def a_client_that_never_stops_talking_does_not_stop_the_feed():
+    with Distributor() as distributor, connect(b"attach chatty\n") as chatty:
+        venue, reader = Venue(10), distributor.attach("ann")
+        chatty.setblocking(True)
+        talker = subprocess.Popen(["cat", "/dev/zero"], stdout=chatty)
+        for _ in range(5_000):
+            distributor.send(venue.update())
+            reader.catch_up(venue)
+        assert talker.poll() is None
+        talker.kill()
+        talker.wait()
+
+
+def newcomers_beyond_the_limit_on_open_files_wait_and_do_not_stop_the_feed():
+    with Distributor(log=subprocess.DEVNULL) as distributor:
+        venue, reader = Venue(10), distributor.attach("ann")
+        resource.prlimit(distributor.process.pid, resource.RLIMIT_NOFILE, (40, 40))
+        *crowd, last = [connect(b"attach crowd\n") for _ in range(60)]
+        for _ in range(200):
+            distributor.send(venue.update())
+            reader.catch_up(venue)
+        for connection in crowd:
+            connection.close()
+        Reader(last.makefile()).catch_up(venue)
+
+
 def a_log_that_nobody_reads_does_not_stop_the_feed():
     with Distributor(log=subprocess.PIPE) as distributor:
         venue, reader = Venue(10), distributor.attach("ann")
@@ -222,4 +249,6 @@ a_signal_leaves_a_stuck_reader_whole_messages(signal.SIGTERM)
 a_signal_leaves_a_stuck_reader_whole_messages(signal.SIGKILL)
 a_stuck_reader_does_not_delay_the_close_of_another_after_a_signal()
 requests_may_come_in_pieces_and_bad_ones_are_dropped()
+a_client_that_never_stops_talking_does_not_stop_the_feed()
+newcomers_beyond_the_limit_on_open_files_wait_and_do_not_stop_the_feed()
 a_log_that_nobody_reads_does_not_stop_the_feed()
