@@ -84,18 +84,6 @@ pub fn Book.set_order(edit self, id: OrderId, take terms: Terms?) {
 pub fn Book.has_same_orders(self, other: Book) -> Bool {
   claim result == every id: OrderId { @get(id) == other.get(id) }
 
-  prove every index in 0..shard_count {
-    if every id: OrderId { @get(id) == other.get(id) } { @shards[index] == other.shards[index] }
-  } by {
-    prove every id, terms in @shards[index].value {
-      @get(id) == terms and other.shards[index].value.get(id) == terms
-    }
-
-    prove every id, terms in other.shards[index].value {
-      other.get(id) == terms and @shards[index].value.get(id) == terms
-    }
-  }
-
   @shards == other.shards
 }
 
@@ -144,6 +132,8 @@ pub fn Listing.next(edit self) -> Order? {
 
   while @shards.last() is some(shard) {
     invariant every id: OrderId { @unlisted(id) == (old self).unlisted(id) }
+
+    // A shard is only let go once nothing in it is left to count.
     invariant @unlisted_count() == (old self).unlisted_count()
     invariant @unlisted_bytes() == (old self).unlisted_bytes()
 

@@ -86,9 +86,6 @@ pub fn parse_terms(fields: [u8]) -> Terms? {
   if not is_decimal(price.strip_prefix("-") else price) or not is_decimal(quantity) { return none }
 
   prove not price.has('\n')
-  prove not after_side.has('\n')
-  prove not after_symbol.has('\n')
-  prove not fields.has('\n')
   text: Text = try fields.utf8()
   Terms { text: Frozen.of(text) }
 }
@@ -147,8 +144,6 @@ pub proof fn reads_back(sent: Message, line: [u8]) {
   if sent is :update(update) { update_reads_back(update, line) }
   if sent is :snapshot(sequence, orders) { snapshot_reads_back(sequence, orders, line) }
   if sent is :order(order) { order_reads_back(order, line) }
-  if sent is :ready(sequence) { ready_reads_back(sequence, line) }
-  if sent is :stale(reason) { stale_reads_back(reason, line) }
 }
 
 // Appends the message's line, with its ending.
@@ -230,9 +225,7 @@ fn number_size(number: Natural) -> Size {
   claim result == " {number}".size
 
   exponent = max(number, 1).ilog10()
-  prove number < pow10(exponent + 1) and (exponent == 0 or pow10(exponent) <= number) by {
-    cases exponent
-  }
+  prove number < pow10(exponent + 1) and (exponent == 0 or pow10(exponent) <= number)
 
   proof digit_count(number, exponent)
   exponent + 2

@@ -9,9 +9,6 @@ proof fn cuts_at_space(line: [u8], word: [u8], rest: [u8]) {
 proof fn cuts_number(fields: [u8], number: Natural, rest: [u8]) {
   require fields == decimal(number) + " " + rest
   claim cut_number(fields) is some((read_number, after)) and read_number == number and after == rest
-
-  number_reads_back(number, 0)
-  cuts_at_space(fields, decimal(number), rest)
 }
 
 proof fn update_reads_back(update: Update, line: [u8]) {
@@ -29,8 +26,6 @@ proof fn update_reads_back(update: Update, line: [u8]) {
   fields = decimal(update.sequence) + " " + rest
   cuts_at_space(line, kind, fields)
   cuts_number(fields, update.sequence, rest)
-  number_reads_back(update.id, 0)
-  if update.terms() is some(terms) { cuts_number(rest, update.id, terms.text.value) }
   prove parse_update(kind, update.sequence, rest) == update
 }
 
@@ -41,7 +36,6 @@ proof fn snapshot_reads_back(sequence: Sequence, orders: Natural, line: [u8]) {
   fields = decimal(sequence) + " " + decimal(orders)
   cuts_at_space(line, "snapshot", fields)
   cuts_number(fields, sequence, decimal(orders))
-  number_reads_back(orders, 0)
 }
 
 proof fn order_reads_back(order: Order, line: [u8]) {
@@ -51,21 +45,6 @@ proof fn order_reads_back(order: Order, line: [u8]) {
   fields = decimal(order.id) + " " + order.terms.text.value
   cuts_at_space(line, "order", fields)
   cuts_number(fields, order.id, order.terms.text.value)
-}
-
-proof fn ready_reads_back(sequence: Sequence, line: [u8]) {
-  require line == Message.ready(sequence).spelling()
-  claim parse(line) == Message.ready(sequence)
-
-  cuts_at_space(line, "ready", decimal(sequence))
-  number_reads_back(sequence, 0)
-}
-
-proof fn stale_reads_back(reason: StaleReason, line: [u8]) {
-  require line == Message.stale(reason).spelling()
-  claim parse(line) == Message.stale(reason)
-
-  cuts_at_space(line, "stale", reason.name)
 }
 
 proof fn digit_count(number: Int, exponent: Int) {

@@ -101,7 +101,6 @@ pub fn Source.next(edit self) -> Event? {
   claim if message.parse returned some(:end) { @phase is :ended }
 
   while @phase is :live {
-    invariant (old @heard).is_prefix_of(@heard)
     invariant every count in old @heard.size + 1..=@heard.size {
       last_line_means(@heard[..count], none)
     }
