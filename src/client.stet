@@ -5,10 +5,10 @@ import sockets
 import ./feed { Feed }
 import ./gauge { Gauge, unread_charge }
 import ./message { lines_of }
+import ./progress { Progress }
 import ./reader { Reader }
 import ./request
 import ./source { Phase }
-import ./progress { Progress }
 
 // One turn can send more than one read of the source brings, so a reader can catch up, but a large
 // snapshot takes many turns, and the feed moves on between them.
@@ -27,14 +27,22 @@ pub type Client {
   // All that the socket has accepted.
   pub readonly sent: ProofOnly<List<u8>> = proof_only([]),
 }
-  // However the socket divides the writes, a reader gets the lines of its messages and nothing
-  // else.
+  // However the socket divides the writes, a reader gets just the lines of its messages.
   claim match @role {
     :asking(_) | :awaiting_status => @sent.is_empty() and @unsent.is_empty()
     :reading(_, reader) => @sent + @unsent == lines_of(reader.messages) and @unsent.size < 32 << 10
     :closing => true
   }
   claim every method except [write_unsent, send] { @sent == old @sent }
+  // A reader is only let go when its connection has closed, and never for being slow.
+  claim every pub method {
+    not (old @role is :reading(_, _)) or @role is :reading(_, _) or has_seen_close()
+  }
+
+spec fn has_seen_close() -> Bool {
+  Client.write_unsent returned none
+    or any Net.read_some returned answer { answer is :closed | :broken }
+}
 
 pub fn Client.new(take socket: net.Conn) -> Client {
   claim result.role is :asking(_)
@@ -107,8 +115,7 @@ pub fn Client.answer_status(edit self, report: Str) {
 pub fn Client.send(edit self, feed: Feed, phase: Phase, edit gauge: Gauge) {
   claim if (old self).follows(feed, phase) { @follows(feed, phase) and @is_served(feed, phase) }
 
-  // A write is charged for what the socket took, and a batch isn't counted until all of it has
-  // gone.
+  // A write is charged for what the socket took, and a batch only counts once it has all gone.
   claim before Progress.add_write(_, charge) {
     last Client.write_unsent returned some(count)
       and last Gauge.charge_for(size: count) returned charge
@@ -121,12 +128,10 @@ pub fn Client.send(edit self, feed: Feed, phase: Phase, edit gauge: Gauge) {
   // However large a newcomer's snapshot is, the others soon get their turn.
   claim Client.write_unsent.calls.size <= 8
 
-  // No reader is dropped for being slow.
-  claim before Client.disconnect(_) { last Client.write_unsent returned none }
-
   @check_progress()
   @refill(feed, phase)
   for _ in 0..batches_per_turn {
+    invariant (@role is :reading(_, _)) == (old @role is :reading(_, _))
     invariant if (old self).follows(feed, phase) {
       @follows(feed, phase) and @is_served(feed, phase)
     }

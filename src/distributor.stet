@@ -197,9 +197,18 @@ fn Distributor.send_to_all(edit self, phase: Phase) {
   claim all_follow(@clients, @feed, phase) and all_are_served(@clients, @feed, phase)
   claim cost.wait_time() <= 0s
 
+  // Every client has a turn, and only one that's finished is closed.
+  claim Client.send.calls.size == old @clients.size
+  claim every Client.send(client) returned _ {
+    client.is_finished() or any kept in @clients { identical(kept, client) }
+  }
+
   for done, edit client in @clients {
     invariant all_follow(@clients, @feed, phase)
     invariant every at in 0..done { @clients[at].is_served(@feed, phase) }
+    invariant every Client.send(served) returned _ {
+      any at in 0..done { identical(@clients[at], served) }
+    }
 
     client.send(@feed, phase, edit @gauge)
   }

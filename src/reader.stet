@@ -50,6 +50,10 @@ pub fn Reader.next_batch(edit self, feed: Feed, phase: Phase, edit batch: List<u
   // The batch is the lines of the next messages, and nothing else.
   claim (old @messages).is_prefix_of(@messages)
   claim lines_of(@messages) == lines_of(old @messages) + batch
+  claim before Reader.add_message(_, added, _) {
+    added is :end or last Cursor.next returned some(added)
+  }
+
   claim batch.is_empty() or batch.ends_with("\n")
   claim batch.size < 32 << 10
   claim if (old self).follows(feed) { @follows(feed) }
