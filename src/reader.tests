@@ -54,6 +54,18 @@ test "a reader is stale from the gap until it has read the refresh" {
   expect reader.standing(feed) is :current
 }
 
+test "a reader that has yet to read a refresh has no figure for lag, even if it joined in the gap" {
+  var feed = Feed.new(1000), early = Reader.new(feed)
+  _ = early.batch(feed)
+  early.confirm(0)
+  publish(edit feed, ["remove 2 7"])
+  late = Reader.new(feed)
+  publish(edit feed, ["snapshot 2 0", "ready 2"])
+  for reader in [early, late] {
+    expect reader.standing(feed) is :stale and reader.lag(feed) is none
+  }
+}
+
 test "a long snapshot comes in batches of whole lines, and the end comes once, after it" {
   var feed = Feed.new(1000)
   for id in 1..=100 {

@@ -102,6 +102,24 @@ def a_buffered_reader_that_falls_behind_is_shown_closely():
                 ann.expect_close()
 
 
+def a_line_of_every_length_is_counted_exactly():
+    with Distributor() as distributor:
+        ann = Meter(distributor, "ann")
+        for number, size in enumerate(range(30, 4097), start=1):
+            distributor.publish(f"add {number} {number} A buy 1 ".ljust(size - 1, "9") + "\n", number)
+            while ann.line_count < number + 1:
+                ann.read(size - 1)
+            ann.expect(f"behind {number - 1} 1 {size}")
+
+
+def the_figures_are_from_when_status_was_asked_for():
+    with Distributor() as distributor, connect(b"status") as asking:
+        ann = Meter(distributor, "ann")
+        ann.read_to_line(2)
+        asking.sendall(b"\n")
+        assert " current " in asking.makefile().read()
+
+
 def varied_venue(draw):
     """Its lines run from the shortest to nearly the longest that the feed allows."""
     return Venue(500, ["A" * draw.randint(1, draw.choice([4, 300, 4000])) for _ in range(1000)])
@@ -153,6 +171,8 @@ def the_report_is_never_ahead_or_far_behind(draw):
 a_paused_reader_is_shown_exactly()
 a_steady_lag_stays_steady()
 a_buffered_reader_that_falls_behind_is_shown_closely()
+a_line_of_every_length_is_counted_exactly()
+the_figures_are_from_when_status_was_asked_for()
 for seed in range(6):
     single_updates_are_counted_exactly_however_they_are_read(random.Random(seed))
     the_report_is_never_ahead_or_far_behind(random.Random(seed))

@@ -53,6 +53,7 @@ def a_stuck_reader_gets_whichever_is_smaller():
                 publish(distributor, venue, 10_000)
                 keen.catch_up(venue)
             assert distributor.row("stuck")["LAG"] == str(missed)
+            assert (distributor.row("stuck")["BACKLOG"] == "-") == (snapshots == 2)
             stuck.catch_up(venue)
             assert stuck.notices == ["snapshot", "ready"] * snapshots
             assert distributor.row("stuck")["SNAPSHOTS"] == str(snapshots)
@@ -243,7 +244,7 @@ status_lists_a_reader_whose_socket_has_no_room_for_its_end()
 for first in ("end", "close", "signal"):
     for second in (None, "close", "signal"):
         whichever_stops_the_feed_first_decides_whether_it_has_an_end(first, second)
-for unread_updates in (0, 1, 20_000):
+for unread_updates in (0, 1, 20_000, 32_000):  # The last all but fills the largest pipe.
     a_signal_sends_no_end_if_the_source_died_unnoticed(unread_updates)
 a_signal_leaves_a_stuck_reader_whole_messages(signal.SIGTERM)
 a_signal_leaves_a_stuck_reader_whole_messages(signal.SIGKILL)
