@@ -44,6 +44,17 @@ pub fn Cursor.next(edit self, feed: Feed) -> Message? {
 
   claim if feed.is_stale() { result is none or result is some(:stale(_)) }
 
+  // A reader that trusts a list from before an outage hears of it next, even if it's over by now.
+  claim every seen: View {
+    if (old self).describes(seen, feed)
+        and not seen.is_stale
+        and old @point is some(held)
+        and feed.last_outage is some(outage)
+        and held.version <= outage.version {
+      result is some(:stale(_))
+    }
+  }
+
   // A reader that has a list gets another only if the next update isn't in the backlog.
   claim if result is some(:snapshot(_, _)) and old @point is some(held) {
     held.version != feed.version and feed.backlog.next_update(feed.version - held.version) is none
@@ -119,10 +130,13 @@ spec fn Cursor.describes_staleness(self, seen: View, feed: Feed) -> Bool {
   if @untold_from > feed.version + 1 { return false }
   outage = feed.last_outage else return not seen.is_stale
   is_untold = outage.version >= @untold_from
-  if feed.is_stale() and not is_untold and @snapshot is not none { return false }
+  if not is_untold and @snapshot is some(snapshot) and snapshot.point.version <= outage.version {
+    return false
+  }
+
   if seen.is_stale or is_untold {
     not (@point is some(point) and point.version >= outage.version)
   } else {
-    not feed.is_stale()
+    not feed.is_stale() and not (@point is some(point) and point.version <= outage.version)
   }
 }
