@@ -24,7 +24,7 @@
 - A repeated or earlier sequence number is a gap.
 - The distributor doesn't ask for a refresh. It logs the gap, and waits for the source to send one.
 - A line from the source ends in LF or CR LF, and has at most 4,096 bytes, counting that ending.
-  Readers always get LF.
+  It's too long as soon as 4,096 bytes have come with no LF. Readers always get LF.
 - A line that can't be understood counts as a gap. That includes a blank one, one that's too long and
   a last one with no ending. So does adding an open order, or changing or removing an unknown one.
 - SEQ, ID and COUNT are whole numbers below 2^63, passed on without leading zeros. A symbol is
@@ -38,6 +38,8 @@
   A newcomer to a stale feed gets `stale`, and no list until the refresh.
 - Only `stale` interrupts a snapshot, so a reader that's slower than the feed still gets whole lists.
 - No reader is dropped for being slow. One that's stuck in a snapshot keeps that old list in memory.
+- A reader that shuts down its own sending side counts as gone.
+- `status` lists a reader until its connection closes, which is once all the feed is in its socket.
 - When the source ends or is cut off, `serve` goes on until every reader has been sent the rest. After
   SIGINT, SIGTERM or SIGHUP they get two seconds, and then it ends by that signal, even if the feed was
   cut off.

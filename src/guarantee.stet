@@ -1,5 +1,6 @@
 // The main rule, proved for a whole day: whatever the source sends, whenever a reader joins and
-// however slowly it reads. The program doesn't call this.
+// however slowly it reads. The program doesn't call this. It's the short form of the claim on
+// Distributor, which carries the rule to the event loop and its sockets.
 import ./cursor { Cursor }
 import ./feed { Event, Feed }
 import ./view { View }
