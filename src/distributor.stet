@@ -5,6 +5,7 @@ import tasks
 import ./client { Client }
 import ./feed { Event, Feed }
 import ./gauge { Gauge }
+import ./reader { Reader }
 import ./source { Phase, Source }
 import ./status
 
@@ -175,7 +176,16 @@ fn Distributor.publish(edit self, event: Event) {
   if @feed.may_drop_backlog(event) { @send_to_all(:live) }
 
   was_stale = @feed.is_stale()
+  spec earlier = @feed
   @feed.apply(event)
+
+  // An event only adds to the feed's history, so it can't make a reader's messages wrong.
+  prove every reader: Reader {
+    if reader.follows(earlier) { reader.follows(@feed) }
+  }
+
+  prove all_follow(@clients, @feed, :live)
+
   if @feed.is_stale() == was_stale { return }
   if @feed.stale_reason() is some(reason) {
     Log.line("stale after {@feed.state.sequence}: {reason.explanation}")
