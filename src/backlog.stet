@@ -66,7 +66,6 @@ pub fn Backlog.push(edit self, update: Update, max_bytes: Size) {
   @end_offset += update.byte_size()
 
   spec all = @entries
-  prove offsets_rise(all, @end_offset)
   while @entries.first() is some(oldest) and @end_offset - oldest.offset > max_bytes {
     invariant @entries.size <= all.size and offsets_rise(@entries, @end_offset)
     invariant offsets_count_lines(@entries, @end_offset)

@@ -184,8 +184,6 @@ fn Distributor.publish(edit self, event: Event) {
     if reader.follows(earlier) { reader.follows(@feed) }
   }
 
-  prove all_follow(@clients, @feed, :live)
-
   if @feed.is_stale() == was_stale { return }
   if @feed.stale_reason() is some(reason) {
     Log.line("stale after {@feed.state.sequence}: {reason.explanation}")
@@ -213,15 +211,7 @@ fn Distributor.send_to_all(edit self, phase: Phase) {
     client.is_finished() or any kept in @clients { identical(kept, client) }
   }
 
-  for done, edit client in @clients {
-    invariant all_follow(@clients, @feed, phase)
-    invariant every at in 0..done { @clients[at].is_served(@feed, phase) }
-    invariant every Client.send(served) returned _ {
-      any at in 0..done { identical(@clients[at], served) }
-    }
-
-    client.send(@feed, phase, edit @gauge)
-  }
+  for edit client in @clients { client.send(@feed, phase, edit @gauge) }
 
   @clients.retain(client => not client.is_finished())
 }

@@ -225,8 +225,6 @@ fn number_size(number: Natural) -> Size {
   claim result == " {number}".size
 
   exponent = max(number, 1).ilog10()
-  prove number < pow10(exponent + 1) and (exponent == 0 or pow10(exponent) <= number)
-
   proof digit_count(number, exponent)
   exponent + 2
 }

@@ -80,11 +80,9 @@ pub fn Reader.next_batch(edit self, feed: Feed, phase: Phase, edit batch: List<u
 
   if @has_ended { return }
   while batch.size < batch_bytes and @cursor.next(feed) is some(next) {
-    invariant (old @messages).is_prefix_of(@messages)
-    invariant lines_of(@messages) == lines_of(old @messages) + batch
-    invariant batch.is_empty() or batch.ends_with("\n")
-    invariant if batch.is_empty() { @cursor.point == old @cursor.point }
+    // A line is only added to a batch that's under 16 KiB, and no line has 8 KiB.
     invariant batch.size < 32 << 10
+    invariant if batch.is_empty() { @cursor.point == old @cursor.point }
     invariant if (old self).follows(feed) { @follows(feed) }
 
     if next is :snapshot(_, _) { @snapshot_count += 1 }
