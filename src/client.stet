@@ -1,5 +1,4 @@
 // One connection to the distributor. Nothing here ever waits for the other end.
-import cost
 import net
 import sockets
 import ./feed { Feed }
@@ -81,8 +80,10 @@ pub fn Client.process_id(self) -> Int? {
 }
 
 // Reads the client's request, and notices if it has gone. Anything after the request is ignored.
-pub fn Client.receive(edit self, feed: Feed) {
-  claim cost.wait_time() <= 0s
+pub fn Client.receive(edit self, feed: Feed) uses Net {
+  // This is all that it can call, and it never waits.
+  claim never uses Net except [Net.read_some]
+
   claim every phase: Phase {
     if (old self).follows(feed, phase) { @follows(feed, phase) }
   }

@@ -1,5 +1,4 @@
 // The event loop. It owns the feed, and waits for the source, the readers and newcomers together.
-import cost
 import net
 import tasks
 import ./client { Client }
@@ -199,11 +198,13 @@ fn Distributor.answer_status_requests(edit self) {
   for edit client in @clients { client.answer_status(report) }
 }
 
-fn Distributor.send_to_all(edit self, phase: Phase) {
+fn Distributor.send_to_all(edit self, phase: Phase) uses Net {
   proved require phase is :live or phase == @source.phase
   proved require all_follow(@clients, @feed, phase)
   claim all_follow(@clients, @feed, phase) and all_are_served(@clients, @feed, phase)
-  claim cost.wait_time() <= 0s
+
+  // These are all that it can call, and none of them waits.
+  claim never uses Net except [Net.write_some, Net.read_some, Net.unacked_bytes]
 
   // Every client has a turn, and only one that's finished is closed.
   claim Client.send.calls.size == old @clients.size
