@@ -1,7 +1,9 @@
 """What the scripts share: a running distributor, a venue that feeds it, and a strict reader."""
+import contextlib
 import itertools
 import os
 import random
+import signal
 import socket
 import subprocess
 import time
@@ -39,6 +41,14 @@ class Distributor:
     def __exit__(self, *_):
         self.process.kill()
         self.process.wait()
+
+    @contextlib.contextmanager
+    def held_still(self):
+        """Whatever happens meanwhile is all waiting for it when it goes on."""
+        self.process.send_signal(signal.SIGSTOP)
+        os.waitpid(self.process.pid, os.WUNTRACED)
+        yield
+        self.process.send_signal(signal.SIGCONT)
 
     def send(self, text):
         self.process.stdin.write(text.encode())

@@ -3,11 +3,12 @@
 import fcntl
 import io
 import itertools
-import os
 import resource
 import signal
 import socket
 import subprocess
+import time
+from concurrent.futures import ThreadPoolExecutor
 
 from harness import Distributor, Reader, Venue, connect, wait_until
 
@@ -147,21 +148,37 @@ def whichever_stops_the_feed_first_decides_whether_it_has_an_end(first, second):
         assert (b"cut off" in process.stderr.read()) == is_cut_off
 
 
+def signal_after_the_source_dies_unnoticed(distributor, last_lines):
+    with distributor.held_still():
+        fcntl.fcntl(distributor.process.stdin, fcntl.F_SETPIPE_SZ, 1 << 20)
+        distributor.send(last_lines)
+        distributor.process.stdin.close()
+        distributor.process.terminate()
+
+
 def a_signal_sends_no_end_if_the_source_died_unnoticed(unread_updates):
     with Distributor() as distributor:
-        venue, process, reader = Venue(10), distributor.process, distributor.attach("ann")
-        process.send_signal(signal.SIGSTOP)
-        os.waitpid(process.pid, os.WUNTRACED)
-        fcntl.fcntl(process.stdin, fcntl.F_SETPIPE_SZ, 1 << 20)
-        distributor.send(venue.updates(unread_updates))
-        process.stdin.close()
-        process.terminate()
-        process.send_signal(signal.SIGCONT)
+        venue, reader = Venue(10), distributor.attach("ann")
+        signal_after_the_source_dies_unnoticed(distributor, venue.updates(unread_updates))
         reader.lines = io.StringIO(reader.lines.read())
         reader.read_to_end(venue)
         assert reader.notices == ["snapshot", "ready"], reader.notices
         assert reader.sequence == venue.sequence
-        assert process.wait(60) == -signal.SIGTERM
+        assert distributor.process.wait(60) == -signal.SIGTERM
+
+
+def a_busy_machine_does_not_hide_a_dead_source(tries):
+    last_lines = Venue(10).updates(30_000)
+    for _ in range(tries):
+        with Distributor(log=subprocess.DEVNULL) as distributor, ThreadPoolExecutor() as threads:
+            received = threads.submit(distributor.attach("ann").lines.read)
+            signal_after_the_source_dies_unnoticed(distributor, last_lines)
+            while not received.done():
+                distributor.process.send_signal(signal.SIGSTOP)
+                time.sleep(0.002)
+                distributor.process.send_signal(signal.SIGCONT)
+                time.sleep(0.00002)
+            assert not received.result().endswith("\nend\n")
 
 
 def a_signal_leaves_a_stuck_reader_whole_messages(number):
@@ -246,6 +263,7 @@ for first in ("end", "close", "signal"):
         whichever_stops_the_feed_first_decides_whether_it_has_an_end(first, second)
 for unread_updates in (0, 1, 20_000, 32_000):  # The last all but fills the largest pipe.
     a_signal_sends_no_end_if_the_source_died_unnoticed(unread_updates)
+a_busy_machine_does_not_hide_a_dead_source(tries=20)
 a_signal_leaves_a_stuck_reader_whole_messages(signal.SIGTERM)
 a_signal_leaves_a_stuck_reader_whole_messages(signal.SIGKILL)
 a_stuck_reader_does_not_delay_the_close_of_another_after_a_signal()
