@@ -124,13 +124,27 @@ fn read_source(phase: Phase) -> Stdin.read {
 
 // The source may be dead already, with the end of its input waiting behind the last of its lines.
 fn Distributor.take_waiting_input(edit self) {
+  // It only leaves the source live if nothing more is waiting, or if it's still writing.
+  claim @source.phase is not :live
+    or last read_waiting returned none
+    or read_waiting.calls.size == max_waiting_bytes / read_bytes
+
   for _ in 0..max_waiting_bytes / read_bytes {
     if @source.phase is not :live { return }
-    input = tasks.limit_waits(1ms, () => Stdin.read(read_bytes))  // With 0s, it wouldn't even try.
-    if input is :timed_out | :canceled { return }
+    input = read_waiting() else return
     @take_input(input)
     @send_to_all(@source.phase)
   }
+}
+
+// Returns none if no input is waiting.
+fn read_waiting() -> Stdin.read? {
+  // Only the kernel can say so. A wait that times out or is canceled may not even have looked.
+  claim if result is none { Net.read_some returned :ok(0) }
+  claim result is not some(:timed_out | :canceled)
+
+  input = tasks.limit_waits(1ms, () => Stdin.read(read_bytes))  // With 0s, it wouldn't even try.
+  if input is :timed_out | :canceled { none } else { input }
 }
 
 fn Distributor.take_input(edit self, input: Stdin.read) {
