@@ -44,7 +44,7 @@
   SIGINT, SIGTERM or SIGHUP they get two seconds, and then it ends by that signal, even if the feed was
   cut off.
 - At a signal, `serve` first takes in the input that is already waiting, up to 4 MiB, to see whether
-  the source has been cut off.
+  the source has been cut off. It leaves the user's own terminal unread.
 - The first line of `status` says `stale` if the feed is, even once it has ended or been cut off.
 - `serve` exits with 1 if the feed was stale at its end, or the socket is in use. `attach` without a
   command exits with 1 if the feed is cut off, and with one that can't be run, 126 or 127.

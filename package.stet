@@ -5,4 +5,4 @@ limits src/main.stet
   may listen on args
   may connect to args
   may run anything
-  only src/attach may use programs
+  only src/attach, src/waiting may use programs

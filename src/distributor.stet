@@ -7,6 +7,7 @@ import ./gauge { Gauge }
 import ./reader { Reader }
 import ./source { Phase, Source }
 import ./status
+import ./waiting { WaitingInput }
 
 const read_bytes = 64 << 10
 
@@ -49,6 +50,9 @@ pub fn run(listener: net.Conn, far_bytes: Size) -> Outcome {
     is_told_to_stop returned true and Distributor.take_waiting_input returned _
   }
 
+  // This is opened now, since by the time of a stop the readers may have taken every descriptor.
+  waiting_input = WaitingInput.open()
+
   var distributor = Distributor {
     source: Source.new(),
     feed: Feed.new(far_bytes),
@@ -57,12 +61,10 @@ pub fn run(listener: net.Conn, far_bytes: Size) -> Outcome {
 
   distributor.serve(listener)
   if is_told_to_stop() {
-    tasks.uncanceled(grace, () => {
-      distributor.take_waiting_input()
-      distributor.source.stop()
-      distributor.send_to_all(distributor.source.phase)
-      distributor.serve(listener)
-    })
+    distributor.take_waiting_input(waiting_input)
+    distributor.source.stop()
+    distributor.send_to_all(distributor.source.phase)
+    tasks.uncanceled(grace, () => distributor.serve(listener))
   }
 
   if distributor.source.phase is :cut_off { return :cut_off }
@@ -123,28 +125,18 @@ fn read_source(phase: Phase) -> Stdin.read {
 }
 
 // The source may be dead already, with the end of its input waiting behind the last of its lines.
-fn Distributor.take_waiting_input(edit self) {
+fn Distributor.take_waiting_input(edit self, waiting_input: WaitingInput) {
   // It only leaves the source live if nothing more is waiting, or if it's still writing.
   claim @source.phase is not :live
-    or last read_waiting returned none
-    or read_waiting.calls.size == max_waiting_bytes / read_bytes
+    or last WaitingInput.read returned none
+    or WaitingInput.read.calls.size == max_waiting_bytes / read_bytes
 
   for _ in 0..max_waiting_bytes / read_bytes {
     if @source.phase is not :live { return }
-    input = read_waiting() else return
+    input = waiting_input.read(read_bytes) else return
     @take_input(input)
     @send_to_all(@source.phase)
   }
-}
-
-// Returns none if no input is waiting.
-fn read_waiting() -> Stdin.read? {
-  // Only the kernel can say so. A wait that times out or is canceled may not even have looked.
-  claim if result is none { Net.read_some returned :ok(0) }
-  claim result is not some(:timed_out | :canceled)
-
-  input = tasks.limit_waits(1ms, () => Stdin.read(read_bytes))  // With 0s, it wouldn't even try.
-  if input is :timed_out | :canceled { none } else { input }
 }
 
 fn Distributor.take_input(edit self, input: Stdin.read) {

@@ -2,12 +2,16 @@
 // noon attach SOCKET [--name NAME] [-- COMMAND...]
 // noon status SOCKET
 import cli
+import exec { Exec }
 import io
 import net
 import serving
 import sockets
 import ./attach
 import ./distributor
+
+// Only `attach` runs a command. Looking at standard input as a stream counts as using programs too.
+claim never uses programs except [attach.become_reader, Exec.standard_stream, Exec.foreground]
 
 // Gives each reader a snapshot of a live order feed, and then exactly the updates that follow it.
 type Noon =

@@ -1,8 +1,16 @@
 // These tests run the real main, as several processes on a simulated machine.
+import exec
 import server/scenarios { CommandResult, HostProcess, run_command, start_command, wait }
 
+with scenarios
+
 fn with_distributor(options: Str = "", scene: fn(HostProcess)) {
-  scenarios.run(main, autostart: false, () => scene(started("serve feed.sock {options}")))
+  scenarios.run(main, autostart: false, () => {
+    // The simulator can't open typed input as a stream. This one has nothing waiting, which is
+    // right, since `publish` lets serve take in all that's typed.
+    Exec.standard_input = exec.Script { steps: [:sleep(forever)] }
+    scene(started("serve feed.sock {options}"))
+  })
 }
 
 fn started(arguments: Str) -> HostProcess {
@@ -16,7 +24,7 @@ fn publish(server: HostProcess, lines: Str) {
   wait(1s)
 }
 
-test "each reader gets a snapshot from when it joined, and what follows" with scenarios {
+test "each reader gets a snapshot from when it joined, and what follows" {
   with_distributor(server => {
     early = started("attach feed.sock")
     publish(server, "add 1 7 A buy 1 1\nchange 2 7 A buy 1 5\n")
@@ -31,7 +39,7 @@ test "each reader gets a snapshot from when it joined, and what follows" with sc
   })
 }
 
-test "readers get no CR, and no zeros in front of a sequence number or an id" with scenarios {
+test "readers get no CR, and no zeros in front of a sequence number or an id" {
   with_distributor(server => {
     reader = started("attach feed.sock")
     publish(server, "add 01 007 A buy 01 010\r\nend\r\n")
@@ -40,7 +48,7 @@ test "readers get no CR, and no zeros in front of a sequence number or an id" wi
   })
 }
 
-test "a gap marks every reader stale until a refresh" with scenarios {
+test "a gap marks every reader stale until a refresh" {
   with_distributor(server => {
     early = started("attach feed.sock")
     publish(server, "add 1 7 A buy 1 1\nremove 3 7\nadd 4 8 A buy 1 1\n")
@@ -60,7 +68,7 @@ test "a gap marks every reader stale until a refresh" with scenarios {
   })
 }
 
-test "a current reader gets the updates that came just before a new list" with scenarios {
+test "a current reader gets the updates that came just before a new list" {
   with_distributor(server => {
     reader = started("attach feed.sock")
     lines = "add 1 7 A buy 1 1\nsnapshot 1 0\nready 1\n"
@@ -69,7 +77,7 @@ test "a current reader gets the updates that came just before a new list" with s
   })
 }
 
-test "a source that's cut off in a line leaves its readers stale" with scenarios {
+test "a source that's cut off in a line leaves its readers stale" {
   with_distributor(server => {
     reader = started("attach feed.sock")
     publish(server, "add 1 7 A buy 1 10")
@@ -79,7 +87,7 @@ test "a source that's cut off in a line leaves its readers stale" with scenarios
   })
 }
 
-test "a line makes readers stale once it's too long, even if it never ends" with scenarios {
+test "a line makes readers stale once it's too long, even if it never ends" {
   with_distributor(server => {
     reader = started("attach feed.sock")
     publish(server, "add 1 7 A buy 1 ".pad_end(4095, '9'))
@@ -93,7 +101,7 @@ test "a line makes readers stale once it's too long, even if it never ends" with
   })
 }
 
-test "serve fails unless its input has an end" with scenarios {
+test "serve fails unless its input has an end" {
   update = "add 1 1 ACME buy 10.25 100\n"
   (input, exit_code) = each(
     ("{update}", 1),
@@ -108,7 +116,7 @@ test "serve fails unless its input has an end" with scenarios {
   })
 }
 
-test "a reader that dies doesn't disturb another" with scenarios {
+test "a reader that dies doesn't disturb another" {
   with_distributor(server => {
     (dying, other) = (started("attach feed.sock"), started("attach feed.sock"))
     dying.signal(:kill)
@@ -118,7 +126,7 @@ test "a reader that dies doesn't disturb another" with scenarios {
   })
 }
 
-test "attach fails if the distributor dies, or isn't there" with scenarios {
+test "attach fails if the distributor dies, or isn't there" {
   with_distributor(server => {
     reader = started("attach feed.sock")
     server.signal(:kill)
@@ -127,7 +135,7 @@ test "attach fails if the distributor dies, or isn't there" with scenarios {
   })
 }
 
-test "a second distributor can't take the socket" with scenarios {
+test "a second distributor can't take the socket" {
   with_distributor(_ => {
     expect run_command("serve feed.sock").exit_code == 1
     expect started("attach feed.sock").stdout() == "snapshot 0 0\nready 0\n"
@@ -143,7 +151,7 @@ fn status() -> List<Text> {
   summary + lines[2..].map(line => line.words().list()[1..].join(" "))
 }
 
-test "status reports the feed and each reader that's still there" with scenarios {
+test "status reports the feed and each reader that's still there" {
   with_distributor(server => {
     (ann, _) = (started("attach feed.sock --name ann"), started("attach feed.sock"))
     publish(server, "add 1 7 A buy 1 1\n")
@@ -163,7 +171,7 @@ test "status reports the feed and each reader that's still there" with scenarios
   })
 }
 
-test "a signal ends the feed properly for every reader" with scenarios {
+test "a signal ends the feed properly for every reader" {
   with_distributor(server => {
     readers = [started("attach feed.sock"), started("attach feed.sock")]
     publish(server, "add 1 7 A buy 1 1\nremo")
@@ -254,10 +262,10 @@ test "any day's readers get all of it, and an end only if it had one" (
   day: Day,
   leftover: Leftover,
   finish: Finish,
-) with scenarios {
+) {
   check_finish(day, leftover, finish)
 }
 
-test "a day of one update can finish in every way" with scenarios {
+test "a day of one update can finish in every way" {
   check_finish([:update], each(Leftover.all), each(Finish.all))
 }

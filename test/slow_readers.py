@@ -1,8 +1,11 @@
 #!/usr/bin/env python3
 """Slow and stuck readers of the built program, on real sockets that really fill up."""
+import contextlib
 import fcntl
 import io
 import itertools
+import os
+import pty
 import resource
 import signal
 import socket
@@ -10,7 +13,7 @@ import subprocess
 import time
 from concurrent.futures import ThreadPoolExecutor
 
-from harness import Distributor, Reader, Venue, connect, wait_until
+from harness import PROGRAM, SOCKET, Distributor, Reader, Venue, connect, wait_until
 
 
 def publish(distributor, venue, count):
@@ -181,6 +184,25 @@ def a_busy_machine_does_not_hide_a_dead_source(tries):
             assert not received.result().endswith("\nend\n")
 
 
+def a_signal_ends_a_background_job_whose_input_is_the_terminal():
+    script = """
+        "$0" serve "$1" &
+        until "$0" status "$1"; do sleep 0.01; done
+        kill $!
+        wait $!
+        echo $? > code
+        kill -KILL $!
+    """
+    shell, terminal = pty.fork()
+    if shell == 0:
+        os.execvp("sh", ["sh", "-mc", script, PROGRAM, SOCKET])
+    with contextlib.suppress(OSError):  # That is how a terminal says that they have all gone.
+        while os.read(terminal, 4096):
+            pass
+    os.waitpid(shell, 0)
+    assert int(open("code").read()) == 128 + signal.SIGTERM
+
+
 def a_signal_leaves_a_stuck_reader_whole_messages(number):
     with Distributor() as distributor:
         venue = Venue(50_000)
@@ -264,6 +286,7 @@ for first in ("end", "close", "signal"):
 for unread_updates in (0, 1, 20_000, 32_000):  # The last all but fills the largest pipe.
     a_signal_sends_no_end_if_the_source_died_unnoticed(unread_updates)
 a_busy_machine_does_not_hide_a_dead_source(tries=20)
+a_signal_ends_a_background_job_whose_input_is_the_terminal()
 a_signal_leaves_a_stuck_reader_whole_messages(signal.SIGTERM)
 a_signal_leaves_a_stuck_reader_whole_messages(signal.SIGKILL)
 a_stuck_reader_does_not_delay_the_close_of_another_after_a_signal()
