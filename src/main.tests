@@ -77,6 +77,15 @@ test "a current reader gets the updates that came just before a new list" {
   })
 }
 
+test "a current reader gets all of a burst, even one that's larger than --far" {
+  with_distributor("--far 0", server => {
+    reader = started("attach feed.sock")
+    lines = "add 1 7 A buy 1 1\nremove 2 7\n"
+    publish(server, lines)
+    expect reader.stdout() == "snapshot 0 0\nready 0\n{lines}"
+  })
+}
+
 test "a source that's cut off in a line leaves its readers stale" {
   with_distributor(server => {
     reader = started("attach feed.sock")
