@@ -86,6 +86,33 @@ test "a current reader gets all of a burst, even one that's larger than --far" {
   })
 }
 
+type Few = Int where 0 <= it < 3
+type Burst = List<Few> where it.size <= 30
+type Bursts = List<Burst> where it.size <= 4
+
+// Each number in a burst is an order, which is removed if it's open, and otherwise added.
+test "readers that keep up get every update, whatever --far is" (bursts: Bursts, far: u8) {
+  with_distributor("--far {far}", server => {
+    readers = [started("attach feed.sock"), started("attach feed.sock")]
+    var expected = "snapshot 0 0\nready 0\n", is_open = [false; 3], sequence = 0
+    for burst in bursts {
+      var lines = ""
+      for id in burst {
+        sequence += 1
+        lines.add(
+          if is_open[id] { "remove {sequence} {id}\n" } else { "add {sequence} {id} A buy 1 1\n" }
+        )
+        is_open[id] = not is_open[id]
+      }
+
+      publish(server, lines)
+      expected.add(lines)
+    }
+
+    for reader in readers { expect reader.stdout() == expected }
+  })
+}
+
 test "a source that's cut off in a line leaves its readers stale" {
   with_distributor(server => {
     reader = started("attach feed.sock")
