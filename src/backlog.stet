@@ -47,23 +47,26 @@ pub proof fn size_counts_lines(backlog: Backlog, behind: Size) {
   }
 }
 
-// Adds an update, and then drops the oldest ones until the rest fit in `max_bytes`.
-pub fn Backlog.push(edit self, update: Update, max_bytes: Size) {
-  claim @count() <= (old self).count() + 1
+pub fn Backlog.push(edit self, update: Update) {
+  claim @count() == (old self).count() + 1
   claim every behind in 1..=@count() {
     @next_update(behind) == if behind == 1 { update } else { (old self).next_update(behind - 1) }
   }
 
+  @entries.push_back(Entry { update, offset: @end_offset })
+  @end_offset += update.byte_size()
+}
+
+// Drops the oldest updates until the rest fit in `max_bytes`.
+pub fn Backlog.trim(edit self, max_bytes: Size) {
+  claim @count() <= (old self).count()
+  claim every behind in 1..=@count() { @next_update(behind) == (old self).next_update(behind) }
   claim @byte_size(@count()) is some(kept) and kept <= max_bytes
 
   // An update stays exactly if it fits, along with all the later ones.
-  claim every behind in 0..=(old self).count() {
-    (old self).byte_size(behind) is some(bytes)
-      and (behind < @count()) == (bytes + update.byte_size() <= max_bytes)
+  claim every behind in 1..=(old self).count() {
+    (old self).byte_size(behind) is some(bytes) and (behind <= @count()) == (bytes <= max_bytes)
   }
-
-  @entries.push_back(Entry { update, offset: @end_offset })
-  @end_offset += update.byte_size()
 
   spec all = @entries
   while @entries.first() is some(oldest) and @end_offset - oldest.offset > max_bytes {
@@ -77,9 +80,9 @@ pub fn Backlog.push(edit self, update: Update, max_bytes: Size) {
 
 test "the oldest updates go once the rest no longer fit" {
   var backlog = Backlog.new()
-  for sequence in 1..=4 {
-    backlog.push(Update { sequence, id: 7, action: :remove }, 33)
-  }
+  for sequence in 1..=4 { backlog.push(Update { sequence, id: 7, action: :remove }) }
+
+  backlog.trim(33)
 
   // Each line, such as "remove 1 7", has 11 bytes with its ending.
   expect backlog.next_update(1)?.sequence == 4 and backlog.byte_size(1) == 11

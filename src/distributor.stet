@@ -46,6 +46,8 @@ pub fn run(listener: net.Conn, far_bytes: Size) -> Outcome {
     event is :outage(_) or (last Source.next returned some(heard) and identical(heard, event))
   }
 
+  claim never uses Feed.drop_far_backlog except [Distributor.send_to_all]
+
   claim before Source.stop(_) {
     is_told_to_stop returned true and Distributor.take_waiting_input returned _
   }
@@ -218,7 +220,12 @@ fn Distributor.send_to_all(edit self, phase: Phase) uses Net {
     client.is_finished() or any kept in @clients { identical(kept, client) }
   }
 
+  // A reader isn't far behind on updates that it hasn't been offered.
+  claim before Feed.drop_far_backlog(_) { Client.send.calls.size == old @clients.size }
+  claim Feed.drop_far_backlog called
+
   for edit client in @clients { client.send(@feed, phase, edit @gauge) }
 
+  @feed.drop_far_backlog()
   @clients.retain(client => not client.is_finished())
 }

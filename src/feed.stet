@@ -109,14 +109,9 @@ pub fn Feed.apply(edit self, event: Event) {
       and every id: OrderId { @state.book.get(id) == fresh.book.get(id) }
   }
 
-  // After an update, a backlog is kept exactly if it isn't far or a snapshot would be no smaller.
-  claim if event is :update(update) and not @is_stale() {
-    every behind in 0..=(old @backlog).count() {
-      (old @backlog).byte_size(behind) is some(bytes)
-        and (behind < @backlog.count())
-          == (bytes + update.byte_size() <= @far_bytes
-            or bytes + update.byte_size() <= @state.snapshot_byte_size())
-    }
+  // An update only adds to the backlog.
+  claim if event is :update(_) and not @is_stale() {
+    @backlog.count() == (old @backlog).count() + 1
   }
 
   // A refresh that only confirms the list costs no reader its backlog, or a new snapshot.
@@ -154,11 +149,7 @@ fn Feed.advance(edit self, update: Update) {
   @state.book.set_order(update.id, update.terms())
   @version += 1
   @history = proof_only(@history + [@state])
-
-  // This is the choice between a backlog and a new snapshot. An update is dropped when whoever
-  // needs it is far behind and a snapshot would be smaller, and a reader that finds it gone gets
-  // one.
-  @backlog.push(update, max(@far_bytes, @state.snapshot_byte_size()))
+  @backlog.push(update)
 }
 
 fn Feed.begin_outage(edit self, reason: StaleReason) {
@@ -181,4 +172,19 @@ fn Feed.refresh(edit self, fresh: State) {
   @version += 1
   @history = proof_only(@history + [@state])
   @backlog = Backlog.new()
+}
+
+// This is the choice between a backlog and a new snapshot. An update is dropped when whoever needs
+// it is far behind and a snapshot would be smaller, and a reader that finds it gone gets one.
+pub fn Feed.drop_far_backlog(edit self) {
+  claim identical(self, Feed { ..old self, backlog: @backlog })
+
+  // A backlog is kept exactly if it isn't far or a snapshot would be no smaller.
+  claim every behind in 1..=(old @backlog).count() {
+    (old @backlog).byte_size(behind) is some(bytes)
+      and (behind <= @backlog.count())
+        == (bytes <= @far_bytes or bytes <= @state.snapshot_byte_size())
+  }
+
+  @backlog.trim(max(@far_bytes, @state.snapshot_byte_size()))
 }

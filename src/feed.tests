@@ -17,6 +17,7 @@ fn refresh(sequence: Sequence, ids: [OrderId]) -> Event {
 fn feed_after(events: [Event], far_bytes: Size = 1000) -> Feed {
   var feed = Feed.new(far_bytes)
   for event in events { feed.apply(event) }
+  feed.drop_far_backlog()
   feed
 }
 

@@ -5,7 +5,7 @@ import ./cursor { Cursor }
 import ./feed { Event, Feed }
 import ./view { View }
 
-pub type Step = publish(Event) | deliver
+pub type Step = publish(Event) | drop_far_backlog | deliver
 
 pub fn reader_has_exact_list(take morning: Feed, afternoon: [Step]) -> ProofOnly<Bool> {
   claim result
@@ -17,6 +17,7 @@ pub fn reader_has_exact_list(take morning: Feed, afternoon: [Step]) -> ProofOnly
 
     match step {
       :publish(event) => feed.apply(event)
+      :drop_far_backlog => feed.drop_far_backlog()
       :deliver => if cursor.next(feed) is some(sent) {
         spec seen = seen.after(sent)
       }

@@ -11,4 +11,5 @@ pub fn publish(edit feed: Feed, lines: [Str]) {
   var source = Source.new()
   for line in lines { source.receive("{line}\n") }
   while source.next() is some(event) { feed.apply(event) }
+  feed.drop_far_backlog()
 }

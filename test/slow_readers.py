@@ -64,6 +64,16 @@ def a_stuck_reader_gets_whichever_is_smaller():
         assert keen.notices == ["snapshot", "ready"]
 
 
+def a_current_reader_gets_all_of_the_largest_read():
+    with Distributor("--far", "0") as distributor:
+        venue, reader = Venue(10), distributor.attach("ann")
+        reader.catch_up(venue)
+        with distributor.held_still():
+            distributor.send(venue.updates(2_000))  # These all but fill the pipe.
+        reader.catch_up(venue)
+        assert reader.notices == ["snapshot", "ready"]
+
+
 def a_reader_slower_than_the_feed_still_gets_whole_lists():
     with Distributor("--far", "0") as distributor:
         venue = Venue(25_000)
@@ -276,6 +286,7 @@ def a_log_that_nobody_reads_does_not_stop_the_feed():
 
 lag_counts_what_is_unread_in_the_socket()
 a_stuck_reader_gets_whichever_is_smaller()
+a_current_reader_gets_all_of_the_largest_read()
 a_reader_slower_than_the_feed_still_gets_whole_lists()
 a_gap_interrupts_a_snapshot_between_messages()
 the_end_waits_for_a_slow_reader_but_not_for_a_silent_client()
