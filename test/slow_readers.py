@@ -113,6 +113,16 @@ def the_end_waits_for_a_slow_reader_but_not_for_a_silent_client():
         assert distributor.process.wait(60) == 0
 
 
+def newcomers_who_asked_just_before_the_end_get_the_feed():
+    with Distributor() as distributor:
+        with distributor.held_still():
+            newcomers = [connect(b"attach ann\n") for _ in range(20)]
+            distributor.send("end\n")
+        for connection in newcomers:
+            assert connection.makefile().read() == "snapshot 0 0\nready 0\nend\n"
+        assert distributor.process.wait(60) == 0
+
+
 def status_lists_a_reader_whose_socket_has_no_room_for_its_end():
     with Distributor() as distributor, connect(b"attach ann\n") as connection:
         wait_until(lambda: distributor.row("ann"))
@@ -290,6 +300,7 @@ a_current_reader_gets_all_of_the_largest_read()
 a_reader_slower_than_the_feed_still_gets_whole_lists()
 a_gap_interrupts_a_snapshot_between_messages()
 the_end_waits_for_a_slow_reader_but_not_for_a_silent_client()
+newcomers_who_asked_just_before_the_end_get_the_feed()
 status_lists_a_reader_whose_socket_has_no_room_for_its_end()
 for first in ("end", "close", "signal"):
     for second in (None, "close", "signal"):
