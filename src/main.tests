@@ -268,7 +268,8 @@ fn Venue.take_step(edit self, server: HostProcess, step: Step) {
   }
 }
 
-fn check_finish(day: [Step], leftover: Leftover, finish: Finish) {
+// The latecomers attach while serve is too busy to hear them, and the feed finishes before it does.
+fn check_finish(day: [Step], leftover: Leftover, latecomers: Few, finish: Finish) {
   with_distributor(server => {
     var venue = Venue {}
     venue.take_step(server, :join)
@@ -276,8 +277,11 @@ fn check_finish(day: [Step], leftover: Leftover, finish: Finish) {
 
     if leftover is :part_of_a_refresh { publish(server, "snapshot {venue.sequence} 1\n") }
     unfinished = if leftover is :part_of_a_line { "end" } else { "" }
+    if latecomers > 0 { server.signal(:stop) }
+    for _ in 0..latecomers { venue.take_step(server, :join) }
     publish(server, if finish is :end_line { "end\n{unfinished}" } else { unfinished })
     if finish is :signal { server.signal(:term) } else { server.close_input() }
+    if latecomers > 0 { server.signal(:cont) }
 
     is_cut_off = finish is :closed_input
     if is_cut_off and leftover is :part_of_a_line { venue.go_stale("malformed") }
@@ -297,11 +301,12 @@ fn check_finish(day: [Step], leftover: Leftover, finish: Finish) {
 test "any day's readers get all of it, and an end only if it had one" (
   day: Day,
   leftover: Leftover,
+  latecomers: Few,
   finish: Finish,
 ) {
-  check_finish(day, leftover, finish)
+  check_finish(day, leftover, latecomers, finish)
 }
 
 test "a day of one update can finish in every way" {
-  check_finish([:update], each(Leftover.all), each(Finish.all))
+  check_finish([:update], each(Leftover.all), each(0, 2), each(Finish.all))
 }
