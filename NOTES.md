@@ -43,6 +43,8 @@
 - When the source ends or is cut off, `serve` goes on until every reader has been sent the rest. After
   SIGINT, SIGTERM or SIGHUP they get two seconds, and then it ends by that signal, even if the feed was
   cut off.
+- Whoever attached before the feed finished is a reader, even if `serve` hadn't heard it yet. One that
+  attaches later is served too, unless `serve` is already exiting.
 - At a signal, `serve` first takes in the input that is already waiting, up to 4 MiB, to see whether
   the source has been cut off. It leaves the user's own terminal unread.
 - The first line of `status` says `stale` if the feed is, even once it has ended or been cut off.

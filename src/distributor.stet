@@ -15,6 +15,9 @@ const read_bytes = 64 << 10
 // than that is still writing.
 const max_waiting_bytes = 4 << 20
 
+// This is as many connections as Linux queues by default.
+const max_waiting_callers = 4096
+
 // How long readers get to catch up when the distributor is told to stop.
 pub const grace = 2s
 
@@ -77,6 +80,33 @@ pub fn run(listener: net.Conn, far_bytes: Size) -> Outcome {
 fn is_told_to_stop() -> Bool { tasks.is_canceled() }
 
 fn Distributor.serve(edit self, listener: net.Conn) {
+  proved require all_are_served(@clients, @feed, @source.phase)
+  claim all_are_served(@clients, @feed, @source.phase)
+
+  @take_turns(listener)
+
+  // Someone may have attached before the feed finished, and not have been heard yet. This is only
+  // done once, so that a stream of callers can't put off the exit.
+  @hear_waiting_callers(listener)
+  @take_turns(listener)
+}
+
+fn Distributor.hear_waiting_callers(edit self, listener: net.Conn) {
+  claim all_are_served(@clients, @feed, @source.phase)
+
+  for _ in 0..max_waiting_callers {
+    // A race starts from its last side. So unlike a deadline, this can't give up before it looks.
+    (_, caller) = tasks.race(() => tasks.sleep(1ms), () => Net.accept(listener))
+    :ok(socket) = take caller else break
+    @clients.push(Client.new(socket))
+  }
+
+  for edit client in @clients { client.receive(@feed) }
+  @answer_status_requests()
+  @send_to_all(@source.phase)
+}
+
+fn Distributor.take_turns(edit self, listener: net.Conn) {
   // It never waits while a reader is owed something that isn't ready to go.
   proved require all_are_served(@clients, @feed, @source.phase)
   claim all_are_served(@clients, @feed, @source.phase)
