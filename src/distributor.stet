@@ -44,11 +44,8 @@ pub fn run(listener: net.Conn, far_bytes: Size) -> Outcome {
   // Nothing reaches a client but what its claims account for.
   claim never uses Net.write except [Client.write_unsent, Gauge.charge_for]
 
-  // Apart from an outage, the feed only changes by what the source sent.
-  claim before Feed.apply(_, event) {
-    event is :outage(_) or (last Source.next returned some(heard) and identical(heard, event))
-  }
-
+  // The feed only changes where those functions' claims say how.
+  claim never uses Feed.apply except [Distributor.take_input]
   claim never uses Feed.drop_far_backlog except [Distributor.send_to_all]
 
   claim before Source.stop(_) {
@@ -181,6 +178,15 @@ fn Distributor.take_input(edit self, input: Stdin.read) {
 
   claim after Source.next returned some(event) {
     any Feed.apply(_, applied) returned _ { identical(applied, event) }
+  }
+
+  // Nothing else does, so no outage is made up.
+  claim before Feed.apply(_, event) {
+    if input is :ok(_) {
+      last Source.next returned some(heard) and identical(heard, event)
+    } else {
+      event is :outage(_) and input is :closed | :failed(_) | :malformed
+    }
   }
 
   claim if input is :closed | :failed(_) | :malformed { @source.phase is :cut_off }
