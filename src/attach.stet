@@ -21,15 +21,25 @@ pub fn print_status(distributor: net.Conn) {
   io.write_stdout(report)
 }
 
+// All that has come from the distributor so far.
+spec fn received() -> [u8] {
+  net.Conn.next.calls.flat_map(call => (call.result else none) else [])
+}
+
 // Copies the feed to standard output, in whole lines only. Fails unless it lasts to its `end`.
 pub fn print_feed(distributor: net.Conn) {
-  claim before io.write_stdout(lines) { lines.ends_with("\n") }
+  claim before io.write_stdout(lines) {
+    lines.ends_with("\n") and io.printed() is some(out) and (out + lines).is_prefix_of(received())
+  }
+
   claim if succeeds {
     last io.write_stdout(lines) returned _ and ("\n" + lines).ends_with("\nend\n")
   }
 
   var pending = List<u8>()
   while distributor.next() is some(bytes) {
+    invariant io.printed() is some(out) and out + pending == received()
+
     pending.append(bytes)
     last_ending = pending.find_last('\n') else continue
     lines = pending[..last_ending + 1]

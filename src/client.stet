@@ -180,6 +180,7 @@ fn Client.refill(edit self, feed: Feed, phase: Phase) {
 // Asks the kernel how much is still in the socket.
 pub fn Client.check_progress(edit self) {
   claim before Progress.confirm(_, unread) { last unread_charge returned unread }
+  claim before unread_charge(socket) { socket.id() == old @socket.id() }
   claim if @role is :reading(_, reader) and reader.progress.unconfirmed.first() is some(oldest) {
     last unread_charge returned unread and oldest.end_charge + unread > reader.progress.total_charge
   }

@@ -35,6 +35,10 @@ spec fn all_are_served(clients: [Client], feed: Feed, phase: Phase) -> Bool {
   every client in clients { client.is_served(feed, phase) }
 }
 
+spec fn was_taken_in(input: Stdin.read) -> Bool {
+  any Distributor.take_input(_, taken) returned _ { identical(taken, input) }
+}
+
 // Serves the feed on standard input until it's over and every reader has been sent all of it.
 // A cancel ends the feed early, unless it has been cut off.
 pub fn run(listener: net.Conn, far_bytes: Size) -> Outcome {
@@ -108,6 +112,10 @@ fn Distributor.take_turns(edit self, listener: net.Conn) {
   proved require all_are_served(@clients, @feed, @source.phase)
   claim all_are_served(@clients, @feed, @source.phase)
 
+  // It takes in all that it reads, and goes on until it's stopped or every reader has finished.
+  claim after read_source returned input { was_taken_in(input) }
+  claim last is_told_to_stop returned true or last Distributor.is_finished returned true
+
   while not is_told_to_stop() and not @is_finished() {
     invariant all_are_served(@clients, @feed, @source.phase)
 
@@ -146,7 +154,8 @@ fn Distributor.is_finished(self) -> Bool {
 }
 
 fn read_source(phase: Phase) -> Stdin.read {
-  claim phase is :live or result is :canceled
+  claim if phase is :live { Stdin.read returned result } else { result is :canceled }
+  claim Stdin.read.calls.size <= 1
 
   if phase is :live { return Stdin.read(read_bytes) }
   _ = tasks.sleep(forever)
@@ -160,6 +169,8 @@ fn Distributor.take_waiting_input(edit self, waiting_input: WaitingInput) {
     or last WaitingInput.read returned none
     or WaitingInput.read.calls.size == max_waiting_bytes / read_bytes
 
+  claim after WaitingInput.read returned some(input) { was_taken_in(input) }
+
   for _ in 0..max_waiting_bytes / read_bytes {
     if @source.phase is not :live { return }
     input = waiting_input.read(read_bytes) else return
@@ -171,11 +182,12 @@ fn Distributor.take_waiting_input(edit self, waiting_input: WaitingInput) {
 fn Distributor.take_input(edit self, input: Stdin.read) {
   proved require @source.phase is :live or input is :canceled
 
-  // Every event in the input reaches the feed, and input that has stopped cuts the feed off.
+  // Every event in the input reaches the feed.
   claim if input is :ok(bytes) {
     Source.receive(bytes: bytes) called and last Source.next returned none
   }
 
+  claim Source.receive.calls.size <= 1
   claim after Source.next returned some(event) {
     any Feed.apply(_, applied) returned _ { identical(applied, event) }
   }
@@ -189,7 +201,9 @@ fn Distributor.take_input(edit self, input: Stdin.read) {
     }
   }
 
-  claim if input is :closed | :failed(_) | :malformed { @source.phase is :cut_off }
+  // Input that has stopped cuts the feed off, and no other does.
+  claim (@source.phase is :cut_off)
+    == (old @source.phase is :cut_off or input is :closed | :failed(_) | :malformed)
 
   match input {
     :ok(bytes) => {

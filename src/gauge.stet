@@ -8,7 +8,13 @@ import sockets
 // A line of 30 bytes may be charged 768, so a charge mustn't be taken for a count of bytes.
 pub type Charge = distinct Int
 
-pub fn unread_charge(socket: net.Conn) -> Charge { Charge(Net.unacked_bytes(socket)) }
+pub fn unread_charge(socket: net.Conn) -> Charge {
+  claim any Net.unacked_bytes(asked) returned count {
+    asked.id() == socket.id() and result == Charge(count)
+  }
+
+  Charge(Net.unacked_bytes(socket))
+}
 
 // Finds what this kernel charges for a write of each size, by trying one on a socket of its own.
 // Looking at a reader's socket before and after a write wouldn't do, as it may read in between.

@@ -18,7 +18,14 @@ pub fn WaitingInput.read(self, max_bytes: Size) -> Stdin.read? {
     Net.read_some returned :ok(0) or Exec.foreground returned :ok(_)
   }
 
+  // Otherwise it passes on what the kernel gave it.
   claim result is not some(:timed_out | :canceled)
+  claim every Net.read_some(_, bytes) returned answer {
+    match answer {
+      :ok(count) => count == 0 or (result is some(:ok(given)) and given == bytes)
+      :closed | :broken => result is some(:closed | :malformed)
+    }
+  }
 
   stream = @stream else return :malformed
 
