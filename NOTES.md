@@ -1,10 +1,19 @@
 # Notes
 
 ## Open questions
-- Should Ctrl-C on a whole pipeline, `adapter | noon serve`, end the feed properly? It kills the source
-  within milliseconds of signaling `serve`, which can't tell that from a source that died just before
-  the signal. To keep rule 7, both count as cut off. For an `end`, signal `serve` alone, or have the
-  adapter send one as it stops.
+- What should Ctrl-C on a whole pipeline, `adapter | noon serve`, do? Today it's a race. Readers
+  nearly always get `end`, but if the adapter is dead before `serve` acts on the signal, the feed is
+  cut off. Rule 7 allows both. To be sure of `end`, signal `serve` alone. The alternative is that
+  SIGINT never gives `end`, and only SIGTERM and SIGHUP do.
+- Does rule 4 allow a pause to free memory? A reader that's stuck in a snapshot keeps that old list.
+  When it exits, or reads on after a gap, the list is freed at once, and the feed waits: up to 0.02 s
+  for 100,000 orders, and 0.25 s for a million. A refresh of that size pauses it about as long. The
+  alternative is to free it over many turns, which keeps the memory for longer.
+- Should a reader that shuts down its own sending side, as `nc -N` does, still get the feed? Today it
+  counts as gone, and its connection closes with no `end`. The alternative is to keep it until a write
+  fails, and then a reader that has exited stays in `status` until the next update.
+- Are ids numbers or names? Today `007` and `7` are one order, which readers get as `7`, so a venue that
+  uses both makes the feed stale. The alternative is to keep an id as it was spelled.
 
 ## Rules that must always hold
 1. My snapshot and the updates after it give me exactly the distributor's list at that sequence
@@ -39,12 +48,14 @@
 - Only `stale` interrupts a snapshot, so a reader that's slower than the feed still gets whole lists.
 - No reader is dropped for being slow. One that's stuck in a snapshot keeps that old list in memory.
 - A reader that shuts down its own sending side counts as gone.
+- A reader's name is cut to 100 bytes, and its control characters are replaced.
 - `status` lists a reader until its connection closes, which is once all the feed is in its socket.
 - When the source ends or is cut off, `serve` goes on until every reader has been sent the rest. After
   SIGINT, SIGTERM or SIGHUP they get two seconds, and then it ends by that signal, even if the feed was
   cut off.
 - Whoever attached before the feed finished is a reader, even if `serve` hadn't heard it yet. One that
-  attaches later is served too, unless `serve` is already exiting.
+  attaches later is served too, unless `serve` is already exiting. One that the limit on open files
+  has kept waiting until the end may get nothing.
 - At a signal, `serve` first takes in the input that is already waiting, up to 4 MiB, to see whether
   the source has been cut off. It leaves the user's own terminal unread.
 - The first line of `status` says `stale` if the feed is, even once it has ended or been cut off.
