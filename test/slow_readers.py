@@ -207,11 +207,11 @@ def a_busy_machine_does_not_hide_a_dead_source(tries):
 def a_signal_ends_a_background_job_whose_input_is_the_terminal():
     script = """
         "$0" serve "$1" &
-        until "$0" status "$1"; do sleep 0.01; done
+        for _ in $(seq 1000); do "$0" status "$1" && break; sleep 0.02; done
         kill $!
         wait $!
         echo $? > code
-        kill -KILL $!
+        grep -qx 143 code || kill -KILL $!
     """
     shell, terminal = pty.fork()
     if shell == 0:
