@@ -50,6 +50,10 @@ class Distributor:
         yield
         self.process.send_signal(signal.SIGCONT)
 
+    def cpu_time(self):
+        # This is the clock that clock_getcpuclockid names, which Python lacks.
+        return time.clock_gettime(~self.process.pid << 3 | 2)
+
     def send(self, text):
         self.process.stdin.write(text.encode())
         self.process.stdin.flush()

@@ -1,0 +1,109 @@
+#!/usr/bin/env python3
+"""What it costs the other readers when some abandon their snapshots of a large list."""
+import gc
+import random
+import re
+import select
+import socket
+import time
+
+from harness import Distributor, connect
+
+MILLION = 1_000_000
+MAX_DELAY = 0.020
+
+
+def time_without_a_core():
+    with open("/proc/thread-self/schedstat") as counts:
+        return int(counts.read().split()[1]) / 1e9
+
+
+class Desk:
+    """A source with a list of orders, and ann, a reader who keeps up."""
+
+    def __init__(self, distributor, order_count):
+        self.distributor, self.random = distributor, random.Random(1)
+        self.ids, self.sequence = range(1, order_count + 1), order_count
+        self.ann = distributor.attach("ann").lines
+        self.expect("snapshot 0 0\nready 0\n")
+        self.relay([f"add {id} {id} ACME buy 10.25 100\n" for id in self.ids])
+
+    def expect(self, text):
+        assert self.ann.read(len(text)) == text
+
+    def relay(self, lines):
+        for start in range(0, len(lines), 10_000):
+            text = "".join(lines[start : start + 10_000])
+            self.distributor.send(text)
+            self.expect(text)
+
+    def change(self, id):
+        self.sequence += 1
+        return f"change {self.sequence} {id} ACME buy 10 {self.sequence + 1}\n"
+
+    def stuck_reader(self, changes):
+        """Attaches a reader that reads nothing, and then changes this many scattered orders."""
+        connection = connect(b"attach stuck\n")
+        connection.recv(1, socket.MSG_PEEK)  # This waits for its snapshot to begin.
+        self.relay([self.change(id) for id in self.random.sample(self.ids, changes)])
+        return connection
+
+    def refresh_to_one_order(self):
+        self.ids, self.sequence = [5], 0
+        self.relay(["snapshot 0 1\norder 5 ACME buy 10 1\nready 0\n"])
+
+    def check_delay(self, action):
+        """Does the action, sends one change, and checks how long serve works before ann has it.
+
+        Other scripts run beside this one, so the time on the wall would mostly measure them.
+        """
+        waited = time_without_a_core()
+        worked = self.distributor.cpu_time()
+        action()
+        self.relay([self.change(self.random.choice(self.ids))])
+        delay = (self.distributor.cpu_time() - worked) - (time_without_a_core() - waited)
+        assert delay <= MAX_DELAY, f"update {self.sequence} took {delay * 1000:.0f} ms"
+
+    def check_delays_for(self, seconds, action=lambda: None):
+        deadline = time.monotonic() + seconds
+        while time.monotonic() < deadline:
+            self.check_delay(action)
+
+
+def eight_stuck_readers_close_at_once():
+    with Distributor() as distributor:
+        desk = Desk(distributor, MILLION)
+        stuck = [desk.stuck_reader(changes=20_000) for _ in range(8)]
+        desk.check_delay(lambda: [connection.close() for connection in stuck])
+        desk.check_delays_for(2)
+
+
+def eight_stuck_readers_read_on_after_a_gap_and_its_refresh():
+    with Distributor() as distributor:
+        desk = Desk(distributor, MILLION)
+        received = {desk.stuck_reader(changes=20_000): [] for _ in range(8)}
+        distributor.send("remove 1 1\n")
+        desk.expect("stale gap\n")
+        desk.refresh_to_one_order()
+
+        def read_on():
+            for connection in select.select(received, [], [], 0)[0]:
+                received[connection].append(connection.recv(1 << 18).decode())
+
+        desk.check_delays_for(2, read_on)
+        distributor.send("end\n")
+        for connection, pieces in received.items():
+            unfinished, rest = ("".join(pieces) + connection.makefile().read()).split("stale gap\n")
+            assert re.fullmatch(r"snapshot \d+ 1000000\n(order \d+ ACME buy \S+ \d+\n)+", unfinished)
+            start = int(rest.split()[1])
+            later = range(start + 1, desk.sequence + 1)
+            assert rest == (
+                f"snapshot {start} 1\norder 5 ACME buy 10 {start + 1}\nready {start}\n"
+                + "".join(f"change {at} 5 ACME buy 10 {at + 1}\n" for at in later)
+                + "end\n"
+            )
+
+
+gc.disable()  # A pause of this script's own would count against serve.
+eight_stuck_readers_close_at_once()
+eight_stuck_readers_read_on_after_a_gap_and_its_refresh()
