@@ -1,13 +1,15 @@
 #!/usr/bin/env python3
 """What it costs the other readers when some abandon their snapshots of a large list."""
+import collections
 import gc
 import random
 import re
 import select
 import socket
+import subprocess
 import time
 
-from harness import Distributor, connect
+from harness import Distributor, connect, wait_until
 
 MILLION = 1_000_000
 MAX_DELAY = 0.020
@@ -48,9 +50,13 @@ class Desk:
         self.relay([self.change(id) for id in self.random.sample(self.ids, changes)])
         return connection
 
-    def refresh_to_one_order(self):
-        self.ids, self.sequence = [5], 0
-        self.relay(["snapshot 0 1\norder 5 ACME buy 10 1\nready 0\n"])
+    def lose_an_update(self):
+        self.distributor.send(f"remove {self.sequence + 2} 1\n")
+        self.expect("stale gap\n")
+
+    def refresh_to_one_order(self, sequence):
+        self.ids, self.sequence = [5], sequence
+        self.relay([f"snapshot {sequence} 1\norder 5 ACME buy 10 1\nready {sequence}\n"])
 
     def check_delay(self, action):
         """Does the action, sends one change, and checks how long serve works before ann has it.
@@ -82,9 +88,8 @@ def eight_stuck_readers_read_on_after_a_gap_and_its_refresh():
     with Distributor() as distributor:
         desk = Desk(distributor, MILLION)
         received = {desk.stuck_reader(changes=20_000): [] for _ in range(8)}
-        distributor.send("remove 1 1\n")
-        desk.expect("stale gap\n")
-        desk.refresh_to_one_order()
+        desk.lose_an_update()
+        desk.refresh_to_one_order(0)
 
         def read_on():
             for connection in select.select(received, [], [], 0)[0]:
@@ -104,6 +109,84 @@ def eight_stuck_readers_read_on_after_a_gap_and_its_refresh():
             )
 
 
+WAYS_TO_ABANDON = {
+    "close": socket.socket.close,
+    "stop sending": lambda connection: connection.shutdown(socket.SHUT_WR),
+    "stop receiving": lambda connection: connection.shutdown(socket.SHUT_RD),
+    "read on": lambda connection: connection.recv(1 << 18),
+}
+
+
+def no_way_of_abandoning_snapshots_holds_up_the_feed(way, meanwhile):
+    print(way, "after", meanwhile)
+    draw = random.Random(way + meanwhile)
+    with Distributor() as distributor:
+        desk = Desk(distributor, draw.randint(200_000, 400_000))
+        count = draw.choice([4, 12, 40])
+        stuck = [desk.stuck_reader(draw.randint(1_000, 400_000 // count)) for _ in range(count)]
+        if meanwhile == "a gap":
+            desk.lose_an_update()
+        if meanwhile != "changes":
+            desk.refresh_to_one_order(desk.sequence)
+        desk.check_delay(lambda: [WAYS_TO_ABANDON[way](connection) for connection in stuck])
+        desk.check_delays_for(0.5)
+
+
+def readers_that_hang_and_exit_all_day_do_not_make_it_grow():
+    with Distributor() as distributor:
+        desk, peaks = Desk(distributor, 100_000), []
+        for _ in range(40):
+            desk.stuck_reader(changes=100_000).close()
+            peaks.append(distributor.peak_memory())
+        assert peaks[-1] <= 2 * peaks[4], peaks
+
+
+def nor_do_they_if_the_source_never_pauses():
+    # Nearly every turn has a newcomer, and so copies most of the list.
+    source = """BEGIN {
+        while (++n <= 100000) print "add", n, n, "ACME buy 10.25 100"
+        for (;; n++) print "change", n, 1 + int(rand() * 99999), "ACME buy 10", n
+    }"""
+    with Distributor() as distributor:
+        awk = subprocess.Popen(["awk", source], stdout=distributor.process.stdin)
+        distributor.wait_for("100,000 orders")
+        stuck, peaks = collections.deque(connect(b"attach stuck\n") for _ in range(5)), []
+        for _ in range(1_000):
+            with stuck.popleft() as oldest:
+                oldest.recv(1, socket.MSG_PEEK)
+            stuck.append(connect(b"attach stuck\n"))
+            peaks.append(distributor.peak_memory())
+        assert awk.poll() is None
+        awk.kill()
+        awk.wait()
+        assert peaks[-1] <= 2 * peaks[30], peaks[::30]
+
+
+def it_sleeps_once_the_lists_are_freed_and_uses_their_memory_again():
+    def is_asleep():
+        before = distributor.cpu_time()
+        time.sleep(0.5)
+        return distributor.cpu_time() == before
+
+    with Distributor() as distributor:
+        desk, peaks = Desk(distributor, 300_000), []
+        for _ in range(3):
+            for connection in [desk.stuck_reader(changes=2_000) for _ in range(20)]:
+                connection.close()
+            closed_at = distributor.cpu_time()
+            wait_until(is_asleep)
+            assert distributor.cpu_time() - closed_at < 3
+            peaks.append(distributor.peak_memory())
+        assert peaks[-1] <= 1.2 * peaks[0], peaks
+
+
 gc.disable()  # A pause of this script's own would count against serve.
 eight_stuck_readers_close_at_once()
 eight_stuck_readers_read_on_after_a_gap_and_its_refresh()
+for way in WAYS_TO_ABANDON:
+    # Without a gap, a reader that reads on just finishes its snapshot.
+    for meanwhile in ["a gap"] if way == "read on" else ["changes", "a gap", "a new list"]:
+        no_way_of_abandoning_snapshots_holds_up_the_feed(way, meanwhile)
+readers_that_hang_and_exit_all_day_do_not_make_it_grow()
+nor_do_they_if_the_source_never_pauses()
+it_sleeps_once_the_lists_are_freed_and_uses_their_memory_again()

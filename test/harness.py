@@ -54,6 +54,10 @@ class Distributor:
         # This is the clock that clock_getcpuclockid names, which Python lacks.
         return time.clock_gettime(~self.process.pid << 3 | 2)
 
+    def peak_memory(self):
+        with open(f"/proc/{self.process.pid}/status") as lines:
+            return next(int(line.split()[1]) for line in lines if line.startswith("VmHWM:"))
+
     def send(self, text):
         self.process.stdin.write(text.encode())
         self.process.stdin.flush()
