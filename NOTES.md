@@ -5,10 +5,6 @@
   nearly always get `end`, but if the adapter is dead before `serve` acts on the signal, the feed is
   cut off. Rule 7 allows both. To be sure of `end`, signal `serve` alone. The alternative is that
   SIGINT never gives `end`, and only SIGTERM and SIGHUP do.
-- Does rule 4 allow a pause to free memory? A reader that's stuck in a snapshot keeps that old list.
-  When it exits, or reads on after a gap, the list is freed at once, and the feed waits: up to 0.02 s
-  for 100,000 orders, and 0.25 s for a million. A refresh of that size pauses it about as long. The
-  alternative is to free it over many turns, which keeps the memory for longer.
 - Should a reader that shuts down its own sending side, as `nc -N` does, still get the feed? Today it
   counts as gone, and its connection closes with no `end`. The alternative is to keep it until a write
   fails, and then a reader that has exited stays in `status` until the next update.
@@ -21,7 +17,9 @@
 2. I never get half a message, even when I'm switched to a new snapshot.
 3. If the source has a gap, I'm told that I'm stale, and nothing says otherwise until a full refresh
    has arrived.
-4. A newcomer, or a reader that's slow or stuck, never holds up my feed.
+4. A newcomer, or a reader that's slow, is stuck, stops being stuck or exits, never holds up my feed.
+   With a million orders, on an idle machine, readers that abandon their snapshots add at most 20 ms
+   to an update, however many do so at once. README.md gives the two costs that may stay.
 5. I only lose updates to a new snapshot when I'm far behind and the snapshot is smaller than my
    backlog, or when the source itself broke off or replaced the list.
 6. The report of my lag never makes me look more current than I am, and never puts me more than
@@ -47,6 +45,10 @@
   A newcomer to a stale feed gets `stale`, and no list until the refresh.
 - Only `stale` interrupts a snapshot, so a reader that's slower than the feed still gets whole lists.
 - No reader is dropped for being slow. One that's stuck in a snapshot keeps that old list in memory.
+- The list of an abandoned snapshot is free for reuse within a few seconds, whether the source is busy
+  or silent. After that, a quiet `serve` sleeps.
+- If readers hang and exit faster than their lists can be freed, new connections, `status` included,
+  wait until there are no more such lists than `serve` has ever had connections at once.
 - A reader that shuts down its own sending side counts as gone.
 - A reader's name is cut to 100 bytes, and its control characters are replaced.
 - `status` lists a reader until its connection closes, which is once all the feed is in its socket.

@@ -143,9 +143,16 @@ pub fn Listing.next(edit self) -> Order? {
       return Order { id: shard.value.key_at(position), terms: shard.value.value_at(position) }
     }
 
-    @shards.pop()
-    @listed_in_last = 0
+    _ = @drop_shard()
   }
 
   none
+}
+
+// Lets go of one shard, which frees it unless it's shared. Returns false if none was left.
+pub fn Listing.drop_shard(edit self) -> Bool {
+  claim result == (old @shards.size > 0) and @shards.size == old @shards.size - Int(result)
+
+  @listed_in_last = 0
+  @shards.pop() is not none
 }

@@ -1,6 +1,7 @@
 // One connection to the distributor. Nothing here ever waits for the other end.
 import net
 import sockets
+import ./discards { Discards }
 import ./feed { Feed }
 import ./gauge { Gauge, unread_charge }
 import ./message { lines_of }
@@ -36,6 +37,10 @@ pub type Client {
   // A reader is only let go when its connection has closed, and never for being slow.
   claim every pub method {
     not (old @role is :reading(_, _)) or @role is :reading(_, _) or has_seen_close()
+  }
+  // Only `disconnect` lets one go, so its snapshot is never freed on the spot.
+  claim every pub method {
+    not (old @role is :reading(_, _)) or @role is :reading(_, _) or Client.disconnect called
   }
 
 spec fn has_seen_close() -> Bool {
@@ -80,7 +85,7 @@ pub fn Client.process_id(self) -> Int? {
 }
 
 // Reads the client's request, and notices if it has gone. Anything after the request is ignored.
-pub fn Client.receive(edit self, feed: Feed) uses Net {
+pub fn Client.receive(edit self, feed: Feed, edit discards: Discards) uses Net {
   // This is all that it can call, and it never waits.
   claim never uses Net except [Net.read_some]
 
@@ -89,11 +94,14 @@ pub fn Client.receive(edit self, feed: Feed) uses Net {
   }
 
   var bytes = List<u8>()
-  if Net.read_some(@socket, edit bytes, 4096) is :closed | :broken { return @disconnect() }
+  if Net.read_some(@socket, edit bytes, 4096) is :closed | :broken {
+    return @disconnect(edit discards)
+  }
+
   :asking(earlier) = @role else return
   received = earlier + bytes
   (line, rest) = received.cut('\n')
-  if line.size >= request.max_line_bytes { return @disconnect() }
+  if line.size >= request.max_line_bytes { return @disconnect(edit discards) }
   if rest is none {
     @role = :asking(received)
     return
@@ -113,7 +121,13 @@ pub fn Client.answer_status(edit self, report: Str) {
 }
 
 // Sends what the socket has room for, up to one turn's worth.
-pub fn Client.send(edit self, feed: Feed, phase: Phase, edit gauge: Gauge) {
+pub fn Client.send(
+  edit self,
+  feed: Feed,
+  phase: Phase,
+  edit gauge: Gauge,
+  edit discards: Discards,
+) {
   claim if (old self).follows(feed, phase) { @follows(feed, phase) and @is_served(feed, phase) }
 
   // A write is charged for what the socket took, and a batch only counts once it has all gone.
@@ -130,7 +144,7 @@ pub fn Client.send(edit self, feed: Feed, phase: Phase, edit gauge: Gauge) {
   claim Client.write_unsent.calls.size <= 8
 
   @check_progress()
-  @refill(feed, phase)
+  @refill(feed, phase, edit discards)
   for _ in 0..batches_per_turn {
     invariant (@role is :reading(_, _)) == (old @role is :reading(_, _))
     invariant if (old self).follows(feed, phase) {
@@ -138,13 +152,13 @@ pub fn Client.send(edit self, feed: Feed, phase: Phase, edit gauge: Gauge) {
     }
 
     if @unsent.is_empty() { return }
-    count = @write_unsent() else return @disconnect()
+    count = @write_unsent() else return @disconnect(edit discards)
     if edit @role is :reading(_, reader) and count > 0 {
       reader.add_write(gauge.charge_for(count), ends_batch: @unsent.is_empty())
     }
 
     if @has_unsent() { return }
-    @refill(feed, phase)
+    @refill(feed, phase, edit discards)
   }
 }
 
@@ -169,12 +183,14 @@ fn Client.write_unsent(edit self) -> Size? {
   count
 }
 
-fn Client.refill(edit self, feed: Feed, phase: Phase) {
+fn Client.refill(edit self, feed: Feed, phase: Phase, edit discards: Discards) {
   claim if (old self).has_unsent() { @unsent == old @unsent }
   claim if (old self).follows(feed, phase) { @follows(feed, phase) and @is_served(feed, phase) }
 
   if @has_unsent() { return }
-  if edit @role is :reading(_, reader) { reader.next_batch(feed, phase, edit @unsent) }
+  if edit @role is :reading(_, reader) {
+    reader.next_batch(feed, phase, edit @unsent, edit discards)
+  }
 }
 
 // Asks the kernel how much is still in the socket.
@@ -190,7 +206,11 @@ pub fn Client.check_progress(edit self) {
   }
 }
 
-fn Client.disconnect(edit self) {
+fn Client.disconnect(edit self, edit discards: Discards) {
+  claim if old @role is :reading(_, reader) {
+    reader.cursor.has_handed_over(old discards, discards)
+  }
+
   @unsent.clear()
-  @role = :closing
+  if take replace(edit @role, :closing) is :reading(_, reader) { reader.leave(edit discards) }
 }

@@ -1,5 +1,6 @@
 // One reader's place in the feed, which decides the message that it gets next.
 import ./book { Listing }
+import ./discards { Discards }
 import ./feed { Feed, Outage, Version }
 import ./message { Message, OrderId, Sequence }
 import ./view { View }
@@ -30,7 +31,7 @@ fn Cursor.untold_outage(self, feed: Feed) -> Outage? {
 }
 
 // Returns none if there's nothing to send until the feed changes.
-pub fn Cursor.next(edit self, feed: Feed) -> Message? {
+pub fn Cursor.next(edit self, feed: Feed, edit discards: Discards) -> Message? {
   claim every seen: View {
     if (old self).describes(seen, feed) {
       @describes(if result is some(sent) { seen.after(sent) } else { seen }, feed)
@@ -60,10 +61,13 @@ pub fn Cursor.next(edit self, feed: Feed) -> Message? {
     held.version != feed.version and feed.backlog.next_update(feed.version - held.version) is none
   }
 
+  // A snapshot that a warning interrupts isn't freed here.
+  claim if result is some(:stale(_)) { (old self).has_handed_over(old discards, discards) }
+
   // The warning goes ahead of everything else, even if a refresh has come since.
   if @untold_outage(feed) is some(outage) {
     @untold_from = outage.version + 1
-    @snapshot = none
+    @abandon_snapshot(edit discards)
     return :stale(outage.reason)
   }
 
@@ -90,6 +94,16 @@ pub fn Cursor.next(edit self, feed: Feed) -> Message? {
   point = Point { version: feed.version, sequence: feed.state.sequence }
   @snapshot = Snapshot { point, listing: feed.state.book.listing() }
   :snapshot(point.sequence, feed.state.book.order_count)
+}
+
+// Whether the discards have gained just the rest of its snapshot, if it's in one.
+pub spec fn Cursor.has_handed_over(self, before: Discards, after: Discards) -> Bool {
+  snapshot = @snapshot else return identical(after.listings, before.listings)
+  identical(after.listings, before.listings + [snapshot.listing])
+}
+
+pub fn Cursor.abandon_snapshot(edit self, edit discards: Discards) {
+  if take @snapshot.take() is some(snapshot) { discards.add(take snapshot.listing) }
 }
 
 // Whether this cursor is right about what its reader has seen.

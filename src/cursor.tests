@@ -1,9 +1,9 @@
 import ./helpers { publish }
 
 fn Cursor.lines(edit self, feed: Feed, max_lines: Int = 1000) -> List<Text> {
-  var bytes = List<u8>()
+  var bytes = List<u8>(), discards = Discards.new()
   for _ in 0..max_lines {
-    next = @next(feed) else break
+    next = @next(feed, edit discards) else break
     next.write(edit bytes)
   }
 

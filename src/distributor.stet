@@ -2,6 +2,7 @@
 import net
 import tasks
 import ./client { Client }
+import ./discards { Discards }
 import ./feed { Event, Feed }
 import ./gauge { Gauge }
 import ./reader { Reader }
@@ -18,13 +19,24 @@ const max_waiting_bytes = 4 << 20
 // This is as many connections as Linux queues by default.
 const max_waiting_callers = 4096
 
+// How long the loop waits for something to happen while it has lists to free.
+const rest_between_slices = 50us
+
 // How long readers get to catch up when the distributor is told to stop.
 pub const grace = 2s
 
 // How the feed finished.
 pub type Outcome = fresh | stale | cut_off
 
-type Distributor { source: Source, feed: Feed, gauge: Gauge, clients: List<Client> = [] }
+type Distributor {
+  source: Source,
+  feed: Feed,
+  gauge: Gauge,
+  discards: Discards,
+  clients: List<Client> = [],
+  // The most that it has had at one time.
+  most_clients: Size = 0,
+}
   claim all_follow(@clients, @feed, @source.phase)
 
 spec fn all_follow(clients: [Client], feed: Feed, phase: Phase) -> Bool {
@@ -63,6 +75,7 @@ pub fn run(listener: net.Conn, far_bytes: Size) -> Outcome {
     source: Source.new(),
     feed: Feed.new(far_bytes),
     gauge: Gauge.open(),
+    discards: Discards.new(),
   }
 
   distributor.serve(listener)
@@ -102,7 +115,7 @@ fn Distributor.hear_waiting_callers(edit self, listener: net.Conn) {
     @clients.push(Client.new(socket))
   }
 
-  for edit client in @clients { client.receive(@feed) }
+  for edit client in @clients { client.receive(@feed, edit @discards) }
   @answer_status_requests()
   @send_to_all(@source.phase)
 }
@@ -123,16 +136,18 @@ fn Distributor.take_turns(edit self, listener: net.Conn) {
     backed_up =
       @clients.filter_map(client => if client.has_unsent() { client.socket.id() } else { none })
     phase = @source.phase
+    @most_clients = max(@most_clients, @clients.size)
+    (lists_to_free, most_clients) = (@discards.listings.size, @most_clients)
     (input, readiness, caller) = tasks.race(
       () => read_source(phase),
       () => Net.wait_for_any(sockets, backed_up),
-      () => Net.accept(listener),
+      () => next_caller(listener, lists_to_free, most_clients),
     )
 
     if take caller is :ok(socket) { @clients.push(Client.new(socket)) }
     if readiness is :ready(indexes) {
       for index in indexes {
-        if index < sockets.size { @clients[index].receive(@feed) }
+        if index < sockets.size { @clients[index].receive(@feed, edit @discards) }
       }
     }
 
@@ -140,7 +155,24 @@ fn Distributor.take_turns(edit self, listener: net.Conn) {
     @answer_status_requests()
     @take_input(input)
     @send_to_all(@source.phase)
+    @discards.free_slice()
   }
+}
+
+// While there are lists to free, this soon gives up, so that the loop goes on to the next slice.
+fn next_caller(listener: net.Conn, lists_to_free: Size, most_clients: Size) -> Net.accept {
+  if lists_to_free == 0 { return Net.accept(listener) }
+  if lists_to_free <= most_clients {
+    return tasks.cancel_when(
+      () => Net.accept(listener),
+      () => { _ = Timer.sleep(rest_between_slices) },
+    )
+  }
+
+  // That's more than if all the readers had left at once. They're coming and going faster than
+  // their lists are freed, and memory would grow without limit if newcomers didn't wait.
+  _ = Timer.sleep(rest_between_slices)
+  :timed_out
 }
 
 // A client that hasn't asked for anything isn't owed anything.
@@ -274,7 +306,7 @@ fn Distributor.send_to_all(edit self, phase: Phase) uses Net {
   claim before Feed.drop_far_backlog(_) { Client.send.calls.size == old @clients.size }
   claim Feed.drop_far_backlog called
 
-  for edit client in @clients { client.send(@feed, phase, edit @gauge) }
+  for edit client in @clients { client.send(@feed, phase, edit @gauge, edit @discards) }
 
   @feed.drop_far_backlog()
   @clients.retain(client => not client.is_finished())

@@ -13,3 +13,16 @@ pub fn publish(edit feed: Feed, lines: [Str]) {
   while source.next() is some(event) { feed.apply(event) }
   feed.drop_far_backlog()
 }
+
+// Stands in for work that takes time, by moving on whenever it's read.
+pub data TickingClock { tick: Duration, elapsed: Duration = 0s }
+
+pub TickingClock is Clock {
+  fn now(self) -> Moment { Moment.epoch() + @elapsed }
+  fn monotonic_micros(self) -> Int { @elapsed.micros() }
+
+  fn monotonic(edit self) -> MonotonicTime {
+    @elapsed += @tick
+    MonotonicTime.distant_past() + @elapsed
+  }
+}

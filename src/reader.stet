@@ -1,5 +1,6 @@
 // What the distributor keeps about one reader: what to send it next, and how far behind it is.
 import ./cursor { Cursor }
+import ./discards { Discards }
 import ./feed { Feed, Version }
 import ./gauge { Charge }
 import ./message { Message, lines_of }
@@ -15,7 +16,7 @@ const batch_bytes = 16 << 10
 pub type Standing = joining | current | behind | stale
 
 pub type Reader {
-  cursor: Cursor,
+  pub readonly cursor: Cursor,
   joined_at: Version,
   pub readonly progress: Progress,
   pub readonly snapshot_count: Size = 0,
@@ -42,7 +43,13 @@ pub fn Reader.new(feed: Feed) -> Reader {
 }
 
 // Fills `batch` with whole messages, if there are any to send.
-pub fn Reader.next_batch(edit self, feed: Feed, phase: Phase, edit batch: List<u8>) {
+pub fn Reader.next_batch(
+  edit self,
+  feed: Feed,
+  phase: Phase,
+  edit batch: List<u8>,
+  edit discards: Discards,
+) {
   // All of the last batch has to have gone. That's why no change of course, to a snapshot or a
   // warning, can cut a message in half.
   proved require batch.is_empty()
@@ -79,7 +86,7 @@ pub fn Reader.next_batch(edit self, feed: Feed, phase: Phase, edit batch: List<u
   claim before Message.write(written, _) { written is not :end or phase is :ended }
 
   if @has_ended { return }
-  while batch.size < batch_bytes and @cursor.next(feed) is some(next) {
+  while batch.size < batch_bytes and @cursor.next(feed, edit discards) is some(next) {
     // A line is only added to a batch that's under 16 KiB, and no line has 8 KiB.
     invariant batch.size < 32 << 10
     invariant if batch.is_empty() { @cursor.point == old @cursor.point }
@@ -102,6 +109,8 @@ fn Reader.add_message(edit self, next: Message, edit batch: List<u8>) {
   next.write(edit batch)
   @messages = proof_only(@messages + [next])
 }
+
+pub fn Reader.leave(take self, edit discards: Discards) { @cursor.abandon_snapshot(edit discards) }
 
 // Notes that some or all of the latest batch has gone into the socket.
 pub fn Reader.add_write(edit self, charge: Charge, ends_batch: Bool) {

@@ -1,8 +1,8 @@
 import ./helpers { publish }
 
 fn Reader.batch(edit self, feed: Feed, phase: Phase = :live) -> List<u8> {
-  var batch = List<u8>()
-  @next_batch(feed, phase, edit batch)
+  var batch = List<u8>(), discards = Discards.new()
+  @next_batch(feed, phase, edit batch, edit discards)
   @add_write(Charge(batch.size), ends_batch: true)
   batch
 }

@@ -144,22 +144,23 @@ def readers_that_hang_and_exit_all_day_do_not_make_it_grow():
 def nor_do_they_if_the_source_never_pauses():
     # Nearly every turn has a newcomer, and so copies most of the list.
     source = """BEGIN {
-        while (++n <= 100000) print "add", n, n, "ACME buy 10.25 100"
-        for (;; n++) print "change", n, 1 + int(rand() * 99999), "ACME buy 10", n
+        while (++n <= 1000000) print "add", n, n, "ACME buy 10.25 100"
+        for (;; n++) print "change", n, 1 + int(rand() * 999999), "ACME buy 10", n
     }"""
     with Distributor() as distributor:
         awk = subprocess.Popen(["awk", source], stdout=distributor.process.stdin)
-        distributor.wait_for("100,000 orders")
+        distributor.wait_for("1,000,000 orders")
         stuck, peaks = collections.deque(connect(b"attach stuck\n") for _ in range(5)), []
-        for _ in range(1_000):
+        for _ in range(80):
             with stuck.popleft() as oldest:
                 oldest.recv(1, socket.MSG_PEEK)
+                time.sleep(0.005)
             stuck.append(connect(b"attach stuck\n"))
             peaks.append(distributor.peak_memory())
         assert awk.poll() is None
         awk.kill()
         awk.wait()
-        assert peaks[-1] <= 2 * peaks[30], peaks[::30]
+        assert peaks[-1] <= 2 * peaks[20], peaks[::10]
 
 
 def it_sleeps_once_the_lists_are_freed_and_uses_their_memory_again():

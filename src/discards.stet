@@ -1,0 +1,45 @@
+// The old lists of readers that have abandoned their snapshots. Freeing a large one at once would
+// hold up the feed, so it's done in slices, between the turns of the event loop.
+import ./book { Listing }
+
+// A burst takes many turns, and its last update waits for a slice at each. So slices are short,
+// unless a busy source has left too little time to finish in that way.
+const short_slice = 500us
+const long_slice = 4ms
+const patience = 1s
+
+pub type Discards {
+  pub readonly listings: List<Listing> = [],
+  // When the first slice began, if there has been more to free ever since.
+  busy_since: MonotonicTime? = none,
+}
+
+pub fn Discards.new() -> Discards { Discards {} }
+
+pub fn Discards.add(edit self, take listing: Listing) {
+  claim identical(@listings, old @listings + [old listing])
+
+  @listings.push(listing)
+}
+
+pub fn Discards.free_slice(edit self) {
+  // It looks at the clock before each shard, and begins none after 4 ms.
+  claim before Listing.drop_shard(_) {
+    last Clock.monotonic returned now
+      and Clock.monotonic.calls[0].result is some(first)
+      and now - first < 4ms
+  }
+
+  if @listings.is_empty() { return }
+  start = Clock.monotonic()
+  busy_since = @busy_since else start
+  slice = if start - busy_since < patience { short_slice } else { long_slice }
+
+  // The newest goes first, so that short-lived readers' lists, which cost next to nothing to free,
+  // don't pile up behind an old one.
+  while Clock.monotonic() - start < slice and edit @listings.last() is some(listing) {
+    if not listing.drop_shard() { @listings.pop() }
+  }
+
+  @busy_since = if @listings.is_empty() { none } else { busy_since }
+}
