@@ -1,0 +1,70 @@
+"""A desk with a large list, for the scripts that measure what stuck readers cost."""
+import random
+import socket
+import time
+
+from harness import connect
+
+MILLION = 1_000_000
+MAX_DELAY = 0.020
+
+
+def time_without_a_core():
+    with open("/proc/thread-self/schedstat") as counts:
+        return int(counts.read().split()[1]) / 1e9
+
+
+class Desk:
+    """A source with a list of orders, and ann, a reader who keeps up."""
+
+    def __init__(self, distributor, order_count):
+        self.distributor, self.random = distributor, random.Random(1)
+        self.ids, self.sequence = range(1, order_count + 1), order_count
+        self.ann = distributor.attach("ann").lines
+        self.expect("snapshot 0 0\nready 0\n")
+        self.relay([f"add {id} {id} ACME buy 10.25 100\n" for id in self.ids])
+
+    def expect(self, text):
+        assert self.ann.read(len(text)) == text
+
+    def relay(self, lines):
+        for start in range(0, len(lines), 10_000):
+            text = "".join(lines[start : start + 10_000])
+            self.distributor.send(text)
+            self.expect(text)
+
+    def change(self, id):
+        self.sequence += 1
+        return f"change {self.sequence} {id} ACME buy 10 {self.sequence + 1}\n"
+
+    def stuck_reader(self, changes):
+        """Attaches a reader that reads nothing, and then changes this many scattered orders."""
+        connection = connect(b"attach stuck\n")
+        connection.recv(1, socket.MSG_PEEK)  # This waits for its snapshot to begin.
+        self.relay([self.change(id) for id in self.random.sample(self.ids, changes)])
+        return connection
+
+    def lose_an_update(self):
+        self.distributor.send(f"remove {self.sequence + 2} 1\n")
+        self.expect("stale gap\n")
+
+    def refresh_to_one_order(self, sequence):
+        self.ids, self.sequence = [5], sequence
+        self.relay([f"snapshot {sequence} 1\norder 5 ACME buy 10 1\nready {sequence}\n"])
+
+    def check_delay(self, action):
+        """Does the action, sends one change, and checks how long serve works before ann has it.
+
+        Other scripts run beside this one, so the time on the wall would mostly measure them.
+        """
+        waited = time_without_a_core()
+        worked = self.distributor.cpu_time()
+        action()
+        self.relay([self.change(self.random.choice(self.ids))])
+        delay = (self.distributor.cpu_time() - worked) - (time_without_a_core() - waited)
+        assert delay <= MAX_DELAY, f"update {self.sequence} took {delay * 1000:.0f} ms"
+
+    def check_delays_for(self, seconds, action=lambda: None):
+        deadline = time.monotonic() + seconds
+        while time.monotonic() < deadline:
+            self.check_delay(action)
