@@ -23,7 +23,7 @@ def eight_stuck_readers_read_on_after_a_gap_and_its_refresh():
         desk = Desk(distributor, MILLION)
         received = {desk.stuck_reader(changes=20_000): [] for _ in range(8)}
         desk.lose_an_update()
-        desk.refresh_to_one_order(0)
+        desk.refresh(0, [5])
 
         def read_on():
             for connection in select.select(received, [], [], 0)[0]:
@@ -41,6 +41,18 @@ def eight_stuck_readers_read_on_after_a_gap_and_its_refresh():
                 + "".join(f"change {at} 5 ACME buy 10 {at + 1}\n" for at in later)
                 + "end\n"
             )
+
+
+def a_crowd_reads_on_after_a_gap_and_a_large_refresh():
+    with Distributor() as distributor:
+        desk = Desk(distributor, MILLION)
+        stuck = [desk.stuck_reader(changes=1) for _ in range(500)]
+        desk.lose_an_update()
+        desk.refresh(0, desk.ids)
+        desk.check_delay_after_all(WAYS_TO_ABANDON["read on"], stuck)
+        desk.check_delays_for(0.5)
+        for connection in stuck:
+            assert b"\nstale gap\nsnapshot " in connection.recv(1 << 18)
 
 
 WAYS_TO_ABANDON = {
@@ -61,7 +73,7 @@ def no_way_of_abandoning_snapshots_holds_up_the_feed(way, meanwhile):
         if meanwhile == "a gap":
             desk.lose_an_update()
         if meanwhile != "changes":
-            desk.refresh_to_one_order(desk.sequence)
+            desk.refresh(desk.sequence, [5])
         desk.check_delay(lambda: [WAYS_TO_ABANDON[way](connection) for connection in stuck])
         desk.check_delays_for(0.5)
 
@@ -69,6 +81,7 @@ def no_way_of_abandoning_snapshots_holds_up_the_feed(way, meanwhile):
 gc.disable()  # A pause of this script's own would count against serve.
 eight_stuck_readers_close_at_once()
 eight_stuck_readers_read_on_after_a_gap_and_its_refresh()
+a_crowd_reads_on_after_a_gap_and_a_large_refresh()
 for way in WAYS_TO_ABANDON:
     # Without a gap, a reader that reads on just finishes its snapshot.
     for meanwhile in ["a gap"] if way == "read on" else ["changes", "a gap", "a new list"]:

@@ -48,9 +48,12 @@ class Desk:
         self.distributor.send(f"remove {self.sequence + 2} 1\n")
         self.expect("stale gap\n")
 
-    def refresh_to_one_order(self, sequence):
-        self.ids, self.sequence = [5], sequence
-        self.relay([f"snapshot {sequence} 1\norder 5 ACME buy 10 1\nready {sequence}\n"])
+    def refresh(self, sequence, ids):
+        self.ids, self.sequence = ids, sequence
+        orders = "".join(f"order {id} ACME buy 10 1\n" for id in ids)
+        text = f"snapshot {sequence} {len(ids)}\n{orders}ready {sequence}\n"
+        self.distributor.send(text)
+        assert set(self.ann.read(len(text)).splitlines()) == set(text.splitlines())
 
     def check_delay(self, action):
         """Does the action, sends one change, and checks how long serve works before ann has it.
@@ -63,6 +66,14 @@ class Desk:
         self.relay([self.change(self.random.choice(self.ids))])
         delay = (self.distributor.cpu_time() - worked) - (time_without_a_core() - waited)
         assert delay <= MAX_DELAY, f"update {self.sequence} took {delay * 1000:.0f} ms"
+
+    def check_delay_after_all(self, action, connections):
+        def at_the_same_moment():
+            with self.distributor.held_still():
+                for connection in connections:
+                    action(connection)
+
+        self.check_delay(at_the_same_moment)
 
     def check_delays_for(self, seconds, action=lambda: None):
         deadline = time.monotonic() + seconds
