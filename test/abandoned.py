@@ -70,11 +70,12 @@ def no_way_of_abandoning_snapshots_holds_up_the_feed(way, meanwhile):
         desk = Desk(distributor, draw.randint(200_000, 400_000))
         count = draw.choice([4, 12, 40])
         stuck = [desk.stuck_reader(draw.randint(1_000, 400_000 // count)) for _ in range(count)]
+        stuck += [desk.stuck_reader(changes=0) for _ in range(draw.randint(0, 900))]
         if meanwhile == "a gap":
             desk.lose_an_update()
         if meanwhile != "changes":
-            desk.refresh(desk.sequence, [5])
-        desk.check_delay(lambda: [WAYS_TO_ABANDON[way](connection) for connection in stuck])
+            desk.refresh(desk.sequence, range(draw.randint(1, 50_000)))
+        desk.check_delay_after_all(WAYS_TO_ABANDON[way], stuck)
         desk.check_delays_for(0.5)
 
 
