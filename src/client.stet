@@ -72,6 +72,10 @@ pub spec fn Client.is_served(self, feed: Feed, phase: Phase) -> Bool {
 
 pub fn Client.has_unsent(self) -> Bool { not @unsent.is_empty() }
 
+pub fn Client.is_in_snapshot(self) -> Bool {
+  @role is :reading(_, reader) and reader.cursor.is_in_snapshot()
+}
+
 pub fn Client.is_finished(self) -> Bool {
   claim if result and @role is :reading(_, reader) {
     reader.has_ended and @sent == lines_of(reader.messages)
@@ -125,9 +129,12 @@ pub fn Client.send(
   edit self,
   feed: Feed,
   phase: Phase,
+  is_put_off: Bool,
   edit gauge: Gauge,
   edit discards: Discards,
 ) {
+  // A reader that's owed updates next never has to wait for a later turn.
+  proved require @is_in_snapshot() or not is_put_off
   claim if (old self).follows(feed, phase) { @follows(feed, phase) and @is_served(feed, phase) }
 
   // A write is charged for what the socket took, and a batch only counts once it has all gone.
@@ -145,6 +152,7 @@ pub fn Client.send(
 
   @check_progress()
   @refill(feed, phase, edit discards)
+  if is_put_off { return }
   for _ in 0..batches_per_turn {
     invariant (@role is :reading(_, _)) == (old @role is :reading(_, _))
     invariant if (old self).follows(feed, phase) {

@@ -25,6 +25,8 @@ pub fn Cursor.new(feed: Feed) -> Cursor {
   Cursor { untold_from: feed.version }
 }
 
+pub fn Cursor.is_in_snapshot(self) -> Bool { @snapshot is not none }
+
 fn Cursor.untold_outage(self, feed: Feed) -> Outage? {
   outage = try feed.last_outage
   if outage.version >= @untold_from { outage } else { none }

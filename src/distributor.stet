@@ -6,6 +6,7 @@ import ./discards { Discards }
 import ./feed { Event, Feed }
 import ./gauge { Gauge }
 import ./reader { Reader }
+import ./rota { Rota }
 import ./source { Phase, Source }
 import ./status
 import ./waiting { WaitingInput }
@@ -32,7 +33,9 @@ type Distributor {
   source: Source,
   feed: Feed,
   gauge: Gauge,
-  discards: Discards,
+  discards: Discards = Discards.new(),
+  receiving: Rota = Rota.new(250us),
+  sending: Rota = Rota.new(3ms),
   clients: List<Client> = [],
   // The most that it has had at one time.
   most_clients: Size = 0,
@@ -75,7 +78,6 @@ pub fn run(listener: net.Conn, far_bytes: Size) -> Outcome {
     source: Source.new(),
     feed: Feed.new(far_bytes),
     gauge: Gauge.open(),
-    discards: Discards.new(),
   }
 
   distributor.serve(listener)
@@ -145,11 +147,7 @@ fn Distributor.take_turns(edit self, listener: net.Conn) {
     )
 
     if take caller is :ok(socket) { @clients.push(Client.new(socket)) }
-    if readiness is :ready(indexes) {
-      for index in indexes {
-        if index < sockets.size { @clients[index].receive(@feed, edit @discards) }
-      }
-    }
+    if readiness is :ready(indexes) { @receive_from(indexes.filter(index => index < sockets.size)) }
 
     // This comes first, so that no reader is blamed for updates that it hasn't been offered yet.
     @answer_status_requests()
@@ -157,6 +155,16 @@ fn Distributor.take_turns(edit self, listener: net.Conn) {
     @send_to_all(@source.phase)
     @discards.free_slice()
   }
+}
+
+fn Distributor.receive_from(edit self, indexes: [Int]) {
+  for index in indexes {
+    edit client = @clients[index]
+    if client.is_in_snapshot() and @receiving.puts_off(index) { continue }
+    client.receive(@feed, edit @discards)
+  }
+
+  @receiving.end_turn()
 }
 
 // While there are lists to free, this soon gives up, so that the loop goes on to the next slice.
@@ -288,7 +296,7 @@ fn Distributor.answer_status_requests(edit self) {
   for edit client in @clients { client.answer_status(report) }
 }
 
-fn Distributor.send_to_all(edit self, phase: Phase) uses Net {
+fn Distributor.send_to_all(edit self, phase: Phase) uses Net, Clock {
   proved require phase is :live or phase == @source.phase
   proved require all_follow(@clients, @feed, phase)
   claim all_follow(@clients, @feed, phase) and all_are_served(@clients, @feed, phase)
@@ -306,8 +314,12 @@ fn Distributor.send_to_all(edit self, phase: Phase) uses Net {
   claim before Feed.drop_far_backlog(_) { Client.send.calls.size == old @clients.size }
   claim Feed.drop_far_backlog called
 
-  for edit client in @clients { client.send(@feed, phase, edit @gauge, edit @discards) }
+  for index, edit client in @clients {
+    is_put_off = client.is_in_snapshot() and @sending.puts_off(index)
+    client.send(@feed, phase, is_put_off, edit @gauge, edit @discards)
+  }
 
+  @sending.end_turn()
   @feed.drop_far_backlog()
   @clients.retain(client => not client.is_finished())
 }
