@@ -29,9 +29,9 @@ def connect(request):
 
 
 class Distributor:
-    def __init__(self, *options, log=None):
+    def __init__(self, *options, log=None, source=subprocess.PIPE, **start):
         command = [PROGRAM, "serve", SOCKET, *options]
-        self.process = subprocess.Popen(command, stdin=subprocess.PIPE, stderr=log)
+        self.process = subprocess.Popen(command, stdin=source, stderr=log, **start)
 
     def __enter__(self):
         command = [PROGRAM, "status", SOCKET]
