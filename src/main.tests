@@ -1,5 +1,6 @@
 // These tests run the real main, as several processes on a simulated machine.
 import exec
+import unix { SignalKind }
 import server/scenarios { CommandResult, HostProcess, run_command, start_command, wait }
 
 with scenarios
@@ -207,7 +208,7 @@ test "status reports the feed and each reader that's still there" {
   })
 }
 
-test "a signal ends the feed properly for every reader" {
+test "SIGTERM ends the feed properly for every reader" {
   with_distributor(server => {
     readers = [started("attach feed.sock"), started("attach feed.sock")]
     publish(server, "add 1 7 A buy 1 1\nremo")
@@ -225,7 +226,14 @@ test "a signal ends the feed properly for every reader" {
 type Step = update | outage | refresh | join
 type Day = List<Step> where it.size <= 6
 type Leftover = nothing | part_of_a_line | part_of_a_refresh
-type Finish = end_line | closed_input | signal
+
+table Finish   | signal: SignalKind? | has_end: Bool {
+  end_line     | none                | true
+  closed_input | none                | false
+  terminated   | :term               | true
+  interrupted  | :int                | false
+  hung_up      | :hup                | false
+}
 
 data Follower { process: HostProcess, expected: Text }
 data Venue { sequence: Int = 0, is_stale: Bool = false, followers: List<Follower> = [] }
@@ -280,11 +288,11 @@ fn check_finish(day: [Step], leftover: Leftover, latecomers: Few, finish: Finish
     if latecomers > 0 { server.signal(:stop) }
     for _ in 0..latecomers { venue.take_step(server, :join) }
     publish(server, if finish is :end_line { "end\n{unfinished}" } else { unfinished })
-    if finish is :signal { server.signal(:term) } else { server.close_input() }
+    if finish.signal is some(signal) { server.signal(signal) } else { server.close_input() }
     if latecomers > 0 { server.signal(:cont) }
 
-    is_cut_off = finish is :closed_input
-    if is_cut_off and leftover is :part_of_a_line { venue.go_stale("malformed") }
+    is_cut_off = not finish.has_end
+    if finish is :closed_input and leftover is :part_of_a_line { venue.go_stale("malformed") }
     if not is_cut_off { venue.tell_followers("end\n") }
     for follower in venue.followers {
       exit_code = follower.process.wait_for_exit(1m)
@@ -293,8 +301,14 @@ fn check_finish(day: [Step], leftover: Leftover, latecomers: Few, finish: Finish
     }
 
     expect server.wait_for_exit(1m)
-      == if finish is :signal { 143 } else if is_cut_off or venue.is_stale { 1 } else { 0 }
+      == if finish.signal is some(signal) {
+        128 + signal.number
+      } else {
+        Int(is_cut_off or venue.is_stale)
+      }
+
     expect server.stderr().contains("cut off") == is_cut_off
+    expect server.stderr().contains("the source stopped") == (finish is :closed_input)
   })
 }
 
