@@ -1,10 +1,6 @@
 # Notes
 
 ## Open questions
-- What should Ctrl-C on a whole pipeline, `adapter | noon serve`, do? Today it's a race. Readers
-  nearly always get `end`, but if the adapter is dead before `serve` acts on the signal, the feed is
-  cut off. Rule 7 allows both. To be sure of `end`, signal `serve` alone. The alternative is that
-  SIGINT never gives `end`, and only SIGTERM and SIGHUP do.
 - Should a reader that shuts down its own sending side, as `nc -N` does, still get the feed? Today it
   counts as gone, and its connection closes with no `end`. The alternative is to keep it until a write
   fails, and then a reader that has exited stays in `status` until the next update.
@@ -24,7 +20,7 @@
    backlog, or when the source itself broke off or replaced the list.
 6. The report of my lag never makes me look more current than I am, and never puts me more than
    32 KiB of lines behind where I am.
-7. I get `end` only if the source sent it, or `serve` was told to stop before the source was cut off.
+7. I get `end` only if the source sent it, or `serve` got SIGTERM before the feed was cut off.
 
 ## Other rules
 - The feed is the lines of text that README.md lists. A venue needs an adapter in front of it.
@@ -55,11 +51,16 @@
 - When the source ends or is cut off, `serve` goes on until every reader has been sent the rest. After
   SIGINT, SIGTERM or SIGHUP they get two seconds, and then it ends by that signal, even if the feed was
   cut off.
+- A later signal, even a second Ctrl-C, changes neither those two seconds nor the signal that `serve`
+  ends by. Of two that come at the same instant, either may count as the first.
+- A signal that was ignored when `serve` started stays ignored, as SIGHUP is under `nohup`, and SIGINT
+  after a script's `&`.
 - Whoever attached before the feed finished is a reader, even if `serve` hadn't heard it yet. One that
   attaches later is served too, unless `serve` is already exiting. One that the limit on open files
   has kept waiting until the end may get nothing.
 - At a signal, `serve` first takes in the input that is already waiting, up to 4 MiB, to see whether
-  the source has been cut off. It leaves the user's own terminal unread.
+  the source has ended or been cut off. It leaves the user's own terminal unread. A line or a refresh
+  that a signal interrupts doesn't make the feed stale.
 - The first line of `status` says `stale` if the feed is, even once it has ended or been cut off.
 - `serve` exits with 1 if the feed was stale at its end, or the socket is in use. `attach` without a
   command exits with 1 if the feed is cut off, and with one that can't be run, 126 or 127.

@@ -1,6 +1,8 @@
 // The event loop. It owns the feed, and waits for the source, the readers and newcomers together.
 import net
+import sockets { SignalQueue }
 import tasks
+import unix { SignalKind }
 import ./client { Client }
 import ./discards { Discards }
 import ./feed { Event, Feed }
@@ -24,7 +26,7 @@ const max_waiting_callers = 4096
 const rest_between_slices = 50us
 
 // How long readers get to catch up when the distributor is told to stop.
-pub const grace = 2s
+const grace = 2s
 
 // How the feed finished.
 pub type Outcome = fresh | stale | cut_off
@@ -55,8 +57,8 @@ spec fn was_taken_in(input: Stdin.read) -> Bool {
 }
 
 // Serves the feed on standard input until it's over and every reader has been sent all of it.
-// A cancel ends the feed early, unless it has been cut off.
-pub fn run(listener: net.Conn, far_bytes: Size) -> Outcome {
+// The first signal finishes the feed early, and the program will then end by that signal.
+pub fn run(listener: net.Conn, far_bytes: Size, signals: SignalQueue) -> Outcome {
   // A write that waited for one reader would hold up all the others.
   claim Net.write never called
 
@@ -67,8 +69,11 @@ pub fn run(listener: net.Conn, far_bytes: Size) -> Outcome {
   claim never uses Feed.apply except [Distributor.take_input]
   claim never uses Feed.drop_far_backlog except [Distributor.send_to_all]
 
-  claim before Source.stop(_) {
-    is_told_to_stop returned true and Distributor.take_waiting_input returned _
+  // Only the first signal stops the source, and only after the waiting input.
+  claim before Source.stop(_, signal) {
+    SignalQueue.next.calls.size == 1
+      and SignalQueue.next returned some(signal)
+      and Distributor.take_waiting_input returned _
   }
 
   // This is opened now, since by the time of a stop the readers may have taken every descriptor.
@@ -80,16 +85,30 @@ pub fn run(listener: net.Conn, far_bytes: Size) -> Outcome {
     gauge: Gauge.open(),
   }
 
-  distributor.serve(listener)
-  if is_told_to_stop() {
+  (_, received) = tasks.race(() => distributor.serve(listener), () => signals.next())
+  if received is some(signal) {
+    Signals.exit_with_signal(signal)  // This also kills the program if it takes five more seconds.
     distributor.take_waiting_input(waiting_input)
-    distributor.source.stop()
-    distributor.send_to_all(distributor.source.phase)
-    tasks.uncanceled(grace, () => distributor.serve(listener))
+    distributor.stop(signal)
+    tasks.limit_waits(grace, () => distributor.serve(listener))
+  } else if signals.next(wait: 0s) is some(late) {
+    Signals.exit_with_signal(late)
   }
 
   if distributor.source.phase is :cut_off { return :cut_off }
   if distributor.feed.is_stale() { :stale } else { :fresh }
+}
+
+fn Distributor.stop(edit self, signal: SignalKind) {
+  claim all_are_served(@clients, @feed, @source.phase)
+
+  was_live = @source.phase is :live
+  @source.stop(signal)
+  if was_live and @source.phase is :cut_off {
+    Log.line("cut off after {@feed.state.sequence}: interrupted by SIG{signal.name.upper_ascii()}")
+  }
+
+  @send_to_all(@source.phase)
 }
 
 // A signal cancels the task. This has a name of its own so that a claim can ask about it.

@@ -6,9 +6,9 @@ import exec { Exec }
 import io
 import net
 import serving
-import sockets
 import ./attach
 import ./distributor
+import ./signals { with_stop_signals }
 
 // Only `attach` runs a command. Looking at standard input as a stream counts as using programs too.
 claim never uses programs except [attach.become_reader, Exec.standard_stream, Exec.foreground]
@@ -34,11 +34,7 @@ Attach is cli.Cli { name as "--name NAME" }
 fn serve(socket: Path, options: Serve) -> u8 {
   _serving = serving.begin()  // Without this, a log that nobody reads would stop the feed.
   listener = net.listen_at(socket)
-  (outcome, received) = sockets.until_signal([:int, :term, :hup], distributor.grace * 2, () => {
-    distributor.run(listener, options.far)
-  })
-
-  if received is some(signal) { Signals.exit_with_signal(signal) }
+  outcome = with_stop_signals(queue => distributor.run(listener, options.far, queue))
   match outcome {
     :fresh => 0
     :stale => io.report(1, "noon: the feed ended while it was stale")

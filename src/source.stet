@@ -1,6 +1,7 @@
 // Turns the source's bytes into events. It gathers a refresh on the side, so that only a complete
 // one ever replaces the list.
 import streams
+import unix { SignalKind }
 import ./book { Book }
 import ./feed { Event, State }
 import ./heard { Line, draft_after, last_line_means, whole_refresh }
@@ -41,7 +42,7 @@ pub type Source {
   claim every pub method except [stop] {
     if @phase is :ended and old @phase is :live { message.parse returned some(:end) }
   }
-  claim every pub method except [close] { (@phase is :cut_off) == (old @phase is :cut_off) }
+  claim every pub method except [close, stop] { (@phase is :cut_off) == (old @phase is :cut_off) }
   claim every pub method except [next] { @heard == old @heard }
 
 pub fn Source.new() -> Source {
@@ -71,11 +72,15 @@ pub fn Source.close(edit self) -> Event? {
   if @unfinished_bytes > 0 { :outage(:malformed) } else { none }
 }
 
-// Ends the feed by choice. A line that we stop reading partway through is no fault of the source's.
-pub fn Source.stop(edit self) {
+// Finishes the feed at a signal. A line that we stop reading partway through is no fault of the
+// source's.
+pub fn Source.stop(edit self, signal: SignalKind) {
   claim @phase is not :live
+  claim if old @phase is :live { (@phase is :ended) == (signal is :term) }
 
-  if @phase is :live { @phase = :ended }
+  if @phase is :live {
+    @phase = if signal is :term { :ended } else { :cut_off }
+  }
 }
 
 // Returns none when it needs more bytes, or the feed is over.

@@ -16,7 +16,8 @@ def list_of(count):
 
 
 def attach_to_empty_list():
-    reader = subprocess.Popen([PROGRAM, "attach", SOCKET], stdout=subprocess.PIPE, text=True)
+    command = [PROGRAM, "attach", SOCKET]
+    reader = subprocess.Popen(command, stdout=subprocess.PIPE, stderr=subprocess.DEVNULL, text=True)
     assert reader.stdout.read(len(EMPTY_LIST)) == EMPTY_LIST
     return reader
 
@@ -32,7 +33,8 @@ def the_waiting_input_comes_first(number, source_ends):
         assert ann.wait(60) == (0 if has_end else 1)
         assert process.wait(60) == -number
         log = process.stderr.read().decode()
-        assert log.count("cut off") == (0 if has_end else 1) and "source" not in log, log
+        cut_off = f"cut off after 2: interrupted by {number.name}\nnoon: the feed was cut off\n"
+        assert log == ("" if has_end else cut_off), log
 
 
 def a_signal_to_the_whole_pipeline_cuts_the_feed_off(number):
@@ -47,7 +49,7 @@ def a_signal_to_the_whole_pipeline_cuts_the_feed_off(number):
         os.killpg(cat.pid, number)
         assert ann.stdout.read() == "" and ann.wait(60) == 1
         assert distributor.process.wait(60) == -number
-        assert distributor.process.stderr.read().count(b"cut off") == 1
+        assert distributor.process.stderr.read().endswith(b"\nnoon: the feed was cut off\n")
 
 
 def the_first_signal_decides(first, second):
@@ -63,6 +65,17 @@ def the_first_signal_decides(first, second):
         assert distributor.process.wait(60) == -first
 
 
+def a_signal_that_was_ignored_at_startup_stays_ignored(number):
+    with Distributor(preexec_fn=lambda: signal.signal(number, signal.SIG_IGN)) as distributor:
+        ann = attach_to_empty_list()
+        distributor.process.send_signal(number)
+        time.sleep(0.1)
+        distributor.publish(list_of(2), 2)
+        distributor.process.terminate()
+        assert ann.stdout.read() == list_of(2) + "end\n"
+        assert distributor.process.wait(60) == -SIGTERM
+
+
 # Whoever runs this script may ignore these, and serve would inherit that.
 for number in (SIGINT, SIGHUP):
     signal.signal(number, signal.SIG_DFL)
@@ -74,3 +87,5 @@ for number in (SIGINT, SIGHUP, SIGTERM):
         the_first_signal_decides(number, second)
 for number in (SIGINT, SIGHUP) * 40:
     a_signal_to_the_whole_pipeline_cuts_the_feed_off(number)
+for number in (SIGINT, SIGHUP):  # A script's `&` ignores the one, and nohup the other.
+    a_signal_that_was_ignored_at_startup_stays_ignored(number)

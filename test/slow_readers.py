@@ -310,6 +310,7 @@ for unread_updates in (0, 1, 20_000, 32_000):  # The last all but fills the larg
 a_busy_machine_does_not_hide_a_dead_source(tries=20)
 a_signal_ends_a_background_job_whose_input_is_the_terminal()
 a_signal_leaves_a_stuck_reader_whole_messages(signal.SIGTERM)
+a_signal_leaves_a_stuck_reader_whole_messages(signal.SIGINT)
 a_signal_leaves_a_stuck_reader_whole_messages(signal.SIGKILL)
 a_stuck_reader_does_not_delay_the_close_of_another_after_a_signal()
 requests_may_come_in_pieces_and_bad_ones_are_dropped()
