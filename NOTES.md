@@ -1,12 +1,5 @@
 # Notes
 
-## Open questions
-- Should a reader that shuts down its own sending side, as `nc -N` does, still get the feed? Today it
-  counts as gone, and its connection closes with no `end`. The alternative is to keep it until a write
-  fails, and then a reader that has exited stays in `status` until the next update.
-- Are ids numbers or names? Today `007` and `7` are one order, which readers get as `7`, so a venue that
-  uses both makes the feed stale. The alternative is to keep an id as it was spelled.
-
 ## Rules that must always hold
 1. My snapshot and the updates after it give me exactly the distributor's list at that sequence
    number. No update is missing, repeated or out of order.
@@ -30,9 +23,9 @@
   It's too long as soon as 4,096 bytes have come with no LF. Readers always get LF.
 - A line that can't be understood counts as a gap. That includes a blank one, one that's too long and
   a last one with no ending. So does adding an open order, or changing or removing an unknown one.
-- SEQ, ID and COUNT are whole numbers below 2^63, passed on without leading zeros. A symbol is
-  printable ASCII. Prices and quantities are decimals, passed on as they were spelled. Only a price
-  can be negative.
+- SEQ, ID and COUNT are whole numbers below 2^63, passed on without leading zeros, so `007` and `7`
+  are one order. A symbol is printable ASCII. Prices and quantities are decimals, passed on as they
+  were spelled. Only a price can be negative.
 - A refresh counts only if it's whole: COUNT different orders, with no other line among them. It may
   have any sequence number. One that isn't at the list's own makes readers stale until it's ready, and
   one that only confirms the list isn't passed on.

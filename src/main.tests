@@ -49,6 +49,15 @@ test "readers get no CR, and no zeros in front of a sequence number or an id" {
   })
 }
 
+test "ids are numbers, so 007 and 7 are one order" {
+  (line, exit_code) = each(("remove 2 7", 0), ("add 2 7 ACME buy 10.25 100", 1))
+  scenarios.run(main, autostart: false, () => {
+    server = run_command("serve feed.sock", input: "add 1 007 ACME buy 10.25 100\n{line}\nend\n")
+    expect server.exit_code == exit_code and server.stdout == ""
+    expect server.stderr.contains("stale") == (exit_code == 1)
+  })
+}
+
 test "a gap marks every reader stale until a refresh" {
   with_distributor(server => {
     early = started("attach feed.sock")
