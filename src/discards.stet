@@ -3,15 +3,15 @@
 import ./book { Listing }
 
 // A burst takes many turns, and its last update waits for a slice at each. So slices are short,
-// unless a busy source has left too little time to finish in that way.
+// unless the loop is so busy that they've fallen a second behind having half of its time.
 const short_slice = 500us
 const long_slice = 4ms
 const patience = 1s
 
 pub type Discards {
   pub readonly listings: List<Listing> = [],
-  // When the first slice began, if there has been more to free ever since.
-  busy_since: MonotonicTime? = none,
+  // A slice that begins after this is a long one.
+  next_slice_due: MonotonicTime? = none,
 }
 
 pub fn Discards.new() -> Discards { Discards {} }
@@ -32,8 +32,8 @@ pub fn Discards.free_slice(edit self) {
 
   if @listings.is_empty() { return }
   start = Clock.monotonic()
-  busy_since = @busy_since else start
-  slice = if start - busy_since < patience { short_slice } else { long_slice }
+  due = @next_slice_due else (start + patience)
+  slice = if start <= due { short_slice } else { long_slice }
 
   // The newest goes first, so that short-lived readers' lists, which cost next to nothing to free,
   // don't pile up behind an old one.
@@ -41,5 +41,5 @@ pub fn Discards.free_slice(edit self) {
     if not listing.drop_shard() { @listings.pop() }
   }
 
-  @busy_since = if @listings.is_empty() { none } else { busy_since }
+  @next_slice_due = if @listings.is_empty() { none } else { due + slice * 2 }
 }

@@ -3,24 +3,25 @@ import ./helpers { TickingClock }
 
 with Clock = TickingClock { tick: 100us }
 
-fn Discards.time_slice(edit self) -> Duration {
-  start = Clock.elapsed
-  @free_slice()
-  Clock.elapsed - start
+// Frees 20 lists of 1,024 shards, at a tick each, and returns how long the longest slice took.
+fn Discards.do_two_seconds_of_work(edit self, turn_time: Duration) -> Duration {
+  for _ in 0..20 { @add(Book.new().listing()) }
+
+  var longest = 0s
+  while not @listings.is_empty() {
+    start = Clock.elapsed
+    @free_slice()
+    longest = max(longest, Clock.elapsed - start)
+    Clock.elapsed += turn_time
+  }
+
+  longest
 }
 
-test "slices are short for a second, then longer until all is freed, and then short again" {
+test "slices grow to finish in a few seconds beside a busy source, and are short otherwise" {
   var discards = Discards.new()
-  for _ in 0..2 {
-    for _ in 0..20 { discards.add(Book.new().listing()) }
+  expect discards.do_two_seconds_of_work(turn_time: each(1ms, 3ms)) == 4100us
+  expect 2s < Clock.elapsed < 6s
 
-    start = Clock.elapsed
-    while Clock.elapsed - start < 1s { expect discards.time_slice() == 600us }
-    expect discards.time_slice() == 4100us
-    while not discards.listings.is_empty() { expect discards.time_slice() <= 4100us }
-
-    // That's 20 lists of 1,024 shards, at a tick each.
-    expect 2s < Clock.elapsed - start < 3s
-    expect discards.time_slice() == 0s
-  }
+  expect discards.do_two_seconds_of_work(turn_time: 100us) == 600us
 }

@@ -15,7 +15,7 @@ pub fn publish(edit feed: Feed, lines: [Str]) {
 }
 
 // Stands in for work that takes time, by moving on whenever it's read.
-pub data TickingClock { tick: Duration, elapsed: Duration = 0s }
+pub shared type TickingClock { pub tick: Duration, pub elapsed: Duration = 0s }
 
 pub TickingClock is Clock {
   fn now(self) -> Moment { Moment.epoch() + @elapsed }
