@@ -1,23 +1,45 @@
 # Notes
 
+## Open questions
+- Should LAG count a refresh that replaces the list with no gap? The ticket says that it counts only
+  the reader's own updates, but then a reader with the old list would be `current`, against rule 6.
+  So such a refresh counts as one, for every reader, as it did before.
+- Should a `skip` come before such a refresh? The ticket says never. So a distributor that's fed chosen
+  symbols may find that the refresh isn't at its own sequence number, and then its readers get
+  `stale gap` just before it.
+
 ## Rules that must always hold
-1. My snapshot and the updates after it give me exactly the distributor's list at that sequence
-   number. No update is missing, repeated or out of order.
+1. My snapshot and the updates after it give me exactly the distributor's orders in my symbols, at that
+   sequence number. None of my updates is missing, repeated or out of order.
 2. I never get half a message, even when I'm switched to a new snapshot.
 3. If the source has a gap, I'm told that I'm stale, and nothing says otherwise until a full refresh
    has arrived.
 4. A newcomer, or a reader that's slow, is stuck, stops being stuck or exits, never holds up my feed.
    With a million orders, on an idle machine, readers that abandon their snapshots add at most 20 ms
    to an update, however many do so at once. README.md gives the two costs that may stay.
-5. I only lose updates to a new snapshot when I'm far behind and the snapshot is smaller than my
+5. I only lose updates to a new snapshot when I'm far behind and my snapshot is smaller than my
    backlog, or when the source itself broke off or replaced the list.
 6. The report of my lag never makes me look more current than I am, and never puts me more than
    32 KiB of lines behind where I am.
 7. I get `end` only if the source sent it, or `serve` got SIGTERM before the feed was cut off.
+8. An accepted update that doesn't touch my list never sends me anything, adds to my lag or costs me my
+   backlog.
+9. No reader's choice of symbols changes my lines or holds up my feed.
 
 ## Other rules
 - The feed is the lines of text that README.md lists. A venue needs an adapter in front of it.
-- A repeated or earlier sequence number is a gap.
+- A repeated or earlier sequence number is a gap, in a `skip` too. Like an update, a `skip` spoils an
+  unfinished refresh, and doesn't mend a stale feed.
+- A reader gets `skip` just before an update that isn't numbered one above its last update or `ready`,
+  and never otherwise. So the source's own are merged, or dropped if no update follows.
+- A reader may choose up to 1,000 different symbols, each of 1 to 64 printable ASCII characters with no
+  space. A longer symbol in the feed only reaches readers of every symbol. One that looks like an
+  option is written `--symbol=-X`.
+- A `change` that moves an order into a reader's symbols arrives as `add`, and out of them as `remove`.
+- While a reader is paused, updates to other symbols don't make `serve` grow without limit.
+- With a million orders in 500 symbols, on an idle machine, a newcomer for one symbol has its `ready`
+  within a quarter of a second. Twenty at once add at most 20 ms to an update, and so does `status`
+  while they're paused.
 - The distributor doesn't ask for a refresh. It logs the gap, and waits for the source to send one.
 - A line from the source ends in LF or CR LF, and has at most 4,096 bytes, counting that ending.
   It's too long as soon as 4,096 bytes have come with no LF. Readers always get LF.
