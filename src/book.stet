@@ -15,7 +15,9 @@ pub type Book {
   pub readonly order_count: Size = 0,
   // The size of all the orders' lines in a snapshot.
   pub readonly byte_size: Size = 0,
+  pub readonly orders: ProofOnly<SpecMap<OrderId, Terms>> = proof_only(SpecMap<OrderId, Terms>()),
 } where shards.size == shard_count
+  claim every id: OrderId { @orders.get(id) == @shards[shard_of(id)].value.get(id) }
   claim are_in_their_shards(@shards)
   claim @order_count == total_count(@shards)
   claim @byte_size == total_bytes(@shards)
@@ -66,6 +68,9 @@ pub fn Book.set_order(edit self, id: OrderId, take terms: Terms?) {
   claim @order_count
     == old @order_count + Int(old terms is not none) - Int((old self).get(id) is not none)
 
+  @orders = proof_only(
+    if terms is some(added) { @orders.with_entry(id, added) } else { @orders.without(id) }
+  )
   edit shard = @shards[shard_of(id)]
   replaced = if terms is some(added) {
     @order_count += 1

@@ -1,12 +1,10 @@
 // One reader's place in the feed, which decides the message that it gets next.
 import ./book { Listing }
 import ./discards { Discards }
-import ./feed { Feed, Outage, Version }
+import ./feed { Feed }
+import ./journal { Journal, Outage, Point, Version }
 import ./message { Message, OrderId, Sequence }
 import ./view { View }
-
-// Names the list at one moment.
-pub data Point { version: Version, sequence: Sequence }
 
 data Snapshot { point: Point, listing: Listing }
 
@@ -22,13 +20,13 @@ pub type Cursor {
 pub fn Cursor.new(feed: Feed) -> Cursor {
   claim result.describes(View {}, feed)
 
-  Cursor { untold_from: feed.version }
+  Cursor { untold_from: feed.journal.version }
 }
 
 pub fn Cursor.is_in_snapshot(self) -> Bool { @snapshot is not none }
 
 fn Cursor.untold_outage(self, feed: Feed) -> Outage? {
-  outage = try feed.last_outage
+  outage = try feed.journal.last_outage
   if outage.version >= @untold_from { outage } else { none }
 }
 
@@ -52,7 +50,7 @@ pub fn Cursor.next(edit self, feed: Feed, edit discards: Discards) -> Message? {
     if (old self).describes(seen, feed)
         and not seen.is_stale
         and old @point is some(held)
-        and feed.last_outage is some(outage)
+        and feed.journal.last_outage is some(outage)
         and held.version <= outage.version {
       result is some(:stale(_))
     }
@@ -60,7 +58,8 @@ pub fn Cursor.next(edit self, feed: Feed, edit discards: Discards) -> Message? {
 
   // A reader that has a list gets another only if the next update isn't in the backlog.
   claim if result is some(:snapshot(_, _)) and old @point is some(held) {
-    held.version != feed.version and feed.backlog.next_update(feed.version - held.version) is none
+    held.version != feed.journal.version
+      and feed.journal.backlog.next_update(feed.journal.version - held.version) is none
   }
 
   // A snapshot that a warning interrupts isn't freed here.
@@ -86,14 +85,14 @@ pub fn Cursor.next(edit self, feed: Feed, edit discards: Discards) -> Message? {
   }
 
   if @point is some(point) {
-    if point.version == feed.version { return none }
-    if feed.backlog.next_update(feed.version - point.version) is some(update) {
+    if point.version == feed.journal.version { return none }
+    if feed.journal.backlog.next_update(feed.journal.version - point.version) is some(update) {
       @point = Point { version: point.version + 1, sequence: update.sequence }
       return :update(update)
     }
   }
 
-  point = Point { version: feed.version, sequence: feed.state.sequence }
+  point = Point { version: feed.journal.version, sequence: feed.state.sequence }
   @snapshot = Snapshot { point, listing: feed.state.book.listing() }
   :snapshot(point.sequence, feed.state.book.order_count)
 }
@@ -112,39 +111,39 @@ pub fn Cursor.abandon_snapshot(edit self, edit discards: Discards) {
 pub spec fn Cursor.describes(self, seen: View, feed: Feed) -> Bool {
   not seen.is_confused
     and not seen.has_ended
-    and @describes_list(seen, feed)
-    and @describes_loading(seen, feed)
-    and @describes_staleness(seen, feed)
+    and @describes_list(seen, feed.journal)
+    and @describes_loading(seen, feed.journal)
+    and @describes_staleness(seen, feed.journal)
 }
 
-spec fn Cursor.describes_list(self, seen: View, feed: Feed) -> Bool {
+spec fn Cursor.describes_list(self, seen: View, journal: Journal) -> Bool {
   point = @point else return seen.list is none
-  point.version <= feed.version
+  point.version <= journal.version
     and seen.list is some(list)
     and list.sequence == point.sequence
-    and list.reproduces(feed.history[point.version])
+    and list.is_within(journal.history[point.version])
 }
 
 // Each of the snapshot's orders has either been sent or is still to come.
-spec fn Cursor.describes_loading(self, seen: View, feed: Feed) -> Bool {
+spec fn Cursor.describes_loading(self, seen: View, journal: Journal) -> Bool {
   snapshot = @snapshot else return seen.loading is none
   loading = seen.loading else return false
-  state = feed.history.get(snapshot.point.version) else return false
-  loading.sequence == state.sequence
-    and snapshot.point.sequence == state.sequence
+  span = journal.history.get(snapshot.point.version) else return false
+  loading.sequence == snapshot.point.sequence
+    and span.first <= loading.sequence <= span.last
     and loading.orders.size() + snapshot.listing.unlisted_count() == seen.promised_orders
     and every id: OrderId {
       if snapshot.listing.unlisted(id) is some(terms) {
-        state.book.get(id) == terms and not loading.orders.has(id)
+        span.orders.get(id) == terms and not loading.orders.has(id)
       } else {
-        state.book.get(id) == loading.orders.get(id)
+        span.orders.get(id) == loading.orders.get(id)
       }
     }
 }
 
-spec fn Cursor.describes_staleness(self, seen: View, feed: Feed) -> Bool {
-  if @untold_from > feed.version + 1 { return false }
-  outage = feed.last_outage else return not seen.is_stale
+spec fn Cursor.describes_staleness(self, seen: View, journal: Journal) -> Bool {
+  if @untold_from > journal.version + 1 { return false }
+  outage = journal.last_outage else return not seen.is_stale
   is_untold = outage.version >= @untold_from
   if not is_untold and @snapshot is some(snapshot) and snapshot.point.version <= outage.version {
     return false
@@ -153,6 +152,6 @@ spec fn Cursor.describes_staleness(self, seen: View, feed: Feed) -> Bool {
   if seen.is_stale or is_untold {
     not (@point is some(point) and point.version >= outage.version)
   } else {
-    not feed.is_stale() and not (@point is some(point) and point.version <= outage.version)
+    not journal.is_stale() and not (@point is some(point) and point.version <= outage.version)
   }
 }

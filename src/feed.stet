@@ -1,7 +1,7 @@
 // What the distributor knows: the list, the updates that led to it, and whether it can be trusted.
 // The feed knows nothing of its readers, so none of them can hold it up.
-import ./backlog { Backlog }
 import ./book { Book }
+import ./journal { Journal, Span }
 import ./message { Message, OrderId, Sequence, StaleReason, Terms, Update }
 
 // The list at one sequence number.
@@ -9,33 +9,18 @@ pub data State { sequence: Sequence, book: Book }
 
 pub type Event = update(Update) | refresh_start(Sequence) | refresh(State) | outage(StaleReason)
 
-// Counts the updates, refreshes and outages so far. Unlike a sequence number, which the source can
-// reset by a refresh, it never names two different lists.
-pub type Version = Size
-
-pub data Outage { version: Version, reason: StaleReason }
-
 pub type Feed {
   pub readonly state: State,
-  pub readonly version: Version,
-  pub readonly last_outage: Outage?,
-  pub readonly backlog: Backlog,
+  pub readonly journal: Journal,
   // A reader is far behind when its backlog is larger than this.
   pub readonly far_bytes: Size,
-  // The state at each version.
-  pub readonly history: ProofOnly<List<State>>,
 }
-  claim @history.size == @version + 1 and identical(@history[@version], @state)
-  claim @backlog.count() <= @version
-  claim every version in @version - @backlog.count()..@version {
-    @backlog.next_update(@version - version) is some(update)
-      and leads_to(@history[version], update, @history[version + 1])
-  }
-  // No run of updates leads across an outage, or out of one.
-  claim if @last_outage is some(outage) {
-    outage.version <= @version
-      and (@backlog.count() == 0 or outage.version < @version - @backlog.count())
-  }
+  claim @journal.latest().last == @state.sequence
+  claim every id: OrderId { @journal.latest().orders.get(id) == @state.book.get(id) }
+
+pub spec fn State.span(self) -> Span {
+  Span { first: @sequence, last: @sequence, orders: @book.orders }
+}
 
 // What an update means.
 pub spec fn leads_to(before: State, update: Update, after: State) -> Bool {
@@ -53,16 +38,12 @@ pub fn Feed.new(far_bytes: Size) -> Feed {
   claim not result.is_stale() and result.far_bytes == far_bytes
 
   state = State { sequence: 0, book: Book.new() }
-  history: ProofOnly<List<State>> = proof_only([state])
-  Feed { state, version: 0, last_outage: none, backlog: Backlog.new(), far_bytes, history }
+  Feed { state, journal: Journal.new(proof_only(state.span())), far_bytes }
 }
 
-pub fn Feed.stale_reason(self) -> StaleReason? {
-  outage = try @last_outage
-  if outage.version == @version { outage.reason } else { none }
-}
+pub fn Feed.stale_reason(self) -> StaleReason? { @journal.stale_reason() }
 
-pub fn Feed.is_stale(self) -> Bool { @stale_reason() is not none }
+pub fn Feed.is_stale(self) -> Bool { @journal.is_stale() }
 
 pub fn State.snapshot_byte_size(self) -> Size {
   claim result
@@ -81,11 +62,11 @@ fn State.refusal(self, update: Update) -> StaleReason? {
 }
 
 pub fn Feed.may_drop_backlog(self, event: Event) -> Bool {
-  @backlog.count() > 0 and not (event is :update(update) and @state.refusal(update) is none)
+  @journal.backlog.count() > 0 and not (event is :update(update) and @state.refusal(update) is none)
 }
 
 pub fn Feed.apply(edit self, event: Event) {
-  claim (old @history).is_prefix_of(@history) and @far_bytes == old @far_bytes
+  claim (old @journal.history).is_prefix_of(@journal.history) and @far_bytes == old @far_bytes
 
   // A gap makes the feed stale, and only a refresh ends that.
   claim if event is :update(update) {
@@ -111,7 +92,7 @@ pub fn Feed.apply(edit self, event: Event) {
 
   // An update only adds to the backlog.
   claim if event is :update(_) and not @is_stale() {
-    @backlog.count() == (old @backlog).count() + 1
+    @journal.backlog.count() == (old @journal.backlog).count() + 1
   }
 
   // A refresh that only confirms the list costs no reader its backlog, or a new snapshot.
@@ -124,7 +105,7 @@ pub fn Feed.apply(edit self, event: Event) {
   }
 
   // The distributor has warning of any other event that could take a backlog away.
-  claim if (old @backlog).count() > 0 and not (old self).may_drop_backlog(event) {
+  claim if (old @journal.backlog).count() > 0 and not (old self).may_drop_backlog(event) {
     event is :update(_) and not @is_stale()
   }
 
@@ -132,10 +113,10 @@ pub fn Feed.apply(edit self, event: Event) {
     :refresh(fresh) => @refresh(fresh)
     :update(_) | :refresh_start(_) | :outage(_) if @is_stale() => {}
     // A refresh from another point shows that there was a gap, well before it can mend that.
-    :refresh_start(sequence) => if sequence != @state.sequence { @begin_outage(:gap) }
-    :outage(reason) => @begin_outage(reason)
+    :refresh_start(sequence) => if sequence != @state.sequence { @journal.add_outage(:gap) }
+    :outage(reason) => @journal.add_outage(reason)
     :update(update) => if @state.refusal(update) is some(reason) {
-      @begin_outage(reason)
+      @journal.add_outage(reason)
     } else {
       @advance(update)
     }
@@ -147,16 +128,7 @@ fn Feed.advance(edit self, update: Update) {
 
   @state.sequence = update.sequence
   @state.book.set_order(update.id, update.terms())
-  @version += 1
-  @history = proof_only(@history + [@state])
-  @backlog.push(update)
-}
-
-fn Feed.begin_outage(edit self, reason: StaleReason) {
-  @version += 1
-  @history = proof_only(@history + [@state])
-  @backlog = Backlog.new()
-  @last_outage = Outage { version: @version, reason }
+  @journal.add_update(update)
 }
 
 fn Feed.refresh(edit self, fresh: State) {
@@ -169,22 +141,21 @@ fn Feed.refresh(edit self, fresh: State) {
   }
 
   @state = fresh
-  @version += 1
-  @history = proof_only(@history + [@state])
-  @backlog = Backlog.new()
+  @journal.add_refresh(proof_only(fresh.span()))
 }
 
 // This is the choice between a backlog and a new snapshot. An update is dropped when whoever needs
 // it is far behind and a snapshot would be smaller, and a reader that finds it gone gets one.
 pub fn Feed.drop_far_backlog(edit self) {
-  claim identical(self, Feed { ..old self, backlog: @backlog })
+  claim identical(self, Feed { ..old self, journal: @journal })
+  claim @journal.has_same_past(old @journal)
 
   // A backlog is kept exactly if it isn't far or a snapshot would be no smaller.
-  claim every behind in 1..=(old @backlog).count() {
-    (old @backlog).byte_size(behind) is some(bytes)
-      and (behind <= @backlog.count())
+  claim every behind in 1..=(old @journal.backlog).count() {
+    (old @journal.backlog).byte_size(behind) is some(bytes)
+      and (behind <= @journal.backlog.count())
         == (bytes <= @far_bytes or bytes <= @state.snapshot_byte_size())
   }
 
-  @backlog.trim(max(@far_bytes, @state.snapshot_byte_size()))
+  @journal.trim(max(@far_bytes, @state.snapshot_byte_size()))
 }

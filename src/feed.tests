@@ -46,8 +46,8 @@ test "nothing follows the largest sequence number" {
 }
 
 test "a refresh keeps the backlog only if it confirms the list" {
-  expect feed_after([add(1, 7), refresh(1, [7])]).backlog.count() == 1
-  expect feed_after([add(1, 7), refresh(1, [8])]).backlog.count() == 0
+  expect feed_after([add(1, 7), refresh(1, [7])]).journal.backlog.count() == 1
+  expect feed_after([add(1, 7), refresh(1, [8])]).journal.backlog.count() == 0
 }
 
 test "a backlog is kept while it's no larger than the snapshot, or isn't far" {
@@ -55,9 +55,9 @@ test "a backlog is kept while it's no larger than the snapshot, or isn't far" {
 
   // The snapshot has 87 bytes, and each update 25.
   expect feed_after(events).state.snapshot_byte_size() == 87
-  expect feed_after(events, far_bytes: 0).backlog.count() == 3
-  expect feed_after(events, far_bytes: 99).backlog.count() == 3
-  expect feed_after(events, far_bytes: 100).backlog.count() == 4
+  expect feed_after(events, far_bytes: 0).journal.backlog.count() == 3
+  expect feed_after(events, far_bytes: 99).journal.backlog.count() == 3
+  expect feed_after(events, far_bytes: 100).journal.backlog.count() == 4
 }
 
 test "the start of a refresh from another sequence number is a gap" {

@@ -28,7 +28,7 @@ pub fn reader_has_exact_list(take morning: Feed, afternoon: [Step]) -> ProofOnly
   proof_only(
     not seen.is_confused
       and if seen.list is some(list) {
-        cursor.point is some(point) and list.reproduces(feed.history[point.version])
+        cursor.point is some(point) and list.is_within(feed.journal.history[point.version])
       }
   )
 }

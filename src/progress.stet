@@ -1,7 +1,7 @@
 // How far a reader has really read. What was sent to it says too little, since a socket can hold
 // thousands of updates that a stuck reader has never seen.
-import ./cursor { Point }
 import ./gauge { Charge }
+import ./journal { Point }
 
 // `end_charge` is the charge for all the writes up to the batch's last. A reader that has read
 // those has the list at `point`.

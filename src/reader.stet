@@ -1,8 +1,9 @@
 // What the distributor keeps about one reader: what to send it next, and how far behind it is.
 import ./cursor { Cursor }
 import ./discards { Discards }
-import ./feed { Feed, Version }
+import ./feed { Feed }
 import ./gauge { Charge }
+import ./journal { Version }
 import ./message { Message, lines_of }
 import ./progress { Progress }
 import ./source { Phase }
@@ -39,7 +40,7 @@ pub spec fn Reader.is_accounted_for(self) -> Bool { @progress.last_sent() == @cu
 pub fn Reader.new(feed: Feed) -> Reader {
   claim result.follows(feed) and result.messages.is_empty() and not result.has_ended
 
-  Reader { cursor: Cursor.new(feed), joined_at: feed.version, progress: Progress.new() }
+  Reader { cursor: Cursor.new(feed), joined_at: feed.journal.version, progress: Progress.new() }
 }
 
 // Fills `batch` with whole messages, if there are any to send.
@@ -130,23 +131,24 @@ pub fn Reader.confirm(edit self, unread: Charge) { @progress.confirm(unread) }
 // How many times the list has changed since the last one that the reader has read.
 pub fn Reader.lag(self, feed: Feed) -> Size? {
   if @is_stale(feed) { return none }  // Nobody knows how much a gap hid.
-  feed.version - (try @progress.point).version
+  feed.journal.version - (try @progress.point).version
 }
 
 // A reader stays stale after a refresh, until it has read a list from after it.
 fn Reader.is_stale(self, feed: Feed) -> Bool {
   feed.is_stale()
-    or (feed.last_outage is some(outage)
+    or (feed.journal.last_outage is some(outage)
       and outage.version >= (@progress.point?.version else @joined_at))
 }
 
 pub fn Reader.standing(self, feed: Feed) -> Standing {
   claim if feed.is_stale() { result is :stale }
-  claim if feed.last_outage is some(outage) and @progress.point is some(held) {
+  claim if feed.journal.last_outage is some(outage) and @progress.point is some(held) {
     (result is :stale) == (feed.is_stale() or held.version <= outage.version)
   }
 
-  claim (result is :current) == (not feed.is_stale() and @progress.point?.version == feed.version)
+  claim (result is :current)
+    == (not feed.is_stale() and @progress.point?.version == feed.journal.version)
 
   if @is_stale(feed) { return :stale }
   lag = @lag(feed) else return :joining

@@ -14,7 +14,7 @@ pub fn report(feed: Feed, phase: Phase, clients: [Client]) -> Text {
       reader.standing(feed).name,
       cell(reader.progress.point?.sequence),
       cell(lag),
-      cell(if lag is some(behind) { feed.backlog.byte_size(behind) } else { none }),
+      cell(if lag is some(behind) { feed.journal.backlog.byte_size(behind) } else { none }),
       cell(reader.snapshot_count),
       name,
     ])

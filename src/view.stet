@@ -1,6 +1,7 @@
 // What a reader makes of the messages that it gets. This is the standard that the cursor's claims
 // are judged by, and none of it runs.
 import ./feed { Feed, State }
+import ./journal { Span }
 import ./message { Message, OrderId, Terms, Update }
 
 pub spec data Replica { sequence: Int, orders: SpecMap<OrderId, Terms> }
@@ -19,6 +20,11 @@ pub spec data View {
 
 pub spec fn Replica.reproduces(self, state: State) -> Bool {
   @sequence == state.sequence and every id: OrderId { @orders.get(id) == state.book.get(id) }
+}
+
+pub spec fn Replica.is_within(self, span: Span) -> Bool {
+  span.first <= @sequence <= span.last
+    and every id: OrderId { @orders.get(id) == span.orders.get(id) }
 }
 
 // The reader has the feed's latest list, or else knows that the feed is stale.

@@ -1,0 +1,100 @@
+// The changes to a list of orders, as far as a reader needs them to follow it.
+import ./backlog { Backlog }
+import ./message { OrderId, Sequence, StaleReason, Terms, Update }
+
+// Counts the updates, refreshes and outages so far. Unlike a sequence number, which the source can
+// reset by a refresh, it never names two different lists.
+pub type Version = Size
+
+// Names the list at one moment.
+pub data Point { version: Version, sequence: Sequence }
+
+pub data Outage { version: Version, reason: StaleReason }
+
+// One version of the list, and the first and last sequence numbers that it had.
+pub spec data Span { first: Int, last: Int, orders: SpecMap<OrderId, Terms> }
+
+pub type Journal {
+  pub readonly version: Version = 0,
+  pub readonly last_outage: Outage? = none,
+  pub readonly backlog: Backlog = Backlog.new(),
+  pub readonly history: ProofOnly<List<Span>>,
+}
+  claim @history.size == @version + 1
+  claim every span in @history { span.first <= span.last }
+  claim @backlog.count() <= @version
+  claim every version in @version - @backlog.count()..@version {
+    @backlog.next_update(@version - version) is some(update)
+      and @history[version].leads_to(update, @history[version + 1])
+  }
+  // No run of updates leads across an outage, or out of one.
+  claim if @last_outage is some(outage) {
+    outage.version <= @version
+      and (@backlog.count() == 0 or outage.version < @version - @backlog.count())
+  }
+
+pub spec fn Span.accepts(self, update: Update) -> Bool {
+  update.sequence == @last + 1 and (update.action is :add(_)) == (@orders.get(update.id) is none)
+}
+
+pub spec fn Span.leads_to(self, update: Update, next: Span) -> Bool {
+  @accepts(update) and next.first == update.sequence and every id: OrderId {
+    next.orders.get(id) == if id == update.id { update.terms() } else { @orders.get(id) }
+  }
+}
+
+spec fn Span.after(self, update: Update) -> Span {
+  orders = match update.action {
+    :add(terms) | :change(terms) => @orders.with_entry(update.id, terms)
+    :remove => @orders.without(update.id)
+  }
+
+  Span { first: update.sequence, last: update.sequence, orders }
+}
+
+pub spec fn Journal.latest(self) -> Span { @history[@version] }
+
+// Whether they differ only in how much backlog they keep.
+pub spec fn Journal.has_same_past(self, other: Journal) -> Bool {
+  identical(@history, other.history)
+    and @version == other.version
+    and @last_outage == other.last_outage
+}
+
+pub fn Journal.new(list: ProofOnly<Span>) -> Journal {
+  proved require list.first <= list.last
+
+  Journal { history: proof_only([list]) }
+}
+
+pub fn Journal.stale_reason(self) -> StaleReason? {
+  outage = try @last_outage
+  if outage.version == @version { outage.reason } else { none }
+}
+
+pub fn Journal.is_stale(self) -> Bool { @stale_reason() is not none }
+
+pub fn Journal.add_update(edit self, update: Update) {
+  proved require not @is_stale() and @latest().accepts(update)
+
+  @history = proof_only(@history + [@latest().after(update)])
+  @version += 1
+  @backlog.push(update)
+}
+
+pub fn Journal.add_refresh(edit self, list: ProofOnly<Span>) {
+  proved require list.first <= list.last
+
+  @history = proof_only(@history + [list])
+  @version += 1
+  @backlog = Backlog.new()
+}
+
+pub fn Journal.add_outage(edit self, reason: StaleReason) {
+  @history = proof_only(@history + [@latest()])
+  @version += 1
+  @backlog = Backlog.new()
+  @last_outage = Outage { version: @version, reason }
+}
+
+pub fn Journal.trim(edit self, max_bytes: Size) { @backlog.trim(max_bytes) }
