@@ -1,10 +1,19 @@
 // The latest updates, kept once for all readers. A reader's place in them is how many it's behind.
-import ./message { Message, Update }
+import ./message { Message, Sequence, Update }
 
-// `offset` is the size of all the updates that were pushed before this one.
+// `offset` is the size of all the lines before this update's, including its `skip`.
 data Entry { update: Update, offset: Size }
 
-pub type Backlog { entries: Deque<Entry> = Deque(), end_offset: Size = 0 }
+// Where its lines begin for a reader that's at `sequence`.
+fn Entry.offset_from(self, sequence: Sequence) -> Int { @offset - @update.skip_byte_size(sequence) }
+
+pub type Backlog {
+  entries: Deque<Entry> = Deque(),
+  // A line that begins before this has been dropped. That may be just the oldest update's `skip`.
+  start_offset: Size = 0,
+  end_offset: Size = 0,
+}
+  claim @start_offset <= (@entries.first()?.offset else @end_offset)
   claim offsets_rise(@entries, @end_offset)
   claim offsets_count_lines(@entries, @end_offset)
 
@@ -18,7 +27,11 @@ spec fn offsets_rise(entries: Deque<Entry>, end_offset: Int) -> Bool {
 spec fn offsets_count_lines(entries: Deque<Entry>, end_offset: Int) -> Bool {
   every at in 0..entries.size {
     entries[at].offset + Message.update(entries[at].update).line().size
-      == if at + 1 < entries.size { entries[at + 1].offset } else { end_offset }
+      == if at + 1 < entries.size {
+        entries[at + 1].offset_from(entries[at].update.sequence)
+      } else {
+        end_offset
+      }
   }
 }
 
@@ -31,19 +44,25 @@ pub fn Backlog.next_update(self, behind: Int) -> read Update? {
   (try @entries.get(@entries.size - behind)).update
 }
 
-// Returns the size of that update and all the later ones.
-pub fn Backlog.byte_size(self, behind: Int) -> Int? {
+// Returns the size of the lines that such a reader is owed if it's at `sequence`, unless any of
+// them has been dropped.
+pub fn Backlog.byte_size(self, behind: Int, sequence: Sequence) -> Int? {
   if behind == 0 { return 0 }
-  @end_offset - (try @entries.get(@entries.size - behind)).offset
+  offset = (try @entries.get(@entries.size - behind)).offset_from(sequence)
+  if offset < @start_offset { none } else { @end_offset - offset }
+}
+
+pub fn Backlog.keeps(self, behind: Int, sequence: Sequence) -> Bool {
+  @byte_size(behind, sequence) is not none
 }
 
 // So a backlog's size is that of all the lines that it would take to catch up.
-pub proof fn size_counts_lines(backlog: Backlog, behind: Size) {
-  claim backlog.byte_size(0) == 0
-  claim if backlog.next_update(behind) is some(update) {
-    backlog.byte_size(behind - 1) is some(later)
-      and backlog.byte_size(behind) is some(all)
-      and all == Message.update(update).line().size + later
+pub proof fn size_counts_lines(backlog: Backlog, behind: Size, sequence: Sequence) {
+  claim backlog.byte_size(0, sequence) == 0
+  claim if behind > 0 and backlog.byte_size(behind, sequence) is some(all) {
+    backlog.next_update(behind) is some(update)
+      and backlog.byte_size(behind - 1, update.sequence) is some(later)
+      and all == update.skip_byte_size(sequence) + Message.update(update).line().size + later
   }
 }
 
@@ -53,20 +72,33 @@ pub fn Backlog.push(edit self, update: Update) {
     @next_update(behind) == if behind == 1 { update } else { (old self).next_update(behind - 1) }
   }
 
+  // It drops nothing, even the `skip` that a reader who was current now needs.
+  claim every behind: Size, sequence: Sequence {
+    if (old self).keeps(behind, sequence)
+        and (behind > 0 or sequence >= ((old self).next_update(1)?.sequence else 0)) {
+      @keeps(behind + 1, sequence)
+    }
+  }
+
+  @end_offset += update.skip_byte_size(@entries.last()?.update.sequence else 0)
   @entries.push_back(Entry { update, offset: @end_offset })
   @end_offset += update.byte_size()
 }
 
-// Drops the oldest updates until the rest fit in `max_bytes`.
+// A reader's backlog stays exactly if all of it fits.
+pub spec fn Backlog.is_trimmed(self, before: Backlog, max_bytes: Int) -> Bool {
+  every behind: Size, sequence: Sequence {
+    @keeps(behind, sequence)
+      == (before.byte_size(behind, sequence) is some(bytes) and bytes <= max_bytes)
+  }
+}
+
+// Drops the oldest lines until the rest fit in `max_bytes`.
 pub fn Backlog.trim(edit self, max_bytes: Size) {
   claim @count() <= (old self).count()
   claim every behind in 1..=@count() { @next_update(behind) == (old self).next_update(behind) }
-  claim @byte_size(@count()) is some(kept) and kept <= max_bytes
-
-  // An update stays exactly if it fits, along with all the later ones.
-  claim every behind in 1..=(old self).count() {
-    (old self).byte_size(behind) is some(bytes) and (behind <= @count()) == (bytes <= max_bytes)
-  }
+  claim @byte_size(@count(), Int.max_value()) is some(kept) and kept <= max_bytes
+  claim @is_trimmed(old self, max_bytes)
 
   spec all = @entries
   while @entries.first() is some(oldest) and @end_offset - oldest.offset > max_bytes {
@@ -76,6 +108,8 @@ pub fn Backlog.trim(edit self, max_bytes: Size) {
 
     @entries.pop_front()
   }
+
+  @start_offset = max(@start_offset, @end_offset - max_bytes)
 }
 
 test "the oldest updates go once the rest no longer fit" {
@@ -85,8 +119,19 @@ test "the oldest updates go once the rest no longer fit" {
   backlog.trim(33)
 
   // Each line, such as "remove 1 7", has 11 bytes with its ending.
-  expect backlog.next_update(1)?.sequence == 4 and backlog.byte_size(1) == 11
-  expect backlog.next_update(3)?.sequence == 2 and backlog.byte_size(3) == 33
-  expect backlog.next_update(4) is none and backlog.byte_size(4) is none
-  expect backlog.next_update(0) is none and backlog.byte_size(0) == 0
+  expect backlog.next_update(1)?.sequence == 4 and backlog.byte_size(1, 3) == 11
+  expect backlog.next_update(3)?.sequence == 2 and backlog.byte_size(3, 1) == 33
+  expect backlog.next_update(4) is none and backlog.byte_size(4, 0) is none
+  expect backlog.next_update(0) is none and backlog.byte_size(0, 4) == 0
+}
+
+test "a skip only counts against a reader that needs it" {
+  var backlog = Backlog.new()
+  for sequence in [3, 7] { backlog.push(Update { sequence, id: 7, action: :remove }) }
+
+  backlog.trim(36)
+  expect backlog.byte_size(2, 1) == "skip 2\nremove 3 7\nskip 6\nremove 7 7\n".size
+  backlog.trim(35)
+  expect backlog.byte_size(2, 1) is none and backlog.byte_size(2, 2) == 29
+  expect backlog.byte_size(1, 5) == 18 and backlog.byte_size(1, 6) == 11
 }

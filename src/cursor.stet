@@ -58,8 +58,7 @@ pub fn Cursor.next(edit self, feed: Feed, edit discards: Discards) -> Message? {
 
   // A reader that has a list gets another only if the next update isn't in the backlog.
   claim if result is some(:snapshot(_, _)) and old @point is some(held) {
-    held.version != feed.journal.version
-      and feed.journal.backlog.next_update(feed.journal.version - held.version) is none
+    held.version != feed.journal.version and feed.journal.update_after(held) is none
   }
 
   // A snapshot that a warning interrupts isn't freed here.
@@ -86,7 +85,12 @@ pub fn Cursor.next(edit self, feed: Feed, edit discards: Discards) -> Message? {
 
   if @point is some(point) {
     if point.version == feed.journal.version { return none }
-    if feed.journal.backlog.next_update(feed.journal.version - point.version) is some(update) {
+    if feed.journal.update_after(point) is some(update) {
+      if update.skip_from(point.sequence) is some(sequence) {
+        @point = Point { ..point, sequence }
+        return :skip(sequence)
+      }
+
       @point = Point { version: point.version + 1, sequence: update.sequence }
       return :update(update)
     }

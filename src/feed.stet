@@ -7,7 +7,12 @@ import ./message { Message, OrderId, Sequence, StaleReason, Terms, Update }
 // The list at one sequence number.
 pub data State { sequence: Sequence, book: Book }
 
-pub type Event = update(Update) | refresh_start(Sequence) | refresh(State) | outage(StaleReason)
+pub type Event =
+  | update(Update)
+  | skip(Sequence)
+  | refresh_start(Sequence)
+  | refresh(State)
+  | outage(StaleReason)
 
 pub type Feed {
   pub readonly state: State,
@@ -62,11 +67,15 @@ fn State.refusal(self, update: Update) -> StaleReason? {
 }
 
 pub fn Feed.may_drop_backlog(self, event: Event) -> Bool {
-  @journal.backlog.count() > 0 and not (event is :update(update) and @state.refusal(update) is none)
+  @journal.backlog.count() > 0 and match event {
+    :update(update) => @state.refusal(update) is not none
+    :skip(sequence) => sequence <= @state.sequence
+    :refresh_start(_) | :refresh(_) | :outage(_) => true
+  }
 }
 
 pub fn Feed.apply(edit self, event: Event) {
-  claim (old @journal.history).is_prefix_of(@journal.history) and @far_bytes == old @far_bytes
+  claim @journal.continues(old @journal) and @far_bytes == old @far_bytes
 
   // A gap makes the feed stale, and only a refresh ends that.
   claim if event is :update(update) {
@@ -74,6 +83,10 @@ pub fn Feed.apply(edit self, event: Event) {
       == ((old self).is_stale()
         or update.sequence != old @state.sequence + 1
         or (update.action is :add(_)) != ((old @state.book).get(update.id) is none))
+  }
+
+  claim if event is :skip(sequence) {
+    @is_stale() == ((old self).is_stale() or sequence <= old @state.sequence)
   }
 
   claim if event is :refresh_start(sequence) {
@@ -88,6 +101,13 @@ pub fn Feed.apply(edit self, event: Event) {
     not @is_stale()
       and @state.sequence == fresh.sequence
       and every id: OrderId { @state.book.get(id) == fresh.book.get(id) }
+  }
+
+  // A skip only moves the sequence number, so it's no part of anyone's lag.
+  claim if event is :skip(sequence) and not @is_stale() {
+    identical(@state, State { ..old @state, sequence })
+      and @journal.version == old @journal.version
+      and identical(@journal.backlog, old @journal.backlog)
   }
 
   // An update only adds to the backlog.
@@ -106,15 +126,20 @@ pub fn Feed.apply(edit self, event: Event) {
 
   // The distributor has warning of any other event that could take a backlog away.
   claim if (old @journal.backlog).count() > 0 and not (old self).may_drop_backlog(event) {
-    event is :update(_) and not @is_stale()
+    event is :update(_) | :skip(_) and not @is_stale()
   }
 
   match event {
     :refresh(fresh) => @refresh(fresh)
-    :update(_) | :refresh_start(_) | :outage(_) if @is_stale() => {}
+    :update(_) | :skip(_) | :refresh_start(_) | :outage(_) if @is_stale() => {}
     // A refresh from another point shows that there was a gap, well before it can mend that.
     :refresh_start(sequence) => if sequence != @state.sequence { @journal.add_outage(:gap) }
     :outage(reason) => @journal.add_outage(reason)
+    :skip(sequence) if sequence <= @state.sequence => @journal.add_outage(:gap)
+    :skip(sequence) => {
+      @state.sequence = sequence
+      @journal.skip_to(sequence)
+    }
     :update(update) => if @state.refusal(update) is some(reason) {
       @journal.add_outage(reason)
     } else {
@@ -151,11 +176,10 @@ pub fn Feed.drop_far_backlog(edit self) {
   claim @journal.has_same_past(old @journal)
 
   // A backlog is kept exactly if it isn't far or a snapshot would be no smaller.
-  claim every behind in 1..=(old @journal.backlog).count() {
-    (old @journal.backlog).byte_size(behind) is some(bytes)
-      and (behind <= @journal.backlog.count())
-        == (bytes <= @far_bytes or bytes <= @state.snapshot_byte_size())
-  }
+  claim @journal.backlog.is_trimmed(
+    old @journal.backlog,
+    max(@far_bytes, @state.snapshot_byte_size()),
+  )
 
   @journal.trim(max(@far_bytes, @state.snapshot_byte_size()))
 }

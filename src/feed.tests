@@ -64,3 +64,16 @@ test "the start of a refresh from another sequence number is a gap" {
   expect not feed_after([add(1, 7), :refresh_start(1)]).is_stale()
   expect feed_after([add(1, 7), :refresh_start(each(0, 2))]).stale_reason() == :gap
 }
+
+test "a skip has to go forward, and doesn't mend a stale feed" {
+  expect not feed_after([add(1, 7), :skip(2), :skip(5), change(6, 7)]).is_stale()
+  expect feed_after([add(1, 7), :skip(each(0, 1))]).stale_reason() == :gap
+  expect feed_after([:skip(5), add(each(1, 5, 7), 7)]).stale_reason() == :gap
+
+  feed = feed_after([add(2, 7), :skip(5)])
+  expect feed.is_stale() and feed.state.sequence == 0
+}
+
+test "a refresh at a skip's sequence number can confirm the list" {
+  expect feed_after([add(1, 7), :skip(5), :refresh_start(5), refresh(5, [7])]).journal.version == 1
+}

@@ -39,6 +39,7 @@ pub spec fn last_line_means(lines: [Line], event: Event?) -> Bool {
   was_in_refresh = draft_after(lines[..lines.size - 1]) is not none
   match line {
     some(:update(update)) if not was_in_refresh => event is some(:update(given)) and given == update
+    some(:skip(sequence)) if not was_in_refresh => event is some(:skip(given)) and given == sequence
     some(:snapshot(sequence, _)) if not was_in_refresh =>
       event is some(:refresh_start(given)) and given == sequence
     some(:order(_)) if draft_after(lines) is not none => event is none

@@ -3,7 +3,7 @@ import ./backlog { Backlog }
 import ./message { OrderId, Sequence, StaleReason, Terms, Update }
 
 // Counts the updates, refreshes and outages so far. Unlike a sequence number, which the source can
-// reset by a refresh, it never names two different lists.
+// reset by a refresh, it never names two different lists. A `skip` leaves it as it is.
 pub type Version = Size
 
 // Names the list at one moment.
@@ -54,6 +54,19 @@ spec fn Span.after(self, update: Update) -> Span {
 
 pub spec fn Journal.latest(self) -> Span { @history[@version] }
 
+// Nothing that a reader was told of the earlier one has stopped being true.
+pub spec fn Journal.continues(self, earlier: Journal) -> Bool {
+  earlier.version <= @version
+    and every version, span in earlier.history {
+      identical(@history[version].orders, span.orders)
+        and @history[version].first == span.first
+        and @history[version].last >= span.last
+        and (version == earlier.version or @history[version].last == span.last)
+    }
+    and (@last_outage == earlier.last_outage
+      or (@last_outage is some(outage) and outage.version > earlier.version))
+}
+
 // Whether they differ only in how much backlog they keep.
 pub spec fn Journal.has_same_past(self, other: Journal) -> Bool {
   identical(@history, other.history)
@@ -73,6 +86,23 @@ pub fn Journal.stale_reason(self) -> StaleReason? {
 }
 
 pub fn Journal.is_stale(self) -> Bool { @stale_reason() is not none }
+
+// The size of the lines that a reader at this point is owed, or none if they're no longer kept.
+pub fn Journal.bytes_after(self, point: Point) -> Int? {
+  @backlog.byte_size(@version - point.version, point.sequence)
+}
+
+pub fn Journal.update_after(self, point: Point) -> read Update? {
+  _ = try @bytes_after(point)
+  @backlog.next_update(@version - point.version)
+}
+
+// Only the proofs need this. A reader's `skip` is worked out from the update that follows it.
+pub fn Journal.skip_to(edit self, sequence: Int) {
+  proved require sequence >= @latest().last
+
+  @history = proof_only(@history.with_item_at(@version, Span { ..@latest(), last: sequence }))
+}
 
 pub fn Journal.add_update(edit self, update: Update) {
   proved require not @is_stale() and @latest().accepts(update)

@@ -58,6 +58,27 @@ test "ids are numbers, so 007 and 7 are one order" {
   })
 }
 
+test "serve accepts a skip, unless it doesn't go forward" {
+  (lines, exit_code) =
+    each(("skip 5\nchange 6 1 ACME buy 10.25 50\nskip 9", 0), ("skip 1\nremove 2 1", 1))
+  scenarios.run(main, autostart: false, () => {
+    server = run_command("serve feed.sock", input: "add 1 1 ACME buy 10.25 100\n{lines}\nend\n")
+    expect server.exit_code == exit_code and server.stdout == ""
+    expect server.stderr.contains("gap") == (exit_code == 1)
+  })
+}
+
+test "the source's skips only reach a reader just before an update" {
+  with_distributor(server => {
+    reader = started("attach feed.sock")
+    for line in ["skip 3", "skip 5", "add 6 1 ACME buy 10 100", "skip 9", "end"] {
+      publish(server, "{line}\n")
+    }
+
+    expect reader.stdout() == "snapshot 0 0\nready 0\nskip 5\nadd 6 1 ACME buy 10 100\nend\n"
+  })
+}
+
 test "a gap marks every reader stale until a refresh" {
   with_distributor(server => {
     early = started("attach feed.sock")

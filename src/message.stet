@@ -23,6 +23,11 @@ pub fn Update.terms(self) -> read Terms? {
   if @action is :add(terms) | :change(terms) { terms } else { none }
 }
 
+// Returns the SEQ of the `skip` that has to come first for a reader at `sequence`, if one does.
+pub fn Update.skip_from(self, sequence: Sequence) -> Sequence? {
+  if @sequence - 1 > sequence { @sequence - 1 } else { none }
+}
+
 pub table StaleReason | explanation: LogLine {
   gap                 | "the source's sequence numbers have a gap"
   conflict            | "an update doesn't fit the list"
@@ -33,6 +38,7 @@ pub table StaleReason | explanation: LogLine {
 
 pub type Message =
   | update(Update)
+  | skip(Sequence)
   | snapshot(sequence: Sequence, orders: Natural)
   | order(Order)
   | ready(Sequence)
@@ -46,6 +52,7 @@ pub fn parse(line: [u8]) -> Message? {
   if line == "end" { return :end }
   (kind, some(fields)) = line.cut(' ') else return none
   if kind == "stale" { return :stale(try StaleReason.from_name(try fields.utf8())) }
+  if kind == "skip" { return :skip(try fields.parse_digits(10)) }
   if kind == "ready" { return :ready(try fields.parse_digits(10)) }
 
   (number, rest) = try cut_number(fields)
@@ -107,6 +114,7 @@ spec fn Message.spelling(self) -> [u8] {
       :change(terms) => "change {sequence} {id} {terms.text.value}"
       :remove => "remove {sequence} {id}"
     }
+    :skip(sequence) => "skip {sequence}"
     :snapshot(sequence, orders) => "snapshot {sequence} {orders}"
     :order(order) => "order {order.id} {order.terms.text.value}"
     :ready(sequence) => "ready {sequence}"
@@ -157,6 +165,10 @@ pub fn Message.write(self, edit out: List<u8>) {
       write_number(edit out, update.id)
       if update.terms() is some(terms) { write_text(edit out, terms.text.value) }
     }
+    :skip(sequence) => {
+      out.extend("skip")
+      write_number(edit out, sequence)
+    }
     :snapshot(sequence, orders) => {
       out.extend("snapshot")
       write_number(edit out, sequence)
@@ -204,6 +216,12 @@ pub fn Update.byte_size(self) -> Size {
 
   terms_size = if @terms() is some(terms) { 1 + terms.text.value.size } else { 0 }
   @action.word().size + number_size(@sequence) + number_size(@id) + terms_size + "\n".size
+}
+
+pub fn Update.skip_byte_size(self, from: Sequence) -> Size {
+  claim result == if @skip_from(from) is some(to) { Message.skip(to).line().size } else { 0 }
+
+  if @skip_from(from) is some(to) { "skip\n".size + number_size(to) } else { 0 }
 }
 
 pub fn order_byte_size(id: OrderId, terms: Terms) -> Size {

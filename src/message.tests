@@ -9,6 +9,7 @@ test "a message is passed on as the source spelled it" {
     "add 1 7 ACME buy 10.50 100",
     "change 9223372036854775807 0 CL/MAY sell -37.630000000000000000001 0.5",
     "remove 3 7",
+    "skip 5",
     "snapshot 0 12",
     "order 7 ACME buy 10 1",
     "ready 0",
@@ -26,6 +27,9 @@ test "a damaged line isn't a message" {
     "end 1",
     "ready",
     "ready 1 2",
+    "skip",
+    "skip -1",
+    "skip 1 2",
     "stale",
     "stale why",
     "snapshot 1",

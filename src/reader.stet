@@ -87,9 +87,9 @@ pub fn Reader.next_batch(
   claim before Message.write(written, _) { written is not :end or phase is :ended }
 
   if @has_ended { return }
-  while batch.size < batch_bytes and @cursor.next(feed, edit discards) is some(next) {
-    // A line is only added to a batch that's under 16 KiB, and no line has 8 KiB.
-    invariant batch.size < 32 << 10
+  while @cursor.next(feed, edit discards) is some(next) {
+    // Only the update after a `skip` is added to a batch that has 16 KiB, and no line has 8 KiB.
+    invariant batch.size < 24 << 10
     invariant if batch.is_empty() { @cursor.point == old @cursor.point }
     invariant if (old self).follows(feed) { @follows(feed) }
 
@@ -98,6 +98,9 @@ pub fn Reader.next_batch(
 
     // If updates shared this batch, the whole snapshot would count as unread until they were read.
     if next is :ready(_) { break }
+
+    // A `skip` goes with its update, so that nothing can come between them.
+    if batch.size >= batch_bytes and next is not :skip(_) { break }
   }
 
   if batch.is_empty() and phase is not :live {
@@ -132,6 +135,12 @@ pub fn Reader.confirm(edit self, unread: Charge) { @progress.confirm(unread) }
 pub fn Reader.lag(self, feed: Feed) -> Size? {
   if @is_stale(feed) { return none }  // Nobody knows how much a gap hid.
   feed.journal.version - (try @progress.point).version
+}
+
+// The size of the lines for those changes, unless they're no longer kept.
+pub fn Reader.backlog_bytes(self, feed: Feed) -> Int? {
+  if @is_stale(feed) { return none }
+  feed.journal.bytes_after(try @progress.point)
 }
 
 // A reader stays stale after a refresh, until it has read a list from after it.

@@ -81,3 +81,33 @@ test "a long snapshot comes in batches of whole lines, and the end comes once, a
 
   expect sent.ends_with("\nready 100\nend\n") and reader.batch(feed, :ended).is_empty()
 }
+
+test "a skip is no part of the lag, and counts in the backlog of a reader that will get it" {
+  var feed = Feed.new(1000), readers = List<Reader>()
+  for skip in ["skip 3", "skip 5"] {
+    publish(edit feed, [skip])
+    var reader = Reader.new(feed)
+    _ = reader.batch(feed)
+    reader.confirm(0)
+    readers.push(reader)
+  }
+
+  expect readers[0].batch(feed).is_empty() and readers[0].standing(feed) is :current
+
+  publish(edit feed, ["add 6 7 A buy 1 1"])
+  for index, lines in ["skip 5\nadd 6 7 A buy 1 1\n", "add 6 7 A buy 1 1\n"] {
+    expect readers[index].batch(feed) == lines
+    expect readers[index].lag(feed) == 1 and readers[index].backlog_bytes(feed) == lines.size
+  }
+}
+
+test "no batch ends between a skip and its update" {
+  var feed = Feed.new(1 << 20), reader = Reader.new(feed)
+  _ = reader.batch(feed)
+  for id in 1..=4 {
+    publish(edit feed, ["add {id} {id} A buy 1 ".pad_end(4094, '9')])
+  }
+
+  publish(edit feed, ["skip 8", "remove 9 1", "remove 10 2"])
+  expect reader.batch(feed).ends_with("\nskip 8\nremove 9 1\n")
+}

@@ -133,6 +133,7 @@ fn Source.interpret(edit self, take line: Line) -> Event? {
   parsed = take line else return reject(edit @refresh)
   match take parsed {
     :update(update) => if @refresh is none { :update(update) } else { reject(edit @refresh) }
+    :skip(sequence) => if @refresh is none { :skip(sequence) } else { reject(edit @refresh) }
     :snapshot(sequence, promised_orders) => {
       is_interruption = @refresh is not none
       @refresh = PartialRefresh { state: State { sequence, book: Book.new() }, promised_orders }

@@ -1,6 +1,7 @@
 fn describe(event: Event) -> Text {
   match event {
     :update(update) => "update {update.sequence}"
+    :skip(sequence) => "skip {sequence}"
     :refresh_start(sequence) => "start {sequence}"
     :refresh(state) => "refresh {state.sequence} of {state.book.order_count}"
     :outage(reason) => reason.name
@@ -32,6 +33,7 @@ test "a refresh that isn't whole replaces nothing" {
     "{order}{order}ready 5\n",
     "{order}order 8 A buy 1 1\nready 5\n",
     "{order}remove 6 7\nready 5\n",
+    "{order}skip 6\nready 5\n",
     "{order}???\nready 5\n",
     "{order}stale gap\nready 5\n",
   )

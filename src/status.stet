@@ -8,13 +8,12 @@ pub fn report(feed: Feed, phase: Phase, clients: [Client]) -> Text {
   var rows: List<List<Text>> = [["PID", "STATE", "SEQUENCE", "LAG", "BACKLOG", "SNAPSHOTS", "NAME"]]
   for client in clients {
     :reading(name, reader) = client.role else continue
-    lag = reader.lag(feed)
     rows.push([
       cell(client.process_id()),
       reader.standing(feed).name,
       cell(reader.progress.point?.sequence),
-      cell(lag),
-      cell(if lag is some(behind) { feed.journal.backlog.byte_size(behind) } else { none }),
+      cell(reader.lag(feed)),
+      cell(reader.backlog_bytes(feed)),
       cell(reader.snapshot_count),
       name,
     ])

@@ -31,7 +31,7 @@ pub spec fn Replica.is_within(self, span: Span) -> Bool {
 pub spec fn View.is_up_to_date(self, feed: Feed) -> Bool {
   @loading is none
     and @is_stale == feed.is_stale()
-    and (@is_stale or (@list is some(list) and list.reproduces(feed.state)))
+    and (@is_stale or (@list is some(list) and list.is_within(feed.journal.latest())))
 }
 
 pub spec fn Replica.after(self, update: Update) -> Replica? {
@@ -54,6 +54,12 @@ pub spec fn View.after(self, received: Message) -> View {
       list = @list else return confused
       updated = list.after(update) else return confused
       View { ..self, list: updated }
+    }
+    :skip(sequence) => {
+      if @is_stale or @loading is not none { return confused }
+      list = @list else return confused
+      if sequence <= list.sequence { return confused }
+      View { ..self, list: Replica { ..list, sequence } }
     }
     :snapshot(sequence, promised_orders) => {
       if @loading is not none { return confused }
