@@ -3,6 +3,9 @@
 // The orders are spread over many shards, which copies of a Book share until one of them changes.
 // So a snapshot of a million orders costs one pointer for each shard, and the feed doesn't stop for
 // it.
+part sieve
+
+import ./choice { Choice, chosen }
 import ./message { Message, Order, OrderId, Terms, Update }
 
 const shard_bits = 10

@@ -1,4 +1,4 @@
-import ./helpers { terms_of }
+import ./helpers { choice_of, terms_of }
 
 fn orders_in(take listing: Listing) -> Map<OrderId, Terms> {
   var orders = Map<OrderId, Terms>()
@@ -39,4 +39,35 @@ test "books are the same whatever order they were filled in" {
 
   backward.set_order(7, terms_of(8))
   expect not forward.has_same_orders(backward)
+}
+
+test "a sieve finds and counts just the orders in the chosen symbols" (steps: List<(u8, u8?)>) {
+  symbols = ["A", "a", "AB", "B"]
+  var book = Book.new(), expected = Book.new()
+  for (id, step) in steps {
+    terms = step.map(number => terms_of(number, symbols[number % 4]))
+    book.set_order(id, terms)
+    expected.set_order(id, if step is some(number) and number % 4 is 0 | 3 { terms } else { none })
+  }
+
+  var sieve = book.sieve()
+  sieve.sift(choice_of("A B C"))
+  expect sieve.is_done()
+  expect sieve.order_count == expected.order_count and sieve.byte_size == expected.byte_size
+  expect orders_in(sieve.into_listing()) == orders_in(expected.listing())
+}
+
+test "a large list is sifted in steps, as it was when they began" {
+  var book = Book.new()
+  for id in 0..20_000 { book.set_order(id, terms_of(1, "S{id % 10}")) }
+  var sieve = book.sieve(), steps = 0
+  while not sieve.is_done() {
+    for id in 0..100 { book.set_order(id, terms_of(2, "S1")) }
+    sieve.sift(choice_of("S1"))
+    steps += 1
+  }
+
+  orders = orders_in(sieve.into_listing())
+  expect steps == 3 and orders.size == 2000
+  expect orders.all((id, terms) => id % 10 == 1 and terms == terms_of(1, "S1"))
 }

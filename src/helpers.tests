@@ -1,9 +1,14 @@
+import ./choice { Choice, Symbol }
 import ./feed { Feed }
 import ./message { Terms }
 import ./source { Source }
 
-pub fn terms_of(quantity: Size) -> Terms {
-  message.parse_terms("ACME buy 10 {quantity}") else panic("these terms are valid")
+pub fn terms_of(quantity: Size, symbol: Str = "ACME") -> Terms {
+  message.parse_terms("{symbol} buy 10 {quantity}") else panic("these terms are valid")
+}
+
+pub fn choice_of(symbols: Str) -> Choice {
+  Choice.of(symbols.words().map(symbol => Symbol("{symbol}"))) else panic("there's a symbol")
 }
 
 // Applies these lines as if the source had sent them. A refresh has to be whole within one call.

@@ -14,6 +14,8 @@ pub type OrderId = Natural
 pub type Terms { pub readonly text: Frozen<Text> }
   claim @text.value.size <= max_line_bytes and not @text.value.has('\n')
 
+pub fn Terms.symbol(self) -> Str { @text.value.cut(' ').0 }
+
 pub data Order { id: OrderId, terms: Terms }
 pub type Action = add(Terms) | change(Terms) | remove
 pub data Update { sequence: Sequence, id: OrderId, action: Action }

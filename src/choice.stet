@@ -1,0 +1,42 @@
+// The symbols that a reader has chosen.
+import ./message { Terms }
+
+pub const max_symbols = 1000
+pub const max_symbol_bytes = 64
+
+pub type Symbol = Text
+  where is_symbol(it), "must be 1 to 64 printable ASCII characters, with no space"
+
+fn is_symbol(text: Str) -> Bool {
+  1 <= text.size <= max_symbol_bytes and text.bytes.all(byte => byte is '!'..='~')
+}
+
+// A reader that asks for none gets every symbol.
+pub type Symbols = List<Symbol>
+  where are_few_enough(it), "can choose at most 1,000 different symbols"
+
+fn are_few_enough(symbols: [Symbol]) -> Bool { Set.of(symbols).size <= max_symbols }
+
+pub type Choice { symbols: Set<Text> }
+
+pub fn Choice.of(symbols: Symbols) -> Choice? {
+  claim (result is none) == symbols.is_empty()
+  claim if result is some(choice) {
+    every terms: Terms {
+      choice.includes(terms) == any symbol in symbols { symbol == terms.symbol() }
+    }
+  }
+
+  if symbols.is_empty() { return none }
+  var choice = Choice { symbols: Set() }
+  for symbol in symbols { choice.symbols.add(symbol) }
+  choice
+}
+
+pub fn Choice.includes(self, terms: Terms) -> Bool { @symbols.has(terms.symbol()) }
+
+// What a reader's list has for an order that has these terms in the feed's.
+pub spec fn chosen(choice: Choice?, order: Terms?) -> Terms? {
+  terms = try order
+  if choice is some(only) and not only.symbols.has(terms.symbol()) { none } else { terms }
+}
