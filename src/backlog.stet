@@ -1,6 +1,9 @@
 // The latest updates, kept once for all readers. A reader's place in them is how many it's behind.
 import ./message { Message, Sequence, Update }
 
+// This is more than one read of the source brings, and takes under a millisecond to free.
+const updates_per_drop = 8192
+
 // `offset` is the size of all the lines before this update's, including its `skip`.
 data Entry { update: Update, offset: Size }
 
@@ -110,6 +113,19 @@ pub fn Backlog.trim(edit self, max_bytes: Size) {
   }
 
   @start_offset = max(@start_offset, @end_offset - max_bytes)
+}
+
+// Drops some of the oldest updates, but none that a reader who's this far behind needs.
+pub fn Backlog.drop_some(edit self, behind: Int) {
+  claim @count() <= (old self).count() <= @count() + 8192
+  claim every kept in 1..=@count() { @next_update(kept) == (old self).next_update(kept) }
+  claim every kept: Size, sequence: Sequence {
+    if kept <= behind {
+      @byte_size(kept, sequence) == (old self).byte_size(kept, sequence)
+    }
+  }
+
+  for _ in 0..min(@count() - behind, updates_per_drop) { @entries.pop_front() }
 }
 
 test "the oldest updates go once the rest no longer fit" {

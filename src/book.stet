@@ -62,8 +62,9 @@ pub fn Book.fits(self, update: Update) -> Bool {
   (update.action is :add(_)) == (@get(update.id) is none)
 }
 
-// Gives the order these terms, or closes it if they're none.
-pub fn Book.set_order(edit self, id: OrderId, take terms: Terms?) {
+// Gives the order these terms, or closes it if they're none. Returns the terms that it had.
+pub fn Book.set_order(edit self, id: OrderId, take terms: Terms?) -> ignorable Terms? {
+  claim result == (old self).get(id)
   claim every other: OrderId {
     @get(other) == if other == id { old terms } else { (old self).get(other) }
   }
@@ -87,6 +88,8 @@ pub fn Book.set_order(edit self, id: OrderId, take terms: Terms?) {
     @order_count -= 1
     @byte_size -= message.order_byte_size(id, removed)
   }
+
+  replaced
 }
 
 pub fn Book.has_same_orders(self, other: Book) -> Bool {

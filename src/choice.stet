@@ -35,6 +35,12 @@ pub fn Choice.of(symbols: Symbols) -> Choice? {
 
 pub fn Choice.includes(self, terms: Terms) -> Bool { @symbols.has(terms.symbol()) }
 
+pub fn Choice.filter(self, order: read Terms?) -> read Terms? {
+  claim result == chosen(self, order)
+
+  if @includes(try order) { order } else { none }
+}
+
 // What a reader's list has for an order that has these terms in the feed's.
 pub spec fn chosen(choice: Choice?, order: Terms?) -> Terms? {
   terms = try order

@@ -1,5 +1,6 @@
-// The old lists of readers that have abandoned their snapshots. Freeing a large one at once would
-// hold up the feed, so it's done in slices, between the turns of the event loop.
+// The old lists and backlogs that readers have abandoned. Freeing a large one at once would hold up
+// the feed, so it's done in slices, between the turns of the event loop.
+import ./backlog { Backlog }
 import ./book { Listing }
 
 // A burst takes many turns, and its last update waits for a slice at each. So slices are short,
@@ -10,6 +11,7 @@ const patience = 1s
 
 pub type Discards {
   pub readonly listings: List<Listing> = [],
+  pub readonly backlogs: List<Backlog> = [],
   // A slice that begins after this is a long one.
   next_slice_due: MonotonicTime? = none,
 }
@@ -22,15 +24,25 @@ pub fn Discards.add(edit self, take listing: Listing) {
   @listings.push(listing)
 }
 
-pub fn Discards.free_slice(edit self) {
-  // It looks at the clock before each shard, and begins none after 4 ms.
-  claim before Listing.drop_shard(_) {
-    last Clock.monotonic returned now
-      and Clock.monotonic.calls[0].result is some(first)
-      and now - first < 4ms
-  }
+pub fn Discards.add_backlog(edit self, take backlog: Backlog) {
+  if backlog.count() > 0 { @backlogs.push(backlog) }
+}
 
-  if @listings.is_empty() { return }
+// A reader leaves at most one of each kind at a time, so such a pair counts as one.
+pub fn Discards.count(self) -> Size { max(@listings.size, @backlogs.size) }
+
+// A slice looks at the clock before each piece, and begins none after 4 ms.
+spec fn is_within_slice() -> Bool {
+  last Clock.monotonic returned now
+    and Clock.monotonic.calls[0].result is some(first)
+    and now - first < 4ms
+}
+
+pub fn Discards.free_slice(edit self) {
+  claim before Listing.drop_shard(_) { is_within_slice() }
+  claim before Backlog.drop_some(_, _) { is_within_slice() }
+
+  if @count() == 0 { return }
   start = Clock.monotonic()
   due = @next_slice_due else (start + patience)
   slice = if start <= due { short_slice } else { long_slice }
@@ -41,5 +53,12 @@ pub fn Discards.free_slice(edit self) {
     if not listing.drop_shard() { @listings.pop() }
   }
 
-  @next_slice_due = if @listings.is_empty() { none } else { due + slice * 2 }
+  while edit @backlogs.last() is some(backlog)
+      and @listings.is_empty()
+      and Clock.monotonic() - start < slice {
+    backlog.drop_some(behind: 0)
+    if backlog.count() == 0 { @backlogs.pop() }
+  }
+
+  @next_slice_due = if @count() == 0 { none } else { due + slice * 2 }
 }

@@ -1,5 +1,6 @@
 import ./book { Book }
 import ./helpers { TickingClock }
+import ./message { Update }
 
 with Clock = TickingClock { tick: 100us }
 
@@ -24,4 +25,14 @@ test "slices grow to finish in a few seconds beside a busy source, and are short
   expect 2s < Clock.elapsed < 6s
 
   expect discards.do_two_seconds_of_work(turn_time: 100us) == 600us
+}
+
+test "a long backlog takes several slices" {
+  var backlog = Backlog.new(), discards = Discards.new()
+  for sequence in 1..=50_000 { backlog.push(Update { sequence, id: 7, action: :remove }) }
+  discards.add_backlog(backlog)
+  for left in [1, 1, 0] {
+    discards.free_slice()
+    expect discards.count() == left
+  }
 }

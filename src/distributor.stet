@@ -158,7 +158,7 @@ fn Distributor.take_turns(edit self, listener: net.Conn) {
       @clients.filter_map(client => if client.has_unsent() { client.socket.id() } else { none })
     phase = @source.phase
     @most_clients = max(@most_clients, @clients.size)
-    (lists_to_free, most_clients) = (@discards.listings.size, @most_clients)
+    (lists_to_free, most_clients) = (@discards.count(), @most_clients)
     (input, readiness, caller) = tasks.race(
       () => read_source(phase),
       () => Net.wait_for_any(sockets, backed_up),
@@ -340,5 +340,6 @@ fn Distributor.send_to_all(edit self, phase: Phase) uses Net, Clock {
 
   @sending.end_turn()
   @feed.drop_far_backlog()
+  @feed.forget_changes()
   @clients.retain(client => not client.is_finished())
 }

@@ -1,7 +1,7 @@
 // What the distributor knows: the list, the updates that led to it, and whether it can be trusted.
 // The feed knows nothing of its readers, so none of them can hold it up.
 import ./book { Book }
-import ./journal { Journal, Span }
+import ./journal { Journal, Span, Version }
 import ./message { Message, OrderId, Sequence, StaleReason, Terms, Update }
 
 // The list at one sequence number.
@@ -14,11 +14,16 @@ pub type Event =
   | refresh(State)
   | outage(StaleReason)
 
+// What led from one version to the next.
+pub type Change = update(Update, replaced: Terms?) | refresh | outage(StaleReason)
+
 pub type Feed {
   pub readonly state: State,
   pub readonly journal: Journal,
   // A reader is far behind when its backlog is larger than this.
   pub readonly far_bytes: Size,
+  // The latest changes, which are kept until every reader has had a turn.
+  pub readonly recent: List<Change> = [],
 }
   claim @journal.latest().last == @state.sequence
   claim every id: OrderId { @journal.latest().orders.get(id) == @state.book.get(id) }
@@ -133,15 +138,15 @@ pub fn Feed.apply(edit self, event: Event) {
     :refresh(fresh) => @refresh(fresh)
     :update(_) | :skip(_) | :refresh_start(_) | :outage(_) if @is_stale() => {}
     // A refresh from another point shows that there was a gap, well before it can mend that.
-    :refresh_start(sequence) => if sequence != @state.sequence { @journal.add_outage(:gap) }
-    :outage(reason) => @journal.add_outage(reason)
-    :skip(sequence) if sequence <= @state.sequence => @journal.add_outage(:gap)
+    :refresh_start(sequence) => if sequence != @state.sequence { @begin_outage(:gap) }
+    :outage(reason) => @begin_outage(reason)
+    :skip(sequence) if sequence <= @state.sequence => @begin_outage(:gap)
     :skip(sequence) => {
       @state.sequence = sequence
       @journal.skip_to(sequence)
     }
     :update(update) => if @state.refusal(update) is some(reason) {
-      @journal.add_outage(reason)
+      @begin_outage(reason)
     } else {
       @advance(update)
     }
@@ -152,8 +157,14 @@ fn Feed.advance(edit self, update: Update) {
   proved require not @is_stale() and @state.refusal(update) is none
 
   @state.sequence = update.sequence
-  @state.book.set_order(update.id, update.terms())
+  replaced = @state.book.set_order(update.id, update.terms())
   @journal.add_update(update)
+  @recent.push(:update(update, replaced))
+}
+
+fn Feed.begin_outage(edit self, reason: StaleReason) {
+  @journal.add_outage(reason)
+  @recent.push(:outage(reason))
 }
 
 fn Feed.refresh(edit self, fresh: State) {
@@ -167,7 +178,14 @@ fn Feed.refresh(edit self, fresh: State) {
 
   @state = fresh
   @journal.add_refresh(proof_only(fresh.span()))
+  @recent.push(:refresh)
 }
+
+pub fn Feed.changes_since(self, version: Version) -> [Change] {
+  @recent[@recent.size - (@journal.version - version)..]
+}
+
+pub fn Feed.forget_changes(edit self) { @recent.clear() }
 
 // This is the choice between a backlog and a new snapshot. An update is dropped when whoever needs
 // it is far behind and a snapshot would be smaller, and a reader that finds it gone gets one.

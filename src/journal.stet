@@ -128,3 +128,9 @@ pub fn Journal.add_outage(edit self, reason: StaleReason) {
 }
 
 pub fn Journal.trim(edit self, max_bytes: Size) { @backlog.trim(max_bytes) }
+
+pub fn Journal.drop_some_before(edit self, point: Point) {
+  @backlog.drop_some(@version - point.version)
+}
+
+pub fn Journal.take_backlog(edit self) -> Backlog { replace(edit @backlog, Backlog.new()) }

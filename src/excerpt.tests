@@ -1,0 +1,55 @@
+import ./helpers { choice_of, publish }
+
+// Returns a feed with an order in each of A and B, and an excerpt for A with its snapshot's point.
+fn counted(far_bytes: Size) -> (Feed, Excerpt, Point) {
+  var feed = Feed.new(far_bytes)
+  publish(edit feed, ["add 1 7 A buy 1 1", "add 2 8 B buy 1 {"9".repeat(200)}"])
+  var excerpt = Excerpt.new(feed, choice_of("A"))
+  expect excerpt.next_snapshot(feed) is none
+  excerpt.sift()
+  snapshot = excerpt.next_snapshot(feed) else panic("it's sifted")
+  expect snapshot.order_count == 1 and snapshot.point.sequence == 2
+  (feed, excerpt, snapshot.point)
+}
+
+fn Excerpt.hear(edit self, edit feed: Feed, lines: [Str]) -> ignorable Discards {
+  var discards = Discards.new()
+  publish(edit feed, lines)
+  @keep_up(feed, edit discards)
+  @drop_far_backlog(feed)
+  feed.forget_changes()
+  discards
+}
+
+test "a backlog is weighed, with its skips, against the reader's own snapshot" {
+  var (feed, excerpt, point) = counted(0)
+  (quantity, kept) = each(("1234", some(39)), ("12345", none))
+
+  // "snapshot 5 1", "order 7 A buy 1 1" and "ready 5" have 39 bytes.
+  excerpt.hear(edit feed, ["add 3 9 A buy 1 {quantity}", "skip 4", "change 5 9 B buy 1 1"])
+  expect excerpt.journal.bytes_after(point) == kept
+}
+
+test "updates to other symbols neither add to a backlog nor push it out" {
+  var (feed, excerpt, point) = counted(0)
+  excerpt.hear(edit feed, ["change 3 7 A buy 1 2"])
+  for sequence in 4..200 { excerpt.hear(edit feed, ["change {sequence} 8 B buy 1 1"]) }
+  expect excerpt.journal.version == point.version + 1 and excerpt.journal.bytes_after(point) == 21
+}
+
+test "updates that have been read aren't kept" {
+  var (feed, excerpt, point) = counted(1000)
+  excerpt.hear(edit feed, ["change 3 7 A buy 1 2", "skip 4", "remove 5 7"])
+  read_to = Point { version: point.version + 1, sequence: 3 }
+  excerpt.drop_read_backlog(read_to)
+  expect excerpt.journal.backlog.count() == 1
+  expect excerpt.journal.bytes_after(read_to) == "skip 4\nremove 5 7\n".size
+}
+
+test "a gap sets aside the backlog, and a list that's being sifted" {
+  var (feed, excerpt, _) = counted(1000)
+  expect excerpt.next_snapshot(feed) is none
+  discards = excerpt.hear(edit feed, ["remove 3 7", "remove 9 8"])
+  expect discards.listings.size == 1 and discards.backlogs.size == 1
+  expect excerpt.journal.stale_reason() == :gap and not excerpt.is_sifting()
+}
