@@ -1,6 +1,7 @@
 // One connection to the distributor. Nothing here ever waits for the other end.
 import net
 import sockets
+import ./choice { Choice }
 import ./discards { Discards }
 import ./feed { Feed }
 import ./gauge { Gauge, unread_charge }
@@ -64,13 +65,18 @@ pub spec fn Client.follows(self, feed: Feed, phase: Phase) -> Bool {
     and if reader.has_ended { phase is not :live and reader.seen().is_up_to_date(feed) }
 }
 
-// If it's a reader, it has been sent all that the feed has, or its next batch is ready to go.
+// If it's a reader, it has been sent all that the feed has, or its next batch is on the way.
 pub spec fn Client.is_served(self, feed: Feed, phase: Phase) -> Bool {
   :reading(_, reader) = @role else return true
-  @has_unsent() or (reader.seen().is_up_to_date(feed) and (phase is :live or reader.has_ended))
+  @has_more() or (reader.seen().is_up_to_date(feed) and (phase is :live or reader.has_ended))
 }
 
 pub fn Client.has_unsent(self) -> Bool { not @unsent.is_empty() }
+
+// Whether it needs another turn as soon as its socket has room.
+pub fn Client.has_more(self) -> Bool {
+  @has_unsent() or (@role is :reading(_, reader) and reader.cursor.is_sifting())
+}
 
 pub fn Client.is_in_snapshot(self) -> Bool {
   @role is :reading(_, reader) and reader.cursor.is_in_snapshot()
@@ -97,22 +103,25 @@ pub fn Client.receive(edit self, feed: Feed, edit discards: Discards) uses Net {
     if (old self).follows(feed, phase) { @follows(feed, phase) }
   }
 
+  // A request has to be heard in one read, since at the end of the feed there's no other.
+  max_bytes = if @role is :asking(_) { request.max_line_bytes } else { 4096 }
   var bytes = List<u8>()
-  if Net.read_some(@socket, edit bytes, 4096) is :closed | :broken {
+  bytes.reserve(max_bytes)
+  if Net.read_some(@socket, edit bytes, max_bytes) is :closed | :broken {
     return @disconnect(edit discards)
   }
 
   :asking(earlier) = @role else return
   received = earlier + bytes
   (line, rest) = received.cut('\n')
-  if line.size >= request.max_line_bytes { return @disconnect(edit discards) }
+  if request.is_too_long(line) { return @disconnect(edit discards) }
   if rest is none {
     @role = :asking(received)
     return
   }
 
   @role = match request.parse(line) {
-    some(:attach(name)) => :reading(name, Reader.new(feed))
+    some(:attach(name, symbols)) => :reading(name, Reader.new(feed, Choice.of(symbols)))
     some(:status) => :awaiting_status
     none => :closing
   }
@@ -151,8 +160,28 @@ pub fn Client.send(
   claim Client.write_unsent.calls.size <= 8
 
   @check_progress()
+  if edit @role is :reading(_, reader) { reader.keep_up(feed, edit discards) }
   @refill(feed, phase, edit discards)
-  if is_put_off { return }
+  if not is_put_off {
+    if edit @role is :reading(_, reader) and reader.cursor.is_sifting() {
+      reader.sift()
+      @refill(feed, phase, edit discards)
+    }
+
+    @send_batches(feed, phase, edit gauge, edit discards)
+  }
+
+  // This comes last, since a reader isn't far behind on updates that it hasn't been offered.
+  if edit @role is :reading(_, reader) { reader.trim_backlog(feed) }
+}
+
+fn Client.send_batches(
+  edit self,
+  feed: Feed,
+  phase: Phase,
+  edit gauge: Gauge,
+  edit discards: Discards,
+) {
   for _ in 0..batches_per_turn {
     invariant (@role is :reading(_, _)) == (old @role is :reading(_, _))
     invariant if (old self).follows(feed, phase) {

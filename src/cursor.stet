@@ -1,14 +1,15 @@
 // One reader's place in the feed, which decides the message that it gets next.
-import ./book { Listing }
+import ./choice { Choice }
 import ./discards { Discards }
+import ./excerpt { Excerpt, Snapshot }
 import ./feed { Feed }
 import ./journal { Journal, Outage, Point, Version }
 import ./message { Message, OrderId, Sequence }
 import ./view { View }
 
-data Snapshot { point: Point, listing: Listing }
-
 pub type Cursor {
+  // A reader of every symbol has none.
+  pub readonly excerpt: Excerpt?,
   // The latest whole list that the messages so far add up to.
   pub readonly point: Point? = none,
   // The snapshot that it's partway through.
@@ -17,20 +18,45 @@ pub type Cursor {
   untold_from: Version,
 }
 
-pub fn Cursor.new(feed: Feed) -> Cursor {
+pub fn Cursor.new(feed: Feed, choice: Choice? = none) -> Cursor {
   claim result.describes(View {}, feed)
 
-  Cursor { untold_from: feed.journal.version }
+  excerpt = choice.map(only => Excerpt.new(feed, only))
+  untold_from = excerpt?.journal.version else feed.journal.version
+  Cursor { excerpt, untold_from }
 }
 
-pub fn Cursor.is_in_snapshot(self) -> Bool { @snapshot is not none }
+// The journal that its points and versions belong to.
+pub fn Cursor.journal(self, feed: Feed) -> read Journal {
+  if @excerpt is some(excerpt) { excerpt.journal } else { feed.journal }
+}
+
+pub fn Cursor.is_in_snapshot(self) -> Bool { @snapshot is not none or @is_sifting() }
+
+// Whether its next message is a snapshot that's waiting for `sift`.
+pub fn Cursor.is_sifting(self) -> Bool { @excerpt is some(excerpt) and excerpt.is_sifting() }
+
+pub fn Cursor.sift(edit self) {
+  if edit @excerpt is some(excerpt) { excerpt.sift() }
+}
+
+// This has to come between a change to the feed and `next`.
+pub fn Cursor.keep_up(edit self, feed: Feed, edit discards: Discards) {
+  if edit @excerpt is some(excerpt) { excerpt.keep_up(feed, edit discards) }
+}
+
+pub fn Cursor.trim_backlog(edit self, feed: Feed, read_to: Point?) {
+  edit excerpt = @excerpt else return
+  if read_to is some(point) { excerpt.drop_read_backlog(point) }
+  excerpt.drop_far_backlog(feed)
+}
 
 fn Cursor.untold_outage(self, feed: Feed) -> Outage? {
-  outage = try feed.journal.last_outage
+  outage = try @journal(feed).last_outage
   if outage.version >= @untold_from { outage } else { none }
 }
 
-// Returns none if there's nothing to send until the feed changes.
+// Returns none if there's nothing to send until the feed changes, or it has finished sifting.
 pub fn Cursor.next(edit self, feed: Feed, edit discards: Discards) -> Message? {
   claim every seen: View {
     if (old self).describes(seen, feed) {
@@ -50,7 +76,7 @@ pub fn Cursor.next(edit self, feed: Feed, edit discards: Discards) -> Message? {
     if (old self).describes(seen, feed)
         and not seen.is_stale
         and old @point is some(held)
-        and feed.journal.last_outage is some(outage)
+        and (old self).journal(feed).last_outage is some(outage)
         and held.version <= outage.version {
       result is some(:stale(_))
     }
@@ -58,7 +84,7 @@ pub fn Cursor.next(edit self, feed: Feed, edit discards: Discards) -> Message? {
 
   // A reader that has a list gets another only if the next update isn't in the backlog.
   claim if result is some(:snapshot(_, _)) and old @point is some(held) {
-    held.version != feed.journal.version and feed.journal.update_after(held) is none
+    (old self).journal(feed).bytes_after(held) is none
   }
 
   // A snapshot that a warning interrupts isn't freed here.
@@ -84,8 +110,8 @@ pub fn Cursor.next(edit self, feed: Feed, edit discards: Discards) -> Message? {
   }
 
   if @point is some(point) {
-    if point.version == feed.journal.version { return none }
-    if feed.journal.update_after(point) is some(update) {
+    if point.version == @journal(feed).version { return none }
+    if @journal(feed).update_after(point) is some(update) {
       if update.skip_from(point.sequence) is some(sequence) {
         @point = Point { ..point, sequence }
         return :skip(sequence)
@@ -96,9 +122,20 @@ pub fn Cursor.next(edit self, feed: Feed, edit discards: Discards) -> Message? {
     }
   }
 
+  snapshot = if edit @excerpt is some(excerpt) {
+    try excerpt.next_snapshot(feed)
+  } else {
+    whole_snapshot(feed)
+  }
+
+  heading = Message.snapshot(snapshot.point.sequence, snapshot.order_count)
+  @snapshot = snapshot
+  heading
+}
+
+fn whole_snapshot(feed: Feed) -> Snapshot {
   point = Point { version: feed.journal.version, sequence: feed.state.sequence }
-  @snapshot = Snapshot { point, listing: feed.state.book.listing() }
-  :snapshot(point.sequence, feed.state.book.order_count)
+  Snapshot { point, order_count: feed.state.book.order_count, listing: feed.state.book.listing() }
 }
 
 // Whether the discards have gained just the rest of its snapshot, if it's in one.
@@ -107,7 +144,12 @@ pub spec fn Cursor.has_handed_over(self, before: Discards, after: Discards) -> B
   identical(after.listings, before.listings + [snapshot.listing])
 }
 
-pub fn Cursor.abandon_snapshot(edit self, edit discards: Discards) {
+pub fn Cursor.abandon(edit self, edit discards: Discards) {
+  @abandon_snapshot(edit discards)
+  if edit @excerpt is some(excerpt) { excerpt.abandon(edit discards) }
+}
+
+fn Cursor.abandon_snapshot(edit self, edit discards: Discards) {
   if take @snapshot.take() is some(snapshot) { discards.add(take snapshot.listing) }
 }
 
@@ -115,9 +157,9 @@ pub fn Cursor.abandon_snapshot(edit self, edit discards: Discards) {
 pub spec fn Cursor.describes(self, seen: View, feed: Feed) -> Bool {
   not seen.is_confused
     and not seen.has_ended
-    and @describes_list(seen, feed.journal)
-    and @describes_loading(seen, feed.journal)
-    and @describes_staleness(seen, feed.journal)
+    and @describes_list(seen, @journal(feed))
+    and @describes_loading(seen, @journal(feed))
+    and @describes_staleness(seen, @journal(feed))
 }
 
 spec fn Cursor.describes_list(self, seen: View, journal: Journal) -> Bool {

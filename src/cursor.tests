@@ -1,11 +1,17 @@
-import ./helpers { publish }
+import ./helpers { choice_of, publish }
 
 fn Cursor.lines(edit self, feed: Feed, max_lines: Int = 1000) -> List<Text> {
   var bytes = List<u8>(), discards = Discards.new()
+  @keep_up(feed, edit discards)
   for _ in 0..max_lines {
-    next = @next(feed, edit discards) else break
-    next.write(edit bytes)
+    match @next(feed, edit discards) {
+      some(next) => next.write(edit bytes)
+      none if @is_sifting() => @sift()
+      none => break
+    }
   }
+
+  @trim_backlog(feed, read_to: @point)
 
   bytes.utf8_lossy().lines().map(line => "{line}")
 }
@@ -50,23 +56,60 @@ test "a gap is told once to a follower, a reader in a snapshot and a newcomer" {
   for edit cursor in cursors { expect cursor.lines(feed) == ["snapshot 9 0", "ready 9"] }
 }
 
+test "a snapshot of chosen symbols is followed by their updates from while it was sifted" {
+  var (feed, _) = followed_feed(0)
+  var cursor = Cursor.new(feed, choice_of("A")), discards = Discards.new()
+  expect cursor.next(feed, edit discards) is none and cursor.is_sifting()
+  publish(edit feed, ["add 2 8 B buy 1 1", "change 3 7 B buy 1 1", "change 4 8 A buy 1 1"])
+  _ = cursor.lines(feed, 0)
+  expect cursor.lines(feed)
+    == ["snapshot 1 1", "order 7 A buy 1 1", "ready 1", "skip 2", "remove 3 7", "add 4 8 A buy 1 1"]
+}
+
 // The rest is a model: a venue and its traders, which share only text with the code.
 
 type Few = Int where 0 <= it < 4
-type Step = place(Few, u8) | cancel(Few) | lose_update | refresh | join(Few) | receive(Few, Few)
+type Symbol = acme | bolt | zed
 
-data Trader { orders: Map<Text, Text> = Map(), sequence: Int? = none, is_stale: Bool = false }
+type Step =
+  | place(Few, Symbol, u8)
+  | cancel(Few)
+  | skip(Few)
+  | lose_update
+  | refresh
+  | join(Few, List<Symbol>)
+  | receive(Few, Few)
+
+data Trader {
+  symbols: List<Symbol> = [],
+  orders: Map<Text, Text> = Map(),
+  sequence: Int? = none,
+  is_stale: Bool = false,
+}
+
+fn Trader.part_of(self, list: Map<Text, Text>) -> Map<Text, Text> {
+  list.filter(
+    (_, terms) => @symbols.is_empty() or @symbols.any(symbol => terms.starts_with(symbol.name))
+  )
+}
 
 fn Trader.take_line(edit self, line: Str, lists: [Map<Text, Text>]) {
   words = line.words().list()
   match words {
-    ["stale", _] => self = Trader { is_stale: true }
+    ["stale", _] => self = Trader { symbols: @symbols, is_stale: true }
     ["snapshot", sequence, count] => {
-      expect sequence.to_int() is some(at) and count.to_int() == lists[at].size
-      self = Trader { is_stale: @is_stale }
+      expect sequence.to_int() is some(at) and count.to_int() == @part_of(lists[at]).size
+      self = Trader { symbols: @symbols, is_stale: @is_stale }
     }
     ["order", id, ..] => expect @orders.put(id, words[2..].join(" ")) is none
-    ["ready", sequence] => self = Trader { orders: @orders, sequence: sequence.to_int() }
+    ["ready", sequence] => self = Trader { ..self, sequence: sequence.to_int(), is_stale: false }
+    ["skip", sequence] => {
+      expect @sequence is some(last)
+        and sequence.to_int() is some(to)
+        and last < to
+        and lists[last..=to].all(list => @part_of(list) == @orders)
+      @sequence = sequence.to_int()
+    }
     [kind, sequence, id, ..] => {
       expect @sequence is some(last) and sequence.to_int() == last + 1
       @sequence = sequence.to_int()
@@ -75,28 +118,34 @@ fn Trader.take_line(edit self, line: Str, lists: [Map<Text, Text>]) {
     else => panic("an unknown message")
   }
 
-  if @sequence is some(at) { expect @orders == lists[at] }
+  if @sequence is some(at) { expect @orders == @part_of(lists[at]) }
 }
 
 test "every trader's list is the venue's at its sequence number" (steps: List<Step>, far: u8) {
   var feed = Feed.new(far), lists: List<Map<Text, Text>> = [Map()], is_stale = false
+  var last_update = 0
   var cursors = List.filled(4, Cursor.new(feed)), traders = List.filled(4, Trader {})
   for step in steps {
     sequence = lists.size
     var orders = copy lists[sequence - 1]
     match step {
-      :place(id, quantity) => {
-        kind = if orders.put("{id}", "A buy 1 {quantity}") is none { "add" } else { "change" }
-        publish(edit feed, ["{kind} {sequence} {id} A buy 1 {quantity}"])
+      :place(id, symbol, quantity) => {
+        terms = "{symbol.name} buy 1 {quantity}"
+        kind = if orders.put("{id}", terms) is none { "add" } else { "change" }
+        publish(edit feed, ["{kind} {sequence} {id} {terms}"])
         lists.push(orders)
       }
       :cancel(id) => if orders.swap_remove("{id}") is not none {
         publish(edit feed, ["remove {sequence} {id}"])
         lists.push(orders)
       }
+      :skip(further) => {
+        publish(edit feed, ["skip {sequence + further}"])
+        lists.grow_by(further + 1, orders)
+      }
       :lose_update => {
-        orders["9"] = "A buy 1 1"
-        publish(edit feed, ["change {sequence + 1} 9 A buy 1 1"])
+        orders["9"] = "acme buy 1 1"
+        publish(edit feed, ["change {sequence + 1} 9 acme buy 1 1"])
         lists.grow_by(2, orders)
         is_stale = true
       }
@@ -105,19 +154,28 @@ test "every trader's list is the venue's at its sequence number" (steps: List<St
         publish(edit feed, ["snapshot {sequence - 1} {orders.size}\n{lines}ready {sequence - 1}"])
         is_stale = false
       }
-      :join(who) => {
-        cursors[who] = Cursor.new(feed)
-        traders[who] = Trader {}
+      :join(who, symbols) => {
+        names = symbols.map(symbol => symbol.name).join(" ")
+        cursors[who] = Cursor.new(feed, if symbols.is_empty() { none } else { choice_of(names) })
+        traders[who] = Trader { symbols }
       }
       :receive(who, count) => for line in cursors[who].lines(feed, count) {
         traders[who].take_line(line, lists)
       }
     }
+
+    if step is not :skip(_) and lists.size > sequence { last_update = lists.size - 1 }
   }
 
   for who in 0..4 {
     for line in cursors[who].lines(feed) { traders[who].take_line(line, lists) }
     expect traders[who].is_stale == is_stale
-    expect is_stale or traders[who].sequence == lists.size - 1
+    trader = traders[who]
+    expect is_stale
+      or (trader.sequence is some(at)
+        and lists[at..].all(list => trader.part_of(list) == trader.orders))
+    expect is_stale
+      or not trader.symbols.is_empty()
+      or (trader.sequence is some(at) and at >= last_update)
   }
 }

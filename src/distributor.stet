@@ -155,7 +155,7 @@ fn Distributor.take_turns(edit self, listener: net.Conn) {
 
     sockets = @clients.map(client => client.socket.id())
     backed_up =
-      @clients.filter_map(client => if client.has_unsent() { client.socket.id() } else { none })
+      @clients.filter_map(client => if client.has_more() { client.socket.id() } else { none })
     phase = @source.phase
     @most_clients = max(@most_clients, @clients.size)
     (lists_to_free, most_clients) = (@discards.count(), @most_clients)

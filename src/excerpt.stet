@@ -7,6 +7,9 @@ import ./feed { Feed }
 import ./journal { Journal, Point, Span, Version }
 import ./message { Action, OrderId, Terms, Update }
 
+// How long one reader may sift in a turn.
+const sifting_time = 1ms
+
 pub data Snapshot { point: Point, order_count: Size, listing: Listing }
 
 // A snapshot that can't be sent until its COUNT is known.
@@ -95,7 +98,12 @@ pub fn Excerpt.next_snapshot(edit self, feed: Feed) -> Snapshot? {
 pub fn Excerpt.is_sifting(self) -> Bool { @draft is some(draft) and not draft.sieve.is_done() }
 
 pub fn Excerpt.sift(edit self) {
-  if edit @draft is some(draft) { draft.sieve.sift(@choice) }
+  edit draft = @draft else return
+  start = Clock.monotonic()
+  while not draft.sieve.is_done() {
+    draft.sieve.sift(@choice)
+    if Clock.monotonic() - start >= sifting_time { return }
+  }
 }
 
 // This is the feed's choice between a backlog and a new snapshot, made by the reader's own. It has

@@ -92,7 +92,7 @@ pub fn Journal.bytes_after(self, point: Point) -> Int? {
   @backlog.byte_size(@version - point.version, point.sequence)
 }
 
-pub fn Journal.update_after(self, point: Point) -> read Update? {
+pub fn Journal.update_after(self, point: Point) -> Update? {
   _ = try @bytes_after(point)
   @backlog.next_update(@version - point.version)
 }

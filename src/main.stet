@@ -1,5 +1,5 @@
 // noon serve SOCKET [--far BYTES] < FEED
-// noon attach SOCKET [--name NAME] [-- COMMAND...]
+// noon attach SOCKET [--name NAME] [--symbol SYMBOL]... [-- COMMAND...]
 // noon status SOCKET
 import cli
 import exec { Exec }
@@ -7,6 +7,7 @@ import io
 import net
 import serving
 import ./attach
+import ./choice { Symbols }
 import ./distributor
 import ./signals { with_stop_signals }
 
@@ -24,12 +25,13 @@ data Serve {
 }
 
 data Attach {
-  name: Text?,  // what status calls this reader, in place of its command
+  name: Text?,       // what status calls this reader, in place of its command
+  symbols: Symbols,  // follow only the symbols that are named this way
 }
 
 Noon is cli.Cli
 Serve is cli.Cli { far as "--far BYTES" }
-Attach is cli.Cli { name as "--name NAME" }
+Attach is cli.Cli { name as "--name NAME", symbols as "--symbol SYMBOL" }
 
 fn serve(socket: Path, options: Serve) -> u8 {
   _serving = serving.begin()  // Without this, a log that nobody reads would stop the feed.
@@ -47,7 +49,7 @@ fn run(command: Noon) -> u8 {
     :serve(socket, options) => return serve(socket.path(), options)
     :attach(socket, words, options) => {
       name = options.name else if words.is_empty() { "-" } else { words.join(" ") }
-      connection = attach.connect(socket.path(), :attach(name))
+      connection = attach.connect(socket.path(), :attach(name, options.symbols))
       if not words.is_empty() { return attach.become_reader(connection, words) }
       attach.print_feed(connection)
     }

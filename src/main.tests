@@ -251,6 +251,81 @@ test "SIGTERM ends the feed properly for every reader" {
   })
 }
 
+const moves = """
+  add 1 1 ACME buy 10 100
+  add 2 2 BOLT sell 20 50
+  add 3 3 acme buy 9 10
+  change 4 2 ACME sell 20 50
+  change 5 1 BOLT buy 10 100
+  remove 6 1
+  change 7 2 ACME sell 21 50
+  remove 8 3
+
+  """
+
+test "a reader gets just the updates to its symbols, as orders move in and out of them" {
+  with_distributor(server => {
+    ann = started("attach feed.sock --symbol ACME")
+    bob = started("attach feed.sock --symbol ACME --symbol BOLT --symbol ACME")
+    everything = started("attach feed.sock")
+    publish(server, moves)
+    late = started("attach feed.sock --symbol ACME")
+    quiet = started("attach feed.sock --symbol ZED")
+    publish(server, "end\n")
+
+    for process in [server, ann, bob, late, quiet] { expect process.wait_for_exit(1m) == 0 }
+    expect ann.stdout() == """
+      snapshot 0 0
+      ready 0
+      add 1 1 ACME buy 10 100
+      skip 3
+      add 4 2 ACME sell 20 50
+      remove 5 1
+      skip 6
+      change 7 2 ACME sell 21 50
+      end
+
+      """
+    bobs = moves.replace("add 3 3 acme buy 9 10", "skip 3").replace("remove 8 3\n", "")
+    expect bob.stdout() == "snapshot 0 0\nready 0\n{bobs}end\n"
+    expect everything.stdout() == "snapshot 0 0\nready 0\n{moves}end\n"
+    expect late.stdout() == "snapshot 8 1\norder 2 ACME sell 21 50\nready 8\nend\n"
+    expect quiet.stdout() == "snapshot 8 0\nready 8\nend\n"
+  })
+}
+
+test "a refresh, a gap and a cut reach a reader whose symbols they don't concern" {
+  with_distributor(server => {
+    reader = started("attach feed.sock --symbol ZED")
+    refresh = "snapshot 0 1\norder 7 A buy 1 1\nready 0\n"
+    publish(server, refresh)
+    publish(server, "remove 1 7\nremove 3 7\n{refresh}")
+    publish(server, refresh)  // This one only confirms the list.
+    server.close_input()
+
+    empty = "snapshot 0 0\nready 0\n"
+    expect reader.wait_for_exit(1m) == 1 and reader.stdout() == "{empty}{empty}stale gap\n{empty}"
+  })
+}
+
+test "attach refuses a bad symbol, or too many, before it connects" {
+  many = List.filled_by(1000, number => "S{number}").join(" --symbol ")
+  (symbols, exit_code) = each(
+    ("ACME --symbol 'BRK B'", 2),
+    ("''", 2),
+    ("É", 2),
+    ("{"A".repeat(65)}", 2),
+    ("{"A".repeat(64)}", 1),
+    ("{many} --symbol ACME", 2),
+    ("{many} --symbol S1", 1),
+  )
+  scenarios.run(main, autostart: false, () => {
+    reader = run_command("attach feed.sock --symbol {symbols}")
+    expect reader.exit_code == exit_code and reader.stdout == ""
+    expect reader.stderr.contains("symbol") == (exit_code == 2)
+  })
+}
+
 // The rest is a model of how a day can finish. Its venue adds and removes one order in turn.
 
 type Step = update | outage | refresh | join

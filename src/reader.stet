@@ -1,4 +1,5 @@
 // What the distributor keeps about one reader: what to send it next, and how far behind it is.
+import ./choice { Choice }
 import ./cursor { Cursor }
 import ./discards { Discards }
 import ./feed { Feed }
@@ -37,10 +38,22 @@ pub spec fn Reader.follows(self, feed: Feed) -> Bool {
 // Whether it will be credited with all of its messages, once it has emptied its socket.
 pub spec fn Reader.is_accounted_for(self) -> Bool { @progress.last_sent() == @cursor.point }
 
-pub fn Reader.new(feed: Feed) -> Reader {
+pub fn Reader.new(feed: Feed, choice: Choice? = none) -> Reader {
   claim result.follows(feed) and result.messages.is_empty() and not result.has_ended
 
-  Reader { cursor: Cursor.new(feed), joined_at: feed.journal.version, progress: Progress.new() }
+  cursor = Cursor.new(feed, choice)
+  joined_at = cursor.journal(feed).version
+  Reader { cursor, joined_at, progress: Progress.new() }
+}
+
+pub fn Reader.keep_up(edit self, feed: Feed, edit discards: Discards) {
+  @cursor.keep_up(feed, edit discards)
+}
+
+pub fn Reader.sift(edit self) { @cursor.sift() }
+
+pub fn Reader.trim_backlog(edit self, feed: Feed) {
+  @cursor.trim_backlog(feed, read_to: @progress.point)
 }
 
 // Fills `batch` with whole messages, if there are any to send.
@@ -103,7 +116,7 @@ pub fn Reader.next_batch(
     if batch.size >= batch_bytes and next is not :skip(_) { break }
   }
 
-  if batch.is_empty() and phase is not :live {
+  if batch.is_empty() and phase is not :live and not @cursor.is_sifting() {
     if phase is :ended { @add_message(:end, edit batch) }
     @has_ended = true
   }
@@ -114,7 +127,7 @@ fn Reader.add_message(edit self, next: Message, edit batch: List<u8>) {
   @messages = proof_only(@messages + [next])
 }
 
-pub fn Reader.leave(take self, edit discards: Discards) { @cursor.abandon_snapshot(edit discards) }
+pub fn Reader.leave(take self, edit discards: Discards) { @cursor.abandon(edit discards) }
 
 // Notes that some or all of the latest batch has gone into the socket.
 pub fn Reader.add_write(edit self, charge: Charge, ends_batch: Bool) {
@@ -131,33 +144,33 @@ pub fn Reader.add_write(edit self, charge: Charge, ends_batch: Bool) {
 
 pub fn Reader.confirm(edit self, unread: Charge) { @progress.confirm(unread) }
 
-// How many times the list has changed since the last one that the reader has read.
+// How many times its list has changed since the last one that the reader has read.
 pub fn Reader.lag(self, feed: Feed) -> Size? {
   if @is_stale(feed) { return none }  // Nobody knows how much a gap hid.
-  feed.journal.version - (try @progress.point).version
+  @cursor.journal(feed).version - (try @progress.point).version
 }
 
 // The size of the lines for those changes, unless they're no longer kept.
 pub fn Reader.backlog_bytes(self, feed: Feed) -> Int? {
   if @is_stale(feed) { return none }
-  feed.journal.bytes_after(try @progress.point)
+  @cursor.journal(feed).bytes_after(try @progress.point)
 }
 
 // A reader stays stale after a refresh, until it has read a list from after it.
 fn Reader.is_stale(self, feed: Feed) -> Bool {
   feed.is_stale()
-    or (feed.journal.last_outage is some(outage)
+    or (@cursor.journal(feed).last_outage is some(outage)
       and outage.version >= (@progress.point?.version else @joined_at))
 }
 
 pub fn Reader.standing(self, feed: Feed) -> Standing {
   claim if feed.is_stale() { result is :stale }
-  claim if feed.journal.last_outage is some(outage) and @progress.point is some(held) {
+  claim if @cursor.journal(feed).last_outage is some(outage) and @progress.point is some(held) {
     (result is :stale) == (feed.is_stale() or held.version <= outage.version)
   }
 
   claim (result is :current)
-    == (not feed.is_stale() and @progress.point?.version == feed.journal.version)
+    == (not feed.is_stale() and @progress.point?.version == @cursor.journal(feed).version)
 
   if @is_stale(feed) { return :stale }
   lag = @lag(feed) else return :joining
