@@ -16,7 +16,7 @@ test "a book agrees with a plain map" (steps: List<(u8, u16?)>) {
 
   expect orders_in(book.listing()) == model
   expect book.order_count == model.size
-  expect book.byte_size == model.map((id, terms) => "order {id} {terms.text.value}\n".size).sum()
+  expect book.byte_size == model.map((id, terms) => "order {id} {terms.text()}\n".size).sum()
 }
 
 test "a listing isn't disturbed by later changes" {

@@ -1,5 +1,6 @@
 // The symbols that a reader has chosen.
-import ./message { Terms }
+import bitset { BitSet }
+import ./message { Terms, tag_of }
 
 pub const max_symbols = 1000
 pub const max_symbol_bytes = 64
@@ -17,7 +18,8 @@ pub type Symbols = List<Symbol>
 
 fn are_few_enough(symbols: [Symbol]) -> Bool { Set.of(symbols).size <= max_symbols }
 
-pub type Choice { symbols: Set<Text> }
+pub type Choice { symbols: Set<List<u8>>, tags: BitSet }
+  claim every symbol in @symbols { @tags.has(tag_of(symbol)) }
 
 pub fn Choice.of(symbols: Symbols) -> Choice? {
   claim (result is none) == symbols.is_empty()
@@ -28,12 +30,21 @@ pub fn Choice.of(symbols: Symbols) -> Choice? {
   }
 
   if symbols.is_empty() { return none }
-  var choice = Choice { symbols: Set() }
-  for symbol in symbols { choice.symbols.add(symbol) }
+  var choice = Choice { symbols: Set(), tags: BitSet.new() }
+  for symbol in symbols { choice.add(symbol) }
   choice
 }
 
-pub fn Choice.includes(self, terms: Terms) -> Bool { @symbols.has(terms.symbol()) }
+fn Choice.add(edit self, symbol: [u8]) {
+  @tags.add(tag_of(symbol))
+  @symbols.add(symbol)
+}
+
+pub inline fn Choice.includes(self, terms: Terms) -> Bool {
+  claim result == @symbols.has(terms.symbol())
+
+  @tags.has(terms.tag()) and @symbols.has(terms.symbol())
+}
 
 pub fn Choice.filter(self, order: read Terms?) -> read Terms? {
   claim result == chosen(self, order)
