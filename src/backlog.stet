@@ -1,4 +1,5 @@
-// The latest updates, kept once for all readers. A reader's place in them is how many it's behind.
+// The latest updates to a list. A reader's place in them is how many it's behind.
+import ./blocks { BlockQueue }
 import ./message { Message, Sequence, Update }
 
 // This is more than one read of the source brings, and takes under a millisecond to free.
@@ -11,23 +12,23 @@ data Entry { update: Update, offset: Size }
 fn Entry.offset_from(self, sequence: Sequence) -> Int { @offset - @update.skip_byte_size(sequence) }
 
 pub type Backlog {
-  entries: Deque<Entry> = Deque(),
+  entries: BlockQueue<Entry> = BlockQueue.new<Entry>(),
   // A line that begins before this has been dropped. That may be just the oldest update's `skip`.
   start_offset: Size = 0,
   end_offset: Size = 0,
 }
-  claim @start_offset <= (@entries.first()?.offset else @end_offset)
-  claim offsets_rise(@entries, @end_offset)
-  claim offsets_count_lines(@entries, @end_offset)
+  claim @start_offset <= (@entries.items.first()?.offset else @end_offset)
+  claim offsets_rise(@entries.items, @end_offset)
+  claim offsets_count_lines(@entries.items, @end_offset)
 
-spec fn offsets_rise(entries: Deque<Entry>, end_offset: Int) -> Bool {
+spec fn offsets_rise(entries: [Entry], end_offset: Int) -> Bool {
   every later in 0..entries.size {
     entries[later].offset <= end_offset
       and every earlier in 0..later { entries[earlier].offset <= entries[later].offset }
   }
 }
 
-spec fn offsets_count_lines(entries: Deque<Entry>, end_offset: Int) -> Bool {
+spec fn offsets_count_lines(entries: [Entry], end_offset: Int) -> Bool {
   every at in 0..entries.size {
     entries[at].offset + Message.update(entries[at].update).line().size
       == if at + 1 < entries.size {
@@ -83,8 +84,8 @@ pub fn Backlog.push(edit self, update: Update) {
     }
   }
 
-  @end_offset += update.skip_byte_size(@entries.last()?.update.sequence else 0)
-  @entries.push_back(Entry { update, offset: @end_offset })
+  @end_offset += update.skip_byte_size(@next_update(1)?.sequence else 0)
+  @entries.push(Entry { update, offset: @end_offset })
   @end_offset += update.byte_size()
 }
 
@@ -103,13 +104,15 @@ pub fn Backlog.trim(edit self, max_bytes: Size) {
   claim @byte_size(@count(), Int.max_value()) is some(kept) and kept <= max_bytes
   claim @is_trimmed(old self, max_bytes)
 
-  spec all = @entries
-  while @entries.first() is some(oldest) and @end_offset - oldest.offset > max_bytes {
-    invariant @entries.size <= all.size and offsets_rise(@entries, @end_offset)
-    invariant offsets_count_lines(@entries, @end_offset)
-    invariant every at in 0..@entries.size { @entries[at] == all[all.size - @entries.size + at] }
+  spec all = @entries.items
+  while @entries.get(0) is some(oldest) and @end_offset - oldest.offset > max_bytes {
+    invariant @entries.size <= all.size and offsets_rise(@entries.items, @end_offset)
+    invariant offsets_count_lines(@entries.items, @end_offset)
+    invariant every at in 0..@entries.size {
+      @entries.items[at] == all[all.size - @entries.size + at]
+    }
 
-    @entries.pop_front()
+    @entries.drop_first()
   }
 
   @start_offset = max(@start_offset, @end_offset - max_bytes)
@@ -125,7 +128,7 @@ pub fn Backlog.drop_some(edit self, behind: Int) {
     }
   }
 
-  for _ in 0..min(@count() - behind, updates_per_drop) { @entries.pop_front() }
+  for _ in 0..min(@count() - behind, updates_per_drop) { @entries.drop_first() }
 }
 
 test "the oldest updates go once the rest no longer fit" {
