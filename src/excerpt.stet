@@ -23,7 +23,7 @@ pub type Excerpt {
   // It has taken in the feed's changes up to here.
   feed_version: Version,
   draft: Draft? = none,
-  // The size of its list, less the draft's orders if there's a draft. It's none until a snapshot of
+  // The size of its list, less the draft's orders while it's sifted. It's none until a snapshot of
   // that list has begun, and until then the reader has no use for a backlog.
   tally: Tally? = none,
 }
@@ -87,11 +87,6 @@ pub fn Excerpt.next_snapshot(edit self, feed: Feed) -> Snapshot? {
     return none
   }
 
-  if edit @tally is some(tally) {
-    tally.order_count += sieve.order_count
-    tally.byte_size += sieve.byte_size
-  }
-
   Snapshot { point, order_count: sieve.order_count, listing: sieve.into_listing() }
 }
 
@@ -99,10 +94,17 @@ pub fn Excerpt.is_sifting(self) -> Bool { @draft is some(draft) and not draft.si
 
 pub fn Excerpt.sift(edit self) {
   edit draft = @draft else return
+  if draft.sieve.is_done() { return }
   start = Clock.monotonic()
-  while not draft.sieve.is_done() {
+  loop {
     draft.sieve.sift(@choice)
+    if draft.sieve.is_done() { break }
     if Clock.monotonic() - start >= sifting_time { return }
+  }
+
+  if edit @tally is some(tally) {
+    tally.order_count += draft.sieve.order_count
+    tally.byte_size += draft.sieve.byte_size
   }
 }
 
@@ -110,7 +112,7 @@ pub fn Excerpt.sift(edit self) {
 // to wait while the snapshot's size is being found.
 pub fn Excerpt.drop_far_backlog(edit self, feed: Feed) {
   tally = @tally else return @journal.trim(0)
-  if @draft is not none { return }
+  if @is_sifting() { return }
   frame_size = message.frame_byte_size(feed.state.sequence, tally.order_count)
   @journal.trim(max(feed.far_bytes, tally.byte_size + frame_size))
 }

@@ -37,6 +37,16 @@ test "updates to other symbols neither add to a backlog nor push it out" {
   expect excerpt.journal.version == point.version + 1 and excerpt.journal.bytes_after(point) == 21
 }
 
+test "a backlog is weighed as soon as the snapshot is sifted, even if that can't be sent yet" {
+  var (feed, excerpt, point) = counted(0)
+  expect excerpt.next_snapshot(feed) is none
+  excerpt.hear(edit feed, ["change 3 7 A buy 1 2", "change 4 7 A buy 1 3"])
+  expect excerpt.journal.bytes_after(point) == 42
+  excerpt.sift()
+  excerpt.drop_far_backlog(feed)
+  expect excerpt.journal.backlog.count() == 1
+}
+
 test "updates that have been read aren't kept" {
   var (feed, excerpt, point) = counted(1000)
   excerpt.hear(edit feed, ["change 3 7 A buy 1 2", "skip 4", "remove 5 7"])
