@@ -18,10 +18,10 @@ pub type Cursor {
   untold_from: Version,
 }
 
-pub fn Cursor.new(feed: Feed, choice: Choice? = none) -> Cursor {
+pub fn Cursor.new(feed: Feed, take choice: Choice? = none) -> Cursor {
   claim result.describes(View {}, feed)
 
-  excerpt = choice.map(only => Excerpt.new(feed, only))
+  excerpt = if take choice is some(only) { some(Excerpt.new(feed, only)) } else { none }
   untold_from = excerpt?.journal.version else feed.journal.version
   Cursor { excerpt, untold_from }
 }
@@ -144,9 +144,9 @@ pub spec fn Cursor.has_handed_over(self, before: Discards, after: Discards) -> B
   identical(after.listings, before.listings + [snapshot.listing])
 }
 
-pub fn Cursor.abandon(edit self, edit discards: Discards) {
+pub fn Cursor.leave(take self, edit discards: Discards) {
   @abandon_snapshot(edit discards)
-  if edit @excerpt is some(excerpt) { excerpt.abandon(edit discards) }
+  if take @excerpt is some(excerpt) { excerpt.leave(edit discards) }
 }
 
 fn Cursor.abandon_snapshot(edit self, edit discards: Discards) {

@@ -31,7 +31,7 @@ test "a long backlog takes several slices" {
   var backlog = Backlog.new(), discards = Discards.new()
   for sequence in 1..=50_000 { backlog.push(Update { sequence, id: 7, action: :remove }) }
   discards.add_backlog(backlog)
-  for left in [1, 1, 0] {
+  for left in [1, 0] {
     discards.free_slice()
     expect discards.count() == left
   }

@@ -50,7 +50,7 @@ pub fn Excerpt.keep_up(edit self, feed: Feed, edit discards: Discards) {
         @tally = none
       }
       :outage(reason) => {
-        @abandon(edit discards)
+        @abandon_list(edit discards)
         @journal.add_outage(reason)
       }
     }
@@ -121,7 +121,12 @@ pub fn Excerpt.drop_far_backlog(edit self, feed: Feed) {
 pub fn Excerpt.drop_read_backlog(edit self, read_to: Point) { @journal.drop_some_before(read_to) }
 
 // Sets aside all that could take long to free.
-pub fn Excerpt.abandon(edit self, edit discards: Discards) {
+pub fn Excerpt.leave(take self, edit discards: Discards) {
+  @abandon_list(edit discards)
+  discards.add_choice(take @choice)
+}
+
+fn Excerpt.abandon_list(edit self, edit discards: Discards) {
   if take @draft.take() is some(draft) { discards.add((take draft.sieve).into_listing()) }
   discards.add_backlog(@journal.take_backlog())
   @tally = none

@@ -63,3 +63,13 @@ test "a gap sets aside the backlog, and a list that's being sifted" {
   expect discards.listings.size == 1 and discards.backlogs.size == 1
   expect excerpt.journal.stale_reason() == :gap and not excerpt.is_sifting()
 }
+
+test "all that a reader leaves is set aside, and then freed" {
+  var (feed, excerpt, _) = counted(1000)
+  expect excerpt.next_snapshot(feed) is none
+  var discards = excerpt.hear(edit feed, ["remove 3 7"])
+  excerpt.leave(edit discards)
+  expect (discards.listings.size, discards.backlogs.size, discards.choices.size) == (1, 1, 1)
+  discards.free_slice()
+  expect discards.count() == 0
+}

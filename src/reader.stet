@@ -38,7 +38,7 @@ pub spec fn Reader.follows(self, feed: Feed) -> Bool {
 // Whether it will be credited with all of its messages, once it has emptied its socket.
 pub spec fn Reader.is_accounted_for(self) -> Bool { @progress.last_sent() == @cursor.point }
 
-pub fn Reader.new(feed: Feed, choice: Choice? = none) -> Reader {
+pub fn Reader.new(feed: Feed, take choice: Choice? = none) -> Reader {
   claim result.follows(feed) and result.messages.is_empty() and not result.has_ended
 
   cursor = Cursor.new(feed, choice)
@@ -127,7 +127,7 @@ fn Reader.add_message(edit self, next: Message, edit batch: List<u8>) {
   @messages = proof_only(@messages + [next])
 }
 
-pub fn Reader.leave(take self, edit discards: Discards) { @cursor.abandon(edit discards) }
+pub fn Reader.leave(take self, edit discards: Discards) { @cursor.leave(edit discards) }
 
 // Notes that some or all of the latest batch has gone into the socket.
 pub fn Reader.add_write(edit self, charge: Charge, ends_batch: Bool) {
