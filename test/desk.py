@@ -17,12 +17,12 @@ def time_without_a_core():
 class Desk:
     """A source with a list of orders, and ann, a reader who keeps up."""
 
-    def __init__(self, distributor, order_count):
-        self.distributor, self.random = distributor, random.Random(1)
+    def __init__(self, distributor, order_count, symbol_of=lambda id: "ACME"):
+        self.distributor, self.random, self.symbol_of = distributor, random.Random(1), symbol_of
         self.ids, self.sequence = range(1, order_count + 1), order_count
         self.ann = distributor.attach("ann").lines
         self.expect("snapshot 0 0\nready 0\n")
-        self.relay([f"add {id} {id} ACME buy 10.25 100\n" for id in self.ids])
+        self.relay([f"add {id} {id} {self.symbol_of(id)} buy 10.25 100\n" for id in self.ids])
 
     def expect(self, text):
         assert self.ann.read(len(text)) == text
@@ -35,7 +35,7 @@ class Desk:
 
     def change(self, id):
         self.sequence += 1
-        return f"change {self.sequence} {id} ACME buy 10 {self.sequence + 1}\n"
+        return f"change {self.sequence} {id} {self.symbol_of(id)} buy 10 {self.sequence + 1}\n"
 
     def stuck_reader(self, changes):
         """Attaches a reader that reads nothing, and then changes this many scattered orders."""
@@ -50,7 +50,7 @@ class Desk:
 
     def refresh(self, sequence, ids):
         self.ids, self.sequence = ids, sequence
-        orders = "".join(f"order {id} ACME buy 10 1\n" for id in ids)
+        orders = "".join(f"order {id} {self.symbol_of(id)} buy 10 1\n" for id in ids)
         text = f"snapshot {sequence} {len(ids)}\n{orders}ready {sequence}\n"
         self.distributor.send(text)
         assert set(self.ann.read(len(text)).splitlines()) == set(text.splitlines())

@@ -28,6 +28,11 @@ def connect(request):
     return connection
 
 
+def attach_request(name, symbols):
+    choice = f"only {' '.join(symbols)}\t" if symbols else ""
+    return f"{choice}attach {name}\n".encode()
+
+
 class Distributor:
     def __init__(self, *options, log=None, source=subprocess.PIPE, **start):
         command = [PROGRAM, "serve", SOCKET, *options]
@@ -79,8 +84,8 @@ class Distributor:
         readers = [dict(zip(header.split(), row.split())) for row in rows]
         return next((reader for reader in readers if reader["NAME"] == name), None)
 
-    def attach(self, name):
-        reader = Reader(connect(f"attach {name}\n".encode()).makefile())
+    def attach(self, name, symbols=()):
+        reader = Reader(connect(attach_request(name, symbols)).makefile())
         wait_until(lambda: self.row(name))
         return reader
 
