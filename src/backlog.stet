@@ -119,7 +119,7 @@ pub fn Backlog.trim(edit self, max_bytes: Size) {
 }
 
 // Drops some of the oldest updates, but none that a reader who's this far behind needs.
-pub fn Backlog.drop_some(edit self, behind: Int) {
+pub fn Backlog.drop_some(edit self, behind: Size) {
   claim @count() <= (old self).count() <= @count() + 8192
   claim every kept in 1..=@count() { @next_update(kept) == (old self).next_update(kept) }
   claim every kept: Size, sequence: Sequence {

@@ -60,6 +60,7 @@ pub fn BlockQueue.drop_first(edit self) {
   if @dropped == block_size {
     _ = @blocks.pop_front()
     @dropped = 0
+    prove every at in 0..@blocks.size { identical(@blocks[at], (old @blocks)[at + 1]) }
   }
 }
 

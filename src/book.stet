@@ -3,7 +3,7 @@
 // The orders are spread over many shards, which copies of a Book share until one of them changes.
 // So a snapshot of a million orders costs one pointer for each shard, and the feed doesn't stop for
 // it.
-part sieve
+part book_lemmas, sieve
 
 import ./choice { Choice, chosen }
 import ./message { Message, Order, OrderId, Terms, Update }
@@ -46,6 +46,12 @@ spec fn total_bytes(shards: [Shard]) -> Int {
 
 spec fn line_bytes(orders: [MapEntry<OrderId, Terms>]) -> Int {
   orders.sum(order => Message.order(Order { id: order.key, terms: order.value }).line().size)
+}
+
+pub spec fn bytes_of(orders: SpecMap<OrderId, Terms>) -> Int {
+  opaque
+
+  line_bytes(orders.entry_list())
 }
 
 pub fn Book.new() -> Book {

@@ -34,7 +34,10 @@ pub type Client {
     :reading(_, reader) => @sent + @unsent == lines_of(reader.messages) and @unsent.size < 32 << 10
     :closing => true
   }
-  claim every method except [write_unsent, send] { @sent == old @sent }
+  claim every method except [write_unsent, send_batches, send] { @sent == old @sent }
+  claim every method except [receive, send, send_batches, disconnect] {
+    (@role is :reading(_, _)) == (old @role is :reading(_, _))
+  }
   // A reader is only let go when its connection has closed, and never for being slow.
   claim every pub method {
     not (old @role is :reading(_, _)) or @role is :reading(_, _) or has_seen_close()
@@ -62,13 +65,19 @@ pub spec fn Client.follows(self, feed: Feed, phase: Phase) -> Bool {
   reader.follows(feed)
     and (@has_unsent() or reader.is_accounted_for())
     and reader.seen().has_ended == (reader.has_ended and phase is :ended)
-    and if reader.has_ended { phase is not :live and reader.seen().is_up_to_date(feed) }
+    and if reader.has_ended { phase is not :live and reader.is_up_to_date(feed) }
 }
 
 // If it's a reader, it has been sent all that the feed has, or its next batch is on the way.
 pub spec fn Client.is_served(self, feed: Feed, phase: Phase) -> Bool {
   :reading(_, reader) = @role else return true
-  @has_more() or (reader.seen().is_up_to_date(feed) and (phase is :live or reader.has_ended))
+  reader.cursor.has_kept_up(feed)
+    and (@has_more() or (reader.is_up_to_date(feed) and (phase is :live or reader.has_ended)))
+}
+
+spec fn Client.has_kept_up(self, feed: Feed) -> Bool {
+  :reading(_, reader) = @role else return true
+  reader.cursor.has_kept_up(feed)
 }
 
 pub fn Client.has_unsent(self) -> Bool { not @unsent.is_empty() }
@@ -128,6 +137,10 @@ pub fn Client.receive(edit self, feed: Feed, edit discards: Discards) uses Net {
 }
 
 pub fn Client.answer_status(edit self, report: Str) {
+  claim every feed: Feed, phase: Phase {
+    if (old self).follows(feed, phase) { @follows(feed, phase) }
+  }
+
   if @role is not :awaiting_status { return }
   @unsent.extend(report)
   @role = :closing
@@ -144,7 +157,72 @@ pub fn Client.send(
 ) {
   // A reader that's owed updates next never has to wait for a later turn.
   proved require @is_in_snapshot() or not is_put_off
-  claim if (old self).follows(feed, phase) { @follows(feed, phase) and @is_served(feed, phase) }
+  proved require @follows(feed, phase)
+  claim @follows(feed, phase) and @is_served(feed, phase)
+  claim never uses Progress.add_write except [Client.send_batches]
+  claim never uses Progress.end_batch except [Client.send_batches]
+
+  // However large a newcomer's snapshot is, the others soon get their turn.
+  claim Client.write_unsent.calls.size <= 8
+
+  @check_progress()
+  @keep_up(feed, edit discards)
+  @refill(feed, phase, edit discards)
+  if not is_put_off {
+    @sift(feed, phase, edit discards)
+    @send_batches(feed, phase, edit gauge, edit discards)
+  }
+
+  // This comes last, since a reader isn't far behind on updates that it hasn't been offered.
+  @trim_backlog(feed)
+}
+
+fn Client.keep_up(edit self, feed: Feed, edit discards: Discards) {
+  proved require if @role is :reading(_, reader) { reader.follows(feed) }
+  claim @has_kept_up(feed)
+  claim every phase: Phase {
+    if (old self).follows(feed, phase) { @follows(feed, phase) }
+  }
+
+  if edit @role is :reading(_, reader) { reader.keep_up(feed, edit discards) }
+}
+
+fn Client.sift(edit self, feed: Feed, phase: Phase, edit discards: Discards) {
+  proved require @follows(feed, phase) and @is_served(feed, phase)
+  claim @follows(feed, phase) and @is_served(feed, phase)
+
+  if edit @role is :reading(_, reader) and reader.cursor.is_sifting() {
+    reader.sift()
+    @refill(feed, phase, edit discards)
+  }
+}
+
+fn Client.trim_backlog(edit self, feed: Feed) {
+  claim every phase: Phase {
+    if (old self).follows(feed, phase) { @follows(feed, phase) }
+  }
+
+  claim every phase: Phase {
+    if (old self).is_served(feed, phase) { @is_served(feed, phase) }
+  }
+
+  if edit @role is :reading(_, reader) { reader.trim_backlog(feed) }
+}
+
+fn Client.send_batches(
+  edit self,
+  feed: Feed,
+  phase: Phase,
+  edit gauge: Gauge,
+  edit discards: Discards,
+) {
+  proved require @follows(feed, phase) and @is_served(feed, phase)
+  claim @follows(feed, phase) and @is_served(feed, phase)
+
+  claim not (old @role is :reading(_, _))
+    or @role is :reading(_, _)
+    or (Client.write_unsent returned none and Client.disconnect called)
+  claim Client.write_unsent.calls.size <= 8
 
   // A write is charged for what the socket took, and a batch only counts once it has all gone.
   claim before Progress.add_write(_, charge) {
@@ -156,37 +234,9 @@ pub fn Client.send(
     last Client.write_unsent(client) returned _ and not client.has_unsent()
   }
 
-  // However large a newcomer's snapshot is, the others soon get their turn.
-  claim Client.write_unsent.calls.size <= 8
-
-  @check_progress()
-  if edit @role is :reading(_, reader) { reader.keep_up(feed, edit discards) }
-  @refill(feed, phase, edit discards)
-  if not is_put_off {
-    if edit @role is :reading(_, reader) and reader.cursor.is_sifting() {
-      reader.sift()
-      @refill(feed, phase, edit discards)
-    }
-
-    @send_batches(feed, phase, edit gauge, edit discards)
-  }
-
-  // This comes last, since a reader isn't far behind on updates that it hasn't been offered.
-  if edit @role is :reading(_, reader) { reader.trim_backlog(feed) }
-}
-
-fn Client.send_batches(
-  edit self,
-  feed: Feed,
-  phase: Phase,
-  edit gauge: Gauge,
-  edit discards: Discards,
-) {
   for _ in 0..batches_per_turn {
     invariant (@role is :reading(_, _)) == (old @role is :reading(_, _))
-    invariant if (old self).follows(feed, phase) {
-      @follows(feed, phase) and @is_served(feed, phase)
-    }
+    invariant @follows(feed, phase) and @is_served(feed, phase)
 
     if @unsent.is_empty() { return }
     count = @write_unsent() else return @disconnect(edit discards)
@@ -221,6 +271,7 @@ fn Client.write_unsent(edit self) -> Size? {
 }
 
 fn Client.refill(edit self, feed: Feed, phase: Phase, edit discards: Discards) {
+  proved require @has_kept_up(feed)
   claim if (old self).has_unsent() { @unsent == old @unsent }
   claim if (old self).follows(feed, phase) { @follows(feed, phase) and @is_served(feed, phase) }
 
@@ -232,6 +283,10 @@ fn Client.refill(edit self, feed: Feed, phase: Phase, edit discards: Discards) {
 
 // Asks the kernel how much is still in the socket.
 pub fn Client.check_progress(edit self) {
+  claim every feed: Feed, phase: Phase {
+    if (old self).follows(feed, phase) { @follows(feed, phase) }
+  }
+
   claim before Progress.confirm(_, unread) { last unread_charge returned unread }
   claim before unread_charge(socket) { socket.id() == old @socket.id() }
   claim if @role is :reading(_, reader) and reader.progress.unconfirmed.first() is some(oldest) {
@@ -244,9 +299,7 @@ pub fn Client.check_progress(edit self) {
 }
 
 fn Client.disconnect(edit self, edit discards: Discards) {
-  claim if old @role is :reading(_, reader) {
-    reader.cursor.has_handed_over(old discards, discards)
-  }
+  claim if old @role is :reading(_, reader) { reader.cursor.has_left(old discards, discards) }
 
   @unsent.clear()
   if take replace(edit @role, :closing) is :reading(_, reader) { reader.leave(edit discards) }

@@ -17,9 +17,22 @@ pub type Cursor {
   // The reader needs to hear of any outage from this version on.
   untold_from: Version,
 }
+  claim every method { identical(@excerpt?.choice, (old @excerpt)?.choice) }
+
+pub spec fn Cursor.choice(self) -> Choice? { @excerpt?.choice }
+
+pub spec fn Cursor.can_keep_up(self, feed: Feed) -> Bool {
+  excerpt = @excerpt else return true
+  excerpt.follows(feed)
+}
+
+pub spec fn Cursor.has_kept_up(self, feed: Feed) -> Bool {
+  excerpt = @excerpt else return true
+  excerpt.has_kept_up(feed)
+}
 
 pub fn Cursor.new(feed: Feed, take choice: Choice? = none) -> Cursor {
-  claim result.describes(View {}, feed)
+  claim result.describes(View {}, feed) and identical(result.choice(), old choice)
 
   excerpt = if take choice is some(only) { some(Excerpt.new(feed, only)) } else { none }
   untold_from = excerpt?.journal.version else feed.journal.version
@@ -37,15 +50,31 @@ pub fn Cursor.is_in_snapshot(self) -> Bool { @snapshot is not none or @is_siftin
 pub fn Cursor.is_sifting(self) -> Bool { @excerpt is some(excerpt) and excerpt.is_sifting() }
 
 pub fn Cursor.sift(edit self) {
+  claim every seen: View, feed: Feed {
+    if (old self).describes(seen, feed) { @describes(seen, feed) }
+  }
+
   if edit @excerpt is some(excerpt) { excerpt.sift() }
 }
 
 // This has to come between a change to the feed and `next`.
 pub fn Cursor.keep_up(edit self, feed: Feed, edit discards: Discards) {
+  proved require @can_keep_up(feed)
+  claim @has_kept_up(feed)
+  claim if (old self).has_kept_up(feed) { identical(self, old self) }
+  claim every seen: View {
+    if (old self).describes(seen, feed) { @describes(seen, feed) }
+  }
+
   if edit @excerpt is some(excerpt) { excerpt.keep_up(feed, edit discards) }
 }
 
 pub fn Cursor.trim_backlog(edit self, feed: Feed, read_to: Point?) {
+  claim @journal(feed).has_same_past((old self).journal(feed))
+  claim every seen: View {
+    if (old self).describes(seen, feed) { @describes(seen, feed) }
+  }
+
   edit excerpt = @excerpt else return
   if read_to is some(point) { excerpt.drop_read_backlog(point) }
   excerpt.drop_far_backlog(feed)
@@ -58,15 +87,20 @@ fn Cursor.untold_outage(self, feed: Feed) -> Outage? {
 
 // Returns none if there's nothing to send until the feed changes, or it has finished sifting.
 pub fn Cursor.next(edit self, feed: Feed, edit discards: Discards) -> Message? {
+  proved require @has_kept_up(feed)
+  claim @has_kept_up(feed) and identical(@journal(feed), (old self).journal(feed))
   claim every seen: View {
     if (old self).describes(seen, feed) {
       @describes(if result is some(sent) { seen.after(sent) } else { seen }, feed)
     }
   }
 
-  // It only falls silent when the reader is current, or knows that it's stale.
+  // It only falls silent when the reader is current, knows that it's stale, or has a snapshot
+  // coming.
   claim every seen: View {
-    if (old self).describes(seen, feed) and result is none { seen.is_up_to_date(feed) }
+    if (old self).describes(seen, feed) and result is none {
+      @is_sifting() or seen.is_up_to_date(@journal(feed))
+    }
   }
 
   claim if feed.is_stale() { result is none or result is some(:stale(_)) }
@@ -86,6 +120,10 @@ pub fn Cursor.next(edit self, feed: Feed, edit discards: Discards) -> Message? {
   claim if result is some(:snapshot(_, _)) and old @point is some(held) {
     (old self).journal(feed).bytes_after(held) is none
   }
+
+  // A skip is only sent if the very next message is an update.
+  claim if result is some(:skip(_)) { @has_update_next(feed) }
+  claim if (old self).has_update_next(feed) { result is some(:update(_)) }
 
   // A snapshot that a warning interrupts isn't freed here.
   claim if result is some(:stale(_)) { (old self).has_handed_over(old discards, discards) }
@@ -133,7 +171,18 @@ pub fn Cursor.next(edit self, feed: Feed, edit discards: Discards) -> Message? {
   heading
 }
 
+pub spec fn Cursor.has_update_next(self, feed: Feed) -> Bool {
+  @untold_outage(feed) is none
+    and not feed.is_stale()
+    and @snapshot is none
+    and @point is some(point)
+    and @journal(feed).update_after(point) is some(update)
+    and update.skip_from(point.sequence) is none
+}
+
 fn whole_snapshot(feed: Feed) -> Snapshot {
+  claim feed.is_stale() or result.is_from(feed.journal)
+
   point = Point { version: feed.journal.version, sequence: feed.state.sequence }
   Snapshot { point, order_count: feed.state.book.order_count, listing: feed.state.book.listing() }
 }
@@ -144,7 +193,18 @@ pub spec fn Cursor.has_handed_over(self, before: Discards, after: Discards) -> B
   identical(after.listings, before.listings + [snapshot.listing])
 }
 
+// Whether they've gained that, and then whatever its excerpt had.
+pub spec fn Cursor.has_left(self, before: Discards, after: Discards) -> Bool {
+  excerpt = @excerpt else return @has_handed_over(before, after)
+  excerpt.is_in(after)
+    and if @snapshot is some(snapshot) {
+      identical(after.listings.get(before.listings.size), some(snapshot.listing))
+    }
+}
+
 pub fn Cursor.leave(take self, edit discards: Discards) {
+  claim (old self).has_left(old discards, discards)
+
   @abandon_snapshot(edit discards)
   if take @excerpt is some(excerpt) { excerpt.leave(edit discards) }
 }
@@ -157,6 +217,7 @@ fn Cursor.abandon_snapshot(edit self, edit discards: Discards) {
 pub spec fn Cursor.describes(self, seen: View, feed: Feed) -> Bool {
   not seen.is_confused
     and not seen.has_ended
+    and @can_keep_up(feed)
     and @describes_list(seen, @journal(feed))
     and @describes_loading(seen, @journal(feed))
     and @describes_staleness(seen, @journal(feed))

@@ -1,16 +1,24 @@
 // The part of the feed that's in one reader's symbols. It has a journal of its own, so updates to
 // other symbols take no room in that reader's backlog, and are no part of its lag.
-import ./book { Listing, Sieve }
-import ./choice { Choice }
+part excerpt_lemmas
+
+import ./book { Listing, Sieve, bytes_of }
+import ./choice { Choice, chosen }
 import ./discards { Discards }
-import ./feed { Feed }
-import ./journal { Journal, Point, Span, Version }
+import ./feed { Change, Feed }
+import ./journal { Journal, Point, Span, Version, continues }
 import ./message { Action, OrderId, Terms, Update }
 
 // How long one reader may sift in a turn.
 const sifting_time = 1ms
 
 pub data Snapshot { point: Point, order_count: Size, listing: Listing }
+
+pub spec fn Snapshot.is_from(self, journal: Journal) -> Bool {
+  journal.has_fresh(@point) and @order_count == @listing.unlisted_count() and every id: OrderId {
+    @listing.unlisted(id) == journal.history[@point.version].orders.get(id)
+  }
+}
 
 // A snapshot that can't be sent until its COUNT is known.
 data Draft { point: Point, sieve: Sieve }
@@ -26,47 +34,176 @@ pub type Excerpt {
   // The size of its list, less the draft's orders while it's sifted. It's none until a snapshot of
   // that list has begun, and until then the reader has no use for a backlog.
   tally: Tally? = none,
+  // The feed's history, when it last kept up.
+  pub readonly whole: ProofOnly<List<Span>>,
+}
+  claim @feed_version < @whole.size and is_level(@journal.latest(), @whole[@feed_version], @choice)
+  claim every span in @whole { span.first <= span.last }
+  claim is_true_to(@journal.history, @whole, @choice)
+  claim if @draft is some(draft) {
+    @journal.has_fresh(draft.point) and every id: OrderId {
+      draft.sieve.keeps(@choice, id) == @journal.history[draft.point.version].orders.get(id)
+    }
+  }
+  claim if @tally is some(tally) {
+    uncounted = if @draft is some(draft) and not draft.sieve.is_done() {
+      @journal.history[draft.point.version].orders
+    } else {
+      SpecMap<OrderId, Terms>()
+    }
+
+    tally.order_count == @journal.latest().orders.size() - uncounted.size()
+      and tally.byte_size == bytes_of(@journal.latest().orders) - bytes_of(uncounted)
+  }
+
+pub spec fn is_chosen_from(part: Span, all: Span, choice: Choice) -> Bool {
+  every id: OrderId { part.orders.get(id) == chosen(choice, all.orders.get(id)) }
+}
+
+spec fn is_level(part: Span, all: Span, choice: Choice) -> Bool {
+  part.is_stale == all.is_stale
+    and all.first <= part.last <= all.last
+    and is_chosen_from(part, all, choice)
+}
+
+// Its orders are the chosen ones from a list that the feed had at this sequence number.
+pub spec fn was_chosen_at(part: Span, sequence: Int, whole: [Span], choice: Choice) -> Bool {
+  any version in 0..whole.size {
+    whole[version].first <= sequence <= whole[version].last
+      and is_chosen_from(part, whole[version], choice)
+  }
+}
+
+spec fn is_true_to(parts: [Span], whole: [Span], choice: Choice) -> Bool {
+  opaque
+
+  every version in 0..parts.size {
+    every sequence in parts[version].first..=parts[version].last {
+      was_chosen_at(parts[version], sequence, whole, choice)
+    }
+  }
+}
+
+// The feed still has all the changes that it has yet to take in.
+pub spec fn Excerpt.follows(self, feed: Feed) -> Bool {
+  continues(feed.journal.history, @whole)
+    and feed.journal.version - @feed_version <= feed.recent.size
+}
+
+pub spec fn Excerpt.has_kept_up(self, feed: Feed) -> Bool {
+  identical(@whole, feed.journal.history)
+    and @feed_version == feed.journal.version
+    and @journal.latest().last == feed.state.sequence
 }
 
 spec fn part_of(span: Span, choice: Choice) -> Span {
-  Span { ..span, orders: span.orders.filter((_, terms) => choice.includes(terms)) }
+  claim is_chosen_from(result, span, choice)
+
+  orders = span.orders.filter((_, terms) => chosen(choice, terms) is not none)
+  Span { first: span.first, last: span.last, orders }
 }
 
 pub fn Excerpt.new(feed: Feed, take choice: Choice) -> Excerpt {
+  claim result.has_kept_up(feed) and identical(result.choice, old choice)
+
   var journal = Journal.new(proof_only(part_of(feed.journal.latest(), choice)))
   if feed.stale_reason() is some(reason) { journal.add_outage(reason) }
-  Excerpt { choice, journal, feed_version: feed.journal.version }
+  Excerpt { choice, journal, feed_version: feed.journal.version, whole: feed.journal.history }
 }
 
 // Takes in the changes to the feed since the last call.
 pub fn Excerpt.keep_up(edit self, feed: Feed, edit discards: Discards) {
-  for change in feed.changes_since(@feed_version) {
-    @feed_version += 1
-    match change {
-      :update(update, replaced) => @take_update(update, replaced)
-      :refresh => {
-        discards.add_backlog(@journal.take_backlog())
-        @journal.add_refresh(proof_only(part_of(feed.journal.history[@feed_version], @choice)))
-        @tally = none
-      }
-      :outage(reason) => {
-        @abandon_list(edit discards)
-        @journal.add_outage(reason)
-      }
+  proved require @follows(feed)
+  claim @has_kept_up(feed) and @journal.continues(old @journal)
+  claim if (old self).has_kept_up(feed) { identical(self, old self) }
+
+  // It misses no outage, even one that's over by now.
+  claim if feed.journal.last_outage is some(outage) and outage.version > old @feed_version {
+    @journal.last_outage is some(own) and own.version > old @journal.version
+  }
+
+  @whole = feed.journal.history
+  while @feed_version < feed.journal.version {
+    invariant @follows(feed)
+      and identical(@whole, feed.journal.history)
+      and @journal.continues(old @journal)
+    invariant if feed.journal.last_outage is some(outage)
+        and old @feed_version < outage.version <= @feed_version {
+      @journal.last_outage is some(own) and own.version > old @journal.version
+    }
+
+    @take_change(feed.change_after(@feed_version), edit discards)
+  }
+
+  @take_skips()
+}
+
+fn Excerpt.take_skips(edit self) {
+  claim @journal.continues(old @journal) and @journal.latest().last == @whole[@feed_version].last
+
+  @journal.skip_to(proof_only(@whole[@feed_version].last))
+}
+
+fn Excerpt.take_change(edit self, change: Change, edit discards: Discards) {
+  proved require @feed_version + 1 < @whole.size
+  proved require change.leads(@whole[@feed_version], @whole[@feed_version + 1])
+  claim @feed_version == old @feed_version + 1 and @journal.continues(old @journal)
+  claim change is :update(_, _) or @journal.version == old @journal.version + 1
+
+  @take_skips()
+  match change {
+    :update(update, replaced) => @take_update(update, replaced)
+    :refresh => {
+      discards.add_backlog(@journal.take_backlog())
+      @feed_version += 1
+      @journal.add_refresh(proof_only(part_of(@whole[@feed_version], @choice)))
+      @tally = none
+    }
+    :outage(reason) => {
+      @abandon_list(edit discards)
+      @feed_version += 1
+      @journal.add_outage(reason)
     }
   }
 }
 
 fn Excerpt.take_update(edit self, update: Update, replaced: Terms?) {
+  proved require @feed_version + 1 < @whole.size
+    and @journal.latest().last == @whole[@feed_version].last
+  proved require Change.update(update, replaced)
+    .leads(@whole[@feed_version], @whole[@feed_version + 1])
+  claim @feed_version == old @feed_version + 1 and @journal.continues(old @journal)
+
+  // An update that doesn't touch its list leaves its version and its backlog alone.
+  claim if (old @journal).latest().orders.get(update.id) is none
+      and chosen(@choice, update.terms()) is none {
+    @journal.version == old @journal.version
+      and identical(@journal.backlog, old @journal.backlog)
+      and @tally == old @tally
+  } else {
+    @journal.version == old @journal.version + 1
+  }
+
+  @feed_version += 1
   (before, after) = (@choice.filter(replaced), @choice.filter(update.terms()))
   action: Action = match (before, after) {
-    (none, none) => return
+    (none, none) => {
+      @journal.skip_to(proof_only(update.sequence))
+      proof stays_true(old @journal, @journal, @whole, @feed_version, @choice)
+      return
+    }
     (none, some(terms)) => :add(terms)
     (some(_), some(terms)) => :change(terms)
     (some(_), none) => :remove
   }
 
+  proof book.bytes_without(@journal.latest().orders, update.id)
+  if after is some(terms) {
+    proof book.bytes_with(@journal.latest().orders, update.id, terms)
+  }
+
   @journal.add_update(Update { sequence: update.sequence, id: update.id, action })
+  proof stays_true(old @journal, @journal, @whole, @feed_version, @choice)
   if edit @tally is some(tally) {
     tally.order_count += Int(after is not none) - Int(before is not none)
     tally.byte_size += line_size(update.id, after) - line_size(update.id, before)
@@ -79,6 +216,9 @@ fn line_size(id: OrderId, order: read Terms?) -> Size {
 
 // Begins a snapshot, and returns none until `sift` has finished it.
 pub fn Excerpt.next_snapshot(edit self, feed: Feed) -> Snapshot? {
+  proved require @has_kept_up(feed) and not feed.is_stale()
+  claim if result is some(snapshot) { snapshot.is_from(@journal) } else { @is_sifting() }
+
   if @is_sifting() { return none }
   Draft { point, sieve } = @draft.take() else {
     start = Point { version: @journal.version, sequence: feed.state.sequence }
@@ -102,6 +242,7 @@ pub fn Excerpt.sift(edit self) {
     if Clock.monotonic() - start >= sifting_time { return }
   }
 
+  proof book.sieve_totals(draft.sieve, @choice, @journal.history[draft.point.version].orders)
   if edit @tally is some(tally) {
     tally.order_count += draft.sieve.order_count
     tally.byte_size += draft.sieve.byte_size
@@ -111,6 +252,20 @@ pub fn Excerpt.sift(edit self) {
 // This is the feed's choice between a backlog and a new snapshot, made by the reader's own. It has
 // to wait while the snapshot's size is being found.
 pub fn Excerpt.drop_far_backlog(edit self, feed: Feed) {
+  claim @journal.has_same_past(old @journal)
+  claim if @tally is not none and @is_sifting() { identical(@journal, old @journal) }
+  claim if @tally is some(counted) and not @is_sifting() {
+    orders = @journal.latest().orders
+    counted.order_count == orders.size()
+      and @journal.backlog.is_trimmed(
+        old @journal.backlog,
+        max(
+          feed.far_bytes,
+          bytes_of(orders) + message.frame_byte_size(feed.state.sequence, counted.order_count),
+        ),
+      )
+  }
+
   tally = @tally else return @journal.trim(0)
   if @is_sifting() { return }
   frame_size = message.frame_byte_size(feed.state.sequence, tally.order_count)
@@ -120,8 +275,20 @@ pub fn Excerpt.drop_far_backlog(edit self, feed: Feed) {
 // Nobody else needs the updates that this reader has read.
 pub fn Excerpt.drop_read_backlog(edit self, read_to: Point) { @journal.drop_some_before(read_to) }
 
+// Whether the discards end with the list that it was sifting, its backlog and its choice.
+pub spec fn Excerpt.is_in(self, discards: Discards) -> Bool {
+  (if @draft is some(draft) {
+    identical(discards.listings.last(), some(draft.sieve.into_listing()))
+  })
+    and (@journal.backlog.count() == 0
+      or identical(discards.backlogs.last(), some(@journal.backlog)))
+    and identical(discards.choices.last(), some(@choice))
+}
+
 // Sets aside all that could take long to free.
 pub fn Excerpt.leave(take self, edit discards: Discards) {
+  claim (old self).is_in(discards) and (old discards.listings).is_prefix_of(discards.listings)
+
   @abandon_list(edit discards)
   discards.add_choice(take @choice)
 }

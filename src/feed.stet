@@ -17,6 +17,15 @@ pub type Event =
 // What led from one version to the next.
 pub type Change = update(Update, replaced: Terms?) | refresh | outage(StaleReason)
 
+pub spec fn Change.leads(self, before: Span, after: Span) -> Bool {
+  match self {
+    :update(update, replaced) =>
+      before.leads_to(update, after) and replaced == before.orders.get(update.id)
+    :refresh => not after.is_stale
+    :outage(_) => identical(after, Span { ..before, is_stale: true })
+  }
+}
+
 pub type Feed {
   pub readonly state: State,
   pub readonly journal: Journal,
@@ -27,6 +36,11 @@ pub type Feed {
 }
   claim @journal.latest().last == @state.sequence
   claim every id: OrderId { @journal.latest().orders.get(id) == @state.book.get(id) }
+  claim @recent.size <= @journal.version
+  claim every at in 0..@recent.size {
+    version = @journal.version - @recent.size + at
+    @recent[at].leads(@journal.history[version], @journal.history[version + 1])
+  }
 
 pub spec fn State.span(self) -> Span {
   Span { first: @sequence, last: @sequence, orders: @book.orders }
@@ -81,6 +95,7 @@ pub fn Feed.may_drop_backlog(self, event: Event) -> Bool {
 
 pub fn Feed.apply(edit self, event: Event) {
   claim @journal.continues(old @journal) and @far_bytes == old @far_bytes
+  claim @recent.size - old @recent.size == @journal.version - old @journal.version
 
   // A gap makes the feed stale, and only a refresh ends that.
   claim if event is :update(update) {
@@ -143,7 +158,7 @@ pub fn Feed.apply(edit self, event: Event) {
     :skip(sequence) if sequence <= @state.sequence => @begin_outage(:gap)
     :skip(sequence) => {
       @state.sequence = sequence
-      @journal.skip_to(sequence)
+      @journal.skip_to(proof_only(sequence))
     }
     :update(update) => if @state.refusal(update) is some(reason) {
       @begin_outage(reason)
@@ -181,8 +196,11 @@ fn Feed.refresh(edit self, fresh: State) {
   @recent.push(:refresh)
 }
 
-pub fn Feed.changes_since(self, version: Version) -> [Change] {
-  @recent[@recent.size - (@journal.version - version)..]
+pub fn Feed.change_after(self, version: Version) -> read Change {
+  proved require 0 < @journal.version - version <= @recent.size
+  claim result.leads(@journal.history[version], @journal.history[version + 1])
+
+  @recent[@recent.size - (@journal.version - version)]
 }
 
 pub fn Feed.forget_changes(edit self) { @recent.clear() }

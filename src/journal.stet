@@ -12,7 +12,12 @@ pub data Point { version: Version, sequence: Sequence }
 pub data Outage { version: Version, reason: StaleReason }
 
 // One version of the list, and the first and last sequence numbers that it had.
-pub spec data Span { first: Int, last: Int, orders: SpecMap<OrderId, Terms> }
+pub spec data Span {
+  first: Sequence,
+  last: Sequence,
+  orders: SpecMap<OrderId, Terms>,
+  is_stale: Bool = false,
+}
 
 pub type Journal {
   pub readonly version: Version = 0,
@@ -22,6 +27,7 @@ pub type Journal {
 }
   claim @history.size == @version + 1
   claim every span in @history { span.first <= span.last }
+  claim @history[@version].is_stale == (@last_outage?.version == @version)
   claim @backlog.count() <= @version
   claim every version in @version - @backlog.count()..@version {
     @backlog.next_update(@version - version) is some(update)
@@ -30,15 +36,18 @@ pub type Journal {
   // No run of updates leads across an outage, or out of one.
   claim if @last_outage is some(outage) {
     outage.version <= @version
+      and @history[outage.version].is_stale
       and (@backlog.count() == 0 or outage.version < @version - @backlog.count())
   }
 
 pub spec fn Span.accepts(self, update: Update) -> Bool {
-  update.sequence == @last + 1 and (update.action is :add(_)) == (@orders.get(update.id) is none)
+  not @is_stale
+    and update.sequence == @last + 1
+    and (update.action is :add(_)) == (@orders.get(update.id) is none)
 }
 
 pub spec fn Span.leads_to(self, update: Update, next: Span) -> Bool {
-  @accepts(update) and next.first == update.sequence and every id: OrderId {
+  @accepts(update) and not next.is_stale and next.first == update.sequence and every id: OrderId {
     next.orders.get(id) == if id == update.id { update.terms() } else { @orders.get(id) }
   }
 }
@@ -55,14 +64,17 @@ spec fn Span.after(self, update: Update) -> Span {
 pub spec fn Journal.latest(self) -> Span { @history[@version] }
 
 // Nothing that a reader was told of the earlier one has stopped being true.
+pub spec fn continues(later: [Span], earlier: [Span]) -> Bool {
+  earlier.size <= later.size and every version in 0..earlier.size {
+    identical(later[version].orders, earlier[version].orders)
+      and later[version].is_stale == earlier[version].is_stale
+      and later[version].first == earlier[version].first
+      and later[version].last >= earlier[version].last
+  }
+}
+
 pub spec fn Journal.continues(self, earlier: Journal) -> Bool {
-  earlier.version <= @version
-    and every version, span in earlier.history {
-      identical(@history[version].orders, span.orders)
-        and @history[version].first == span.first
-        and @history[version].last >= span.last
-        and (version == earlier.version or @history[version].last == span.last)
-    }
+  continues(@history, earlier.history)
     and (@last_outage == earlier.last_outage
       or (@last_outage is some(outage) and outage.version > earlier.version))
 }
@@ -74,8 +86,15 @@ pub spec fn Journal.has_same_past(self, other: Journal) -> Bool {
     and @last_outage == other.last_outage
 }
 
+// Whether the list has been at this point since the last outage.
+pub spec fn Journal.has_fresh(self, point: Point) -> Bool {
+  point.version <= @version
+    and @history[point.version].first <= point.sequence <= @history[point.version].last
+    and not (@last_outage is some(outage) and outage.version >= point.version)
+}
+
 pub fn Journal.new(list: ProofOnly<Span>) -> Journal {
-  proved require list.first <= list.last
+  proved require list.first <= list.last and not list.is_stale
 
   Journal { history: proof_only([list]) }
 }
@@ -98,14 +117,16 @@ pub fn Journal.update_after(self, point: Point) -> Update? {
 }
 
 // Only the proofs need this. A reader's `skip` is worked out from the update that follows it.
-pub fn Journal.skip_to(edit self, sequence: Int) {
+pub fn Journal.skip_to(edit self, sequence: ProofOnly<Sequence>) {
   proved require sequence >= @latest().last
+  claim @continues(old self)
 
   @history = proof_only(@history.with_item_at(@version, Span { ..@latest(), last: sequence }))
 }
 
 pub fn Journal.add_update(edit self, update: Update) {
-  proved require not @is_stale() and @latest().accepts(update)
+  proved require @latest().accepts(update)
+  claim @continues(old self)
 
   @history = proof_only(@history + [@latest().after(update)])
   @version += 1
@@ -113,7 +134,7 @@ pub fn Journal.add_update(edit self, update: Update) {
 }
 
 pub fn Journal.add_refresh(edit self, list: ProofOnly<Span>) {
-  proved require list.first <= list.last
+  proved require list.first <= list.last and not list.is_stale
 
   @history = proof_only(@history + [list])
   @version += 1
@@ -121,7 +142,7 @@ pub fn Journal.add_refresh(edit self, list: ProofOnly<Span>) {
 }
 
 pub fn Journal.add_outage(edit self, reason: StaleReason) {
-  @history = proof_only(@history + [@latest()])
+  @history = proof_only(@history + [Span { ..@latest(), is_stale: true }])
   @version += 1
   @backlog = Backlog.new()
   @last_outage = Outage { version: @version, reason }

@@ -35,11 +35,16 @@ pub spec fn Reader.follows(self, feed: Feed) -> Bool {
     and (@has_ended or not @seen().has_ended)
 }
 
+pub spec fn Reader.is_up_to_date(self, feed: Feed) -> Bool {
+  @cursor.has_kept_up(feed) and @seen().is_up_to_date(@cursor.journal(feed))
+}
+
 // Whether it will be credited with all of its messages, once it has emptied its socket.
 pub spec fn Reader.is_accounted_for(self) -> Bool { @progress.last_sent() == @cursor.point }
 
 pub fn Reader.new(feed: Feed, take choice: Choice? = none) -> Reader {
   claim result.follows(feed) and result.messages.is_empty() and not result.has_ended
+  claim identical(result.cursor.choice(), old choice)
 
   cursor = Cursor.new(feed, choice)
   joined_at = cursor.journal(feed).version
@@ -47,6 +52,8 @@ pub fn Reader.new(feed: Feed, take choice: Choice? = none) -> Reader {
 }
 
 pub fn Reader.keep_up(edit self, feed: Feed, edit discards: Discards) {
+  proved require @cursor.can_keep_up(feed)
+
   @cursor.keep_up(feed, edit discards)
 }
 
@@ -68,6 +75,9 @@ pub fn Reader.next_batch(
   // warning, can cut a message in half.
   proved require batch.is_empty()
 
+  proved require @cursor.has_kept_up(feed)
+  claim @cursor.has_kept_up(feed)
+
   // The batch is the lines of the next messages, and nothing else.
   claim (old @messages).is_prefix_of(@messages)
   claim lines_of(@messages) == lines_of(old @messages) + batch
@@ -81,14 +91,14 @@ pub fn Reader.next_batch(
 
   // It only runs dry, or ends, once the reader has been given all that the feed has.
   claim if (old self).follows(feed) and not old @has_ended {
-    (if batch.is_empty() or @has_ended { @seen().is_up_to_date(feed) })
+    (if (batch.is_empty() and not @cursor.is_sifting()) or @has_ended { @is_up_to_date(feed) })
       and @seen().has_ended == (@has_ended and phase is :ended)
   }
 
   claim if phase is :live {
     @has_ended == old @has_ended
   } else {
-    @has_ended or not batch.is_empty()
+    @has_ended or not batch.is_empty() or @cursor.is_sifting()
   }
 
   claim if old @has_ended { @has_ended and @messages == old @messages }
@@ -99,10 +109,26 @@ pub fn Reader.next_batch(
   // A feed that's live, or was cut off, never looks as if it had ended.
   claim before Message.write(written, _) { written is not :end or phase is :ended }
 
+  // A `skip` comes just before an update, and never otherwise.
+  claim every at in old @messages.size..@messages.size {
+    if @messages[at] is :skip(_) { at + 1 < @messages.size and @messages[at + 1] is :update(_) }
+  }
+
   if @has_ended { return }
   while @cursor.next(feed, edit discards) is some(next) {
     // Only the update after a `skip` is added to a batch that has 16 KiB, and no line has 8 KiB.
-    invariant batch.size < 24 << 10
+    invariant batch.size < 16 << 10 or (batch.size < 24 << 10 and @cursor.has_update_next(feed))
+    invariant @cursor.has_kept_up(feed)
+    invariant every at in old @messages.size..@messages.size {
+      if @messages[at] is :skip(_) {
+        if at + 1 < @messages.size {
+          @messages[at + 1] is :update(_)
+        } else {
+          @cursor.has_update_next(feed)
+        }
+      }
+    }
+
     invariant if batch.is_empty() { @cursor.point == old @cursor.point }
     invariant if (old self).follows(feed) { @follows(feed) }
 
@@ -170,7 +196,9 @@ pub fn Reader.standing(self, feed: Feed) -> Standing {
   }
 
   claim (result is :current)
-    == (not feed.is_stale() and @progress.point?.version == @cursor.journal(feed).version)
+    == (not feed.is_stale()
+      and not @cursor.journal(feed).is_stale()
+      and @progress.point?.version == @cursor.journal(feed).version)
 
   if @is_stale(feed) { return :stale }
   lag = @lag(feed) else return :joining

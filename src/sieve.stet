@@ -36,6 +36,8 @@ pub fn Sieve.sift(edit self, choice: Choice) {
 
   var orders_seen = 0
   while orders_seen < orders_per_step and not @is_done() {
+    invariant every id: OrderId { @keeps(choice, id) == (old self).keeps(choice, id) }
+
     orders_seen += @shards[@sifted].value.size
     @sift_shard(choice)
   }
@@ -43,15 +45,30 @@ pub fn Sieve.sift(edit self, choice: Choice) {
 
 fn Sieve.sift_shard(edit self, choice: Choice) {
   proved require not @is_done()
+  claim @sifted == old @sifted + 1
+  claim every id: OrderId { @keeps(choice, id) == (old self).keeps(choice, id) }
 
   edit shard = @shards[@sifted]
   orders = shard.value.filter((_, terms) => choice.includes(terms))
   @order_count += orders.size
-  for id, terms in orders { @byte_size += message.order_byte_size(id, terms) }
+  @byte_size += byte_size_of(orders)
 
   // If every order is chosen, the shard can stay shared.
   if orders.size < shard.value.size { shard = Frozen.of(orders) }
   @sifted += 1
+}
+
+fn byte_size_of(orders: Map<OrderId, Terms>) -> Size {
+  claim result == line_bytes(orders.entry_list())
+
+  var total = 0
+  for at in 0..orders.size {
+    invariant total == line_bytes(orders.entry_list()[..at])
+
+    total += message.order_byte_size(orders.key_at(at), orders.value_at(at))
+  }
+
+  total
 }
 
 pub fn Sieve.into_listing(take self) -> Listing {

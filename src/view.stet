@@ -1,7 +1,7 @@
 // What a reader makes of the messages that it gets. This is the standard that the cursor's claims
 // are judged by, and none of it runs.
-import ./feed { Feed, State }
-import ./journal { Span }
+import ./feed { State }
+import ./journal { Journal, Span }
 import ./message { Message, OrderId, Terms, Update }
 
 pub spec data Replica { sequence: Int, orders: SpecMap<OrderId, Terms> }
@@ -27,11 +27,11 @@ pub spec fn Replica.is_within(self, span: Span) -> Bool {
     and every id: OrderId { @orders.get(id) == span.orders.get(id) }
 }
 
-// The reader has the feed's latest list, or else knows that the feed is stale.
-pub spec fn View.is_up_to_date(self, feed: Feed) -> Bool {
+// The reader has its journal's latest list, or else knows that the feed is stale.
+pub spec fn View.is_up_to_date(self, journal: Journal) -> Bool {
   @loading is none
-    and @is_stale == feed.is_stale()
-    and (@is_stale or (@list is some(list) and list.is_within(feed.journal.latest())))
+    and @is_stale == journal.is_stale()
+    and (@is_stale or (@list is some(list) and list.is_within(journal.latest())))
 }
 
 pub spec fn Replica.after(self, update: Update) -> Replica? {
