@@ -66,6 +66,7 @@ pub fn Progress.confirm(edit self, unread: Charge) {
       and (at < finished or @unconfirmed.get(at - finished) == batch)
   }
 
+  claim if @unconfirmed.first() is some(oldest) { oldest.end_charge + unread > @total_charge }
   claim if unread == 0 { @point == (old self).last_sent() }
   claim @last_sent() == (old self).last_sent()
 
