@@ -104,14 +104,7 @@ pub fn Backlog.trim(edit self, max_bytes: Size) {
   claim @byte_size(@count(), Int.max_value()) is some(kept) and kept <= max_bytes
   claim @is_trimmed(old self, max_bytes)
 
-  spec all = @entries.items
   while @entries.get(0) is some(oldest) and @end_offset - oldest.offset > max_bytes {
-    invariant @entries.size <= all.size and offsets_rise(@entries.items, @end_offset)
-    invariant offsets_count_lines(@entries.items, @end_offset)
-    invariant every at in 0..@entries.size {
-      @entries.items[at] == all[all.size - @entries.size + at]
-    }
-
     @entries.drop_first()
   }
 

@@ -18,16 +18,11 @@ proof fn shard_totals(shards: [Shard], orders: SpecMap<OrderId, Terms>) {
 
   claim total_count(shards) == orders.size() and total_bytes(shards) == bytes_of(orders)
 
-  if shards.is_empty() {
-    totals_add_up(orders, orders, orders)
-  } else {
+  if not shards.is_empty() {
     last = shards.size - 1
     earlier = orders.filter((id, _) => shard_of(id) != last)
     shard_totals(shards[..last], earlier)
     totals_add_up(orders, earlier, SpecMap.of(shards[last].value))
-    prove total_count(shards) == total_count(shards[..last]) + shards[last].value.size
-    prove total_bytes(shards)
-      == total_bytes(shards[..last]) + line_bytes(shards[last].value.entry_list())
   }
 }
 
@@ -48,17 +43,13 @@ proof fn totals_add_up(
   claim bytes_of(all) == bytes_of(left) + bytes_of(right)
   decreases all.size()
 
+  // Taking one order out of all three lists takes as much from each side.
   if all.size() > 0 {
     id = all.entry_list()[0].key
-    prove all.has(id)
     bytes_without(all, id)
     bytes_without(left, id)
     bytes_without(right, id)
     totals_add_up(all.without(id), left.without(id), right.without(id))
-  } else if left.size() > 0 {
-    prove all.has(left.entry_list()[0].key)
-  } else if right.size() > 0 {
-    prove all.has(right.entry_list()[0].key)
   }
 }
 
@@ -76,9 +67,4 @@ pub proof fn bytes_with(orders: SpecMap<OrderId, Terms>, id: OrderId, terms: Ter
     == Message.order(Order { id, terms }).line().size
 
   bytes_without(orders.with_entry(id, terms), id)
-  totals_add_up(
-    orders.with_entry(id, terms).without(id),
-    orders.without(id),
-    SpecMap<OrderId, Terms>(),
-  )
 }

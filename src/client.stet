@@ -235,7 +235,6 @@ fn Client.send_batches(
   }
 
   for _ in 0..batches_per_turn {
-    invariant (@role is :reading(_, _)) == (old @role is :reading(_, _))
     invariant @follows(feed, phase) and @is_served(feed, phase)
 
     if @unsent.is_empty() { return }

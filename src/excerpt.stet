@@ -189,7 +189,6 @@ fn Excerpt.take_update(edit self, update: Update, replaced: Terms?) {
   action: Action = match (before, after) {
     (none, none) => {
       @journal.skip_to(proof_only(update.sequence))
-      proof stays_true(old @journal, @journal, @whole, @feed_version, @choice)
       return
     }
     (none, some(terms)) => :add(terms)

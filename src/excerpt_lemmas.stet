@@ -21,18 +21,6 @@ proof fn stays_true(
   }
 
   claim is_true_to(after.history, whole, choice)
-
-  prove every sequence in before.latest().first..=before.latest().last {
-    was_chosen_at(before.latest(), sequence, whole, choice)
-  }
-
-  prove every sequence in whole[version].first..=after.latest().last {
-    was_chosen_at(after.latest(), sequence, whole, choice)
-  }
-
-  prove every sequence in after.latest().first..=after.latest().last {
-    was_chosen_at(after.latest(), sequence, whole, choice)
-  }
 }
 
 // Each list in an excerpt's journal is the chosen part of the feed's, at each of its numbers.
@@ -45,13 +33,6 @@ pub proof fn was_chosen(excerpt: Excerpt, feed: Feed, point: Point) {
     excerpt.journal.history[point.version],
     point.sequence,
     feed.journal.history,
-    excerpt.choice,
-  )
-
-  prove was_chosen_at(
-    excerpt.journal.history[point.version],
-    point.sequence,
-    excerpt.whole,
     excerpt.choice,
   )
 }

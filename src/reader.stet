@@ -118,7 +118,6 @@ pub fn Reader.next_batch(
   while @cursor.next(feed, edit discards) is some(next) {
     // Only the update after a `skip` is added to a batch that has 16 KiB, and no line has 8 KiB.
     invariant batch.size < 16 << 10 or (batch.size < 24 << 10 and @cursor.has_update_next(feed))
-    invariant @cursor.has_kept_up(feed)
     invariant every at in old @messages.size..@messages.size {
       if @messages[at] is :skip(_) {
         if at + 1 < @messages.size {

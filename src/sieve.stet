@@ -36,8 +36,6 @@ pub fn Sieve.sift(edit self, choice: Choice) {
 
   var orders_seen = 0
   while orders_seen < orders_per_step and not @is_done() {
-    invariant every id: OrderId { @keeps(choice, id) == (old self).keeps(choice, id) }
-
     orders_seen += @shards[@sifted].value.size
     @sift_shard(choice)
   }
@@ -63,8 +61,6 @@ fn byte_size_of(orders: Map<OrderId, Terms>) -> Size {
 
   var total = 0
   for at in 0..orders.size {
-    invariant total == line_bytes(orders.entry_list()[..at])
-
     total += message.order_byte_size(orders.key_at(at), orders.value_at(at))
   }
 
