@@ -7,20 +7,19 @@ part book_lemmas, sieve
 
 import ./choice { Choice, chosen }
 import ./message { Message, Order, OrderId, Terms, Update }
+import ./shard { Shard, Tagged }
 
 const shard_bits = 10
 const shard_count = 1 << shard_bits
 
-type Shard = Frozen<Map<OrderId, Terms>>
-
 pub type Book {
-  shards: List<Shard>,
+  shards: List<Frozen<Shard>>,
   pub readonly order_count: Size = 0,
   // The size of all the orders' lines in a snapshot.
   pub readonly byte_size: Size = 0,
   pub readonly orders: ProofOnly<SpecMap<OrderId, Terms>> = proof_only(SpecMap<OrderId, Terms>()),
 } where shards.size == shard_count
-  claim every id: OrderId { @orders.get(id) == @shards[shard_of(id)].value.get(id) }
+  claim every id: OrderId { @orders.get(id) == @shards[shard_of(id)].orders.get(id) }
   claim are_in_their_shards(@shards)
   claim @order_count == total_count(@shards)
   claim @byte_size == total_bytes(@shards)
@@ -32,16 +31,16 @@ fn shard_of(id: OrderId) -> Size {
   Int((u64(id) *% 0x9e37_79b9_7f4a_7c15) >> (64 - shard_bits))
 }
 
-spec fn are_in_their_shards(shards: [Shard]) -> Bool {
+spec fn are_in_their_shards(shards: [Frozen<Shard>]) -> Bool {
   every index, shard in shards {
-    every id, _ in shard.value { shard_of(id) == index }
+    every id, _ in shard.orders { shard_of(id) == index }
   }
 }
 
-spec fn total_count(shards: [Shard]) -> Int { shards.sum(shard => shard.value.size) }
+spec fn total_count(shards: [Frozen<Shard>]) -> Int { shards.sum(shard => shard.orders.size) }
 
-spec fn total_bytes(shards: [Shard]) -> Int {
-  shards.sum(shard => line_bytes(shard.value.entry_list()))
+spec fn total_bytes(shards: [Frozen<Shard>]) -> Int {
+  shards.sum(shard => line_bytes(shard.orders.entry_list()))
 }
 
 spec fn line_bytes(orders: [MapEntry<OrderId, Terms>]) -> Int {
@@ -58,10 +57,10 @@ pub fn Book.new() -> Book {
   claim result.order_count == 0
   claim every id: OrderId { result.get(id) is none }
 
-  Book { shards: List.filled(shard_count, Frozen.of(Map<OrderId, Terms>())) }
+  Book { shards: List.filled(shard_count, Frozen.of(Shard.new())) }
 }
 
-pub fn Book.get(self, id: OrderId) -> read Terms? { @shards[shard_of(id)].value.get(id) }
+pub fn Book.get(self, id: OrderId) -> read Terms? { @shards[shard_of(id)].orders.get(id) }
 
 // Only a new order can be added, and only an open one can be changed or removed.
 pub fn Book.fits(self, update: Update) -> Bool {
@@ -69,30 +68,30 @@ pub fn Book.fits(self, update: Update) -> Bool {
 }
 
 // Gives the order these terms, or closes it if they're none. Returns the terms that it had.
-pub fn Book.set_order(edit self, id: OrderId, take terms: Terms?) -> ignorable Terms? {
-  claim result == (old self).get(id)
+pub fn Book.set_order(edit self, id: OrderId, take order: Tagged?) -> ignorable Tagged? {
+  claim result?.terms == (old self).get(id)
   claim every other: OrderId {
-    @get(other) == if other == id { old terms } else { (old self).get(other) }
+    @get(other) == if other == id { (old order)?.terms } else { (old self).get(other) }
   }
 
   claim @order_count
-    == old @order_count + Int(old terms is not none) - Int((old self).get(id) is not none)
+    == old @order_count + Int(old order is not none) - Int((old self).get(id) is not none)
 
   @orders = proof_only(
-    if terms is some(added) { @orders.with_entry(id, added) } else { @orders.without(id) }
+    if order is some(added) { @orders.with_entry(id, added.terms) } else { @orders.without(id) }
   )
   edit shard = @shards[shard_of(id)]
-  replaced = if terms is some(added) {
+  replaced = if order is some(added) {
     @order_count += 1
-    @byte_size += message.order_byte_size(id, added)
+    @byte_size += message.order_byte_size(id, added.terms)
     shard.edit_value(orders => orders.put(id, added))
   } else {
-    shard.edit_value(orders => orders.swap_remove(id))
+    shard.edit_value(orders => orders.remove(id))
   }
 
   if replaced is some(removed) {
     @order_count -= 1
-    @byte_size -= message.order_byte_size(id, removed)
+    @byte_size -= message.order_byte_size(id, removed.terms)
   }
 
   replaced
@@ -101,14 +100,20 @@ pub fn Book.set_order(edit self, id: OrderId, take terms: Terms?) -> ignorable T
 pub fn Book.has_same_orders(self, other: Book) -> Bool {
   claim result == every id: OrderId { @get(id) == other.get(id) }
 
-  @shards == other.shards
+  for index, shard in @shards {
+    invariant every earlier in 0..index { @shards[earlier].orders == other.shards[earlier].orders }
+
+    if shard.orders != other.shards[index].orders { return false }
+  }
+
+  true
 }
 
 // Goes through the orders that a Book had at one moment, whatever happens to it afterward. It lets
 // go of each shard as it finishes it, starting from the last.
-pub type Listing { shards: List<Shard>, listed_in_last: Size = 0 }
+pub type Listing { shards: List<Frozen<Shard>>, listed_in_last: Size = 0 }
   claim are_in_their_shards(@shards)
-  claim @listed_in_last <= (@shards.last()?.value.size else 0)
+  claim @listed_in_last <= (@shards.last()?.orders.size else 0)
 
 pub fn Book.listing(self) -> Listing {
   claim every id: OrderId { result.unlisted(id) == @get(id) }
@@ -120,16 +125,16 @@ pub fn Book.listing(self) -> Listing {
 // The order's terms, if it's still to come.
 pub spec fn Listing.unlisted(self, id: OrderId) -> Terms? {
   shard = try @shards.get(shard_of(id))
-  position = try shard.value.position(id)
+  position = try shard.orders.position(id)
   if shard_of(id) == @shards.size - 1 and position < @listed_in_last { return none }
-  shard.value.get(id)
+  shard.orders.get(id)
 }
 
 pub spec fn Listing.unlisted_count(self) -> Int { total_count(@shards) - @listed_in_last }
 
 pub spec fn Listing.unlisted_bytes(self) -> Int {
   last = @shards.last() else return 0
-  total_bytes(@shards) - line_bytes(last.value.entry_list()[..@listed_in_last])
+  total_bytes(@shards) - line_bytes(last.orders.entry_list()[..@listed_in_last])
 }
 
 pub fn Listing.next(edit self) -> Order? {
@@ -155,9 +160,9 @@ pub fn Listing.next(edit self) -> Order? {
     invariant @unlisted_bytes() == (old self).unlisted_bytes()
 
     position = @listed_in_last
-    if position < shard.value.size {
+    if position < shard.orders.size {
       @listed_in_last += 1
-      return Order { id: shard.value.key_at(position), terms: shard.value.value_at(position) }
+      return Order { id: shard.orders.key_at(position), terms: shard.orders.value_at(position) }
     }
 
     _ = @drop_shard()

@@ -1,5 +1,9 @@
 import ./helpers { choice_of, terms_of }
 
+fn Book.set_terms(edit self, id: OrderId, order: Terms?) {
+  @set_order(id, order.map(terms => Tagged.of(terms)))
+}
+
 fn orders_in(take listing: Listing) -> Map<OrderId, Terms> {
   var orders = Map<OrderId, Terms>()
   while listing.next() is some(order) { expect orders.put(order.id, order.terms) is none }
@@ -9,22 +13,22 @@ fn orders_in(take listing: Listing) -> Map<OrderId, Terms> {
 test "a book agrees with a plain map" (steps: List<(u8, u16?)>) {
   var book = Book.new(), model = Map<OrderId, Terms>()
   for (id, quantity) in steps {
-    book.set_order(id, quantity.map(number => terms_of(number)))
+    book.set_terms(id, quantity.map(number => terms_of(number)))
     if quantity is some(number) { model[id] = terms_of(number) } else { model.swap_remove(id) }
     expect book.get(id) == model.get(id)
   }
 
   expect orders_in(book.listing()) == model
   expect book.order_count == model.size
-  expect book.byte_size == model.map((id, terms) => "order {id} {terms.text()}\n".size).sum()
+  expect book.byte_size == model.map((id, terms) => "order {id} {terms.text.value}\n".size).sum()
 }
 
 test "a listing isn't disturbed by later changes" {
   var book = Book.new()
-  for id in 0..5000 { book.set_order(id, terms_of(1)) }
+  for id in 0..5000 { book.set_terms(id, terms_of(1)) }
   listing = book.listing()
   for id in 0..6000 {
-    book.set_order(id, if id % 2 == 0 { none } else { terms_of(2) })
+    book.set_terms(id, if id % 2 == 0 { none } else { terms_of(2) })
   }
 
   orders = orders_in(listing)
@@ -33,11 +37,11 @@ test "a listing isn't disturbed by later changes" {
 
 test "books are the same whatever order they were filled in" {
   var forward = Book.new(), backward = Book.new()
-  for id in 0..3000 { forward.set_order(id, terms_of(id)) }
-  for id in reverse 0..3000 { backward.set_order(id, terms_of(id)) }
+  for id in 0..3000 { forward.set_terms(id, terms_of(id)) }
+  for id in reverse 0..3000 { backward.set_terms(id, terms_of(id)) }
   expect forward.has_same_orders(backward)
 
-  backward.set_order(7, terms_of(8))
+  backward.set_terms(7, terms_of(8))
   expect not forward.has_same_orders(backward)
 }
 
@@ -46,8 +50,8 @@ test "a sieve finds and counts just the orders in the chosen symbols" (steps: Li
   var book = Book.new(), expected = Book.new()
   for (id, step) in steps {
     terms = step.map(number => terms_of(number, symbols[number % 4]))
-    book.set_order(id, terms)
-    expected.set_order(id, if step is some(number) and number % 4 is 0 | 3 { terms } else { none })
+    book.set_terms(id, terms)
+    expected.set_terms(id, if step is some(number) and number % 4 is 0 | 3 { terms } else { none })
   }
 
   var sieve = book.sieve()
@@ -59,10 +63,10 @@ test "a sieve finds and counts just the orders in the chosen symbols" (steps: Li
 
 test "a large list is sifted in steps, as it was when they began" {
   var book = Book.new()
-  for id in 0..20_000 { book.set_order(id, terms_of(1, "S{id % 10}")) }
+  for id in 0..20_000 { book.set_terms(id, terms_of(1, "S{id % 10}")) }
   var sieve = book.sieve(), steps = 0
   while not sieve.is_done() {
-    for id in 0..100 { book.set_order(id, terms_of(2, "S1")) }
+    for id in 0..100 { book.set_terms(id, terms_of(2, "S1")) }
     sieve.sift(choice_of("S1"))
     steps += 1
   }

@@ -9,11 +9,11 @@ pub proof fn sieve_totals(sieve: Sieve, choice: Choice, orders: SpecMap<OrderId,
   shard_totals(sieve.shards, orders)
 }
 
-proof fn shard_totals(shards: [Shard], orders: SpecMap<OrderId, Terms>) {
+proof fn shard_totals(shards: [Frozen<Shard>], orders: SpecMap<OrderId, Terms>) {
   require are_in_their_shards(shards)
   require every id: OrderId {
     orders.get(id)
-      == if shard_of(id) < shards.size { shards[shard_of(id)].value.get(id) } else { none }
+      == if shard_of(id) < shards.size { shards[shard_of(id)].orders.get(id) } else { none }
   }
 
   claim total_count(shards) == orders.size() and total_bytes(shards) == bytes_of(orders)
@@ -22,7 +22,7 @@ proof fn shard_totals(shards: [Shard], orders: SpecMap<OrderId, Terms>) {
     last = shards.size - 1
     earlier = orders.filter((id, _) => shard_of(id) != last)
     shard_totals(shards[..last], earlier)
-    totals_add_up(orders, earlier, SpecMap.of(shards[last].value))
+    totals_add_up(orders, earlier, SpecMap.of(shards[last].orders))
   }
 }
 

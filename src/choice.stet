@@ -1,6 +1,7 @@
 // The symbols that a reader has chosen.
 import bitset { BitSet }
-import ./message { Terms, tag_of }
+import ./message { Terms }
+import ./shard { Tag, Tagged, tag_of }
 
 pub const max_symbols = 1000
 pub const max_symbol_bytes = 64
@@ -25,7 +26,7 @@ pub fn Choice.of(symbols: Symbols) -> Choice? {
   claim (result is none) == symbols.is_empty()
   claim if result is some(choice) {
     every terms: Terms {
-      choice.includes(terms) == any symbol in symbols { symbol == terms.symbol() }
+      (chosen(choice, terms) is not none) == any symbol in symbols { symbol == terms.symbol() }
     }
   }
 
@@ -40,16 +41,18 @@ fn Choice.add(edit self, symbol: [u8]) {
   @symbols.add(symbol)
 }
 
-pub inline fn Choice.includes(self, terms: Terms) -> Bool {
+pub inline fn Choice.includes(self, terms: Terms, tag: Tag) -> Bool {
+  proved require tag == tag_of(terms.symbol())
   claim result == @symbols.has(terms.symbol())
 
-  @tags.has(terms.tag()) and @symbols.has(terms.symbol())
+  @tags.has(tag) and @symbols.has(terms.symbol())
 }
 
-pub fn Choice.filter(self, order: read Terms?) -> read Terms? {
-  claim result == chosen(self, order)
+pub fn Choice.filter(self, order: read Tagged?) -> read Terms? {
+  claim result == chosen(self, order?.terms)
 
-  if @includes(try order) { order } else { none }
+  tagged = try order
+  if @includes(tagged.terms, tagged.tag) { tagged.terms } else { none }
 }
 
 // What a reader's list has for an order that has these terms in the feed's.

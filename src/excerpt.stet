@@ -5,7 +5,7 @@ part excerpt_lemmas
 import ./book { Listing, Sieve, bytes_of }
 import ./choice { Choice, chosen }
 import ./discards { Discards }
-import ./feed { Change, Feed }
+import ./feed { Change, Edit, Feed }
 import ./journal { Journal, Point, Span, Version, continues }
 import ./message { Action, OrderId, Terms, Update }
 
@@ -148,11 +148,11 @@ fn Excerpt.take_change(edit self, change: Change, edit discards: Discards) {
   proved require @feed_version + 1 < @whole.size
   proved require change.leads(@whole[@feed_version], @whole[@feed_version + 1])
   claim @feed_version == old @feed_version + 1 and @journal.continues(old @journal)
-  claim change is :update(_, _) or @journal.version == old @journal.version + 1
+  claim change is :update(_) or @journal.version == old @journal.version + 1
 
   @take_skips()
   match change {
-    :update(update, replaced) => @take_update(update, replaced)
+    :update(update) => @take_update(update)
     :refresh => {
       discards.add_backlog(@journal.take_backlog())
       @feed_version += 1
@@ -167,16 +167,15 @@ fn Excerpt.take_change(edit self, change: Change, edit discards: Discards) {
   }
 }
 
-fn Excerpt.take_update(edit self, update: Update, replaced: Terms?) {
+fn Excerpt.take_update(edit self, update: Edit) {
   proved require @feed_version + 1 < @whole.size
     and @journal.latest().last == @whole[@feed_version].last
-  proved require Change.update(update, replaced)
-    .leads(@whole[@feed_version], @whole[@feed_version + 1])
+  proved require Change.update(update).leads(@whole[@feed_version], @whole[@feed_version + 1])
   claim @feed_version == old @feed_version + 1 and @journal.continues(old @journal)
 
   // An update that doesn't touch its list leaves its version and its backlog alone.
   claim if (old @journal).latest().orders.get(update.id) is none
-      and chosen(@choice, update.terms()) is none {
+      and chosen(@choice, update.after?.terms) is none {
     @journal.version == old @journal.version
       and identical(@journal.backlog, old @journal.backlog)
       and @tally == old @tally
@@ -185,7 +184,7 @@ fn Excerpt.take_update(edit self, update: Update, replaced: Terms?) {
   }
 
   @feed_version += 1
-  (before, after) = (@choice.filter(replaced), @choice.filter(update.terms()))
+  (before, after) = (@choice.filter(update.before), @choice.filter(update.after))
   action: Action = match (before, after) {
     (none, none) => {
       @journal.skip_to(proof_only(update.sequence))

@@ -2,7 +2,8 @@
 // The feed knows nothing of its readers, so none of them can hold it up.
 import ./book { Book }
 import ./journal { Journal, Span, Version }
-import ./message { Message, OrderId, Sequence, StaleReason, Terms, Update }
+import ./message { Message, OrderId, Sequence, StaleReason, Update }
+import ./shard { Tagged }
 
 // The list at one sequence number.
 pub data State { sequence: Sequence, book: Book }
@@ -14,13 +15,23 @@ pub type Event =
   | refresh(State)
   | outage(StaleReason)
 
+// An update, with the order's terms on either side of it.
+pub data Edit { sequence: Sequence, id: OrderId, before: Tagged?, after: Tagged? }
+
 // What led from one version to the next.
-pub type Change = update(Update, replaced: Terms?) | refresh | outage(StaleReason)
+pub type Change = update(Edit) | refresh | outage(StaleReason)
 
 pub spec fn Change.leads(self, before: Span, after: Span) -> Bool {
   match self {
-    :update(update, replaced) =>
-      before.leads_to(update, after) and replaced == before.orders.get(update.id)
+    :update(done) => not before.is_stale
+      and not after.is_stale
+      and done.sequence == before.last + 1
+      and after.first == done.sequence
+      and done.before?.terms == before.orders.get(done.id)
+      and every id: OrderId {
+        after.orders.get(id)
+          == if id == done.id { done.after?.terms } else { before.orders.get(id) }
+      }
     :refresh => not after.is_stale
     :outage(_) => identical(after, Span { ..before, is_stale: true })
   }
@@ -172,9 +183,10 @@ fn Feed.advance(edit self, update: Update) {
   proved require not @is_stale() and @state.refusal(update) is none
 
   @state.sequence = update.sequence
-  replaced = @state.book.set_order(update.id, update.terms())
+  after = update.terms().map(terms => Tagged.of(terms))
+  before = @state.book.set_order(update.id, after)
   @journal.add_update(update)
-  @recent.push(:update(update, replaced))
+  @recent.push(:update(Edit { sequence: update.sequence, id: update.id, before, after }))
 }
 
 fn Feed.begin_outage(edit self, reason: StaleReason) {

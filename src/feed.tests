@@ -10,7 +10,7 @@ fn change(sequence: Sequence, id: OrderId) -> Event {
 
 fn refresh(sequence: Sequence, ids: [OrderId]) -> Event {
   var book = Book.new()
-  for id in ids { book.set_order(id, terms_of(1)) }
+  for id in ids { book.set_order(id, Tagged.of(terms_of(1))) }
   :refresh(State { sequence, book })
 }
 

@@ -2,8 +2,6 @@
 // format, so one distributor can feed another.
 part message_lemmas
 
-import xxh
-
 // This counts the line's ending, and is far longer than any real message.
 pub const max_line_bytes = 4096
 
@@ -13,42 +11,10 @@ pub type OrderId = Natural
 
 // An order's "SYMBOL SIDE PRICE QUANTITY". It's kept as the source spelled it, so that no price is
 // ever rounded, and is shared by the list, the backlog and the snapshots.
-pub type Terms { contents: Frozen<Contents> }
-  claim @contents.text.size <= max_line_bytes and not @contents.text.has('\n')
-  claim @contents.symbol_size == symbol_in(@contents.text).size
-  claim @contents.tag == tag_of(symbol_in(@contents.text))
+pub type Terms { pub readonly text: Frozen<Text> }
+  claim @text.value.size <= max_line_bytes and not @text.value.has('\n')
 
-data Contents { tag: Tag, symbol_size: u16, text: Text }
-
-fn symbol_in(text: [u8]) -> [u8] { text.cut(' ').0 }
-
-// A hash of a symbol, by which most orders in other symbols are passed over without being read.
-pub type Tag = u16
-
-pub fn tag_of(symbol: [u8]) -> Tag { u16.wrap(xxh.xxh64(symbol)) }
-
-fn Terms.of(text: Str) -> Terms {
-  proved require text.size <= max_line_bytes and not text.has('\n')
-
-  symbol = symbol_in(text)
-  Terms {
-    contents: Frozen.of(Contents { tag: tag_of(symbol), symbol_size: u16(symbol.size), text }),
-  }
-}
-
-pub fn Terms.text(self) -> Str { @contents.text }
-
-pub fn Terms.symbol(self) -> [u8] {
-  claim result == @text().cut(' ').0
-
-  @contents.text.bytes[..@contents.symbol_size]
-}
-
-pub fn Terms.tag(self) -> Tag {
-  claim result == tag_of(@symbol())
-
-  @contents.tag
-}
+pub fn Terms.symbol(self) -> [u8] { @text.value.bytes.cut(' ').0 }
 
 pub data Order { id: OrderId, terms: Terms }
 pub type Action = add(Terms) | change(Terms) | remove
@@ -118,7 +84,7 @@ fn cut_number(fields: [u8]) -> (Natural, [u8])? {
 }
 
 pub fn parse_terms(fields: [u8]) -> Terms? {
-  claim if result is some(terms) { terms.text() == fields }
+  claim if result is some(terms) { terms.text.value == fields }
 
   if fields.size > max_line_bytes { return none }
   (symbol, some(after_symbol)) = fields.cut(' ') else return none
@@ -129,7 +95,8 @@ pub fn parse_terms(fields: [u8]) -> Terms? {
   if not is_decimal(price.strip_prefix("-") else price) or not is_decimal(quantity) { return none }
 
   prove not price.has('\n')
-  Terms.of(try fields.utf8())
+  text: Text = try fields.utf8()
+  Terms { text: Frozen.of(text) }
 }
 
 fn is_decimal(field: [u8]) -> Bool {
@@ -145,13 +112,13 @@ fn is_digits(field: [u8]) -> Bool { not field.is_empty() and field.all(byte => b
 spec fn Message.spelling(self) -> [u8] {
   match self {
     :update(Update { sequence, id, action }) => match action {
-      :add(terms) => "add {sequence} {id} {terms.text()}"
-      :change(terms) => "change {sequence} {id} {terms.text()}"
+      :add(terms) => "add {sequence} {id} {terms.text.value}"
+      :change(terms) => "change {sequence} {id} {terms.text.value}"
       :remove => "remove {sequence} {id}"
     }
     :skip(sequence) => "skip {sequence}"
     :snapshot(sequence, orders) => "snapshot {sequence} {orders}"
-    :order(order) => "order {order.id} {order.terms.text()}"
+    :order(order) => "order {order.id} {order.terms.text.value}"
     :ready(sequence) => "ready {sequence}"
     :stale(reason) => "stale {reason.name}"
     :end => "end"
@@ -181,7 +148,7 @@ spec fn Message.terms(self) -> Terms? {
 // A line is read as the message that it spells, unless the order's terms are refused.
 pub proof fn reads_back(sent: Message, line: [u8]) {
   require line == sent.spelling()
-  require if sent.terms() is some(terms) { parse_terms(terms.text()) is not none }
+  require if sent.terms() is some(terms) { parse_terms(terms.text.value) is not none }
   claim parse(line) == sent
 
   if sent is :update(update) { update_reads_back(update, line) }
@@ -198,7 +165,7 @@ pub fn Message.write(self, edit out: List<u8>) {
       out.extend(update.action.word())
       write_number(edit out, update.sequence)
       write_number(edit out, update.id)
-      if update.terms() is some(terms) { write_text(edit out, terms.text()) }
+      if update.terms() is some(terms) { write_text(edit out, terms.text.value) }
     }
     :skip(sequence) => {
       out.extend("skip")
@@ -212,7 +179,7 @@ pub fn Message.write(self, edit out: List<u8>) {
     :order(order) => {
       out.extend("order")
       write_number(edit out, order.id)
-      write_text(edit out, order.terms.text())
+      write_text(edit out, order.terms.text.value)
     }
     :ready(sequence) => {
       out.extend("ready")
@@ -249,7 +216,7 @@ fn write_text(edit out: List<u8>, text: Str) {
 pub fn Update.byte_size(self) -> Size {
   claim result == Message.update(self).line().size
 
-  terms_size = if @terms() is some(terms) { 1 + terms.text().size } else { 0 }
+  terms_size = if @terms() is some(terms) { 1 + terms.text.value.size } else { 0 }
   @action.word().size + number_size(@sequence) + number_size(@id) + terms_size + "\n".size
 }
 
@@ -262,7 +229,7 @@ pub fn Update.skip_byte_size(self, from: Sequence) -> Size {
 pub fn order_byte_size(id: OrderId, terms: Terms) -> Size {
   claim result == Message.order(Order { id, terms }).line().size
 
-  "order \n".size + number_size(id) + terms.text().size
+  "order \n".size + number_size(id) + terms.text.value.size
 }
 
 // The size of the two lines that begin and end a snapshot.

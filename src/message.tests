@@ -59,21 +59,11 @@ test "a damaged line isn't a message" {
   expect parse(line) is none
 }
 
-type TermsText = Text where it.size <= max_line_bytes and not it.has('\n')
-
-test "an update's size is its line's" (sequence: Sequence, id: OrderId, text: TermsText) {
-  action: Action = each(:add(Terms.of(text)), :change(Terms.of(text)), :remove)
-  update = Update { sequence, id, action }
+test "an update's size is its line's" (update: Update) {
   expect update.byte_size() == line_of(:update(update)).size
 }
 
-test "a snapshot's sizes are its lines'" (
-  id: OrderId,
-  text: TermsText,
-  sequence: Sequence,
-  orders: Natural,
-) {
-  order = Order { id, terms: Terms.of(text) }
+test "a snapshot's sizes are its lines'" (order: Order, sequence: Sequence, orders: Natural) {
   expect order_byte_size(order.id, order.terms) == line_of(:order(order)).size
   expect frame_byte_size(sequence, orders)
     == line_of(:snapshot(sequence, orders)).size + line_of(:ready(sequence)).size

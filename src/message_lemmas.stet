@@ -13,12 +13,12 @@ proof fn cuts_number(fields: [u8], number: Natural, rest: [u8]) {
 
 proof fn update_reads_back(update: Update, line: [u8]) {
   require line == Message.update(update).spelling()
-  require if update.terms() is some(terms) { parse_terms(terms.text()) is not none }
+  require if update.terms() is some(terms) { parse_terms(terms.text.value) is not none }
   claim parse(line) == Message.update(update)
 
   kind = update.action.word()
   rest = if update.terms() is some(terms) {
-    decimal(update.id) + " " + terms.text()
+    decimal(update.id) + " " + terms.text.value
   } else {
     decimal(update.id)
   }
@@ -39,12 +39,12 @@ proof fn snapshot_reads_back(sequence: Sequence, orders: Natural, line: [u8]) {
 }
 
 proof fn order_reads_back(order: Order, line: [u8]) {
-  require line == Message.order(order).spelling(), parse_terms(order.terms.text()) is not none
+  require line == Message.order(order).spelling(), parse_terms(order.terms.text.value) is not none
   claim parse(line) == Message.order(order)
 
-  fields = decimal(order.id) + " " + order.terms.text()
+  fields = decimal(order.id) + " " + order.terms.text.value
   cuts_at_space(line, "order", fields)
-  cuts_number(fields, order.id, order.terms.text())
+  cuts_number(fields, order.id, order.terms.text.value)
 }
 
 proof fn digit_count(number: Int, exponent: Int) {

@@ -7,7 +7,7 @@ const orders_per_step = 8192
 
 // The shards before `sifted` have only the chosen orders, and the totals are of those.
 pub type Sieve {
-  shards: List<Shard>,
+  shards: List<Frozen<Shard>>,
   sifted: Size = 0,
   pub readonly order_count: Size = 0,
   pub readonly byte_size: Size = 0,
@@ -18,7 +18,7 @@ pub type Sieve {
 
 // The order's terms, if it will be there once the sieve is done.
 pub spec fn Sieve.keeps(self, choice: Choice, id: OrderId) -> Terms? {
-  terms = @shards[shard_of(id)].value.get(id)
+  terms = @shards[shard_of(id)].orders.get(id)
   if shard_of(id) < @sifted { terms } else { chosen(choice, terms) }
 }
 
@@ -36,7 +36,7 @@ pub fn Sieve.sift(edit self, choice: Choice) {
 
   var orders_seen = 0
   while orders_seen < orders_per_step and not @is_done() {
-    orders_seen += @shards[@sifted].value.size
+    orders_seen += @shards[@sifted].orders.size
     @sift_shard(choice)
   }
 }
@@ -47,12 +47,12 @@ fn Sieve.sift_shard(edit self, choice: Choice) {
   claim every id: OrderId { @keeps(choice, id) == (old self).keeps(choice, id) }
 
   edit shard = @shards[@sifted]
-  orders = shard.value.filter((_, terms) => choice.includes(terms))
-  @order_count += orders.size
-  @byte_size += byte_size_of(orders)
+  kept = shard.value.only(choice)
+  @order_count += kept.orders.size
+  @byte_size += byte_size_of(kept.orders)
 
   // If every order is chosen, the shard can stay shared.
-  if orders.size < shard.value.size { shard = Frozen.of(orders) }
+  if kept.orders.size < shard.orders.size { shard = Frozen.of(kept) }
   @sifted += 1
 }
 

@@ -6,6 +6,7 @@ import ./book { Book }
 import ./feed { Event, State }
 import ./heard { Line, draft_after, last_line_means, whole_refresh }
 import ./message { Natural, max_line_bytes }
+import ./shard { Tagged }
 
 data PartialRefresh { state: State, promised_orders: Natural }
 
@@ -142,7 +143,7 @@ fn Source.interpret(edit self, take line: Line) -> Event? {
     :order(order) => {
       edit refresh = @refresh else return reject(edit @refresh)
       if refresh.state.book.get(order.id) is not none { return reject(edit @refresh) }
-      refresh.state.book.set_order(order.id, order.terms)
+      refresh.state.book.set_order(order.id, Tagged.of(order.terms))
       none
     }
     :ready(sequence) => {
