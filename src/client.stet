@@ -174,7 +174,7 @@ pub fn Client.send(
   }
 
   // This comes last, since a reader isn't far behind on updates that it hasn't been offered.
-  @trim_backlog(feed)
+  @trim_backlog(feed, edit discards)
 }
 
 fn Client.keep_up(edit self, feed: Feed, edit discards: Discards) {
@@ -197,7 +197,7 @@ fn Client.sift(edit self, feed: Feed, phase: Phase, edit discards: Discards) {
   }
 }
 
-fn Client.trim_backlog(edit self, feed: Feed) {
+fn Client.trim_backlog(edit self, feed: Feed, edit discards: Discards) {
   claim every phase: Phase {
     if (old self).follows(feed, phase) { @follows(feed, phase) }
   }
@@ -206,7 +206,7 @@ fn Client.trim_backlog(edit self, feed: Feed) {
     if (old self).is_served(feed, phase) { @is_served(feed, phase) }
   }
 
-  if edit @role is :reading(_, reader) { reader.trim_backlog(feed) }
+  if edit @role is :reading(_, reader) { reader.trim_backlog(feed, edit discards) }
 }
 
 fn Client.send_batches(

@@ -69,7 +69,7 @@ pub fn Cursor.keep_up(edit self, feed: Feed, edit discards: Discards) {
   if edit @excerpt is some(excerpt) { excerpt.keep_up(feed, edit discards) }
 }
 
-pub fn Cursor.trim_backlog(edit self, feed: Feed, read_to: Point?) {
+pub fn Cursor.trim_backlog(edit self, feed: Feed, read_to: Point?, edit discards: Discards) {
   claim @journal(feed).has_same_past((old self).journal(feed))
   claim every seen: View {
     if (old self).describes(seen, feed) { @describes(seen, feed) }
@@ -78,6 +78,9 @@ pub fn Cursor.trim_backlog(edit self, feed: Feed, read_to: Point?) {
   edit excerpt = @excerpt else return
   if read_to is some(point) { excerpt.drop_read_backlog(point) }
   excerpt.drop_far_backlog(feed)
+  if (@snapshot?.point else @point) is some(point) {
+    excerpt.drop_broken_backlog(point, edit discards)
+  }
 }
 
 fn Cursor.untold_outage(self, feed: Feed) -> Outage? {

@@ -11,7 +11,7 @@ fn Cursor.lines(edit self, feed: Feed, max_lines: Int = 1000) -> List<Text> {
     }
   }
 
-  @trim_backlog(feed, read_to: @point)
+  @trim_backlog(feed, @point, edit discards)
 
   bytes.utf8_lossy().lines().map(line => "{line}")
 }
@@ -64,6 +64,20 @@ test "a snapshot of chosen symbols is followed by their updates from while it wa
   _ = cursor.lines(feed, 0)
   expect cursor.lines(feed)
     == ["snapshot 1 1", "order 7 A buy 1 1", "ready 1", "skip 2", "remove 3 7", "add 4 8 A buy 1 1"]
+}
+
+test "a paused reader that has lost its next update only counts the later ones" {
+  var (feed, _) = followed_feed(0)
+  var cursor = Cursor.new(feed, choice_of("A"))
+  _ = cursor.lines(feed)
+  for (sequence, kept) in [(2, 1), (3, 0), (4, 0)] {
+    publish(edit feed, ["change {sequence} 7 A buy 1 {sequence}"])
+    _ = cursor.lines(feed, 0)
+    journal = cursor.journal(feed)
+    expect journal.backlog.count() == kept and journal.version == sequence - 1
+  }
+
+  expect cursor.lines(feed) == ["snapshot 4 1", "order 7 A buy 1 4", "ready 4"]
 }
 
 // The rest is a model: a venue and its traders, which share only text with the code.

@@ -12,6 +12,9 @@ import ./message { Action, OrderId, Terms, Update }
 // How long one reader may sift in a turn.
 const sifting_time = 1ms
 
+// While this many backlogs wait to be freed, a reader that stays doesn't add its own.
+const max_waiting_backlogs = 16
+
 pub data Snapshot { point: Point, order_count: Size, listing: Listing }
 
 pub spec fn Snapshot.is_from(self, journal: Journal) -> Bool {
@@ -31,8 +34,8 @@ pub type Excerpt {
   // It has taken in the feed's changes up to here.
   feed_version: Version,
   draft: Draft? = none,
-  // The size of its list, less the draft's orders while it's sifted. It's none until a snapshot of
-  // that list has begun, and until then the reader has no use for a backlog.
+  // The size of its list, less the draft's orders while it's sifted. It's none while the reader
+  // needs a snapshot that hasn't begun, and so has no use for a backlog.
   tally: Tally? = none,
   // The feed's history, when it last kept up.
   pub readonly whole: ProofOnly<List<Span>>,
@@ -45,6 +48,7 @@ pub type Excerpt {
       draft.sieve.keeps(@choice, id) == @journal.history[draft.point.version].orders.get(id)
     }
   }
+  claim @tally is not none or @journal.backlog.count() == 0
   claim if @tally is some(tally) {
     uncounted = if @draft is some(draft) and not draft.sieve.is_done() {
       @journal.history[draft.point.version].orders
@@ -200,7 +204,8 @@ fn Excerpt.take_update(edit self, update: Edit) {
     proof book.bytes_with(@journal.latest().orders, update.id, terms)
   }
 
-  @journal.add_update(Update { sequence: update.sequence, id: update.id, action })
+  own = Update { sequence: update.sequence, id: update.id, action }
+  if @tally is none { @journal.count_update(own) } else { @journal.add_update(own) }
   proof stays_true(old @journal, @journal, @whole, @feed_version, @choice)
   if edit @tally is some(tally) {
     tally.order_count += Int(after is not none) - Int(before is not none)
@@ -264,7 +269,7 @@ pub fn Excerpt.drop_far_backlog(edit self, feed: Feed) {
       )
   }
 
-  tally = @tally else return @journal.trim(0)
+  tally = @tally else return
   if @is_sifting() { return }
   frame_size = message.frame_byte_size(feed.state.sequence, tally.order_count)
   @journal.trim(max(feed.far_bytes, tally.byte_size + frame_size))
@@ -272,6 +277,16 @@ pub fn Excerpt.drop_far_backlog(edit self, feed: Feed) {
 
 // Nobody else needs the updates that this reader has read.
 pub fn Excerpt.drop_read_backlog(edit self, read_to: Point) { @journal.drop_some_before(read_to) }
+
+// Once a reader's next update has been dropped, the later ones only need to be counted.
+pub fn Excerpt.drop_broken_backlog(edit self, next_from: Point, edit discards: Discards) {
+  claim if old @draft is not none or (old @journal).bytes_after(next_from) is not none {
+    identical(self, old self)
+  }
+
+  is_broken = @draft is none and @journal.bytes_after(next_from) is none
+  if is_broken and discards.backlogs.size < max_waiting_backlogs { @abandon_list(edit discards) }
+}
 
 // Whether the discards end with the list that it was sifting, its backlog and its choice.
 pub spec fn Excerpt.is_in(self, discards: Discards) -> Bool {

@@ -27,7 +27,7 @@ pub fn reader_has_exact_list(
       :publish(event) => feed.apply(event)
       :drop_far_backlog => {
         feed.drop_far_backlog()
-        cursor.trim_backlog(feed, read_to: cursor.point)
+        cursor.trim_backlog(feed, cursor.point, edit discards)
       }
       :sift => cursor.sift()
       :deliver => {

@@ -133,6 +133,15 @@ pub fn Journal.add_update(edit self, update: Update) {
   @backlog.push(update)
 }
 
+// Counts an update that nobody will be sent.
+pub fn Journal.count_update(edit self, update: Update) {
+  proved require @latest().accepts(update) and @backlog.count() == 0
+  claim @continues(old self)
+
+  @history = proof_only(@history + [@latest().after(update)])
+  @version += 1
+}
+
 pub fn Journal.add_refresh(edit self, list: ProofOnly<Span>) {
   proved require list.first <= list.last and not list.is_stale
 

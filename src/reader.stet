@@ -59,8 +59,8 @@ pub fn Reader.keep_up(edit self, feed: Feed, edit discards: Discards) {
 
 pub fn Reader.sift(edit self) { @cursor.sift() }
 
-pub fn Reader.trim_backlog(edit self, feed: Feed) {
-  @cursor.trim_backlog(feed, read_to: @progress.point)
+pub fn Reader.trim_backlog(edit self, feed: Feed, edit discards: Discards) {
+  @cursor.trim_backlog(feed, @progress.point, edit discards)
 }
 
 // Fills `batch` with whole messages, if there are any to send.

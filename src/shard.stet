@@ -43,9 +43,14 @@ pub fn Shard.remove(edit self, id: OrderId) -> Tagged? {
 
 pub fn Shard.only(self, choice: Choice) -> Shard {
   claim every id: OrderId { result.orders.get(id) == chosen(choice, @orders.get(id)) }
+  claim result.orders.size < @orders.size
+    or every _, terms in @orders { chosen(choice, terms) is not none }
 
   var kept = Shard {}
   for at, tag in @tags {
+    invariant kept.orders.size <= at
+    invariant kept.orders.size < at
+      or every seen in 0..at { chosen(choice, @orders.value_at(seen)) is not none }
     invariant every id: OrderId {
       kept.orders.get(id)
         == if @orders.position(id) is some(seen) and seen < at {

@@ -48,11 +48,11 @@ fn Sieve.sift_shard(edit self, choice: Choice) {
 
   edit shard = @shards[@sifted]
   kept = shard.value.only(choice)
-  @order_count += kept.orders.size
-  @byte_size += byte_size_of(kept.orders)
 
   // If every order is chosen, the shard can stay shared.
   if kept.orders.size < shard.orders.size { shard = Frozen.of(kept) }
+  @order_count += shard.orders.size
+  @byte_size += byte_size_of(shard.orders)
   @sifted += 1
 }
 
