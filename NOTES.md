@@ -55,7 +55,8 @@
 - `stale` goes ahead of a reader's backlog, which is dropped, but behind what's already in its socket.
   A newcomer to a stale feed gets `stale`, and no list until the refresh.
 - Only `stale` interrupts a snapshot, so a reader that's slower than the feed still gets whole lists.
-- No reader is dropped for being slow. One that's stuck in a snapshot keeps that old list in memory.
+- No reader is dropped for being slow. One that's stuck in a snapshot keeps that old list in memory,
+  and one that chose symbols keeps its own backlog.
 - The list of an abandoned snapshot is free for reuse within a few seconds, whether the source is busy
   or silent. After that, a quiet `serve` sleeps.
 - If readers hang and exit faster than their lists can be freed, new connections, `status` included,
