@@ -1,12 +1,9 @@
 # Notes
 
 ## Open questions
-- Should LAG count a refresh that replaces the list with no gap? The ticket says that it counts only
-  the reader's own updates, but then a reader with the old list would be `current`, against rule 6.
-  So such a refresh counts as one, for every reader, as it did before.
-- Should a `skip` come before such a refresh? The ticket says never. So a distributor that's fed chosen
-  symbols may find that the refresh isn't at its own sequence number, and then its readers get
-  `stale gap` just before it.
+- Should `list` print a stale feed's list? The ticket says "as it stands", and doesn't mention gaps. But
+  its `ready` would say that the list can be trusted, against rule 3. So it prints nothing, says that
+  the feed is stale, and exits with 1. That includes a source that was cut off partway through a line.
 
 ## Rules that must always hold
 1. My snapshot and the updates after it give me exactly the distributor's orders in my symbols, at that
@@ -25,13 +22,22 @@
 8. An accepted update that doesn't touch my list never sends me anything, adds to my lag or costs me my
    backlog.
 9. No reader's choice of symbols changes my lines or holds up my feed.
+10. What `list` prints is exactly the distributor's orders in my symbols, at that sequence number, each
+    once.
+11. Taking a list changes no other reader's lines.
 
 ## Other rules
 - The feed is the lines of text that README.md lists. A venue needs an adapter in front of it.
 - A repeated or earlier sequence number is a gap, in a `skip` too. Like an update, a `skip` spoils an
   unfinished refresh, and doesn't mend a stale feed.
 - A reader gets `skip` just before an update that isn't numbered one above its last update or `ready`,
-  and never otherwise. So the source's own are merged, or dropped if no update follows.
+  and never otherwise. So the source's own are merged, or dropped if no update follows, and none comes
+  before a refresh.
+- A refresh that replaces the list with no gap counts as 1 in every reader's LAG.
+- `list` gives the list from when its snapshot began, by ID. If the feed is stale then, or a gap
+  interrupts that snapshot, it fails at once, and doesn't wait for a refresh.
+- Until it has the whole list, `list` is an ordinary reader, which `status` calls `list`. It
+  disconnects before it prints anything. Like `attach`, it exits with 141 if its output is closed.
 - A reader may choose up to 1,000 different symbols, each of 1 to 64 printable ASCII characters with no
   space. A longer symbol in the feed only reaches readers of every symbol. One that looks like an
   option is written `--symbol=-X`.
