@@ -24,6 +24,7 @@ remove 5 1
 skip 6
 change 7 2 ACME sell 21 50
 """
+REFRESH = "snapshot 8 0\nready 8\n"
 
 
 def expect(lines, text):
@@ -51,7 +52,16 @@ def lag_counts_only_the_readers_own_updates():
         expect(ann, "stale gap\nsnapshot 20 0\nready 20\n")
 
 
-def chosen_symbols_can_feed_another_distributor():
+def a_refresh_with_no_gap_counts_as_one_in_lag(symbols):
+    with Distributor() as distributor:
+        ann = distributor.attach("ann", symbols).lines
+        expect(ann, EMPTY)
+        distributor.send("snapshot 0 2\norder 1 BOLT buy 5 1\norder 2 BOLT buy 6 1\nready 0\n")
+        distributor.wait_for("2 orders")
+        assert figures(distributor, "ann") == "behind 0 1 - 2"
+
+
+def chosen_symbols_can_feed_another_distributor(sent, received):
     with Distributor() as up:
         relay = start("attach", SOCKET, "--symbol", "ACME", "--name", "relay")
         down = start("serve", "down.sock", stdin=relay.stdout)
@@ -59,8 +69,8 @@ def chosen_symbols_can_feed_another_distributor():
         wait_until(lambda: up.row("relay") and subprocess.run(status, capture_output=True).stdout)
         reader = start("attach", "down.sock")
         expect(reader.stdout, EMPTY)
-        up.send(MOVES + "end\n")
-        assert reader.stdout.read() == MOVES_IN_ACME + "end\n"
+        up.send(sent + "end\n")
+        assert reader.stdout.read() == received + "end\n"
         assert [process.wait(60) for process in (up.process, relay, down, reader)] == [0] * 4
 
 
@@ -155,7 +165,10 @@ def every_readers_lines_and_figures_match_the_model(draw):
 
 
 lag_counts_only_the_readers_own_updates()
-chosen_symbols_can_feed_another_distributor()
+for symbols in ([], ["ACME"]):
+    a_refresh_with_no_gap_counts_as_one_in_lag(symbols)
+chosen_symbols_can_feed_another_distributor(MOVES, MOVES_IN_ACME)
+chosen_symbols_can_feed_another_distributor(MOVES + REFRESH, f"{MOVES_IN_ACME}stale gap\n{REFRESH}")
 a_command_can_have_the_largest_choice_and_so_can_a_caller_just_before_the_end()
 other_symbols_cost_a_paused_reader_neither_its_backlog_nor_memory()
 for seed in range(4):
