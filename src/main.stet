@@ -1,5 +1,6 @@
 // noon serve SOCKET [--far BYTES] < FEED
 // noon attach SOCKET [--name NAME] [--symbol SYMBOL]... [-- COMMAND...]
+// noon list SOCKET [--symbol SYMBOL]...
 // noon status SOCKET
 import cli
 import exec { Exec }
@@ -9,6 +10,7 @@ import serving
 import ./attach
 import ./choice { Symbols }
 import ./distributor
+import ./list
 import ./signals { with_stop_signals }
 
 // Only `attach` runs a command. Looking at standard input as a stream counts as using programs too.
@@ -18,6 +20,7 @@ claim never uses programs except [attach.become_reader, Exec.standard_stream, Ex
 type Noon =
   | serve(socket: cli.File, Serve)                         // distribute the feed on standard input
   | attach(socket: cli.File, command: List<Text>, Attach)  // run a command on the feed, or print it
+  | list(socket: cli.File, ListOptions)                    // print the open orders once, by id
   | status(socket: cli.File)                               // report each reader's lag
 
 data Serve {
@@ -29,9 +32,14 @@ data Attach {
   symbols: Symbols,  // follow only the symbols that are named this way
 }
 
+data ListOptions {
+  symbols: Symbols,  // list only the symbols that are named this way
+}
+
 Noon is cli.Cli
 Serve is cli.Cli { far as "--far BYTES" }
 Attach is cli.Cli { name as "--name NAME", symbols as "--symbol SYMBOL" }
+ListOptions is cli.Cli { symbols as "--symbol SYMBOL" }
 
 fn serve(socket: Path, options: Serve) -> u8 {
   _serving = serving.begin()  // Without this, a log that nobody reads would stop the feed.
@@ -53,6 +61,8 @@ fn run(command: Noon) -> u8 {
       if not words.is_empty() { return attach.become_reader(connection, words) }
       attach.print_feed(connection)
     }
+    :list(socket, options) =>
+      list.print(attach.connect(socket.path(), :attach("list", options.symbols)))
     :status(socket) => attach.print_status(attach.connect(socket.path(), :status))
   }
 

@@ -308,10 +308,12 @@ test "a refresh, a gap and a cut reach a reader whose symbols they don't concern
   })
 }
 
-test "attach refuses a bad symbol, or too many, before it connects" {
+test "attach and list refuse a bad symbol, or too many, before they connect" {
+  command = each("attach", "list")
   many = List.filled_by(1000, number => "S{number}").join(" --symbol ")
   (symbols, exit_code) = each(
     ("ACME --symbol 'BRK B'", 2),
+    ("'BRK B'", 2),
     ("''", 2),
     ("É", 2),
     ("{"A".repeat(65)}", 2),
@@ -320,9 +322,107 @@ test "attach refuses a bad symbol, or too many, before it connects" {
     ("{many} --symbol S1", 1),
   )
   scenarios.run(main, autostart: false, () => {
-    reader = run_command("attach feed.sock --symbol {symbols}")
+    reader = run_command("{command} feed.sock --symbol {symbols}")
     expect reader.exit_code == exit_code and reader.stdout == ""
     expect reader.stderr.contains("symbol") == (exit_code == 2)
+  })
+}
+
+fn listed(arguments: Str = "feed.sock") -> Text {
+  run = run_command("list {arguments}")
+  expect run.exit_code == 0 and run.stderr == ""
+  run.stdout
+}
+
+fn expect_no_list(reason: Str, arguments: Str = "feed.sock") {
+  run = run_command("list {arguments}")
+  expect run.exit_code == 1 and run.stdout == "" and run.stderr.contains(reason)
+}
+
+const morning = """
+  add 1 10 ACME buy 10.50 100
+  add 2 9 BOLT sell 20 50
+  add 3 100 ACME sell 11 5
+  add 4 007 ACME buy 10 1
+  change 5 9 ACME sell 20 50
+  remove 6 100
+  add 7 8 BOLT buy 19 2
+
+  """
+
+test "list prints the orders in its symbols by id, while the source is silent" {
+  with_distributor(server => {
+    expect listed() == "snapshot 0 0\nready 0\n"
+    publish(server, morning)
+    expect listed() == """
+      snapshot 7 4
+      order 7 ACME buy 10 1
+      order 8 BOLT buy 19 2
+      order 9 ACME sell 20 50
+      order 10 ACME buy 10.50 100
+      ready 7
+
+      """
+    expect listed("feed.sock --symbol ACME") == """
+      snapshot 7 3
+      order 7 ACME buy 10 1
+      order 9 ACME sell 20 50
+      order 10 ACME buy 10.50 100
+      ready 7
+
+      """
+    expect listed("feed.sock --symbol ZED") == "snapshot 7 0\nready 7\n"
+    publish(server, "skip 12\n")
+    expect listed("feed.sock --symbol ZED") == "snapshot 12 0\nready 12\n"
+  })
+}
+
+test "a saved list can begin another distributor's input" {
+  with_distributor(server => {
+    publish(server, morning)
+    publish(started("serve second.sock"), "{listed()}remove 8 9\n")
+    expect listed("second.sock") == """
+      snapshot 8 3
+      order 7 ACME buy 10 1
+      order 8 BOLT buy 19 2
+      order 10 ACME buy 10.50 100
+      ready 8
+
+      """
+  })
+}
+
+test "list gives the highest and lowest ids, and the longest line that a source can send" {
+  with_distributor(server => {
+    longest = "order {Int.max_value()} A buy 1 ".pad_end(4095, '9')
+    publish(server, "snapshot 0 2\n{longest}\norder 0 A buy 1 1\nready 0\n")
+    expect listed() == "snapshot 0 2\norder 0 A buy 1 1\n{longest}\nready 0\n"
+  })
+}
+
+test "list fails if nobody is serving the socket" {
+  arguments = each("feed.sock", "feed.sock --symbol ACME --symbol BRK.B")
+  scenarios.run(main, autostart: false, () => expect_no_list("feed.sock", arguments))
+}
+
+test "list fails from a gap until the whole refresh has come" {
+  arguments = each("feed.sock", "feed.sock --symbol A")
+  with_distributor(server => {
+    publish(server, "add 1 7 A buy 1 1\nremove 3 7\n")
+    refresh = "snapshot 4 1\norder 8 A buy 1 1\nready 4\n"
+    for line in refresh.lines() {
+      expect_no_list("stale", arguments)
+      publish(server, "{line}\n")
+    }
+
+    expect listed(arguments) == refresh
+  })
+}
+
+test "list doesn't wait for the rest of a refresh that follows no gap" {
+  with_distributor(server => {
+    publish(server, "add 1 7 A buy 1 1\nsnapshot 1 2\norder 8 A buy 1 1\n")
+    expect listed() == "snapshot 1 1\norder 7 A buy 1 1\nready 1\n"
   })
 }
 
