@@ -8,6 +8,8 @@ import ./feed { State }
 import ./message { Message, Order, OrderId, Sequence }
 import ./source { Source }
 
+const write_bytes = 64 << 10
+
 fn orders_by_id(book: Book) -> List<Order> {
   var orders = List<Order>(), listing = book.listing()
   while listing.next() is some(order) { orders.push(order) }
@@ -15,12 +17,19 @@ fn orders_by_id(book: Book) -> List<Order> {
   orders
 }
 
-fn snapshot_lines(sequence: Sequence, orders: [Order]) -> List<u8> {
+fn print_snapshot(sequence: Sequence, orders: [Order]) {
   var lines = List<u8>()
   Message.snapshot(sequence, orders.size).write(edit lines)
-  for order in orders { Message.order(order).write(edit lines) }
+  for order in orders {
+    Message.order(order).write(edit lines)
+    if lines.size >= write_bytes {
+      io.write_stdout(lines)
+      lines.clear()
+    }
+  }
+
   Message.ready(sequence).write(edit lines)
-  lines
+  io.write_stdout(lines)
 }
 
 // To whoever reads it, a snapshot is the same as a source's refresh.
@@ -44,5 +53,5 @@ fn receive(distributor: net.Conn) -> State {
 pub fn print(take distributor: net.Conn) {
   state = receive(distributor)
   Net.close(distributor)
-  io.write_stdout(snapshot_lines(state.sequence, orders_by_id(state.book)))
+  print_snapshot(state.sequence, orders_by_id(state.book))
 }
