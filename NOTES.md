@@ -1,9 +1,7 @@
 # Notes
 
 ## Open questions
-- Should `list` print a stale feed's list? The ticket says "as it stands", and doesn't mention gaps. But
-  its `ready` would say that the list can be trusted, against rule 3. So it prints nothing, says that
-  the feed is stale, and exits with 1. That includes a source that was cut off partway through a line.
+None.
 
 ## Rules that must always hold
 1. My snapshot and the updates after it give me exactly the distributor's orders in my symbols, at that
@@ -34,8 +32,9 @@
   and never otherwise. So the source's own are merged, or dropped if no update follows, and none comes
   before a refresh.
 - A refresh that replaces the list with no gap counts as 1 in every reader's LAG.
-- `list` gives the list from when its snapshot began, by ID. If the feed is stale then, or a gap
-  interrupts that snapshot, it fails at once, and doesn't wait for a refresh.
+- `list` gives the list from when its snapshot began, by ID.
+- On a stale feed, `list` prints nothing and exits with 1, even after a cut inside a line. So it does if
+  a gap interrupts its snapshot. It doesn't wait for a refresh.
 - Until it has the whole list, `list` is an ordinary reader, which `status` calls `list`. It
   disconnects before it prints anything. Like `attach`, it exits with 141 if its output is closed.
 - A reader may choose up to 1,000 different symbols, each of 1 to 64 printable ASCII characters with no
