@@ -183,6 +183,30 @@ test "serve fails unless its input has an end" {
   })
 }
 
+test "an end inside a refresh leaves readers stale" {
+  with_distributor(server => {
+    reader = started("attach feed.sock {each("", "--symbol ACME")}")
+    publish(server, "add 1 1 ACME buy 1 1\nsnapshot 1 2\norder 5 B buy 1 1\nend\n")
+    expect reader.stdout() == "snapshot 0 0\nready 0\nadd 1 1 ACME buy 1 1\nstale malformed\nend\n"
+    expect server.wait_for_exit(1m) == 1
+  })
+}
+
+test "serve fails if the end comes inside a refresh, whatever that held so far" {
+  update = "add 1 1 ACME buy 1 1\n"
+  (input, exit_code) = each(
+    ("{update}snapshot 1 2\norder 5 B buy 1 1\nend\n", 1),
+    ("{update}snapshot 1 1\norder 1 ACME buy 1 1\nend\n", 1),
+    ("snapshot 0 0\nend\n", 1),
+    ("{update}snapshot 1 1\norder 5 B buy 1 1\nready 1\nend\n", 0),
+  )
+  scenarios.run(main, autostart: false, () => {
+    server = run_command("serve feed.sock", input: input)
+    expect server.exit_code == exit_code and server.stdout == ""
+    expect server.stderr.contains("stale") == (exit_code == 1)
+  })
+}
+
 test "a reader that dies doesn't disturb another" {
   with_distributor(server => {
     (dying, other) = (started("attach feed.sock"), started("attach feed.sock"))
