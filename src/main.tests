@@ -522,6 +522,7 @@ fn check_finish(day: [Step], leftover: Leftover, latecomers: Few, finish: Finish
 
     is_cut_off = not finish.has_end
     if finish is :closed_input and leftover is :part_of_a_line { venue.go_stale("malformed") }
+    if finish is :end_line and leftover is :part_of_a_refresh { venue.go_stale("malformed") }
     if not is_cut_off { venue.tell_followers("end\n") }
     for follower in venue.followers {
       exit_code = follower.process.wait_for_exit(1m)

@@ -130,6 +130,11 @@ fn Source.interpret(edit self, take line: Line) -> Event? {
   claim @heard == old @heard + [line]
   claim last_line_means(@heard, result)
 
+  // No line puts a refresh aside in silence. Either it replaces the list, or the feed goes stale.
+  claim if old @refresh is not none and line is not some(:order(_)) {
+    result is some(:refresh(_) | :outage(_))
+  }
+
   @heard = proof_only(@heard + [line])
   parsed = take line else return reject(edit @refresh)
   match take parsed {
