@@ -23,6 +23,7 @@ None.
 10. What `list` prints is exactly the distributor's orders in my symbols, at that sequence number, each
     once.
 11. Taking a list changes no other reader's lines.
+12. If the source sends `end` partway through a refresh, I'm told that I'm stale before I get `end`.
 
 ## Other rules
 - The feed is the lines of text that README.md lists. A venue needs an adapter in front of it.
@@ -81,7 +82,8 @@ None.
   has kept waiting until the end may get nothing.
 - At a signal, `serve` first takes in the input that is already waiting, up to 4 MiB, to see whether
   the source has ended or been cut off. It leaves the user's own terminal unread. A line or a refresh
-  that a signal interrupts doesn't make the feed stale.
+  that a signal interrupts doesn't make the feed stale. Nor does a refresh whose input stops between
+  two lines.
 - The first line of `status` says `stale` if the feed is, even once it has ended or been cut off.
 - `serve` exits with 1 if the feed was stale at its end, or the socket is in use. `attach` without a
   command exits with 1 if the feed is cut off, and with one that can't be run, 126 or 127.

@@ -46,7 +46,7 @@ pub spec fn last_line_means(lines: [Line], event: Event?) -> Bool {
     some(:ready(_)) if whole_refresh(lines) is some(list) =>
       event is some(:refresh(state)) and list.reproduces(state)
     some(:stale(_)) => event is some(:outage(:source))
-    some(:end) => event is none
+    some(:end) if not was_in_refresh => event is none
     else => event is some(:outage(:malformed))
   }
 }

@@ -465,7 +465,9 @@ table Finish   | signal: SignalKind? | has_end: Bool {
 }
 
 data Follower { process: HostProcess, expected: Text }
-data Venue { sequence: Int = 0, is_stale: Bool = false, followers: List<Follower> = [] }
+data Venue { sequence: Int = 0, warning: Text? = none, followers: List<Follower> = [] }
+
+fn Venue.is_stale(self) -> Bool { @warning is not none }
 
 fn Venue.snapshot(self) -> Text {
   count = @sequence % 2
@@ -477,8 +479,10 @@ fn Venue.tell_followers(edit self, lines: Str) {
 }
 
 fn Venue.go_stale(edit self, reason: Str) {
-  if not @is_stale { @tell_followers("stale {reason}\n") }
-  @is_stale = true
+  if @is_stale() { return }
+  warning = "stale {reason}\n"
+  @tell_followers(warning)
+  @warning = warning
 }
 
 fn Venue.take_step(edit self, server: HostProcess, step: Step) {
@@ -487,7 +491,7 @@ fn Venue.take_step(edit self, server: HostProcess, step: Step) {
       @sequence += 1
       line = if @sequence % 2 == 1 { "add {@sequence} 7 A buy 1 1" } else { "remove {@sequence} 7" }
       publish(server, "{line}\n")
-      if not @is_stale { @tell_followers("{line}\n") }
+      if not @is_stale() { @tell_followers("{line}\n") }
     }
     :outage => {
       publish(server, "stale gap\n")
@@ -495,11 +499,11 @@ fn Venue.take_step(edit self, server: HostProcess, step: Step) {
     }
     :refresh => {
       publish(server, @snapshot())
-      if @is_stale { @tell_followers(@snapshot()) }
-      @is_stale = false
+      if @is_stale() { @tell_followers(@snapshot()) }
+      @warning = none
     }
     :join => {
-      expected: Text = if @is_stale { "stale source\n" } else { @snapshot() }
+      expected = @warning else @snapshot()
       @followers.push(Follower { process: started("attach feed.sock"), expected })
     }
   }
@@ -515,6 +519,9 @@ fn check_finish(day: [Step], leftover: Leftover, latecomers: Few, finish: Finish
     if leftover is :part_of_a_refresh { publish(server, "snapshot {venue.sequence} 1\n") }
     unfinished = if leftover is :part_of_a_line { "end" } else { "" }
     if latecomers > 0 { server.signal(:stop) }
+
+    // By the time that the latecomers are heard, they're newcomers to a stale feed.
+    if finish is :end_line and leftover is :part_of_a_refresh { venue.go_stale("malformed") }
     for _ in 0..latecomers { venue.take_step(server, :join) }
     publish(server, if finish is :end_line { "end\n{unfinished}" } else { unfinished })
     if finish.signal is some(signal) { server.signal(signal) } else { server.close_input() }
@@ -522,7 +529,6 @@ fn check_finish(day: [Step], leftover: Leftover, latecomers: Few, finish: Finish
 
     is_cut_off = not finish.has_end
     if finish is :closed_input and leftover is :part_of_a_line { venue.go_stale("malformed") }
-    if finish is :end_line and leftover is :part_of_a_refresh { venue.go_stale("malformed") }
     if not is_cut_off { venue.tell_followers("end\n") }
     for follower in venue.followers {
       exit_code = follower.process.wait_for_exit(1m)
@@ -534,7 +540,7 @@ fn check_finish(day: [Step], leftover: Leftover, latecomers: Few, finish: Finish
       == if finish.signal is some(signal) {
         128 + signal.number
       } else {
-        Int(is_cut_off or venue.is_stale)
+        Int(is_cut_off or venue.is_stale())
       }
 
     expect server.stderr().contains("cut off") == is_cut_off

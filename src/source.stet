@@ -161,9 +161,8 @@ fn Source.interpret(edit self, take line: Line) -> Event? {
       :outage(:source)
     }
     :end => {
-      @refresh = none
       @phase = :ended
-      none
+      if @refresh is none { none } else { reject(edit @refresh) }
     }
   }
 }
