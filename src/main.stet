@@ -11,10 +11,15 @@ import ./attach
 import ./choice { Symbols }
 import ./distributor
 import ./list
+import ./output
 import ./signals { with_stop_signals }
 
 // Only `attach` runs a command. Looking at standard input as a stream counts as using programs too.
 claim never uses programs except [attach.become_reader, Exec.standard_stream, Exec.foreground]
+
+// Whenever a signal ends a command, its pipe has been given only whole lines.
+claim before io.write_stdout(bytes) { output.is_safe_to_write(bytes) }
+claim never uses Stdout except [io.write_stdout, cli.read, cli.report]
 
 // Gives each reader a snapshot of a live order feed, and then exactly the updates that follow it.
 type Noon =
