@@ -6,7 +6,8 @@ None.
 ## Rules that must always hold
 1. My snapshot and the updates after it give me exactly the distributor's orders in my symbols, at that
    sequence number. None of my updates is missing, repeated or out of order.
-2. I never get half a message, even when I'm switched to a new snapshot.
+2. I never get half a message, even when I'm switched to a new snapshot. My pipe never gets half a
+   line, however `attach` or `list` ends, and a signal ends either at once even if I'm not reading.
 3. If the source has a gap, I'm told that I'm stale, and nothing says otherwise until a full refresh
    has arrived.
 4. A newcomer, or a reader that's slow, is stuck, stops being stuck or exits, never holds up my feed.

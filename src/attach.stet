@@ -3,6 +3,7 @@ import error
 import exec
 import io
 import net
+import ./output
 import ./request { Request }
 
 pub fn connect(socket: Path, request: Request) -> net.Conn {
@@ -18,7 +19,7 @@ pub fn print_status(distributor: net.Conn) {
     fail error.other("the distributor went away before it answered")
   }
 
-  io.write_stdout(report)
+  output.print_lines(report)
 }
 
 // All that has come from the distributor so far.
@@ -33,7 +34,7 @@ pub fn print_feed(distributor: net.Conn) {
   }
 
   claim if succeeds {
-    last io.write_stdout(lines) returned _ and ("\n" + lines).ends_with("\nend\n")
+    last output.print_lines(lines) returned _ and ("\n" + lines).ends_with("\nend\n")
   }
 
   var pending = List<u8>()
@@ -43,7 +44,7 @@ pub fn print_feed(distributor: net.Conn) {
     pending.append(bytes)
     last_ending = pending.find_last('\n') else continue
     lines = pending[..last_ending + 1]
-    io.write_stdout(lines)
+    output.print_lines(lines)
     if lines == "end\n" or lines.ends_with("\nend\n") { return }
     pending.remove_range(0, last_ending + 1)
   }

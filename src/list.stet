@@ -6,9 +6,10 @@ import net
 import ./book { Book }
 import ./feed { State }
 import ./message { Message, Order, OrderId, Sequence }
+import ./output
 import ./source { Source }
 
-const write_bytes = 64 << 10
+const buffer_bytes = 64 << 10
 
 // These are the book's orders and no others, each once, with the lowest id first.
 spec fn are_by_id(orders: [Order], book: Book) -> Bool {
@@ -59,14 +60,14 @@ fn print_snapshot(sequence: Sequence, orders: [Order]) {
       and out + lines == Message.snapshot(sequence, orders.size).line() + order_lines(orders[..at])
 
     Message.order(order).write(edit lines)
-    if lines.size >= write_bytes {
-      io.write_stdout(lines)
+    if lines.size >= buffer_bytes {
+      output.print_lines(lines)
       lines.clear()
     }
   }
 
   Message.ready(sequence).write(edit lines)
-  io.write_stdout(lines)
+  output.print_lines(lines)
 }
 
 // To whoever reads it, a snapshot is the same as a source's refresh.
