@@ -1,4 +1,5 @@
 """A desk with a large list, for the scripts that measure what stuck readers cost."""
+import os
 import random
 import socket
 import time
@@ -12,6 +13,20 @@ MAX_DELAY = 0.020
 def time_without_a_core():
     with open("/proc/thread-self/schedstat") as counts:
         return int(counts.read().split()[1]) / 1e9
+
+
+def stopwatch(distributor):
+    """Returns a function that says how long serve has worked since now.
+
+    Other scripts run beside this one, so the time on the wall would mostly measure them. That's only
+    used by slow/crowds.sh, which runs one at a time.
+    """
+    if "IDLE_MACHINE" in os.environ:
+        start = time.monotonic()
+        return lambda: time.monotonic() - start
+    waited = time_without_a_core()
+    worked = distributor.cpu_time()
+    return lambda: (distributor.cpu_time() - worked) - (time_without_a_core() - waited)
 
 
 class Desk:
@@ -55,16 +70,16 @@ class Desk:
         self.distributor.send(text)
         assert set(self.ann.read(len(text)).splitlines()) == set(text.splitlines())
 
-    def check_delay(self, action):
-        """Does the action, sends one change, and checks how long serve works before ann has it.
-
-        Other scripts run beside this one, so the time on the wall would mostly measure them.
-        """
-        waited = time_without_a_core()
-        worked = self.distributor.cpu_time()
+    def delay_of(self, change_count, action=lambda: None):
+        """Does the action, sends the changes, and returns how long it is before ann has them."""
+        lines = [self.change(self.random.choice(self.ids)) for _ in range(change_count)]
+        elapsed = stopwatch(self.distributor)
         action()
-        self.relay([self.change(self.random.choice(self.ids))])
-        delay = (self.distributor.cpu_time() - worked) - (time_without_a_core() - waited)
+        self.relay(lines)
+        return elapsed()
+
+    def check_delay(self, action):
+        delay = self.delay_of(1, action)
         assert delay <= MAX_DELAY, f"update {self.sequence} took {delay * 1000:.0f} ms"
 
     def check_delay_after_all(self, action, connections):

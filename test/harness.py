@@ -33,6 +33,18 @@ def attach_request(name, symbols):
     return f"{choice}attach {name}\n".encode()
 
 
+@contextlib.contextmanager
+def children():
+    """A list for processes, which are killed at the end."""
+    processes = []
+    try:
+        yield processes
+    finally:
+        for process in processes:
+            process.kill()
+            process.wait()
+
+
 class Distributor:
     def __init__(self, *options, log=None, source=subprocess.PIPE, **start):
         command = [PROGRAM, "serve", SOCKET, *options]
@@ -79,10 +91,12 @@ class Distributor:
     def wait_for(self, summary):
         wait_until(lambda: summary in self.status()[0])
 
-    def row(self, name):
+    def rows(self):
         _, header, *rows = self.status()
-        readers = [dict(zip(header.split(), row.split())) for row in rows]
-        return next((reader for reader in readers if reader["NAME"] == name), None)
+        return [dict(zip(header.split(), row.split())) for row in rows]
+
+    def row(self, name):
+        return next((reader for reader in self.rows() if reader["NAME"] == name), None)
 
     def attach(self, name, symbols=()):
         reader = Reader(connect(attach_request(name, symbols)).makefile())
