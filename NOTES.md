@@ -62,6 +62,10 @@ None.
 - `stale` goes ahead of a reader's backlog, which is dropped, but behind what's already in its socket.
   A newcomer to a stale feed gets `stale`, and no list until the refresh.
 - Only `stale` interrupts a snapshot, so a reader that's slower than the feed still gets whole lists.
+- Readers that are behind take turns, so a crowd of them catches up more slowly than one would. While 200
+  catch up on 500,000 updates, 99 in 100 of another reader's updates take at most 20 ms. A reader that
+  keeps up never waits for a share, and one whose socket a burst has filled doesn't queue with the rest
+  for a quarter of a second.
 - No reader is dropped for being slow. One that's stuck in a snapshot keeps that old list in memory,
   and one that chose symbols keeps its own backlog.
 - The list of an abandoned snapshot is free for reuse within a few seconds, whether the source is busy

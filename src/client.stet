@@ -15,6 +15,12 @@ import ./source { Phase }
 // snapshot takes many turns, and the feed moves on between them.
 const batches_per_turn = 8
 
+// A burst can fill the socket of a reader that keeps up, but not for longer than this.
+const max_burst_time = 250ms
+
+// This decides whom a client shares its time with.
+pub type Pace = current | in_burst | catching_up
+
 pub type Role =
   | asking(received: List<u8>)
   | reading(name: Text, reader: Reader)
@@ -25,6 +31,8 @@ pub type Client {
   pub readonly socket: net.Conn,
   pub readonly role: Role = :asking([]),
   unsent: List<u8> = [],
+  // When it last began a turn with nothing left over.
+  was_current_at: MonotonicTime = MonotonicTime.distant_past(),
   // All that the socket has accepted.
   pub readonly sent: ProofOnly<List<u8>> = proof_only([]),
 }
@@ -91,6 +99,20 @@ pub fn Client.is_in_snapshot(self) -> Bool {
   @role is :reading(_, reader) and reader.cursor.is_in_snapshot()
 }
 
+pub fn Client.begin_turn(edit self, now: MonotonicTime) -> Pace {
+  claim identical(self, Client { ..old self, was_current_at: @was_current_at })
+  claim (result is :current) == not @is_behind()
+
+  if not @is_behind() {
+    @was_current_at = now
+    return :current
+  }
+
+  if @is_in_snapshot() or now - @was_current_at > max_burst_time { :catching_up } else { :in_burst }
+}
+
+pub fn Client.is_behind(self) -> Bool { @has_unsent() or @is_in_snapshot() }
+
 pub fn Client.is_finished(self) -> Bool {
   claim if result and @role is :reading(_, reader) {
     reader.has_ended and @sent == lines_of(reader.messages)
@@ -155,8 +177,8 @@ pub fn Client.send(
   edit gauge: Gauge,
   edit discards: Discards,
 ) {
-  // A reader that's owed updates next never has to wait for a later turn.
-  proved require @is_in_snapshot() or not is_put_off
+  // A reader that has taken all its lines so far never has to wait for a later turn.
+  proved require @is_behind() or not is_put_off
   proved require @follows(feed, phase)
   claim @follows(feed, phase) and @is_served(feed, phase)
   claim never uses Progress.add_write except [Client.send_batches]

@@ -37,7 +37,8 @@ type Distributor {
   gauge: Gauge,
   discards: Discards = Discards.new(),
   receiving: Rota = Rota.new(250us),
-  sending: Rota = Rota.new(3ms),
+  in_burst: Rota = Rota.new(3ms),
+  catching_up: Rota = Rota.new(3ms),
   clients: List<Client> = [],
   // The most that it has had at one time.
   most_clients: Size = 0,
@@ -333,12 +334,19 @@ fn Distributor.send_to_all(edit self, phase: Phase) uses Net, Clock {
   claim before Feed.drop_far_backlog(_) { Client.send.calls.size == old @clients.size }
   claim Feed.drop_far_backlog called
 
+  now = Clock.monotonic()
   for index, edit client in @clients {
-    is_put_off = client.is_in_snapshot() and @sending.puts_off(index)
+    is_put_off = match client.begin_turn(now) {
+      :current => false
+      :in_burst => @in_burst.puts_off(index)
+      :catching_up => @catching_up.puts_off(index)
+    }
+
     client.send(@feed, phase, is_put_off, edit @gauge, edit @discards)
   }
 
-  @sending.end_turn()
+  @in_burst.end_turn()
+  @catching_up.end_turn()
   @feed.drop_far_backlog()
   @feed.forget_changes()
   @clients.retain(client => not client.is_finished())

@@ -1,5 +1,5 @@
-// Shares a limited time in each turn among the readers that are in a snapshot, so that a crowd of
-// them can't hold up the feed. When the time runs out, the next turn goes on from there.
+// Shares a limited time in each turn among readers that are behind, so that a crowd of them can't
+// hold up the feed. When the time runs out, the next turn goes on from there.
 
 pub type Rota {
   time_per_turn: Duration,
