@@ -9,3 +9,4 @@ folder=$(mktemp -d)
 trap 'rm -r "$folder"' EXIT
 cd "$folder"
 "$top/test/catching_up.py"
+"$top/test/paused.py"
