@@ -1,6 +1,7 @@
 #!/usr/bin/env python3
 """What paused readers cost when they've chosen the same busy symbols."""
 import gc
+import random
 import statistics
 
 from desk import stopwatch
@@ -57,5 +58,27 @@ def two_hundred_pause_on_a_busy_symbol():
         bursts.check_figures()
 
 
+def no_crowd_with_a_few_choices_costs_more_however_they_spell_them(draw):
+    with Distributor() as distributor:
+        bursts, paused = Bursts(distributor), []
+        others = [f"S{number}" for number in range(2, 20)]
+        choices = [["S1", *draw.sample(others, draw.randint(4, 9))] for _ in range(draw.randint(1, 4))]
+        for _ in range(draw.randint(200, 400)):
+            symbols = draw.choice(choices)
+            spelled = draw.sample(symbols, len(symbols)) + draw.sample(symbols, 1)
+            paused.append(ready_reader("paused", spelled))
+            bursts.send([1])
+            if draw.random() < 0.2:
+                paused.pop(0).close()
+
+        bursts.delays.clear()
+        size = draw.choice([10, 300, 1499])
+        for _ in range(60_000 // size):
+            bursts.send(draw.choices([1, 501, 2, 3], k=size))
+        bursts.check_figures()
+
+
 gc.disable()  # A pause of this script's own would count against serve.
 two_hundred_pause_on_a_busy_symbol()
+for seed in range(5):
+    no_crowd_with_a_few_choices_costs_more_however_they_spell_them(random.Random(seed))
