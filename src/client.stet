@@ -3,8 +3,11 @@ import net
 import sockets
 import ./choice { Choice }
 import ./discards { Discards }
+import ./excerpt { Snapshot }
+import ./excerpts { Excerpts, Need, Slot }
 import ./feed { Feed }
 import ./gauge { Gauge, unread_charge }
+import ./journal { Journal }
 import ./message { lines_of }
 import ./progress { Progress }
 import ./reader { Reader }
@@ -31,7 +34,7 @@ pub type Client {
   pub readonly socket: net.Conn,
   pub readonly role: Role = :asking([]),
   unsent: List<u8> = [],
-  // When it last began a turn with nothing left over.
+  // When it last began a turn as a reader that wasn't behind.
   was_current_at: MonotonicTime = MonotonicTime.distant_past(),
   // All that the socket has accepted.
   pub readonly sent: ProofOnly<List<u8>> = proof_only([]),
@@ -66,52 +69,67 @@ pub fn Client.new(take socket: net.Conn) -> Client {
   Client { socket }
 }
 
-// If it's a reader, its messages add up to the feed's list. They only stop once the feed is over
+// If it's a reader, its messages add up to the journal's list. They only stop once the feed is over
 // and it has had all of that, and then they have an `end` unless the feed was cut off.
-pub spec fn Client.follows(self, feed: Feed, phase: Phase) -> Bool {
+pub spec fn Client.follows(self, journal: Journal, phase: Phase) -> Bool {
   :reading(_, reader) = @role else return true
-  reader.follows(feed)
+  reader.follows(journal)
     and (@has_unsent() or reader.is_accounted_for())
     and reader.seen().has_ended == (reader.has_ended and phase is :ended)
-    and if reader.has_ended { phase is not :live and reader.is_up_to_date(feed) }
+    and if reader.has_ended { phase is not :live and reader.is_up_to_date(journal) }
 }
 
-// If it's a reader, it has been sent all that the feed has, or its next batch is on the way.
-pub spec fn Client.is_served(self, feed: Feed, phase: Phase) -> Bool {
+// The journal that it follows is the one for the symbols that it chose.
+pub spec fn Client.follows_feed(self, feed: Feed, excerpts: Excerpts, phase: Phase) -> Bool {
   :reading(_, reader) = @role else return true
-  reader.cursor.has_kept_up(feed)
-    and (@has_more() or (reader.is_up_to_date(feed) and (phase is :live or reader.has_ended)))
+  excerpts.give(reader.slot, reader.choice)
+    and @follows(excerpts.journal(reader.slot, feed), phase)
+    and if reader.has_ended { excerpts.have_kept_up(feed) }
 }
 
-spec fn Client.has_kept_up(self, feed: Feed) -> Bool {
+// If it's a reader, it has been sent all that the feed has, or its next batch is on the way, or
+// it's waiting for a snapshot.
+pub spec fn Client.is_served(self, journal: Journal, phase: Phase) -> Bool {
   :reading(_, reader) = @role else return true
-  reader.cursor.has_kept_up(feed)
+  @has_unsent()
+    or @awaits_snapshot(journal)
+    or (reader.is_up_to_date(journal) and (phase is :live or reader.has_ended))
+}
+
+pub fn Client.slot(self) -> Slot? {
+  if @role is :reading(_, reader) { reader.slot } else { none }
+}
+
+pub fn Client.need(self, journal: Journal) -> Need? {
+  if @role is :reading(_, reader) { reader.need(journal) } else { none }
 }
 
 pub fn Client.has_unsent(self) -> Bool { not @unsent.is_empty() }
 
-// Whether it needs another turn as soon as its socket has room.
-pub fn Client.has_more(self) -> Bool {
-  @has_unsent() or (@role is :reading(_, reader) and reader.cursor.is_sifting())
+// A reader that's stuck doesn't ask for a snapshot, which would only grow old.
+pub fn Client.awaits_snapshot(self, journal: Journal) -> Bool {
+  not @has_unsent() and @role is :reading(_, reader) and reader.cursor.needs_snapshot(journal)
 }
 
 pub fn Client.is_in_snapshot(self) -> Bool {
   @role is :reading(_, reader) and reader.cursor.is_in_snapshot()
 }
 
-pub fn Client.begin_turn(edit self, now: MonotonicTime) -> Pace {
-  claim identical(self, Client { ..old self, was_current_at: @was_current_at })
-  claim (result is :current) == not @is_behind()
-
-  if not @is_behind() {
-    @was_current_at = now
-    return :current
-  }
-
-  if @is_in_snapshot() or now - @was_current_at > max_burst_time { :catching_up } else { :in_burst }
+pub fn Client.is_behind(self, journal: Journal) -> Bool {
+  @role is :reading(_, _) and (@has_unsent() or @awaits_snapshot(journal))
 }
 
-pub fn Client.is_behind(self) -> Bool { @has_unsent() or @is_in_snapshot() }
+pub fn Client.begin_turn(edit self, journal: Journal, now: MonotonicTime) -> Pace {
+  claim identical(self, Client { ..old self, was_current_at: @was_current_at })
+  claim (result is :current) == not @is_behind(journal)
+
+  if @is_behind(journal) {
+    return if now - @was_current_at <= max_burst_time { :in_burst } else { :catching_up }
+  }
+
+  if @role is :reading(_, _) { @was_current_at = now }
+  :current
+}
 
 pub fn Client.is_finished(self) -> Bool {
   claim if result and @role is :reading(_, reader) {
@@ -126,12 +144,13 @@ pub fn Client.process_id(self) -> Int? {
 }
 
 // Reads the client's request, and notices if it has gone. Anything after the request is ignored.
-pub fn Client.receive(edit self, feed: Feed, edit discards: Discards) uses Net {
+pub fn Client.receive(edit self, feed: Feed, edit excerpts: Excerpts, edit discards: Discards)
+    uses Net {
   // This is all that it can call, and it never waits.
   claim never uses Net except [Net.read_some]
 
   claim every phase: Phase {
-    if (old self).follows(feed, phase) { @follows(feed, phase) }
+    if (old self).follows_feed(feed, old excerpts, phase) { @follows_feed(feed, excerpts, phase) }
   }
 
   // A request has to be heard in one read, since at the end of the feed there's no other.
@@ -152,15 +171,16 @@ pub fn Client.receive(edit self, feed: Feed, edit discards: Discards) uses Net {
   }
 
   @role = match request.parse(line) {
-    some(:attach(name, symbols)) => :reading(name, Reader.new(feed, Choice.of(symbols)))
+    some(:attach(name, symbols)) =>
+      :reading(name, Reader.new(feed, edit excerpts, Choice.of(symbols)))
     some(:status) => :awaiting_status
     none => :closing
   }
 }
 
 pub fn Client.answer_status(edit self, report: Str) {
-  claim every feed: Feed, phase: Phase {
-    if (old self).follows(feed, phase) { @follows(feed, phase) }
+  claim every journal: Journal, phase: Phase {
+    if (old self).follows(journal, phase) { @follows(journal, phase) }
   }
 
   if @role is not :awaiting_status { return }
@@ -171,16 +191,18 @@ pub fn Client.answer_status(edit self, report: Str) {
 // Sends what the socket has room for, up to one turn's worth.
 pub fn Client.send(
   edit self,
-  feed: Feed,
+  journal: Journal,
+  offer: read Snapshot?,
   phase: Phase,
   is_put_off: Bool,
   edit gauge: Gauge,
   edit discards: Discards,
 ) {
   // A reader that has taken all its lines so far never has to wait for a later turn.
-  proved require @is_behind() or not is_put_off
-  proved require @follows(feed, phase)
-  claim @follows(feed, phase) and @is_served(feed, phase)
+  proved require @is_behind(journal) or not is_put_off
+  proved require if offer is some(offered) { offered.is_from(journal) }
+  proved require @follows(journal, phase)
+  claim @follows(journal, phase) and @is_served(journal, phase)
   claim never uses Progress.add_write except [Client.send_batches]
   claim never uses Progress.end_batch except [Client.send_batches]
 
@@ -188,58 +210,23 @@ pub fn Client.send(
   claim Client.write_unsent.calls.size <= 8
 
   @check_progress()
-  @keep_up(feed, edit discards)
-  @refill(feed, phase, edit discards)
+  @refill(journal, offer, phase, edit discards, is_put_off)
   if not is_put_off {
-    @sift(feed, phase, edit discards)
-    @send_batches(feed, phase, edit gauge, edit discards)
+    @send_batches(journal, offer, phase, edit gauge, edit discards)
   }
-
-  // This comes last, since a reader isn't far behind on updates that it hasn't been offered.
-  @trim_backlog(feed, edit discards)
-}
-
-fn Client.keep_up(edit self, feed: Feed, edit discards: Discards) {
-  proved require if @role is :reading(_, reader) { reader.follows(feed) }
-  claim @has_kept_up(feed)
-  claim every phase: Phase {
-    if (old self).follows(feed, phase) { @follows(feed, phase) }
-  }
-
-  if edit @role is :reading(_, reader) { reader.keep_up(feed, edit discards) }
-}
-
-fn Client.sift(edit self, feed: Feed, phase: Phase, edit discards: Discards) {
-  proved require @follows(feed, phase) and @is_served(feed, phase)
-  claim @follows(feed, phase) and @is_served(feed, phase)
-
-  if edit @role is :reading(_, reader) and reader.cursor.is_sifting() {
-    reader.sift()
-    @refill(feed, phase, edit discards)
-  }
-}
-
-fn Client.trim_backlog(edit self, feed: Feed, edit discards: Discards) {
-  claim every phase: Phase {
-    if (old self).follows(feed, phase) { @follows(feed, phase) }
-  }
-
-  claim every phase: Phase {
-    if (old self).is_served(feed, phase) { @is_served(feed, phase) }
-  }
-
-  if edit @role is :reading(_, reader) { reader.trim_backlog(feed, edit discards) }
 }
 
 fn Client.send_batches(
   edit self,
-  feed: Feed,
+  journal: Journal,
+  offer: read Snapshot?,
   phase: Phase,
   edit gauge: Gauge,
   edit discards: Discards,
 ) {
-  proved require @follows(feed, phase) and @is_served(feed, phase)
-  claim @follows(feed, phase) and @is_served(feed, phase)
+  proved require if offer is some(offered) { offered.is_from(journal) }
+  proved require @follows(journal, phase) and @is_served(journal, phase)
+  claim @follows(journal, phase) and @is_served(journal, phase)
 
   claim not (old @role is :reading(_, _))
     or @role is :reading(_, _)
@@ -257,7 +244,7 @@ fn Client.send_batches(
   }
 
   for _ in 0..batches_per_turn {
-    invariant @follows(feed, phase) and @is_served(feed, phase)
+    invariant @follows(journal, phase) and @is_served(journal, phase)
 
     if @unsent.is_empty() { return }
     count = @write_unsent() else return @disconnect(edit discards)
@@ -266,7 +253,7 @@ fn Client.send_batches(
     }
 
     if @has_unsent() { return }
-    @refill(feed, phase, edit discards)
+    @refill(journal, offer, phase, edit discards)
   }
 }
 
@@ -291,21 +278,30 @@ fn Client.write_unsent(edit self) -> Size? {
   count
 }
 
-fn Client.refill(edit self, feed: Feed, phase: Phase, edit discards: Discards) {
-  proved require @has_kept_up(feed)
+fn Client.refill(
+  edit self,
+  journal: Journal,
+  offer: read Snapshot?,
+  phase: Phase,
+  edit discards: Discards,
+  is_put_off: Bool = false,
+) {
+  proved require if offer is some(offered) { offered.is_from(journal) }
   claim if (old self).has_unsent() { @unsent == old @unsent }
-  claim if (old self).follows(feed, phase) { @follows(feed, phase) and @is_served(feed, phase) }
+  claim if (old self).follows(journal, phase) {
+    @follows(journal, phase) and @is_served(journal, phase)
+  }
 
   if @has_unsent() { return }
   if edit @role is :reading(_, reader) {
-    reader.next_batch(feed, phase, edit @unsent, edit discards)
+    reader.next_batch(journal, offer, phase, edit @unsent, edit discards, is_put_off)
   }
 }
 
 // Asks the kernel how much is still in the socket.
 pub fn Client.check_progress(edit self) {
-  claim every feed: Feed, phase: Phase {
-    if (old self).follows(feed, phase) { @follows(feed, phase) }
+  claim every journal: Journal, phase: Phase {
+    if (old self).follows(journal, phase) { @follows(journal, phase) }
   }
 
   claim before Progress.confirm(_, unread) { last unread_charge returned unread }
@@ -320,7 +316,9 @@ pub fn Client.check_progress(edit self) {
 }
 
 fn Client.disconnect(edit self, edit discards: Discards) {
-  claim if old @role is :reading(_, reader) { reader.cursor.has_left(old discards, discards) }
+  claim if old @role is :reading(_, reader) {
+    reader.cursor.has_handed_over(old discards, discards)
+  }
 
   @unsent.clear()
   if take replace(edit @role, :closing) is :reading(_, reader) { reader.leave(edit discards) }

@@ -1,83 +1,106 @@
+import ./choice { Choice }
+import ./excerpts { Excerpts, Need, Slot }
+import ./feed { Feed }
 import ./helpers { choice_of, publish }
 
-fn Cursor.lines(edit self, feed: Feed, max_lines: Int = 1000) -> List<Text> {
+data Seat { slot: Slot?, cursor: Cursor }
+
+// A feed and its readers, who are known by their positions.
+data Desk { feed: Feed, excerpts: Excerpts = Excerpts.new(), seats: List<Seat> = [] }
+
+fn Desk.join(edit self, choice: Choice? = none) -> Size {
+  slot = @excerpts.join(@feed, choice)
+  @seats.push(Seat { slot, cursor: Cursor.new(@excerpts.journal(slot, @feed)) })
+  @seats.size - 1
+}
+
+fn Desk.lines(edit self, who: Size, max_lines: Int = 1000) -> List<Text> {
   var bytes = List<u8>(), discards = Discards.new()
-  @keep_up(feed, edit discards)
+  @excerpts.keep_up(@feed, edit discards)
+  edit seat = @seats[who]
   for _ in 0..max_lines {
-    match @next(feed, edit discards) {
-      some(next) => next.write(edit bytes)
-      none if @is_sifting() => @sift()
-      none => break
-    }
+    is_wanted = seat.cursor.needs_snapshot(@excerpts.journal(seat.slot, @feed))
+    offers = @excerpts.make_offers(@feed, List.filled(Int(is_wanted), seat.slot))
+    journal = @excerpts.journal(seat.slot, @feed)
+    next = seat.cursor.next(journal, offers.get(seat.slot), edit discards) else break
+    next.write(edit bytes)
   }
 
-  @trim_backlog(feed, @point, edit discards)
+  @excerpts.drop_far_backlogs(@feed)
+  @excerpts.drop_unneeded(@seats.filter_map(other => @need_of(other)), edit discards)
 
   bytes.utf8_lossy().lines().map(line => "{line}")
 }
 
-// Returns a feed with one order, and a reader that's current.
-fn followed_feed(far_bytes: Size) -> (Feed, Cursor) {
-  var feed = Feed.new(far_bytes)
-  publish(edit feed, ["add 1 7 A buy 1 1"])
-  var cursor = Cursor.new(feed)
-  expect cursor.lines(feed) == ["snapshot 1 1", "order 7 A buy 1 1", "ready 1"]
-  (feed, cursor)
+fn Desk.need_of(self, seat: Seat) -> Need? {
+  next_from = seat.cursor.snapshot?.point else seat.cursor.point
+  has_backlog = seat.cursor.has_backlog(@excerpts.journal(seat.slot, @feed))
+  Need { slot: try seat.slot, backlog_from: if has_backlog { next_from?.version } else { none } }
+}
+
+// Returns a desk with one order, and a reader that's current.
+fn followed_feed(far_bytes: Size) -> (Desk, Size) {
+  var desk = Desk { feed: Feed.new(far_bytes) }
+  publish(edit desk.feed, ["add 1 7 A buy 1 1"])
+  reader = desk.join()
+  expect desk.lines(reader) == ["snapshot 1 1", "order 7 A buy 1 1", "ready 1"]
+  (desk, reader)
 }
 
 test "a snapshot stays as it began, and is followed by what came meanwhile" {
-  var (feed, _) = followed_feed(1000)
-  var cursor = Cursor.new(feed)
-  expect cursor.lines(feed, 1) == ["snapshot 1 1"]
-  publish(edit feed, ["remove 2 7", "add 3 8 B sell 2 2"])
-  expect cursor.lines(feed) == ["order 7 A buy 1 1", "ready 1", "remove 2 7", "add 3 8 B sell 2 2"]
+  var (desk, _) = followed_feed(1000)
+  reader = desk.join()
+  expect desk.lines(reader, 1) == ["snapshot 1 1"]
+  publish(edit desk.feed, ["remove 2 7", "add 3 8 B sell 2 2"])
+  expect desk.lines(reader) == ["order 7 A buy 1 1", "ready 1", "remove 2 7", "add 3 8 B sell 2 2"]
 }
 
 test "a reader far behind gets the backlog on a tie, and the snapshot if that's a byte smaller" {
-  var (feed, cursor) = followed_feed(0)
+  var (desk, reader) = followed_feed(0)
   is_tie = each(true, false)
   first = if is_tie { "add 2 8 B buy 1 12345678901" } else { "add 2 8 B buy 1 123456789012" }
-  publish(edit feed, [first, "remove 3 8"])
+  publish(edit desk.feed, [first, "remove 3 8"])
   expected = if is_tie { "{first}\nremove 3 8" } else { "snapshot 3 1\norder 7 A buy 1 1\nready 3" }
-  expect cursor.lines(feed).join("\n") == expected and expected.size == 38
+  expect desk.lines(reader).join("\n") == expected and expected.size == 38
 }
 
 test "a gap is told once to a follower, a reader in a snapshot and a newcomer" {
-  var (feed, follower) = followed_feed(1000)
-  var loading = Cursor.new(feed)
-  _ = loading.lines(feed, 2)
-  publish(edit feed, ["remove 3 7", "remove 4 8"])
+  var (desk, follower) = followed_feed(1000)
+  loading = desk.join()
+  _ = desk.lines(loading, 2)
+  publish(edit desk.feed, ["remove 3 7", "remove 4 8"])
 
-  var cursors: List<Cursor> = [follower, loading, Cursor.new(feed)]
-  for edit cursor in cursors { expect cursor.lines(feed) == ["stale gap"] }
-  publish(edit feed, ["snapshot 9 0"])
-  for edit cursor in cursors { expect cursor.lines(feed).is_empty() }
-  publish(edit feed, ["snapshot 9 0", "ready 9"])
-  for edit cursor in cursors { expect cursor.lines(feed) == ["snapshot 9 0", "ready 9"] }
+  readers = [follower, loading, desk.join()]
+  for reader in readers { expect desk.lines(reader) == ["stale gap"] }
+  publish(edit desk.feed, ["snapshot 9 0"])
+  for reader in readers { expect desk.lines(reader).is_empty() }
+  publish(edit desk.feed, ["snapshot 9 0", "ready 9"])
+  for reader in readers { expect desk.lines(reader) == ["snapshot 9 0", "ready 9"] }
 }
 
 test "a snapshot of chosen symbols is followed by their updates from while it was sifted" {
-  var (feed, _) = followed_feed(0)
-  var cursor = Cursor.new(feed, choice_of("A")), discards = Discards.new()
-  expect cursor.next(feed, edit discards) is none and cursor.is_sifting()
-  publish(edit feed, ["add 2 8 B buy 1 1", "change 3 7 B buy 1 1", "change 4 8 A buy 1 1"])
-  _ = cursor.lines(feed, 0)
-  expect cursor.lines(feed)
+  var (desk, _) = followed_feed(0)
+  reader = desk.join(choice_of("A"))
+  desk.excerpts.begin_snapshots(desk.feed, [desk.seats[reader].slot])
+  expect desk.excerpts.are_sifting()
+  publish(edit desk.feed, ["add 2 8 B buy 1 1", "change 3 7 B buy 1 1", "change 4 8 A buy 1 1"])
+  _ = desk.lines(reader, 0)
+  expect desk.lines(reader)
     == ["snapshot 1 1", "order 7 A buy 1 1", "ready 1", "skip 2", "remove 3 7", "add 4 8 A buy 1 1"]
 }
 
 test "a paused reader that has lost its next update only counts the later ones" {
-  var (feed, _) = followed_feed(0)
-  var cursor = Cursor.new(feed, choice_of("A"))
-  _ = cursor.lines(feed)
+  var (desk, _) = followed_feed(0)
+  reader = desk.join(choice_of("A"))
+  _ = desk.lines(reader)
   for (sequence, kept) in [(2, 1), (3, 0), (4, 0)] {
-    publish(edit feed, ["change {sequence} 7 A buy 1 {sequence}"])
-    _ = cursor.lines(feed, 0)
-    journal = cursor.journal(feed)
+    publish(edit desk.feed, ["change {sequence} 7 A buy 1 {sequence}"])
+    _ = desk.lines(reader, 0)
+    journal = desk.excerpts.journal(desk.seats[reader].slot, desk.feed)
     expect journal.backlog.count() == kept and journal.version == sequence - 1
   }
 
-  expect cursor.lines(feed) == ["snapshot 4 1", "order 7 A buy 1 4", "ready 4"]
+  expect desk.lines(reader) == ["snapshot 4 1", "order 7 A buy 1 4", "ready 4"]
 }
 
 // The rest is a model: a venue and its traders, which share only text with the code.
@@ -136,9 +159,9 @@ fn Trader.take_line(edit self, line: Str, lists: [Map<Text, Text>]) {
 }
 
 test "every trader's list is the venue's at its sequence number" (steps: List<Step>, far: u8) {
-  var feed = Feed.new(far), lists: List<Map<Text, Text>> = [Map()], is_stale = false
-  var last_update = 0
-  var cursors = List.filled(4, Cursor.new(feed)), traders = List.filled(4, Trader {})
+  var desk = Desk { feed: Feed.new(far) }, lists: List<Map<Text, Text>> = [Map()], is_stale = false
+  var last_update = 0, traders = List.filled(4, Trader {})
+  for _ in traders { _ = desk.join() }
   for step in steps {
     sequence = lists.size
     var orders = copy lists[sequence - 1]
@@ -146,34 +169,37 @@ test "every trader's list is the venue's at its sequence number" (steps: List<St
       :place(id, symbol, quantity) => {
         terms = "{symbol.name} buy 1 {quantity}"
         kind = if orders.put("{id}", terms) is none { "add" } else { "change" }
-        publish(edit feed, ["{kind} {sequence} {id} {terms}"])
+        publish(edit desk.feed, ["{kind} {sequence} {id} {terms}"])
         lists.push(orders)
       }
       :cancel(id) => if orders.swap_remove("{id}") is not none {
-        publish(edit feed, ["remove {sequence} {id}"])
+        publish(edit desk.feed, ["remove {sequence} {id}"])
         lists.push(orders)
       }
       :skip(further) => {
-        publish(edit feed, ["skip {sequence + further}"])
+        publish(edit desk.feed, ["skip {sequence + further}"])
         lists.grow_by(further + 1, orders)
       }
       :lose_update => {
         orders["9"] = "acme buy 1 1"
-        publish(edit feed, ["change {sequence + 1} 9 acme buy 1 1"])
+        publish(edit desk.feed, ["change {sequence + 1} 9 acme buy 1 1"])
         lists.grow_by(2, orders)
         is_stale = true
       }
       :refresh => {
         lines = orders.map((id, terms) => "order {id} {terms}\n").join("")
-        publish(edit feed, ["snapshot {sequence - 1} {orders.size}\n{lines}ready {sequence - 1}"])
+        publish(edit desk.feed, [
+          "snapshot {sequence - 1} {orders.size}\n{lines}ready {sequence - 1}",
+        ])
         is_stale = false
       }
       :join(who, symbols) => {
         names = symbols.map(symbol => symbol.name).join(" ")
-        cursors[who] = Cursor.new(feed, if symbols.is_empty() { none } else { choice_of(names) })
+        _ = desk.join(if symbols.is_empty() { none } else { choice_of(names) })
+        desk.seats.swap_remove(who)
         traders[who] = Trader { symbols }
       }
-      :receive(who, count) => for line in cursors[who].lines(feed, count) {
+      :receive(who, count) => for line in desk.lines(who, count) {
         traders[who].take_line(line, lists)
       }
     }
@@ -182,7 +208,7 @@ test "every trader's list is the venue's at its sequence number" (steps: List<St
   }
 
   for who in 0..4 {
-    for line in cursors[who].lines(feed) { traders[who].take_line(line, lists) }
+    for line in desk.lines(who) { traders[who].take_line(line, lists) }
     expect traders[who].is_stale == is_stale
     trader = traders[who]
     expect is_stale

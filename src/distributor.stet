@@ -5,6 +5,7 @@ import tasks
 import unix { SignalKind }
 import ./client { Client }
 import ./discards { Discards }
+import ./excerpts { Excerpts, Offers, Slot }
 import ./feed { Event, Feed }
 import ./gauge { Gauge }
 import ./reader { Reader }
@@ -22,7 +23,7 @@ const max_waiting_bytes = 4 << 20
 // This is as many connections as Linux queues by default.
 const max_waiting_callers = 4096
 
-// How long the loop waits for something to happen while it has lists to free.
+// How long the loop waits for something to happen while it has lists to free or to sift.
 const rest_between_slices = 50us
 
 // How long readers get to catch up when the distributor is told to stop.
@@ -34,23 +35,26 @@ pub type Outcome = fresh | stale | cut_off
 type Distributor {
   source: Source,
   feed: Feed,
+  excerpts: Excerpts = Excerpts.new(),
   gauge: Gauge,
   discards: Discards = Discards.new(),
   receiving: Rota = Rota.new(250us),
-  in_burst: Rota = Rota.new(3ms),
-  catching_up: Rota = Rota.new(3ms),
+  in_burst: Rota = Rota.new(2ms),
+  catching_up: Rota = Rota.new(2ms),
   clients: List<Client> = [],
   // The most that it has had at one time.
   most_clients: Size = 0,
 }
-  claim all_follow(@clients, @feed, @source.phase)
+  claim all_follow(@clients, @feed, @excerpts, @source.phase)
 
-spec fn all_follow(clients: [Client], feed: Feed, phase: Phase) -> Bool {
-  every client in clients { client.follows(feed, phase) }
+spec fn all_follow(clients: [Client], feed: Feed, excerpts: Excerpts, phase: Phase) -> Bool {
+  excerpts.follow(feed) and every client in clients { client.follows_feed(feed, excerpts, phase) }
 }
 
-spec fn all_are_served(clients: [Client], feed: Feed, phase: Phase) -> Bool {
-  every client in clients { client.is_served(feed, phase) }
+spec fn all_are_served(clients: [Client], feed: Feed, excerpts: Excerpts, phase: Phase) -> Bool {
+  excerpts.have_kept_up(feed) and every client in clients {
+    client.is_served(excerpts.journal(client.slot(), feed), phase)
+  }
 }
 
 spec fn was_taken_in(input: Stdin.read) -> Bool {
@@ -101,7 +105,7 @@ pub fn run(listener: net.Conn, far_bytes: Size, signals: SignalQueue) -> Outcome
 }
 
 fn Distributor.stop(edit self, signal: SignalKind) {
-  claim all_are_served(@clients, @feed, @source.phase)
+  claim all_are_served(@clients, @feed, @excerpts, @source.phase)
 
   was_live = @source.phase is :live
   @source.stop(signal)
@@ -116,8 +120,8 @@ fn Distributor.stop(edit self, signal: SignalKind) {
 fn is_told_to_stop() -> Bool { tasks.is_canceled() }
 
 fn Distributor.serve(edit self, listener: net.Conn) {
-  proved require all_are_served(@clients, @feed, @source.phase)
-  claim all_are_served(@clients, @feed, @source.phase)
+  proved require all_are_served(@clients, @feed, @excerpts, @source.phase)
+  claim all_are_served(@clients, @feed, @excerpts, @source.phase)
 
   @take_turns(listener)
 
@@ -128,7 +132,7 @@ fn Distributor.serve(edit self, listener: net.Conn) {
 }
 
 fn Distributor.hear_waiting_callers(edit self, listener: net.Conn) {
-  claim all_are_served(@clients, @feed, @source.phase)
+  claim all_are_served(@clients, @feed, @excerpts, @source.phase)
 
   for _ in 0..max_waiting_callers {
     // A race starts from its last side. So unlike a deadline, this can't give up before it looks.
@@ -137,32 +141,32 @@ fn Distributor.hear_waiting_callers(edit self, listener: net.Conn) {
     @clients.push(Client.new(socket))
   }
 
-  for edit client in @clients { client.receive(@feed, edit @discards) }
+  for edit client in @clients { client.receive(@feed, edit @excerpts, edit @discards) }
   @answer_status_requests()
   @send_to_all(@source.phase)
 }
 
 fn Distributor.take_turns(edit self, listener: net.Conn) {
   // It never waits while a reader is owed something that isn't ready to go.
-  proved require all_are_served(@clients, @feed, @source.phase)
-  claim all_are_served(@clients, @feed, @source.phase)
+  proved require all_are_served(@clients, @feed, @excerpts, @source.phase)
+  claim all_are_served(@clients, @feed, @excerpts, @source.phase)
 
   // It takes in all that it reads, and goes on until it's stopped or every reader has finished.
   claim after read_source returned input { was_taken_in(input) }
   claim last is_told_to_stop returned true or last Distributor.is_finished returned true
 
   while not is_told_to_stop() and not @is_finished() {
-    invariant all_are_served(@clients, @feed, @source.phase)
+    invariant all_are_served(@clients, @feed, @excerpts, @source.phase)
 
     sockets = @clients.map(client => client.socket.id())
     backed_up =
-      @clients.filter_map(client => if client.has_more() { client.socket.id() } else { none })
-    phase = @source.phase
+      @clients.filter_map(client => if client.has_unsent() { client.socket.id() } else { none })
+    (phase, rest) = (@source.phase, @longest_rest())
     @most_clients = max(@most_clients, @clients.size)
     (lists_to_free, most_clients) = (@discards.count(), @most_clients)
     (input, readiness, caller) = tasks.race(
       () => read_source(phase),
-      () => Net.wait_for_any(sockets, backed_up),
+      () => wait_for_clients(sockets, backed_up, rest),
       () => next_caller(listener, lists_to_free, most_clients),
     )
 
@@ -177,11 +181,29 @@ fn Distributor.take_turns(edit self, listener: net.Conn) {
   }
 }
 
+// A snapshot has to be made even if nothing else happens.
+fn Distributor.longest_rest(self) -> Duration? {
+  if @excerpts.are_sifting() or not @wanted_snapshots().is_empty() {
+    rest_between_slices
+  } else {
+    none
+  }
+}
+
+fn wait_for_clients(
+  sockets: [net.ConnId],
+  backed_up: [net.ConnId],
+  rest: Duration?,
+) -> Net.wait_for_any {
+  limit = rest else return Net.wait_for_any(sockets, backed_up)
+  tasks.cancel_when(() => Net.wait_for_any(sockets, backed_up), () => { _ = Timer.sleep(limit) })
+}
+
 fn Distributor.receive_from(edit self, indexes: [Int]) {
   for index in indexes {
     edit client = @clients[index]
     if client.is_in_snapshot() and @receiving.puts_off(index) { continue }
-    client.receive(@feed, edit @discards)
+    client.receive(@feed, edit @excerpts, edit @discards)
   }
 
   @receiving.end_turn()
@@ -285,8 +307,8 @@ fn Distributor.take_input(edit self, input: Stdin.read) {
 }
 
 fn Distributor.publish(edit self, event: Event) {
-  proved require all_follow(@clients, @feed, :live)
-  claim all_follow(@clients, @feed, :live)
+  proved require all_follow(@clients, @feed, @excerpts, :live)
+  claim all_follow(@clients, @feed, @excerpts, :live)
 
   // A reader that's keeping up gets every update up to a gap or a refresh. Even if the source has
   // just stopped, the feed isn't over for that reader until it has heard of this event.
@@ -298,7 +320,7 @@ fn Distributor.publish(edit self, event: Event) {
 
   // An event only adds to the feed's history, so it can't make a reader's messages wrong.
   prove every reader: Reader {
-    if reader.follows(earlier) { reader.follows(@feed) }
+    if reader.follows(earlier.journal) { reader.follows(@feed.journal) }
   }
 
   if @feed.is_stale() == was_stale { return }
@@ -312,14 +334,15 @@ fn Distributor.publish(edit self, event: Event) {
 fn Distributor.answer_status_requests(edit self) {
   if not @clients.any(client => client.role is :awaiting_status) { return }
   for edit client in @clients { client.check_progress() }
-  report = status.report(@feed, @source.phase, @clients)
+  report = status.report(@feed, @excerpts, @source.phase, @clients)
   for edit client in @clients { client.answer_status(report) }
 }
 
 fn Distributor.send_to_all(edit self, phase: Phase) uses Net, Clock {
   proved require phase is :live or phase == @source.phase
-  proved require all_follow(@clients, @feed, phase)
-  claim all_follow(@clients, @feed, phase) and all_are_served(@clients, @feed, phase)
+  proved require all_follow(@clients, @feed, @excerpts, phase)
+  claim all_follow(@clients, @feed, @excerpts, phase)
+    and all_are_served(@clients, @feed, @excerpts, phase)
 
   // These are all that it can call, and none of them waits.
   claim never uses Net except [Net.write_some, Net.read_some, Net.unacked_bytes]
@@ -332,22 +355,47 @@ fn Distributor.send_to_all(edit self, phase: Phase) uses Net, Clock {
 
   // A reader isn't far behind on updates that it hasn't been offered.
   claim before Feed.drop_far_backlog(_) { Client.send.calls.size == old @clients.size }
-  claim Feed.drop_far_backlog called
+  claim before Excerpts.drop_far_backlogs(_, _) { Client.send.calls.size == old @clients.size }
+  claim Feed.drop_far_backlog called and Excerpts.drop_far_backlogs called
 
+  @excerpts.keep_up(@feed, edit @discards)
+  offers = @excerpts.make_offers(@feed, @wanted_snapshots())
+  @give_turns(offers, phase)
+  for _, offer in take offers { @discards.add(take offer.listing) }
+
+  @feed.drop_far_backlog()
+  @feed.forget_changes()
+  @excerpts.drop_far_backlogs(@feed)
+  @clients.retain(client => not client.is_finished())
+  needs = @clients.filter_map(client => client.need(@excerpts.journal(client.slot(), @feed)))
+  @excerpts.drop_unneeded(needs, edit @discards)
+}
+
+fn Distributor.wanted_snapshots(self) -> List<Slot?> {
+  var wanted = List<Slot?>()
+  for client in @clients {
+    if client.awaits_snapshot(@excerpts.journal(client.slot(), @feed)) {
+      wanted.push(client.slot())
+    }
+  }
+
+  wanted
+}
+
+fn Distributor.give_turns(edit self, offers: Offers, phase: Phase) {
   now = Clock.monotonic()
   for index, edit client in @clients {
-    is_put_off = match client.begin_turn(now) {
+    journal = @excerpts.journal(client.slot(), @feed)
+    is_put_off = match client.begin_turn(journal, now) {
       :current => false
       :in_burst => @in_burst.puts_off(index)
       :catching_up => @catching_up.puts_off(index)
     }
 
-    client.send(@feed, phase, is_put_off, edit @gauge, edit @discards)
+    offer = offers.get(client.slot())
+    client.send(journal, offer, phase, is_put_off, edit @gauge, edit @discards)
   }
 
   @in_burst.end_turn()
   @catching_up.end_turn()
-  @feed.drop_far_backlog()
-  @feed.forget_changes()
-  @clients.retain(client => not client.is_finished())
 }

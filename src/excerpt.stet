@@ -9,10 +9,10 @@ import ./feed { Change, Edit, Feed }
 import ./journal { Journal, Point, Span, Version, continues }
 import ./message { Action, OrderId, Terms, Update }
 
-// How long one reader may sift in a turn.
-const sifting_time = 1ms
+// How long sifting may go on in a turn.
+pub const sifting_time = 1ms
 
-// While this many backlogs wait to be freed, a reader that stays doesn't add its own.
+// While this many backlogs wait to be freed, an excerpt that's still in use doesn't add its own.
 const max_waiting_backlogs = 16
 
 pub data Snapshot { point: Point, order_count: Size, listing: Listing }
@@ -50,7 +50,7 @@ pub type Excerpt {
   }
   claim @tally is not none or @journal.backlog.count() == 0
   claim if @tally is some(tally) {
-    uncounted = if @draft is some(draft) and not draft.sieve.is_done() {
+    uncounted = if @draft is some(draft) {
       @journal.history[draft.point.version].orders
     } else {
       SpecMap<OrderId, Terms>()
@@ -98,6 +98,14 @@ pub spec fn Excerpt.has_kept_up(self, feed: Feed) -> Bool {
   identical(@whole, feed.journal.history)
     and @feed_version == feed.journal.version
     and @journal.latest().last == feed.state.sequence
+}
+
+// Whether they differ only in their backlog and their sifting.
+pub spec fn Excerpt.has_same_past(self, other: Excerpt) -> Bool {
+  identical(@choice, other.choice)
+    and @journal.has_same_past(other.journal)
+    and @feed_version == other.feed_version
+    and identical(@whole, other.whole)
 }
 
 spec fn part_of(span: Span, choice: Choice) -> Span {
@@ -217,39 +225,40 @@ fn line_size(id: OrderId, order: read Terms?) -> Size {
   if order is some(terms) { message.order_byte_size(id, terms) } else { 0 }
 }
 
-// Begins a snapshot, and returns none until `sift` has finished it.
-pub fn Excerpt.next_snapshot(edit self, feed: Feed) -> Snapshot? {
+// Begins a snapshot for `sift` to finish, unless one is under way.
+pub fn Excerpt.begin_snapshot(edit self, feed: Feed) {
   proved require @has_kept_up(feed) and not feed.is_stale()
-  claim if result is some(snapshot) { snapshot.is_from(@journal) } else { @is_sifting() }
+  claim @is_sifting() and @has_same_past(old self)
 
-  if @is_sifting() { return none }
-  Draft { point, sieve } = @draft.take() else {
-    start = Point { version: @journal.version, sequence: feed.state.sequence }
-    @draft = Draft { point: start, sieve: feed.state.book.sieve() }
-    @tally = Tally {}
-    return none
-  }
-
-  Snapshot { point, order_count: sieve.order_count, listing: sieve.into_listing() }
+  if @is_sifting() { return }
+  point = Point { version: @journal.version, sequence: feed.state.sequence }
+  @draft = Draft { point, sieve: feed.state.book.sieve() }
+  @tally = Tally {}
 }
 
-pub fn Excerpt.is_sifting(self) -> Bool { @draft is some(draft) and not draft.sieve.is_done() }
+pub fn Excerpt.is_sifting(self) -> Bool { @draft is not none }
 
-pub fn Excerpt.sift(edit self) {
-  edit draft = @draft else return
-  if draft.sieve.is_done() { return }
+// Returns the snapshot if this finishes it.
+pub fn Excerpt.sift(edit self) -> Snapshot? {
+  claim @has_same_past(old self)
+  claim if result is some(snapshot) { snapshot.is_from(@journal) }
+
+  edit draft = @draft else return none
   start = Clock.monotonic()
   loop {
     draft.sieve.sift(@choice)
     if draft.sieve.is_done() { break }
-    if Clock.monotonic() - start >= sifting_time { return }
+    if Clock.monotonic() - start >= sifting_time { return none }
   }
 
-  proof book.sieve_totals(draft.sieve, @choice, @journal.history[draft.point.version].orders)
+  Draft { point, sieve } = try @draft.take()
+  proof book.sieve_totals(sieve, @choice, @journal.history[point.version].orders)
   if edit @tally is some(tally) {
-    tally.order_count += draft.sieve.order_count
-    tally.byte_size += draft.sieve.byte_size
+    tally.order_count += sieve.order_count
+    tally.byte_size += sieve.byte_size
   }
+
+  Snapshot { point, order_count: sieve.order_count, listing: sieve.into_listing() }
 }
 
 // This is the feed's choice between a backlog and a new snapshot, made by the reader's own. It has
@@ -275,17 +284,24 @@ pub fn Excerpt.drop_far_backlog(edit self, feed: Feed) {
   @journal.trim(max(feed.far_bytes, tally.byte_size + frame_size))
 }
 
-// Nobody else needs the updates that this reader has read.
-pub fn Excerpt.drop_read_backlog(edit self, read_to: Point) { @journal.drop_some_before(read_to) }
+// Drops updates from before `needed_from`. If that's none, the later ones only need to be counted.
+pub fn Excerpt.drop_unneeded(edit self, needed_from: Version?, edit discards: Discards) {
+  claim @has_same_past(old self)
 
-// Once a reader's next update has been dropped, the later ones only need to be counted.
-pub fn Excerpt.drop_broken_backlog(edit self, next_from: Point, edit discards: Discards) {
-  claim if old @draft is not none or (old @journal).bytes_after(next_from) is not none {
-    identical(self, old self)
+  // It keeps all that's needed, and all that will follow the snapshot that it's sifting.
+  claim identical(@draft, old @draft)
+  claim every point: Point {
+    if (needed_from is some(from) and point.version >= from) or @draft?.point == point {
+      @journal.bytes_after(point) == (old @journal).bytes_after(point)
+    }
   }
 
-  is_broken = @draft is none and @journal.bytes_after(next_from) is none
-  if is_broken and discards.backlogs.size < max_waiting_backlogs { @abandon_list(edit discards) }
+  drafted_at = @draft?.point.version
+  if (needed_from else drafted_at) is some(from) {
+    @journal.drop_some_before(min(from, drafted_at else from))
+  } else if discards.backlogs.size < max_waiting_backlogs {
+    @abandon_list(edit discards)
+  }
 }
 
 // Whether the discards end with the list that it was sifting, its backlog and its choice.

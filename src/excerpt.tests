@@ -5,9 +5,8 @@ fn counted(far_bytes: Size) -> (Feed, Excerpt, Point) {
   var feed = Feed.new(far_bytes)
   publish(edit feed, ["add 1 7 A buy 1 1", "add 2 8 B buy 1 {"9".repeat(200)}"])
   var excerpt = Excerpt.new(feed, choice_of("A"))
-  expect excerpt.next_snapshot(feed) is none
-  excerpt.sift()
-  snapshot = excerpt.next_snapshot(feed) else panic("it's sifted")
+  excerpt.begin_snapshot(feed)
+  snapshot = excerpt.sift() else panic("it's sifted")
   expect snapshot.order_count == 1 and snapshot.point.sequence == 2
   (feed, excerpt, snapshot.point)
 }
@@ -39,26 +38,26 @@ test "updates to other symbols neither add to a backlog nor push it out" {
 
 test "a backlog is weighed as soon as the snapshot is sifted, even if that can't be sent yet" {
   var (feed, excerpt, point) = counted(0)
-  expect excerpt.next_snapshot(feed) is none
+  excerpt.begin_snapshot(feed)
   excerpt.hear(edit feed, ["change 3 7 A buy 1 2", "change 4 7 A buy 1 3"])
   expect excerpt.journal.bytes_after(point) == 42
-  excerpt.sift()
+  expect excerpt.sift() is not none
   excerpt.drop_far_backlog(feed)
   expect excerpt.journal.backlog.count() == 1
 }
 
 test "updates that have been read aren't kept" {
   var (feed, excerpt, point) = counted(1000)
-  excerpt.hear(edit feed, ["change 3 7 A buy 1 2", "skip 4", "remove 5 7"])
+  var discards = excerpt.hear(edit feed, ["change 3 7 A buy 1 2", "skip 4", "remove 5 7"])
   read_to = Point { version: point.version + 1, sequence: 3 }
-  excerpt.drop_read_backlog(read_to)
+  excerpt.drop_unneeded(read_to.version, edit discards)
   expect excerpt.journal.backlog.count() == 1
   expect excerpt.journal.bytes_after(read_to) == "skip 4\nremove 5 7\n".size
 }
 
 test "a gap sets aside the backlog, and a list that's being sifted" {
   var (feed, excerpt, _) = counted(1000)
-  expect excerpt.next_snapshot(feed) is none
+  excerpt.begin_snapshot(feed)
   discards = excerpt.hear(edit feed, ["remove 3 7", "remove 9 8"])
   expect discards.listings.size == 1 and discards.backlogs.size == 1
   expect excerpt.journal.stale_reason() == :gap and not excerpt.is_sifting()
@@ -66,7 +65,7 @@ test "a gap sets aside the backlog, and a list that's being sifted" {
 
 test "all that a reader leaves is set aside, and then freed" {
   var (feed, excerpt, _) = counted(1000)
-  expect excerpt.next_snapshot(feed) is none
+  excerpt.begin_snapshot(feed)
   var discards = excerpt.hear(edit feed, ["remove 3 7"])
   excerpt.leave(edit discards)
   expect (discards.listings.size, discards.backlogs.size, discards.choices.size) == (1, 1, 1)

@@ -5,11 +5,12 @@ import ./choice { Choice, chosen }
 import ./cursor { Cursor }
 import ./discards { Discards }
 import ./excerpt
+import ./excerpts { Excerpts, Need, Slot }
 import ./feed { Event, Feed }
 import ./message { OrderId }
 import ./view { Replica, View }
 
-pub type Step = publish(Event) | drop_far_backlog | sift | deliver
+pub type Step = publish(Event) | drop_backlog | deliver
 
 pub fn reader_has_exact_list(
   take morning: Feed,
@@ -18,33 +19,41 @@ pub fn reader_has_exact_list(
 ) -> ProofOnly<Bool> {
   claim result
 
-  var feed = morning, cursor = Cursor.new(feed, choice), discards = Discards.new()
+  var feed = morning, excerpts = Excerpts.new(), discards = Discards.new()
+  slot = excerpts.join(feed, choice)
+  var cursor = Cursor.new(excerpts.journal(slot, feed))
   spec var seen = View {}
   for step in afternoon {
-    invariant cursor.describes(seen, feed) and identical(cursor.choice(), choice)
+    invariant excerpts.follow(feed) and excerpts.give(slot, choice)
+    invariant cursor.describes(seen, excerpts.journal(slot, feed))
 
     match step {
       :publish(event) => feed.apply(event)
-      :drop_far_backlog => {
+      :drop_backlog => {
         feed.drop_far_backlog()
-        cursor.trim_backlog(feed, cursor.point, edit discards)
+        excerpts.drop_far_backlogs(feed)
+        if slot is some(own) {
+          need = Need { slot: own, backlog_from: cursor.point?.version }
+          excerpts.drop_unneeded([need], edit discards)
+        }
       }
-      :sift => cursor.sift()
       :deliver => {
-        cursor.keep_up(feed, edit discards)
-        if cursor.next(feed, edit discards) is some(sent) {
+        excerpts.keep_up(feed, edit discards)
+        offers = excerpts.make_offers(feed, [slot])
+        journal = excerpts.journal(slot, feed)
+        if cursor.next(journal, offers.get(slot), edit discards) is some(sent) {
           spec seen = seen.after(sent)
         }
       }
     }
   }
 
-  proof described_list_is_exact(cursor, seen, feed)
+  proof described_list_is_exact(cursor, seen, feed, excerpts, slot, choice)
   proof_only(
     not seen.is_confused
       and if seen.list is some(list) {
         cursor.point is some(point)
-          and list.is_within(cursor.journal(feed).history[point.version])
+          and list.is_within(excerpts.journal(slot, feed).history[point.version])
           and is_exact(list, feed, choice)
       }
   )
@@ -62,20 +71,37 @@ spec fn is_exact(list: Replica, feed: Feed, choice: Choice?) -> Bool {
 // The event loop's claims are about each reader's journal. These two say what they mean for the
 // feed.
 
-proof fn described_list_is_exact(cursor: Cursor, seen: View, feed: Feed) {
-  require cursor.describes(seen, feed)
-  claim if seen.list is some(list) { is_exact(list, feed, cursor.choice()) }
+proof fn described_list_is_exact(
+  cursor: Cursor,
+  seen: View,
+  feed: Feed,
+  excerpts: Excerpts,
+  slot: Slot?,
+  choice: Choice?,
+) {
+  require excerpts.follow(feed) and excerpts.give(slot, choice)
+  require cursor.describes(seen, excerpts.journal(slot, feed))
+  claim if seen.list is some(list) { is_exact(list, feed, choice) }
 
-  if cursor.excerpt is some(own) and cursor.point is some(point) {
+  if excerpts.get(slot) is some(own) and cursor.point is some(point) {
     excerpt.was_chosen(own, feed, point)
   }
 }
 
-pub proof fn up_to_date_list_is_the_latest(cursor: Cursor, seen: View, feed: Feed) {
-  require cursor.has_kept_up(feed) and seen.is_up_to_date(cursor.journal(feed))
-  claim seen.is_stale == feed.is_stale()
-  claim seen.is_stale
-    or (seen.list is some(list) and every id: OrderId {
-      list.orders.get(id) == chosen(cursor.choice(), feed.state.book.get(id))
-    })
+pub proof fn up_to_date_list_is_the_latest(
+  seen: View,
+  feed: Feed,
+  excerpts: Excerpts,
+  slot: Slot?,
+  choice: Choice?,
+) {
+  require excerpts.have_kept_up(feed) and excerpts.give(slot, choice)
+  claim excerpts.journal(slot, feed).is_stale() == feed.is_stale()
+  claim if seen.is_up_to_date(excerpts.journal(slot, feed)) {
+    seen.is_stale == feed.is_stale()
+      and (seen.is_stale
+        or (seen.list is some(list) and every id: OrderId {
+          list.orders.get(id) == chosen(choice, feed.state.book.get(id))
+        }))
+  }
 }

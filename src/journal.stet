@@ -159,8 +159,8 @@ pub fn Journal.add_outage(edit self, reason: StaleReason) {
 
 pub fn Journal.trim(edit self, max_bytes: Size) { @backlog.trim(max_bytes) }
 
-pub fn Journal.drop_some_before(edit self, point: Point) {
-  @backlog.drop_some(@version - point.version)
+pub fn Journal.drop_some_before(edit self, version: Version) {
+  @backlog.drop_some(@version - version)
 }
 
 pub fn Journal.take_backlog(edit self) -> Backlog { replace(edit @backlog, Backlog.new()) }

@@ -2,9 +2,11 @@
 import ./choice { Choice }
 import ./cursor { Cursor }
 import ./discards { Discards }
+import ./excerpt { Snapshot }
+import ./excerpts { Excerpts, Need, Slot }
 import ./feed { Feed }
 import ./gauge { Charge }
-import ./journal { Version }
+import ./journal { Journal, Version }
 import ./message { Message, lines_of }
 import ./progress { Progress }
 import ./source { Phase }
@@ -18,6 +20,8 @@ const batch_bytes = 16 << 10
 pub type Standing = joining | current | behind | stale
 
 pub type Reader {
+  pub readonly choice: ProofOnly<Choice?>,
+  pub readonly slot: Slot?,
   pub readonly cursor: Cursor,
   joined_at: Version,
   pub readonly progress: Progress,
@@ -30,53 +34,57 @@ pub type Reader {
 pub spec fn Reader.seen(self) -> View { View.of(@messages) }
 
 // Whether its messages all made sense, and add up to the feed's list at the cursor's point.
-pub spec fn Reader.follows(self, feed: Feed) -> Bool {
-  @cursor.describes(View { ..@seen(), has_ended: false }, feed)
+pub spec fn Reader.follows(self, journal: Journal) -> Bool {
+  @cursor.describes(View { ..@seen(), has_ended: false }, journal)
     and (@has_ended or not @seen().has_ended)
 }
 
-pub spec fn Reader.is_up_to_date(self, feed: Feed) -> Bool {
-  @cursor.has_kept_up(feed) and @seen().is_up_to_date(@cursor.journal(feed))
-}
+pub spec fn Reader.is_up_to_date(self, journal: Journal) -> Bool { @seen().is_up_to_date(journal) }
 
 // Whether it will be credited with all of its messages, once it has emptied its socket.
 pub spec fn Reader.is_accounted_for(self) -> Bool { @progress.last_sent() == @cursor.point }
 
-pub fn Reader.new(feed: Feed, take choice: Choice? = none) -> Reader {
-  claim result.follows(feed) and result.messages.is_empty() and not result.has_ended
-  claim identical(result.cursor.choice(), old choice)
+pub fn Reader.new(feed: Feed, edit excerpts: Excerpts, take choice: Choice?) -> Reader {
+  claim result.follows(excerpts.journal(result.slot, feed))
+  claim result.messages.is_empty() and not result.has_ended
+  claim identical(result.choice, old choice) and excerpts.give(result.slot, result.choice)
 
-  cursor = Cursor.new(feed, choice)
-  joined_at = cursor.journal(feed).version
-  Reader { cursor, joined_at, progress: Progress.new() }
+  spec asked_for = choice
+  slot = excerpts.join(feed, choice)
+  journal = excerpts.journal(slot, feed)
+  cursor = Cursor.new(journal)
+  Reader {
+    choice: proof_only(asked_for),
+    slot,
+    cursor,
+    joined_at: journal.version,
+    progress: Progress.new(),
+  }
 }
 
-pub fn Reader.keep_up(edit self, feed: Feed, edit discards: Discards) {
-  proved require @cursor.can_keep_up(feed)
-
-  @cursor.keep_up(feed, edit discards)
+// The updates that it has been sent are needed until it has read them, to report their size.
+pub fn Reader.need(self, journal: Journal) -> Need? {
+  slot = try @slot
+  Need { slot, backlog_from: if @cursor.has_backlog(journal) { @read_to() } else { none } }
 }
 
-pub fn Reader.sift(edit self) { @cursor.sift() }
-
-pub fn Reader.trim_backlog(edit self, feed: Feed, edit discards: Discards) {
-  @cursor.trim_backlog(feed, @progress.point, edit discards)
-}
+fn Reader.read_to(self) -> Version { @progress.point?.version else @joined_at }
 
 // Fills `batch` with whole messages, if there are any to send.
 pub fn Reader.next_batch(
   edit self,
-  feed: Feed,
+  journal: Journal,
+  offer: read Snapshot?,
   phase: Phase,
   edit batch: List<u8>,
   edit discards: Discards,
+  is_put_off: Bool = false,
 ) {
   // All of the last batch has to have gone. That's why no change of course, to a snapshot or a
   // warning, can cut a message in half.
   proved require batch.is_empty()
 
-  proved require @cursor.has_kept_up(feed)
-  claim @cursor.has_kept_up(feed)
+  proved require if offer is some(offered) { offered.is_from(journal) }
 
   // The batch is the lines of the next messages, and nothing else.
   claim (old @messages).is_prefix_of(@messages)
@@ -87,18 +95,19 @@ pub fn Reader.next_batch(
 
   claim batch.is_empty() or batch.ends_with("\n")
   claim batch.size < 32 << 10
-  claim if (old self).follows(feed) { @follows(feed) }
+  claim if (old self).follows(journal) { @follows(journal) }
 
   // It only runs dry, or ends, once the reader has been given all that the feed has.
-  claim if (old self).follows(feed) and not old @has_ended {
-    (if (batch.is_empty() and not @cursor.is_sifting()) or @has_ended { @is_up_to_date(feed) })
-      and @seen().has_ended == (@has_ended and phase is :ended)
+  claim if (old self).follows(journal) and not old @has_ended {
+    (if (batch.is_empty() and not @cursor.needs_snapshot(journal)) or @has_ended {
+      @is_up_to_date(journal)
+    }) and @seen().has_ended == (@has_ended and phase is :ended)
   }
 
   claim if phase is :live {
     @has_ended == old @has_ended
   } else {
-    @has_ended or not batch.is_empty() or @cursor.is_sifting()
+    @has_ended or not batch.is_empty() or @cursor.needs_snapshot(journal)
   }
 
   claim if old @has_ended { @has_ended and @messages == old @messages }
@@ -115,21 +124,21 @@ pub fn Reader.next_batch(
   }
 
   if @has_ended { return }
-  while @cursor.next(feed, edit discards) is some(next) {
+  while @cursor.next(journal, offer, edit discards) is some(next) {
     // Only the update after a `skip` is added to a batch that has 16 KiB, and no line has 8 KiB.
-    invariant batch.size < 16 << 10 or (batch.size < 24 << 10 and @cursor.has_update_next(feed))
+    invariant batch.size < 16 << 10 or (batch.size < 24 << 10 and @cursor.has_update_next(journal))
     invariant every at in old @messages.size..@messages.size {
       if @messages[at] is :skip(_) {
         if at + 1 < @messages.size {
           @messages[at + 1] is :update(_)
         } else {
-          @cursor.has_update_next(feed)
+          @cursor.has_update_next(journal)
         }
       }
     }
 
     invariant if batch.is_empty() { @cursor.point == old @cursor.point }
-    invariant if (old self).follows(feed) { @follows(feed) }
+    invariant if (old self).follows(journal) { @follows(journal) }
 
     if next is :snapshot(_, _) { @snapshot_count += 1 }
     @add_message(next, edit batch)
@@ -137,11 +146,14 @@ pub fn Reader.next_batch(
     // If updates shared this batch, the whole snapshot would count as unread until they were read.
     if next is :ready(_) { break }
 
+    // A crowd can all take a snapshot in one turn, but there's no time to list its orders for each.
+    if is_put_off and next is :snapshot(_, _) { break }
+
     // A `skip` goes with its update, so that nothing can come between them.
     if batch.size >= batch_bytes and next is not :skip(_) { break }
   }
 
-  if batch.is_empty() and phase is not :live and not @cursor.is_sifting() {
+  if batch.is_empty() and phase is not :live and not @cursor.needs_snapshot(journal) {
     if phase is :ended { @add_message(:end, edit batch) }
     @has_ended = true
   }
@@ -159,8 +171,10 @@ pub fn Reader.add_write(edit self, charge: Charge, ends_batch: Bool) {
   proved require charge >= 0
 
   // A batch is worth just the list that the messages so far add up to.
-  claim every feed: Feed {
-    if ends_batch and @follows(feed) { @progress.last_sent()?.sequence == @seen().list?.sequence }
+  claim every journal: Journal {
+    if ends_batch and @follows(journal) {
+      @progress.last_sent()?.sequence == @seen().list?.sequence
+    }
   }
 
   @progress.add_write(charge)
@@ -170,36 +184,32 @@ pub fn Reader.add_write(edit self, charge: Charge, ends_batch: Bool) {
 pub fn Reader.confirm(edit self, unread: Charge) { @progress.confirm(unread) }
 
 // How many times its list has changed since the last one that the reader has read.
-pub fn Reader.lag(self, feed: Feed) -> Size? {
-  if @is_stale(feed) { return none }  // Nobody knows how much a gap hid.
-  @cursor.journal(feed).version - (try @progress.point).version
+pub fn Reader.lag(self, journal: Journal) -> Size? {
+  if @is_stale(journal) { return none }  // Nobody knows how much a gap hid.
+  journal.version - (try @progress.point).version
 }
 
 // The size of the lines for those changes, unless they're no longer kept.
-pub fn Reader.backlog_bytes(self, feed: Feed) -> Int? {
-  if @is_stale(feed) { return none }
-  @cursor.journal(feed).bytes_after(try @progress.point)
+pub fn Reader.backlog_bytes(self, journal: Journal) -> Int? {
+  if @is_stale(journal) { return none }
+  journal.bytes_after(try @progress.point)
 }
 
 // A reader stays stale after a refresh, until it has read a list from after it.
-fn Reader.is_stale(self, feed: Feed) -> Bool {
-  feed.is_stale()
-    or (@cursor.journal(feed).last_outage is some(outage)
-      and outage.version >= (@progress.point?.version else @joined_at))
+fn Reader.is_stale(self, journal: Journal) -> Bool {
+  journal.is_stale() or (journal.last_outage is some(outage) and outage.version >= @read_to())
 }
 
-pub fn Reader.standing(self, feed: Feed) -> Standing {
-  claim if feed.is_stale() { result is :stale }
-  claim if @cursor.journal(feed).last_outage is some(outage) and @progress.point is some(held) {
-    (result is :stale) == (feed.is_stale() or held.version <= outage.version)
+pub fn Reader.standing(self, journal: Journal) -> Standing {
+  claim if journal.is_stale() { result is :stale }
+  claim if journal.last_outage is some(outage) and @progress.point is some(held) {
+    (result is :stale) == (journal.is_stale() or held.version <= outage.version)
   }
 
   claim (result is :current)
-    == (not feed.is_stale()
-      and not @cursor.journal(feed).is_stale()
-      and @progress.point?.version == @cursor.journal(feed).version)
+    == (not journal.is_stale() and @progress.point?.version == journal.version)
 
-  if @is_stale(feed) { return :stale }
-  lag = @lag(feed) else return :joining
+  if @is_stale(journal) { return :stale }
+  lag = @lag(journal) else return :joining
   if lag == 0 { :current } else { :behind }
 }

@@ -1,25 +1,31 @@
 import ./helpers { publish }
 
+fn joined(feed: Feed) -> Reader {
+  var unused = Excerpts.new()
+  Reader.new(feed, edit unused, none)
+}
+
 fn Reader.batch(edit self, feed: Feed, phase: Phase = :live) -> List<u8> {
-  var batch = List<u8>(), discards = Discards.new()
-  @next_batch(feed, phase, edit batch, edit discards)
+  var batch = List<u8>(), discards = Discards.new(), unused = Excerpts.new()
+  offers = unused.make_offers(feed, [none])
+  @next_batch(feed.journal, offers.get(none), phase, edit batch, edit discards)
   @add_write(Charge(batch.size), ends_batch: true)
   batch
 }
 
 test "lag goes by what was read, and not by what was sent" {
-  var feed = Feed.new(1000), reader = Reader.new(feed)
+  var feed = Feed.new(1000), reader = joined(feed)
   _ = reader.batch(feed)
-  expect reader.standing(feed) is :joining and reader.lag(feed) is none
+  expect reader.standing(feed.journal) is :joining and reader.lag(feed.journal) is none
   reader.confirm(0)
-  expect reader.standing(feed) is :current
+  expect reader.standing(feed.journal) is :current
 
   publish(edit feed, ["add 1 7 A buy 1 1", "remove 2 7"])
   _ = reader.batch(feed)
   reader.confirm(1)
-  expect reader.standing(feed) is :behind and reader.lag(feed) == 2
+  expect reader.standing(feed.journal) is :behind and reader.lag(feed.journal) == 2
   reader.confirm(0)
-  expect reader.standing(feed) is :current and reader.lag(feed) == 0
+  expect reader.standing(feed.journal) is :current and reader.lag(feed.journal) == 0
 }
 
 test "a snapshot counts once it's read, even if updates were waiting behind it" {
@@ -28,41 +34,41 @@ test "a snapshot counts once it's read, even if updates were waiting behind it" 
     publish(edit feed, ["add {id} {id} A buy 1 {"9".repeat(4000)}"])
   }
 
-  var reader = Reader.new(feed)
+  var reader = joined(feed)
   _ = reader.batch(feed)
   publish(edit feed, ["remove 9 7"])
 
   expect reader.batch(feed).ends_with("\nready 8\n")
   unread = reader.batch(feed)
   reader.confirm(Charge(unread.size))
-  expect unread == "remove 9 7\n" and reader.lag(feed) == 1
+  expect unread == "remove 9 7\n" and reader.lag(feed.journal) == 1
 }
 
 test "a reader is stale from the gap until it has read the refresh" {
-  var feed = Feed.new(1000), reader = Reader.new(feed)
+  var feed = Feed.new(1000), reader = joined(feed)
   if each(true, false) {
     _ = reader.batch(feed)
     reader.confirm(0)
   }
 
   publish(edit feed, ["remove 2 7"])
-  expect reader.standing(feed) is :stale
+  expect reader.standing(feed.journal) is :stale
   publish(edit feed, ["snapshot 2 0", "ready 2"])
   expect reader.batch(feed) == "stale gap\nsnapshot 2 0\nready 2\n"
-  expect reader.standing(feed) is :stale and Reader.new(feed).standing(feed) is :joining
+  expect reader.standing(feed.journal) is :stale and joined(feed).standing(feed.journal) is :joining
   reader.confirm(0)
-  expect reader.standing(feed) is :current
+  expect reader.standing(feed.journal) is :current
 }
 
 test "a reader that has yet to read a refresh has no figure for lag, even if it joined in the gap" {
-  var feed = Feed.new(1000), early = Reader.new(feed)
+  var feed = Feed.new(1000), early = joined(feed)
   _ = early.batch(feed)
   early.confirm(0)
   publish(edit feed, ["remove 2 7"])
-  late = Reader.new(feed)
+  late = joined(feed)
   publish(edit feed, ["snapshot 2 0", "ready 2"])
   for reader in [early, late] {
-    expect reader.standing(feed) is :stale and reader.lag(feed) is none
+    expect reader.standing(feed.journal) is :stale and reader.lag(feed.journal) is none
   }
 }
 
@@ -72,7 +78,7 @@ test "a long snapshot comes in batches of whole lines, and the end comes once, a
     publish(edit feed, ["add {id} {id} A buy 1 {"9".repeat(4000)}"])
   }
 
-  var reader = Reader.new(feed), sent = List<u8>()
+  var reader = joined(feed), sent = List<u8>()
   while not reader.has_ended {
     batch = reader.batch(feed, :ended)
     expect batch.size < 32 << 10 and batch.ends_with("\n")
@@ -86,23 +92,24 @@ test "a skip is no part of the lag, and counts in the backlog of a reader that w
   var feed = Feed.new(1000), readers = List<Reader>()
   for skip in ["skip 3", "skip 5"] {
     publish(edit feed, [skip])
-    var reader = Reader.new(feed)
+    var reader = joined(feed)
     _ = reader.batch(feed)
     reader.confirm(0)
     readers.push(reader)
   }
 
-  expect readers[0].batch(feed).is_empty() and readers[0].standing(feed) is :current
+  expect readers[0].batch(feed).is_empty() and readers[0].standing(feed.journal) is :current
 
   publish(edit feed, ["add 6 7 A buy 1 1"])
   for index, lines in ["skip 5\nadd 6 7 A buy 1 1\n", "add 6 7 A buy 1 1\n"] {
     expect readers[index].batch(feed) == lines
-    expect readers[index].lag(feed) == 1 and readers[index].backlog_bytes(feed) == lines.size
+    expect readers[index].lag(feed.journal) == 1
+      and readers[index].backlog_bytes(feed.journal) == lines.size
   }
 }
 
 test "no batch ends between a skip and its update" {
-  var feed = Feed.new(1 << 20), reader = Reader.new(feed)
+  var feed = Feed.new(1 << 20), reader = joined(feed)
   _ = reader.batch(feed)
   for id in 1..=4 {
     publish(edit feed, ["add {id} {id} A buy 1 ".pad_end(4094, '9')])

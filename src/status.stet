@@ -1,19 +1,21 @@
 // The report on the feed and on each reader's lag.
 import unicode
 import ./client { Client }
+import ./excerpts { Excerpts }
 import ./feed { Feed }
 import ./source { Phase }
 
-pub fn report(feed: Feed, phase: Phase, clients: [Client]) -> Text {
+pub fn report(feed: Feed, excerpts: Excerpts, phase: Phase, clients: [Client]) -> Text {
   var rows: List<List<Text>> = [["PID", "STATE", "SEQUENCE", "LAG", "BACKLOG", "SNAPSHOTS", "NAME"]]
   for client in clients {
     :reading(name, reader) = client.role else continue
+    journal = excerpts.journal(reader.slot, feed)
     rows.push([
       cell(client.process_id()),
-      reader.standing(feed).name,
+      reader.standing(journal).name,
       cell(reader.progress.point?.sequence),
-      cell(reader.lag(feed)),
-      cell(reader.backlog_bytes(feed)),
+      cell(reader.lag(journal)),
+      cell(reader.backlog_bytes(journal)),
       cell(reader.snapshot_count),
       name,
     ])

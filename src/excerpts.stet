@@ -1,0 +1,162 @@
+// The excerpts that readers of chosen symbols follow, and the snapshots that every reader starts
+// from. A reader only reads its excerpt, and its own place there is in its cursor.
+import ./choice { Choice }
+import ./discards { Discards }
+import ./excerpt { Excerpt, Snapshot, sifting_time }
+import ./feed { Feed }
+import ./journal { Journal, Point, Version }
+import ./rota { Rota }
+
+// Names an excerpt. A reader of every symbol has none, and follows the feed itself.
+pub type Slot = Size
+
+// The snapshots that readers may take in one turn.
+pub type Offers = Map<Slot?, Snapshot>
+
+// One reader's use of an excerpt. If it's owed a snapshot, it has no use for the backlog.
+pub data Need { slot: Slot, backlog_from: Version? }
+
+pub type Excerpts { slots: List<Excerpt?> = [], sifting: Rota = Rota.new(sifting_time) }
+
+pub fn Excerpts.new() -> Excerpts {
+  claim every slot: Slot { result.get(slot) is none }
+
+  Excerpts {}
+}
+
+pub fn Excerpts.get(self, slot: Slot?) -> read Excerpt? { try try @slots.get(try slot) }
+
+// The journal that a reader's points and versions belong to.
+pub fn Excerpts.journal(self, slot: Slot?, feed: Feed) -> read Journal {
+  if @get(slot) is some(excerpt) { excerpt.journal } else { feed.journal }
+}
+
+pub spec fn Excerpts.follow(self, feed: Feed) -> Bool {
+  every held in @slots {
+    if held is some(excerpt) { excerpt.follows(feed) }
+  }
+}
+
+pub spec fn Excerpts.have_kept_up(self, feed: Feed) -> Bool {
+  every held in @slots {
+    if held is some(excerpt) { excerpt.has_kept_up(feed) }
+  }
+}
+
+// Whether a reader with this slot gets just these symbols.
+pub spec fn Excerpts.give(self, slot: Slot?, choice: Choice?) -> Bool {
+  only = choice else return slot is none
+  @get(slot) is some(excerpt) and identical(excerpt.choice, only)
+}
+
+// Whether they differ only in their backlogs and their sifting.
+pub spec fn Excerpts.have_same_past(self, earlier: Excerpts) -> Bool {
+  @slots.size == earlier.slots.size and every slot in 0..@slots.size { @keep(slot, earlier) }
+}
+
+pub spec fn Excerpts.keep(self, slot: Int, earlier: Excerpts) -> Bool {
+  match (@slots.get(slot) else none, earlier.slots.get(slot) else none) {
+    (some(now), some(before)) => now.has_same_past(before)
+    (none, none) => true
+    else => false
+  }
+}
+
+// Returns the slot for a new reader.
+pub fn Excerpts.join(edit self, feed: Feed, take choice: Choice?) -> Slot? {
+  claim @give(result, old choice)
+  claim if (old self).follow(feed) { @follow(feed) }
+  claim if (old self).have_kept_up(feed) { @have_kept_up(feed) }
+  claim every slot: Slot {
+    (old self).get(slot) is none or identical(@get(slot), (old self).get(slot))
+  }
+
+  only = try take choice
+  slot = @slots.find_where(held => held is none) else @slots.size
+  if slot == @slots.size { @slots.push(none) }
+  @slots[slot] = Excerpt.new(feed, only)
+  slot
+}
+
+// This has to come between a change to the feed and the readers' turns.
+pub fn Excerpts.keep_up(edit self, feed: Feed, edit discards: Discards) {
+  proved require @follow(feed)
+  claim @have_kept_up(feed)
+  claim if (old self).have_kept_up(feed) { @have_same_past(old self) }
+  claim every slot: Slot? {
+    @journal(slot, feed).continues((old self).journal(slot, feed))
+      and identical(@get(slot)?.choice, (old self).get(slot)?.choice)
+  }
+
+  for edit held in @slots {
+    if edit held is some(excerpt) { excerpt.keep_up(feed, edit discards) }
+  }
+}
+
+pub fn Excerpts.are_sifting(self) -> Bool {
+  @slots.any(held => held is some(excerpt) and excerpt.is_sifting())
+}
+
+// Begins a snapshot for each of these slots, sifts for a while, and returns all that are finished.
+pub fn Excerpts.make_offers(edit self, feed: Feed, wanted: [Slot?]) -> Offers {
+  proved require @have_kept_up(feed)
+  claim @have_same_past(old self)
+  claim every slot, snapshot in result { snapshot.is_from(@journal(slot, feed)) }
+
+  var offers = Offers()
+  if feed.is_stale() { return offers }
+  if wanted.has(none) { offers[none] = whole_snapshot(feed) }
+  @begin_snapshots(feed, wanted)
+  for slot, edit held in @slots {
+    edit excerpt = held else continue
+    if not excerpt.is_sifting() or @sifting.puts_off(slot) { continue }
+    if take excerpt.sift() is some(snapshot) { offers[slot] = snapshot }
+  }
+
+  @sifting.end_turn()
+  offers
+}
+
+pub fn Excerpts.begin_snapshots(edit self, feed: Feed, wanted: [Slot?]) {
+  proved require @have_kept_up(feed) and not feed.is_stale()
+  claim @have_same_past(old self)
+
+  for slot in wanted {
+    if slot is some(at) and edit @slots[at] is some(excerpt) { excerpt.begin_snapshot(feed) }
+  }
+}
+
+fn whole_snapshot(feed: Feed) -> Snapshot {
+  claim feed.is_stale() or result.is_from(feed.journal)
+
+  point = Point { version: feed.journal.version, sequence: feed.state.sequence }
+  Snapshot { point, order_count: feed.state.book.order_count, listing: feed.state.book.listing() }
+}
+
+pub fn Excerpts.drop_far_backlogs(edit self, feed: Feed) {
+  claim @have_same_past(old self)
+
+  for edit held in @slots {
+    if edit held is some(excerpt) { excerpt.drop_far_backlog(feed) }
+  }
+}
+
+// Given the needs of all the readers, this lets go of the excerpts and updates that are left over.
+pub fn Excerpts.drop_unneeded(edit self, needs: [Need], edit discards: Discards) {
+  claim @slots.size == old @slots.size
+  claim every slot in 0..@slots.size { @slots[slot] is none or @keep(slot, old self) }
+  claim every need in needs { @keep(need.slot, old self) }
+
+  var is_used = List.filled(@slots.size, false)
+  var oldest: List<Version?> = List.filled(@slots.size, none)
+  for need in needs {
+    is_used[need.slot] = true
+    from = need.backlog_from else continue
+    oldest[need.slot] = min(from, oldest[need.slot] else from)
+  }
+
+  for slot, edit held in @slots {
+    if not is_used[slot] and take held.take() is some(unused) { unused.leave(edit discards) }
+    if edit held is some(excerpt) { excerpt.drop_unneeded(oldest[slot], edit discards) }
+  }
+}
