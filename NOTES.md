@@ -66,8 +66,10 @@ None.
   catch up on 500,000 updates, 99 in 100 of another reader's updates take at most 20 ms. A reader that
   keeps up never waits for a share, and one whose socket a burst has filled doesn't queue with the rest
   for a quarter of a second.
-- No reader is dropped for being slow. One that's stuck in a snapshot keeps that old list in memory,
-  and one that chose symbols keeps its own backlog.
+- No reader is dropped for being slow. One that's stuck in a snapshot keeps that old list in memory.
+- Readers that chose the same symbols, in any order, share one backlog. With 200 paused on one symbol, a
+  burst of 1,500 updates to it typically takes at most 5 ms, and `serve` stays under 100 MB with 5,000
+  orders. Each different choice keeps a backlog of its own.
 - The list of an abandoned snapshot is free for reuse within a few seconds, whether the source is busy
   or silent. After that, a quiet `serve` sleeps.
 - If readers hang and exit faster than their lists can be freed, new connections, `status` included,

@@ -41,6 +41,17 @@ fn Choice.add(edit self, symbol: [u8]) {
   @symbols.add(symbol)
 }
 
+pub fn Choice.has_same_symbols(self, other: Choice) -> Bool {
+  claim if result { @is_like(other) }
+
+  // The tags are much quicker to compare.
+  @tags.key() == other.tags.key() and @symbols == other.symbols
+}
+
+pub spec fn Choice.is_like(self, other: Choice) -> Bool {
+  every terms: Terms { chosen(self, terms) == chosen(other, terms) }
+}
+
 pub inline fn Choice.includes(self, terms: Terms, tag: Tag) -> Bool {
   proved require tag == tag_of(terms.symbol())
   claim result == @symbols.has(terms.symbol())

@@ -2,11 +2,12 @@
 import ./discards { Discards }
 import ./excerpt { Snapshot }
 import ./journal { Journal, Outage, Point, Version }
-import ./message { Message, OrderId }
+import ./message { Message, OrderId, Sequence }
 import ./view { View }
 
 // Its points and versions are those of one journal, which is either the feed's or an excerpt's.
 pub type Cursor {
+  pub readonly joined_at: Point,
   // The latest whole list that the messages so far add up to.
   pub readonly point: Point? = none,
   // The snapshot that it's partway through.
@@ -14,11 +15,15 @@ pub type Cursor {
   // The reader needs to hear of any outage from this version on.
   untold_from: Version,
 }
+  // It never gets a list from before it joined.
+  claim if @point is some(held) { not held.is_before(@joined_at) }
+  claim if @snapshot is some(snapshot) { not snapshot.point.is_before(@joined_at) }
+  claim every method { @joined_at == old @joined_at }
 
-pub fn Cursor.new(journal: Journal) -> Cursor {
+pub fn Cursor.new(journal: Journal, sequence: Sequence) -> Cursor {
   claim result.describes(View {}, journal)
 
-  Cursor { untold_from: journal.version }
+  Cursor { joined_at: Point { version: journal.version, sequence }, untold_from: journal.version }
 }
 
 pub fn Cursor.is_in_snapshot(self) -> Bool { @snapshot is not none }
@@ -33,8 +38,9 @@ pub fn Cursor.needs_snapshot(self, journal: Journal) -> Bool {
   not journal.is_stale() and not @is_in_snapshot() and not @has_backlog(journal)
 }
 
+// A snapshot that was begun for another reader may be too old for this one.
 fn Cursor.accepts(self, offered: Point) -> Bool {
-  held = @point else return true
+  held = @point else return not offered.is_before(@joined_at)
   offered.version > held.version
 }
 

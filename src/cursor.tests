@@ -9,8 +9,14 @@ data Seat { slot: Slot?, cursor: Cursor }
 data Desk { feed: Feed, excerpts: Excerpts = Excerpts.new(), seats: List<Seat> = [] }
 
 fn Desk.join(edit self, choice: Choice? = none) -> Size {
+  var discards = Discards.new()
+  @excerpts.keep_up(@feed, edit discards)
   slot = @excerpts.join(@feed, choice)
-  @seats.push(Seat { slot, cursor: Cursor.new(@excerpts.journal(slot, @feed)) })
+  @seats.push(Seat {
+    slot,
+    cursor: Cursor.new(@excerpts.journal(slot, @feed), @feed.state.sequence),
+  })
+
   @seats.size - 1
 }
 
@@ -101,6 +107,33 @@ test "a paused reader that has lost its next update only counts the later ones" 
   }
 
   expect desk.lines(reader) == ["snapshot 4 1", "order 7 A buy 1 4", "ready 4"]
+}
+
+test "a newcomer doesn't take the snapshot that was begun for an earlier reader of its symbols" {
+  var (desk, _) = followed_feed(0)
+  early = desk.join(choice_of("A Z"))
+  desk.excerpts.begin_snapshots(desk.feed, [desk.seats[early].slot])
+  publish(edit desk.feed, [each("add 2 8 B buy 1 1", "change 2 7 A buy 1 1", "skip 2")])
+  late = desk.join(choice_of("Z A Z"))
+  expect desk.seats[late].slot == desk.seats[early].slot
+
+  expect desk.lines(late).is_empty()  // That turn finishes the earlier snapshot.
+  expect desk.lines(late) == ["snapshot 2 1", "order 7 A buy 1 1", "ready 2"]
+}
+
+test "a paused reader keeps its backlog while others with its symbols read, join and leave" {
+  var (desk, _) = followed_feed(1000)
+  (paused, keen) = (desk.join(choice_of("A")), desk.join(choice_of("A")))
+  for reader in [paused, keen] { _ = desk.lines(reader) }
+  changes = List.filled_by(3, at => "change {at + 2} 7 A buy 1 {at}")
+  for change in changes {
+    publish(edit desk.feed, [change])
+    expect desk.lines(desk.join(choice_of("A"))).size == 3
+    desk.seats.pop()
+    expect desk.lines(keen) == [change]
+  }
+
+  expect desk.lines(paused) == changes
 }
 
 // The rest is a model: a venue and its traders, which share only text with the code.

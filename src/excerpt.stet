@@ -1,5 +1,5 @@
-// The part of the feed that's in one reader's symbols. It has a journal of its own, so updates to
-// other symbols take no room in that reader's backlog, and are no part of its lag.
+// The part of the feed that's in some chosen symbols. It has a journal of its own, so updates to
+// other symbols take no room in its readers' backlog, and are no part of their lag.
 part excerpt_lemmas
 
 import ./book { Listing, Sieve, bytes_of }
@@ -24,7 +24,7 @@ pub spec fn Snapshot.is_from(self, journal: Journal) -> Bool {
 }
 
 // A snapshot that can't be sent until its COUNT is known.
-data Draft { point: Point, sieve: Sieve }
+data Draft { point: Point, sieve: Sieve, is_tallied: Bool }
 
 data Tally { order_count: Int = 0, byte_size: Int = 0 }
 
@@ -34,8 +34,8 @@ pub type Excerpt {
   // It has taken in the feed's changes up to here.
   feed_version: Version,
   draft: Draft? = none,
-  // The size of its list, less the draft's orders while it's sifted. It's none while the reader
-  // needs a snapshot that hasn't begun, and so has no use for a backlog.
+  // The size of its list, less the orders of a draft that isn't tallied. It's none while all its
+  // readers need a snapshot that hasn't begun, and so have no use for a backlog.
   tally: Tally? = none,
   // The feed's history, when it last kept up.
   pub readonly whole: ProofOnly<List<Span>>,
@@ -50,7 +50,7 @@ pub type Excerpt {
   }
   claim @tally is not none or @journal.backlog.count() == 0
   claim if @tally is some(tally) {
-    uncounted = if @draft is some(draft) {
+    uncounted = if @draft is some(draft) and not draft.is_tallied {
       @journal.history[draft.point.version].orders
     } else {
       SpecMap<OrderId, Terms>()
@@ -232,11 +232,13 @@ pub fn Excerpt.begin_snapshot(edit self, feed: Feed) {
 
   if @is_sifting() { return }
   point = Point { version: @journal.version, sequence: feed.state.sequence }
-  @draft = Draft { point, sieve: feed.state.book.sieve() }
-  @tally = Tally {}
+  @draft = Draft { point, sieve: feed.state.book.sieve(), is_tallied: @tally is not none }
+  if @tally is none { @tally = Tally {} }
 }
 
 pub fn Excerpt.is_sifting(self) -> Bool { @draft is not none }
+
+fn Excerpt.is_counting(self) -> Bool { @draft is some(draft) and not draft.is_tallied }
 
 // Returns the snapshot if this finishes it.
 pub fn Excerpt.sift(edit self) -> Snapshot? {
@@ -251,9 +253,9 @@ pub fn Excerpt.sift(edit self) -> Snapshot? {
     if Clock.monotonic() - start >= sifting_time { return none }
   }
 
-  Draft { point, sieve } = try @draft.take()
+  Draft { point, sieve, is_tallied } = try @draft.take()
   proof book.sieve_totals(sieve, @choice, @journal.history[point.version].orders)
-  if edit @tally is some(tally) {
+  if not is_tallied and edit @tally is some(tally) {
     tally.order_count += sieve.order_count
     tally.byte_size += sieve.byte_size
   }
@@ -261,12 +263,12 @@ pub fn Excerpt.sift(edit self) -> Snapshot? {
   Snapshot { point, order_count: sieve.order_count, listing: sieve.into_listing() }
 }
 
-// This is the feed's choice between a backlog and a new snapshot, made by the reader's own. It has
+// This is the feed's choice between a backlog and a new snapshot, made by the excerpt's own. It has
 // to wait while the snapshot's size is being found.
 pub fn Excerpt.drop_far_backlog(edit self, feed: Feed) {
   claim @journal.has_same_past(old @journal)
-  claim if @tally is not none and @is_sifting() { identical(@journal, old @journal) }
-  claim if @tally is some(counted) and not @is_sifting() {
+  claim if @tally is not none and @is_counting() { identical(@journal, old @journal) }
+  claim if @tally is some(counted) and not @is_counting() {
     orders = @journal.latest().orders
     counted.order_count == orders.size()
       and @journal.backlog.is_trimmed(
@@ -279,7 +281,7 @@ pub fn Excerpt.drop_far_backlog(edit self, feed: Feed) {
   }
 
   tally = @tally else return
-  if @is_sifting() { return }
+  if @is_counting() { return }
   frame_size = message.frame_byte_size(feed.state.sequence, tally.order_count)
   @journal.trim(max(feed.far_bytes, tally.byte_size + frame_size))
 }

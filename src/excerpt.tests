@@ -37,12 +37,22 @@ test "updates to other symbols neither add to a backlog nor push it out" {
 }
 
 test "a backlog is weighed as soon as the snapshot is sifted, even if that can't be sent yet" {
-  var (feed, excerpt, point) = counted(0)
+  var (feed, _, _) = counted(0)
+  var excerpt = Excerpt.new(feed, choice_of("A"))
+  point = Point { version: excerpt.journal.version, sequence: 2 }
   excerpt.begin_snapshot(feed)
   excerpt.hear(edit feed, ["change 3 7 A buy 1 2", "change 4 7 A buy 1 3"])
   expect excerpt.journal.bytes_after(point) == 42
   expect excerpt.sift() is not none
   excerpt.drop_far_backlog(feed)
+  expect excerpt.journal.backlog.count() == 1
+}
+
+test "a later snapshot doesn't put off the weighing, or count the orders twice" {
+  var (feed, excerpt, _) = counted(0)
+  excerpt.begin_snapshot(feed)
+  if each(true, false) { _ = excerpt.sift() }
+  excerpt.hear(edit feed, ["change 3 7 A buy 1 2", "change 4 7 A buy 1 3"])
   expect excerpt.journal.backlog.count() == 1
 }
 

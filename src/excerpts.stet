@@ -1,5 +1,5 @@
 // The excerpts that readers of chosen symbols follow, and the snapshots that every reader starts
-// from. A reader only reads its excerpt, and its own place there is in its cursor.
+// from. Readers with the same symbols share one excerpt, so an update is picked out and kept once.
 import ./choice { Choice }
 import ./discards { Discards }
 import ./excerpt { Excerpt, Snapshot, sifting_time }
@@ -46,7 +46,7 @@ pub spec fn Excerpts.have_kept_up(self, feed: Feed) -> Bool {
 // Whether a reader with this slot gets just these symbols.
 pub spec fn Excerpts.give(self, slot: Slot?, choice: Choice?) -> Bool {
   only = choice else return slot is none
-  @get(slot) is some(excerpt) and identical(excerpt.choice, only)
+  @get(slot) is some(excerpt) and excerpt.choice.is_like(only)
 }
 
 // Whether they differ only in their backlogs and their sifting.
@@ -72,6 +72,9 @@ pub fn Excerpts.join(edit self, feed: Feed, take choice: Choice?) -> Slot? {
   }
 
   only = try take choice
+  same = @slots.find_where(held => held is some(excerpt) and excerpt.choice.has_same_symbols(only))
+  if same is not none { return same }
+
   slot = @slots.find_where(held => held is none) else @slots.size
   if slot == @slots.size { @slots.push(none) }
   @slots[slot] = Excerpt.new(feed, only)

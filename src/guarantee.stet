@@ -21,7 +21,7 @@ pub fn reader_has_exact_list(
 
   var feed = morning, excerpts = Excerpts.new(), discards = Discards.new()
   slot = excerpts.join(feed, choice)
-  var cursor = Cursor.new(excerpts.journal(slot, feed))
+  var cursor = Cursor.new(excerpts.journal(slot, feed), feed.state.sequence)
   spec var seen = View {}
   for step in afternoon {
     invariant excerpts.follow(feed) and excerpts.give(slot, choice)

@@ -9,6 +9,10 @@ pub type Version = Size
 // Names the list at one moment.
 pub data Point { version: Version, sequence: Sequence }
 
+pub fn Point.is_before(self, other: Point) -> Bool {
+  @version < other.version or (@version == other.version and @sequence < other.sequence)
+}
+
 pub data Outage { version: Version, reason: StaleReason }
 
 // One version of the list, and the first and last sequence numbers that it had.

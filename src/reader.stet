@@ -6,7 +6,7 @@ import ./excerpt { Snapshot }
 import ./excerpts { Excerpts, Need, Slot }
 import ./feed { Feed }
 import ./gauge { Charge }
-import ./journal { Journal, Version }
+import ./journal { Journal, Point, Version }
 import ./message { Message, lines_of }
 import ./progress { Progress }
 import ./source { Phase }
@@ -23,7 +23,6 @@ pub type Reader {
   pub readonly choice: ProofOnly<Choice?>,
   pub readonly slot: Slot?,
   pub readonly cursor: Cursor,
-  joined_at: Version,
   pub readonly progress: Progress,
   pub readonly snapshot_count: Size = 0,
   pub readonly has_ended: Bool = false,
@@ -46,20 +45,15 @@ pub spec fn Reader.is_accounted_for(self) -> Bool { @progress.last_sent() == @cu
 
 pub fn Reader.new(feed: Feed, edit excerpts: Excerpts, take choice: Choice?) -> Reader {
   claim result.follows(excerpts.journal(result.slot, feed))
+  claim result.cursor.joined_at
+    == Point { version: excerpts.journal(result.slot, feed).version, sequence: feed.state.sequence }
   claim result.messages.is_empty() and not result.has_ended
   claim identical(result.choice, old choice) and excerpts.give(result.slot, result.choice)
 
   spec asked_for = choice
   slot = excerpts.join(feed, choice)
-  journal = excerpts.journal(slot, feed)
-  cursor = Cursor.new(journal)
-  Reader {
-    choice: proof_only(asked_for),
-    slot,
-    cursor,
-    joined_at: journal.version,
-    progress: Progress.new(),
-  }
+  cursor = Cursor.new(excerpts.journal(slot, feed), feed.state.sequence)
+  Reader { choice: proof_only(asked_for), slot, cursor, progress: Progress.new() }
 }
 
 // The updates that it has been sent are needed until it has read them, to report their size.
@@ -68,7 +62,7 @@ pub fn Reader.need(self, journal: Journal) -> Need? {
   Need { slot, backlog_from: if @cursor.has_backlog(journal) { @read_to() } else { none } }
 }
 
-fn Reader.read_to(self) -> Version { @progress.point?.version else @joined_at }
+fn Reader.read_to(self) -> Version { @progress.point?.version else @cursor.joined_at.version }
 
 // Fills `batch` with whole messages, if there are any to send.
 pub fn Reader.next_batch(
