@@ -10,3 +10,4 @@ trap 'rm -r "$folder"' EXIT
 cd "$folder"
 "$top/test/catching_up.py"
 "$top/test/paused.py"
+"$top/test/newcomers.py"

@@ -1,0 +1,123 @@
+#!/usr/bin/env python3
+"""What a crowd of newcomers costs a busy feed with a million orders in 500 symbols."""
+import collections
+import contextlib
+import gc
+import os
+import random
+import signal
+import subprocess
+import time
+
+from desk import MILLION, stopwatch
+from harness import PROGRAM, SOCKET, Distributor, connect
+
+TICK = 0.005
+MAX_LATENESS = 0.25
+MAX_KB = 600_000_000 // 1024
+OPENING = "".join(f"add {k} {k} S{k % 500} buy 10.25 100\n" for k in range(1, MILLION + 1))
+
+
+class BusyFeed:
+    """At each tick, the source changes 499 random orders, and then ann's."""
+
+    def __init__(self, distributor):
+        self.distributor, self.random, self.sequence = distributor, random.Random(1), MILLION + 1
+        distributor.publish(f"{OPENING}add {self.sequence} 0 Z buy 1 1\n", self.sequence)
+        self.ann = distributor.attach("ann", ["Z"]).lines
+        assert [self.ann.readline() for _ in range(3)][-1] == f"ready {self.sequence}\n"
+        self.changes, self.behind, self.worst = [], 0, 0
+
+    def tick(self):
+        """Sends every tick that's due, waits until ann has them, and then until another is due."""
+        elapsed, lines, hers = stopwatch(self.distributor), [], ""
+        count = 1 + int(self.behind / TICK)
+        for _ in range(count):
+            ids = self.random.choices(range(1, MILLION + 1), k=499)
+            self.changes += enumerate(ids, self.sequence + 1)
+            lines += [change(*each) for each in self.changes[-499:]]
+            self.sequence += 500
+            lines.append(f"change {self.sequence} 0 Z buy 1 {self.sequence}\n")
+            hers += f"skip {self.sequence - 1}\n{lines[-1]}"
+        self.distributor.send("".join(lines))
+        assert self.ann.read(len(hers)) == hers
+
+        lateness = self.behind + elapsed()
+        assert lateness <= MAX_LATENESS, f"ann was {lateness:.2f} s late"
+        self.worst, self.behind = max(self.worst, lateness), max(lateness - count * TICK, 0)
+        time.sleep(max(count * TICK - lateness, 0))
+
+    def check_figures_until(self, have_their_lists):
+        elapsed = stopwatch(self.distributor)
+        while not have_their_lists():
+            assert elapsed() <= 10
+            for _ in range(10):
+                self.tick()
+        peak = self.distributor.peak_memory()
+        print(f"{elapsed():.1f} s for the lists, {self.worst:.3f} s late at worst, {peak // 1000} MB")
+        assert peak < MAX_KB
+
+    def count_lists(self):
+        return sum(row["NAME"] != "ann" and row["SEQUENCE"] != "-" for row in self.distributor.rows())
+
+    def check_saved_lines(self, numbers, has_updates):
+        changes = collections.defaultdict(list)
+        for at, id in self.changes:
+            changes[id % 500].append((at, id))
+        for number in numbers:
+            heading, *lines = open(f"lines{number}")
+            start = int(heading.split()[1])
+            quantities = dict.fromkeys(range(number, MILLION, 500), 100)
+            quantities.update((id, at) for at, id in changes[number] if at <= start)
+            orders = {f"order {id} S{number} buy 10.25 {each}\n" for id, each in quantities.items()}
+            assert heading == f"snapshot {start} 2000\n" and set(lines[:2000]) == orders
+            later = [change(at, id) for at, id in changes[number] if at > start] + ["end\n"]
+            assert lines[2000:] == [f"ready {start}\n"] + later * has_updates
+
+
+def change(at, id):
+    return f"change {at} {id} S{id % 500} buy 10.25 {at}\n"
+
+
+@contextlib.contextmanager
+def crowd_of(count, arguments):
+    script = f'for i in $(seq {count}); do "$0" {arguments} & done; wait'
+    with subprocess.Popen(["sh", "-c", script, PROGRAM], process_group=0) as shell:
+        try:
+            yield shell
+        finally:
+            if shell.poll() is None:
+                os.killpg(shell.pid, signal.SIGKILL)
+
+
+def two_hundred_attach_for_a_symbol_each(stuck_count):
+    with Distributor() as distributor:
+        feed = BusyFeed(distributor)
+        _stuck = [connect(b"attach stuck\n") for _ in range(stuck_count)]
+        with crowd_of(200, f"attach {SOCKET} --symbol S$i -- cat > lines$i") as shell:
+            feed.check_figures_until(lambda: feed.count_lists() == 200)
+            distributor.send("end\n")
+            shell.wait(60)
+        feed.check_saved_lines(range(1, 201), has_updates=True)
+
+
+def two_hundred_list_a_symbol_each():
+    with Distributor() as distributor:
+        feed = BusyFeed(distributor)
+        with crowd_of(200, f"list {SOCKET} --symbol S$i > lines$i") as shell:
+            feed.check_figures_until(lambda: shell.poll() is not None)
+        feed.check_saved_lines(range(1, 201), has_updates=False)
+
+
+def twenty_attach_for_every_symbol():
+    with Distributor() as distributor:
+        feed = BusyFeed(distributor)
+        with crowd_of(20, f"attach {SOCKET} -- cat > /dev/null"):
+            feed.check_figures_until(lambda: feed.count_lists() == 20)
+
+
+gc.disable()  # A pause of this script's own would count against serve.
+for stuck_count in (0, 1):
+    two_hundred_attach_for_a_symbol_each(stuck_count)
+two_hundred_list_a_symbol_each()
+twenty_attach_for_every_symbol()
