@@ -5,12 +5,13 @@ import contextlib
 import gc
 import os
 import random
+import select
 import signal
 import subprocess
 import time
 
 from desk import MILLION, stopwatch
-from harness import PROGRAM, SOCKET, Distributor, connect
+from harness import PROGRAM, SOCKET, Distributor, attach_request, connect
 
 TICK = 0.005
 MAX_LATENESS = 0.25
@@ -116,8 +117,50 @@ def twenty_attach_for_every_symbol():
             feed.check_figures_until(lambda: feed.count_lists() == 20)
 
 
+def no_stream_of_snapshots_holds_up_the_feed_or_gives_an_old_list(draw):
+    """None of these reads its list. Each one leaves, or is stuck, once it has the first line."""
+    with Distributor() as distributor:
+        feed, attached_at, stuck = BusyFeed(distributor), {}, []
+        choices = [[], ["S1"], ["S2", "S3"], *([f"S{number}"] for number in range(draw.choice([4, 99])))]
+
+        def have_their_lists():
+            for connection in select.select(attached_at, [], [], 0)[0]:
+                kind, sequence, *_ = connection.recv(100).split()
+                assert kind == b"snapshot" and int(sequence) >= attached_at.pop(connection)
+                stuck.append(connection)
+                if len(stuck) > 3:
+                    stuck.pop().close()
+            return not attached_at
+
+        ticks_apart = draw.choice([1, 3, 10])
+        for _ in range(300 // ticks_apart):
+            attached_at[connect(attach_request("new", draw.choice(choices)))] = feed.sequence
+            for _ in range(ticks_apart):
+                feed.tick()
+            have_their_lists()
+        feed.check_figures_until(have_their_lists)
+
+
+def nor_do_readers_that_come_back_for_a_new_snapshot_one_after_another():
+    with Distributor("--far", "0") as distributor:
+        paused = [distributor.attach(f"r{number}", [f"S{number}"]).lines for number in range(1, 41)]
+        feed = BusyFeed(distributor)
+        for id in range(1, 41):
+            distributor.send("".join(change(feed.sequence + at, id) for at in range(1, 10_001)))
+            feed.sequence += 10_000
+        distributor.wait_for(f"sequence {feed.sequence}:")
+        for lines in paused:
+            lines.buffer.read1(1 << 20)
+            feed.tick()
+            feed.tick()
+        feed.check_figures_until(lambda: all(row["SNAPSHOTS"] != "1" for row in distributor.rows()[:40]))
+
+
 gc.disable()  # A pause of this script's own would count against serve.
 for stuck_count in (0, 1):
     two_hundred_attach_for_a_symbol_each(stuck_count)
 two_hundred_list_a_symbol_each()
 twenty_attach_for_every_symbol()
+for seed in range(3):
+    no_stream_of_snapshots_holds_up_the_feed_or_gives_an_old_list(random.Random(seed))
+nor_do_readers_that_come_back_for_a_new_snapshot_one_after_another()
