@@ -12,7 +12,8 @@ None.
    has arrived.
 4. A newcomer, or a reader that's slow, is stuck, stops being stuck or exits, never holds up my feed.
    With a million orders, on an idle machine, readers that abandon their snapshots add at most 20 ms
-   to an update, however many do so at once. README.md gives the two costs that may stay.
+   to an update, however many do so at once. The figures for other crowds are below, and README.md gives
+   the costs that may stay.
 5. I only lose updates to a new snapshot when I'm far behind and my snapshot is smaller than my
    backlog, or when the source itself broke off or replaced the list.
 6. The report of my lag never makes me look more current than I am, and never puts me more than
@@ -25,6 +26,8 @@ None.
     once.
 11. Taking a list changes no other reader's lines.
 12. If the source sends `end` partway through a refresh, I'm told that I'm stale before I get `end`.
+13. My snapshot is never from before I attached, and never waits for another reader to read.
+14. Other readers joining, pausing or catching up never change my list.
 
 ## Other rules
 - The feed is the lines of text that README.md lists. A venue needs an adapter in front of it.
@@ -62,6 +65,12 @@ None.
 - `stale` goes ahead of a reader's backlog, which is dropped, but behind what's already in its socket.
   A newcomer to a stale feed gets `stale`, and no list until the refresh.
 - Only `stale` interrupts a snapshot, so a reader that's slower than the feed still gets whole lists.
+- On a busy feed, a snapshot that would begin soon after another waits, and then begins with all those
+  that have waited. That's up to 0.2 s after the last for each million orders, or 0.8 s while the source
+  is ahead of `serve`. A lone newcomer doesn't wait, and nor does anyone once the feed is over.
+- With a million orders and 100,000 updates a second, 200 newcomers for a symbol each, or twenty for
+  every symbol, have their lists within ten seconds. They put no reader over a quarter of a second late,
+  and `serve` stays under 600 MB.
 - Readers that are behind take turns, so a crowd of them catches up more slowly than one would. While 200
   catch up on 500,000 updates, 99 in 100 of another reader's updates take at most 20 ms. A reader that
   keeps up never waits for a share, and one whose socket a burst has filled doesn't queue with the rest

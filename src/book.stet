@@ -10,7 +10,7 @@ import ./message { Message, Order, OrderId, Terms, Update }
 import ./shard { Shard, Tagged }
 
 const shard_bits = 10
-const shard_count = 1 << shard_bits
+pub const shard_count = 1 << shard_bits
 
 pub type Book {
   shards: List<Frozen<Shard>>,

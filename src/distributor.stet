@@ -12,6 +12,7 @@ import ./reader { Reader }
 import ./rota { Rota }
 import ./source { Phase, Source }
 import ./status
+import ./turnstile { Turnstile }
 import ./waiting { WaitingInput }
 
 const read_bytes = 64 << 10
@@ -26,6 +27,9 @@ const max_waiting_callers = 4096
 // How long the loop waits for something to happen while it has lists to free or to sift.
 const rest_between_slices = 50us
 
+// How long it waits while a reader is at the turnstile.
+const rest_at_turnstile = 1ms
+
 // How long readers get to catch up when the distributor is told to stop.
 const grace = 2s
 
@@ -36,6 +40,7 @@ type Distributor {
   source: Source,
   feed: Feed,
   excerpts: Excerpts = Excerpts.new(),
+  turnstile: Turnstile = Turnstile.new(),
   gauge: Gauge,
   discards: Discards = Discards.new(),
   receiving: Rota = Rota.new(250us),
@@ -176,6 +181,7 @@ fn Distributor.take_turns(edit self, listener: net.Conn) {
     // This comes first, so that no reader is blamed for updates that it hasn't been offered yet.
     @answer_status_requests()
     @take_input(input)
+    @turnstile.is_source_ahead = input is :ok(bytes) and bytes.size > read_bytes / 2
     @send_to_all(@source.phase)
     @discards.free_slice()
   }
@@ -183,11 +189,12 @@ fn Distributor.take_turns(edit self, listener: net.Conn) {
 
 // A snapshot has to be made even if nothing else happens.
 fn Distributor.longest_rest(self) -> Duration? {
-  if @excerpts.are_sifting() or not @wanted_snapshots().is_empty() {
-    rest_between_slices
-  } else {
-    none
-  }
+  if @excerpts.are_sifting() { return rest_between_slices }
+  if @clients.any(client => @awaits_snapshot(client)) { rest_at_turnstile } else { none }
+}
+
+fn Distributor.awaits_snapshot(self, client: Client) -> Bool {
+  client.awaits_snapshot(@excerpts.journal(client.slot(), @feed))
 }
 
 fn wait_for_clients(
@@ -359,7 +366,8 @@ fn Distributor.send_to_all(edit self, phase: Phase) uses Net, Clock {
   claim Feed.drop_far_backlog called and Excerpts.drop_far_backlogs called
 
   @excerpts.keep_up(@feed, edit @discards)
-  offers = @excerpts.make_offers(@feed, @wanted_snapshots())
+  admitted = @admit_snapshots()
+  offers = @excerpts.make_offers(@feed, admitted)
   @give_turns(offers, phase)
   for _, offer in take offers { @discards.add(take offer.listing) }
 
@@ -371,15 +379,18 @@ fn Distributor.send_to_all(edit self, phase: Phase) uses Net, Clock {
   @excerpts.drop_unneeded(needs, edit @discards)
 }
 
-fn Distributor.wanted_snapshots(self) -> List<Slot?> {
+// Returns the slots whose snapshots begin in this turn.
+fn Distributor.admit_snapshots(edit self) -> List<Slot?> {
   var wanted = List<Slot?>()
   for client in @clients {
-    if client.awaits_snapshot(@excerpts.journal(client.slot(), @feed)) {
+    if @awaits_snapshot(client) and not @excerpts.is_sifting(client.slot()) {
       wanted.push(client.slot())
     }
   }
 
-  wanted
+  // Once the feed is over, no change can cause a copy.
+  if wanted.is_empty() or @source.phase is not :live { return wanted }
+  if @turnstile.admits(@feed, Clock.monotonic()) { wanted } else { [] }
 }
 
 fn Distributor.give_turns(edit self, offers: Offers, phase: Phase) {

@@ -96,6 +96,10 @@ pub fn Excerpts.keep_up(edit self, feed: Feed, edit discards: Discards) {
   }
 }
 
+pub fn Excerpts.is_sifting(self, slot: Slot?) -> Bool {
+  @get(slot) is some(excerpt) and excerpt.is_sifting()
+}
+
 pub fn Excerpts.are_sifting(self) -> Bool {
   @slots.any(held => held is some(excerpt) and excerpt.is_sifting())
 }

@@ -30,9 +30,9 @@ class BusyFeed:
         self.changes, self.behind, self.worst = [], 0, 0
 
     def tick(self):
-        """Sends every tick that's due, waits until ann has them, and then until another is due."""
+        """Sends the ticks that are due and fit in the pipe, and waits for ann and for the next."""
         elapsed, lines, hers = stopwatch(self.distributor), [], ""
-        count = 1 + int(self.behind / TICK)
+        count = min(1 + int(self.behind / TICK), 3)
         for _ in range(count):
             ids = self.random.choices(range(1, MILLION + 1), k=499)
             self.changes += enumerate(ids, self.sequence + 1)
@@ -72,8 +72,12 @@ class BusyFeed:
             quantities.update((id, at) for at, id in changes[number] if at <= start)
             orders = {f"order {id} S{number} buy 10.25 {each}\n" for id, each in quantities.items()}
             assert heading == f"snapshot {start} 2000\n" and set(lines[:2000]) == orders
-            later = [change(at, id) for at, id in changes[number] if at > start] + ["end\n"]
-            assert lines[2000:] == [f"ready {start}\n"] + later * has_updates
+            later, last = [], start
+            for at, id in changes[number]:
+                if at > start:
+                    later += [f"skip {at - 1}\n"] * (at > last + 1) + [change(at, id)]
+                    last = at
+            assert lines[2000:] == [f"ready {start}\n"] + [*later, "end\n"] * has_updates
 
 
 def change(at, id):

@@ -1,0 +1,16 @@
+import ./helpers { publish }
+
+test "the wait goes by how much of the list may have been copied, and has a limit" {
+  (changes, pause) = each((0, 0s), (512, 500us), (1024, 1ms), (3000, 1ms))
+  (is_source_ahead, pauses) = each((false, 1), (true, 4))
+  var feed = Feed.new(0), turnstile = Turnstile { is_source_ahead }
+  for id in 1..=5000 { publish(edit feed, ["add {id} {id} A buy 1 1"]) }
+
+  start = Clock.monotonic()
+  expect turnstile.admits(feed, start)
+  for id in 1..=changes { publish(edit feed, ["change {5000 + id} {id} A buy 1 2"]) }
+
+  due = start + pause * pauses
+  if changes > 0 { expect not turnstile.admits(feed, due - 1us) }
+  expect turnstile.admits(feed, due)
+}
