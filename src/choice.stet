@@ -31,7 +31,9 @@ pub fn Choice.of(symbols: Symbols) -> Choice? {
   }
 
   if symbols.is_empty() { return none }
-  var choice = Choice { symbols: Set(), tags: BitSet.new() }
+
+  // With a bit above all the tags, a lookup never has to branch on how long the set is.
+  var choice = Choice { symbols: Set(), tags: BitSet.of([1 << 16]) }
   for symbol in symbols { choice.add(symbol) }
   choice
 }
