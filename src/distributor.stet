@@ -24,6 +24,9 @@ const max_waiting_bytes = 4 << 20
 // This is as many connections as Linux queues by default.
 const max_waiting_callers = 4096
 
+// A crowd that was let in one at a time would be spread over many groups at the turnstile.
+const extra_callers_per_turn = 7
+
 // How long the loop waits for something to happen while it has lists to free or to sift.
 const rest_between_slices = 50us
 
@@ -139,16 +142,24 @@ fn Distributor.serve(edit self, listener: net.Conn) {
 fn Distributor.hear_waiting_callers(edit self, listener: net.Conn) {
   claim all_are_served(@clients, @feed, @excerpts, @source.phase)
 
-  for _ in 0..max_waiting_callers {
-    // A race starts from its last side. So unlike a deadline, this can't give up before it looks.
-    (_, caller) = tasks.race(() => tasks.sleep(1ms), () => Net.accept(listener))
-    :ok(socket) = take caller else break
-    @clients.push(Client.new(socket))
-  }
-
+  @accept_waiting(listener, max_waiting_callers, patience: 1ms)
   for edit client in @clients { client.receive(@feed, edit @excerpts, edit @discards) }
   @answer_status_requests()
   @send_to_all(@source.phase)
+}
+
+fn Distributor.accept_waiting(
+  edit self,
+  listener: net.Conn,
+  max_callers: Size,
+  patience: Duration,
+) {
+  for _ in 0..max_callers {
+    // A race starts from its last side. So unlike a deadline, this can't give up before it looks.
+    (_, caller) = tasks.race(() => tasks.sleep(patience), () => Net.accept(listener))
+    :ok(socket) = take caller else break
+    @clients.push(Client.new(socket))
+  }
 }
 
 fn Distributor.take_turns(edit self, listener: net.Conn) {
@@ -175,7 +186,11 @@ fn Distributor.take_turns(edit self, listener: net.Conn) {
       () => next_caller(listener, lists_to_free, most_clients),
     )
 
-    if take caller is :ok(socket) { @clients.push(Client.new(socket)) }
+    if take caller is :ok(socket) {
+      @clients.push(Client.new(socket))
+      @accept_waiting(listener, extra_callers_per_turn, patience: 0s)
+    }
+
     if readiness is :ready(indexes) { @receive_from(indexes.filter(index => index < sockets.size)) }
 
     // This comes first, so that no reader is blamed for updates that it hasn't been offered yet.
