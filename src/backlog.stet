@@ -116,7 +116,7 @@ pub fn Backlog.drop_some(edit self, behind: Size) {
   claim @count() <= (old self).count() <= @count() + 8192
   claim every kept in 1..=@count() { @next_update(kept) == (old self).next_update(kept) }
   claim every kept: Size, sequence: Sequence {
-    if kept <= behind {
+    if kept <= behind or @keeps(kept, sequence) {
       @byte_size(kept, sequence) == (old self).byte_size(kept, sequence)
     }
   }

@@ -49,6 +49,12 @@ pub type Client {
   claim every method except [receive, send, send_batches, disconnect] {
     (@role is :reading(_, _)) == (old @role is :reading(_, _))
   }
+  // It keeps the symbols that it joined with.
+  claim every method {
+    if old @role is :reading(_, before) and @role is :reading(_, reader) {
+      reader.slot == before.slot and identical(reader.choice, before.choice)
+    }
+  }
   // A reader is only let go when its connection has closed, and never for being slow.
   claim every pub method {
     not (old @role is :reading(_, _)) or @role is :reading(_, _) or has_seen_close()
@@ -153,6 +159,12 @@ pub fn Client.receive(edit self, feed: Feed, edit excerpts: Excerpts, edit disca
     if (old self).follows_feed(feed, old excerpts, phase) { @follows_feed(feed, excerpts, phase) }
   }
 
+  // A newcomer makes no other reader's messages wrong.
+  claim excerpts.add_to(old excerpts, feed)
+  claim every other: Client, phase: Phase {
+    if other.follows_feed(feed, old excerpts, phase) { other.follows_feed(feed, excerpts, phase) }
+  }
+
   // A request has to be heard in one read, since at the end of the feed there's no other.
   max_bytes = if @role is :asking(_) { request.max_line_bytes } else { 4096 }
   var bytes = List<u8>()
@@ -179,8 +191,8 @@ pub fn Client.receive(edit self, feed: Feed, edit excerpts: Excerpts, edit disca
 }
 
 pub fn Client.answer_status(edit self, report: Str) {
-  claim every journal: Journal, phase: Phase {
-    if (old self).follows(journal, phase) { @follows(journal, phase) }
+  claim every feed: Feed, excerpts: Excerpts, phase: Phase {
+    if (old self).follows_feed(feed, excerpts, phase) { @follows_feed(feed, excerpts, phase) }
   }
 
   if @role is not :awaiting_status { return }
@@ -203,6 +215,7 @@ pub fn Client.send(
   proved require if offer is some(offered) { offered.is_from(journal) }
   proved require @follows(journal, phase)
   claim @follows(journal, phase) and @is_served(journal, phase)
+  claim old @role is :reading(_, _) or not (@role is :reading(_, _))
   claim never uses Progress.add_write except [Client.send_batches]
   claim never uses Progress.end_batch except [Client.send_batches]
 
@@ -304,6 +317,10 @@ pub fn Client.check_progress(edit self) {
     if (old self).follows(journal, phase) { @follows(journal, phase) }
   }
 
+  claim every feed: Feed, excerpts: Excerpts, phase: Phase {
+    if (old self).follows_feed(feed, excerpts, phase) { @follows_feed(feed, excerpts, phase) }
+  }
+
   claim before Progress.confirm(_, unread) { last unread_charge returned unread }
   claim before unread_charge(socket) { socket.id() == old @socket.id() }
   claim if @role is :reading(_, reader) and reader.progress.unconfirmed.first() is some(oldest) {
@@ -322,4 +339,11 @@ fn Client.disconnect(edit self, edit discards: Discards) {
 
   @unsent.clear()
   if take replace(edit @role, :closing) is :reading(_, reader) { reader.leave(edit discards) }
+}
+
+// A journal that only grows can't make a reader's messages wrong.
+pub proof fn keeps_following(client: Client, before: Journal, after: Journal, phase: Phase) {
+  require client.follows(before, phase) and after.continues(before)
+  require if client.role is :reading(_, reader) and reader.has_ended { after.has_same_past(before) }
+  claim client.follows(after, phase)
 }

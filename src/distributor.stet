@@ -3,7 +3,7 @@ import net
 import sockets { SignalQueue }
 import tasks
 import unix { SignalKind }
-import ./client { Client }
+import ./client { Client, keeps_following }
 import ./discards { Discards }
 import ./excerpts { Excerpts, Offers, Slot }
 import ./feed { Event, Feed }
@@ -380,16 +380,60 @@ fn Distributor.send_to_all(edit self, phase: Phase) uses Net, Clock {
   claim before Excerpts.drop_far_backlogs(_, _) { Client.send.calls.size == old @clients.size }
   claim Feed.drop_far_backlog called and Excerpts.drop_far_backlogs called
 
-  @excerpts.keep_up(@feed, edit @discards)
-  admitted = @admit_snapshots()
-  offers = @excerpts.make_offers(@feed, admitted)
+  @keep_up(phase)
+  offers = @make_offers(phase)
   @give_turns(offers, phase)
   for _, offer in take offers { @discards.add(take offer.listing) }
+  @clients.retain(client => not client.is_finished())
+  @drop_far_backlogs(phase)
+  @drop_unneeded(phase)
+}
+
+fn Distributor.keep_up(edit self, phase: Phase) {
+  proved require phase is :live or phase == @source.phase
+  proved require all_follow(@clients, @feed, @excerpts, phase)
+  claim all_follow(@clients, @feed, @excerpts, phase) and @excerpts.have_kept_up(@feed)
+
+  @excerpts.keep_up(@feed, edit @discards)
+  prove every client in @clients { client.follows_feed(@feed, @excerpts, phase) } by {
+    keeps_following(
+      client,
+      (old @excerpts).journal(client.slot(), @feed),
+      @excerpts.journal(client.slot(), @feed),
+      phase,
+    )
+  }
+}
+
+fn Distributor.make_offers(edit self, phase: Phase) -> Offers {
+  proved require phase is :live or phase == @source.phase
+  proved require all_follow(@clients, @feed, @excerpts, phase) and @excerpts.have_kept_up(@feed)
+  claim all_follow(@clients, @feed, @excerpts, phase) and @excerpts.have_kept_up(@feed)
+  claim @excerpts.can_offer(result, @feed)
+
+  admitted = @admit_snapshots()
+  @excerpts.make_offers(@feed, admitted)
+}
+
+fn Distributor.drop_far_backlogs(edit self, phase: Phase) {
+  proved require phase is :live or phase == @source.phase
+  proved require all_follow(@clients, @feed, @excerpts, phase)
+    and all_are_served(@clients, @feed, @excerpts, phase)
+  claim all_follow(@clients, @feed, @excerpts, phase)
+    and all_are_served(@clients, @feed, @excerpts, phase)
 
   @feed.drop_far_backlog()
   @feed.forget_changes()
   @excerpts.drop_far_backlogs(@feed)
-  @clients.retain(client => not client.is_finished())
+}
+
+fn Distributor.drop_unneeded(edit self, phase: Phase) {
+  proved require phase is :live or phase == @source.phase
+  proved require all_follow(@clients, @feed, @excerpts, phase)
+    and all_are_served(@clients, @feed, @excerpts, phase)
+  claim all_follow(@clients, @feed, @excerpts, phase)
+    and all_are_served(@clients, @feed, @excerpts, phase)
+
   needs = @clients.filter_map(client => client.need(@excerpts.journal(client.slot(), @feed)))
   @excerpts.drop_unneeded(needs, edit @discards)
 }
@@ -409,6 +453,16 @@ fn Distributor.admit_snapshots(edit self) -> List<Slot?> {
 }
 
 fn Distributor.give_turns(edit self, offers: Offers, phase: Phase) {
+  proved require phase is :live or phase == @source.phase
+  proved require all_follow(@clients, @feed, @excerpts, phase) and @excerpts.have_kept_up(@feed)
+  proved require @excerpts.can_offer(offers, @feed)
+  claim all_follow(@clients, @feed, @excerpts, phase)
+    and all_are_served(@clients, @feed, @excerpts, phase)
+  claim Client.send.calls.size == old @clients.size
+  claim every Client.send(client) returned _ {
+    any kept in @clients { identical(kept, client) }
+  }
+
   now = Clock.monotonic()
   for index, edit client in @clients {
     journal = @excerpts.journal(client.slot(), @feed)

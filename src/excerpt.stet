@@ -100,7 +100,7 @@ pub spec fn Excerpt.has_kept_up(self, feed: Feed) -> Bool {
     and @journal.latest().last == feed.state.sequence
 }
 
-// Whether they differ only in their backlog and their sifting.
+// Whether they differ only in their sifting, and in that this one may keep less backlog.
 pub spec fn Excerpt.has_same_past(self, other: Excerpt) -> Bool {
   identical(@choice, other.choice)
     and @journal.has_same_past(other.journal)

@@ -49,7 +49,6 @@ pub spec fn Excerpts.give(self, slot: Slot?, choice: Choice?) -> Bool {
   @get(slot) is some(excerpt) and excerpt.choice.is_like(only)
 }
 
-// Whether they differ only in their backlogs and their sifting.
 pub spec fn Excerpts.have_same_past(self, earlier: Excerpts) -> Bool {
   @slots.size == earlier.slots.size and every slot in 0..@slots.size { @keep(slot, earlier) }
 }
@@ -62,14 +61,24 @@ pub spec fn Excerpts.keep(self, slot: Int, earlier: Excerpts) -> Bool {
   }
 }
 
+// Whether these are the earlier ones, and perhaps more that have kept up with the feed.
+pub spec fn Excerpts.add_to(self, earlier: Excerpts, feed: Feed) -> Bool {
+  (if earlier.follow(feed) { @follow(feed) })
+    and (if earlier.have_kept_up(feed) { @have_kept_up(feed) })
+    and every slot: Slot? {
+      earlier.get(slot) is none or identical(@get(slot), earlier.get(slot))
+    }
+}
+
+pub spec fn Excerpts.can_offer(self, offers: Offers, feed: Feed) -> Bool {
+  every slot: Slot? {
+    if offers.get(slot) is some(offer) { offer.is_from(@journal(slot, feed)) }
+  }
+}
+
 // Returns the slot for a new reader.
 pub fn Excerpts.join(edit self, feed: Feed, take choice: Choice?) -> Slot? {
-  claim @give(result, old choice)
-  claim if (old self).follow(feed) { @follow(feed) }
-  claim if (old self).have_kept_up(feed) { @have_kept_up(feed) }
-  claim every slot: Slot {
-    (old self).get(slot) is none or identical(@get(slot), (old self).get(slot))
-  }
+  claim @give(result, old choice) and @add_to(old self, feed)
 
   only = try take choice
   same = @slots.find_where(held => held is some(excerpt) and excerpt.choice.has_same_symbols(only))
@@ -108,7 +117,7 @@ pub fn Excerpts.are_sifting(self) -> Bool {
 pub fn Excerpts.make_offers(edit self, feed: Feed, wanted: [Slot?]) -> Offers {
   proved require @have_kept_up(feed)
   claim @have_same_past(old self)
-  claim every slot, snapshot in result { snapshot.is_from(@journal(slot, feed)) }
+  claim @can_offer(result, feed)
 
   var offers = Offers()
   if feed.is_stale() { return offers }
@@ -156,13 +165,20 @@ pub fn Excerpts.drop_unneeded(edit self, needs: [Need], edit discards: Discards)
 
   var is_used = List.filled(@slots.size, false)
   var oldest: List<Version?> = List.filled(@slots.size, none)
-  for need in needs {
+  for at, need in needs {
+    invariant is_used.size == @slots.size
+    invariant every earlier in needs[..at] { is_used.get(earlier.slot) == true }
+
     is_used[need.slot] = true
     from = need.backlog_from else continue
     oldest[need.slot] = min(from, oldest[need.slot] else from)
   }
 
   for slot, edit held in @slots {
+    invariant @slots.size == old @slots.size and every other in 0..@slots.size {
+      @keep(other, old self) or (@slots[other] is none and not is_used[other])
+    }
+
     if not is_used[slot] and take held.take() is some(unused) { unused.leave(edit discards) }
     if edit held is some(excerpt) { excerpt.drop_unneeded(oldest[slot], edit discards) }
   }

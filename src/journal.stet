@@ -83,11 +83,14 @@ pub spec fn Journal.continues(self, earlier: Journal) -> Bool {
       or (@last_outage is some(outage) and outage.version > earlier.version))
 }
 
-// Whether they differ only in how much backlog they keep.
+// Whether they differ only in that this one may keep less backlog.
 pub spec fn Journal.has_same_past(self, other: Journal) -> Bool {
   identical(@history, other.history)
     and @version == other.version
     and @last_outage == other.last_outage
+    and every point: Point {
+      if other.bytes_after(point) is none { @bytes_after(point) is none }
+    }
 }
 
 // Whether the list has been at this point since the last outage.

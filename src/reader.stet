@@ -49,6 +49,7 @@ pub fn Reader.new(feed: Feed, edit excerpts: Excerpts, take choice: Choice?) -> 
     == Point { version: excerpts.journal(result.slot, feed).version, sequence: feed.state.sequence }
   claim result.messages.is_empty() and not result.has_ended
   claim identical(result.choice, old choice) and excerpts.give(result.slot, result.choice)
+  claim excerpts.add_to(old excerpts, feed)
 
   spec asked_for = choice
   slot = excerpts.join(feed, choice)
