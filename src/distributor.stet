@@ -3,6 +3,7 @@ import net
 import sockets { SignalQueue }
 import tasks
 import unix { SignalKind }
+import ./book { Book }
 import ./client { Client, keeps_following }
 import ./discards { Discards }
 import ./excerpts { Excerpts, Offers, Slot }
@@ -81,6 +82,10 @@ pub fn run(listener: net.Conn, far_bytes: Size, signals: SignalQueue) -> Outcome
   // The feed only changes where those functions' claims say how.
   claim never uses Feed.apply except [Distributor.take_input]
   claim never uses Feed.drop_far_backlog except [Distributor.send_to_all]
+
+  // No snapshot gets around the turnstile.
+  claim never uses Book.listing except [Distributor.make_offers]
+  claim never uses Book.sieve except [Distributor.make_offers]
 
   // Only the first signal stops the source, and only after the waiting input.
   claim before Source.stop(_, signal) {
@@ -375,7 +380,7 @@ fn Distributor.send_to_all(edit self, phase: Phase) uses Net, Clock {
     client.is_finished() or any kept in @clients { identical(kept, client) }
   }
 
-  // A reader isn't far behind on updates that it hasn't been offered.
+  // A reader that has kept up isn't far behind on updates that it hasn't been offered.
   claim before Feed.drop_far_backlog(_) { Client.send.calls.size == old @clients.size }
   claim before Excerpts.drop_far_backlogs(_, _) { Client.send.calls.size == old @clients.size }
   claim Feed.drop_far_backlog called and Excerpts.drop_far_backlogs called

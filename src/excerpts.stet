@@ -157,17 +157,41 @@ pub fn Excerpts.drop_far_backlogs(edit self, feed: Feed) {
   }
 }
 
+spec fn Excerpts.meet(self, need: Need, earlier: Excerpts) -> Bool {
+  (some(from), some(before)) = (need.backlog_from, earlier.get(need.slot)) else return true
+  @get(need.slot) is some(now) and every point: Point {
+    if point.version >= from {
+      now.journal.bytes_after(point) == before.journal.bytes_after(point)
+    }
+  }
+}
+
 // Given the needs of all the readers, this lets go of the excerpts and updates that are left over.
 pub fn Excerpts.drop_unneeded(edit self, needs: [Need], edit discards: Discards) {
   claim @slots.size == old @slots.size
   claim every slot in 0..@slots.size { @slots[slot] is none or @keep(slot, old self) }
   claim every need in needs { @keep(need.slot, old self) }
 
+  // However far the others with its symbols have got, no reader loses an update that it asks for.
+  claim every need in needs { @meet(need, old self) }
+
+  // An excerpt is never freed on the spot.
+  claim every slot in 0..@slots.size {
+    if @slots[slot] is none and (old @slots)[slot] is some(gone) {
+      any Excerpt.leave(left, _) returned _ { identical(left, gone) }
+    }
+  }
+
   var is_used = List.filled(@slots.size, false)
   var oldest: List<Version?> = List.filled(@slots.size, none)
   for at, need in needs {
-    invariant is_used.size == @slots.size
-    invariant every earlier in needs[..at] { is_used.get(earlier.slot) == true }
+    invariant is_used.size == @slots.size and oldest.size == @slots.size
+    invariant every earlier in needs[..at] {
+      is_used.get(earlier.slot) == true
+        and if earlier.backlog_from is some(asked) {
+          oldest[earlier.slot] is some(kept) and kept <= asked
+        }
+    }
 
     is_used[need.slot] = true
     from = need.backlog_from else continue
@@ -177,6 +201,13 @@ pub fn Excerpts.drop_unneeded(edit self, needs: [Need], edit discards: Discards)
   for slot, edit held in @slots {
     invariant @slots.size == old @slots.size and every other in 0..@slots.size {
       @keep(other, old self) or (@slots[other] is none and not is_used[other])
+    }
+
+    invariant every need in needs { @meet(need, old self) }
+    invariant every other in 0..@slots.size {
+      if @slots[other] is none and (old @slots)[other] is some(gone) {
+        any Excerpt.leave(left, _) returned _ { identical(left, gone) }
+      }
     }
 
     if not is_used[slot] and take held.take() is some(unused) { unused.leave(edit discards) }

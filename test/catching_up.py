@@ -7,7 +7,7 @@ import signal
 import subprocess
 import time
 
-from desk import MAX_DELAY, MILLION, Desk, stopwatch
+from desk import IS_IDLE, MAX_DELAY, MILLION, Desk, stopwatch
 from harness import PROGRAM, SOCKET, Distributor, attach_request, children, connect, wait_until
 
 
@@ -21,17 +21,17 @@ def have_reached(distributor, sequence):
     return all(row["SEQUENCE"] != "-" and int(row["SEQUENCE"]) >= sequence for row in distributor.rows())
 
 
-def two_hundred_commands_catch_up_on_half_a_million_updates():
+def two_hundred_commands_catch_up(order_count):
     with Distributor() as distributor, children() as crowd:
-        desk = Desk(distributor, MILLION)
+        desk = Desk(distributor, order_count)
         command = [PROGRAM, "attach", SOCKET, "--", "cat"]
         crowd += [subprocess.Popen(command, stdout=subprocess.DEVNULL) for _ in range(200)]
-        wait_until(lambda: len(distributor.rows()) == 201 and have_reached(distributor, MILLION))
+        wait_until(lambda: len(distributor.rows()) == 201 and have_reached(distributor, order_count))
         for process in crowd:
             process.send_signal(signal.SIGSTOP)
-        desk.sequence = last = MILLION + 500_000
-        ids = desk.random.choices(desk.ids, k=500_000)
-        desk.relay([f"change {at} {id} ACME buy 10 1\n" for at, id in enumerate(ids, MILLION + 1)])
+        ids = desk.random.choices(desk.ids, k=order_count // 2)
+        desk.sequence = last = order_count + len(ids)
+        desk.relay([f"change {at} {id} ACME buy 10 1\n" for at, id in enumerate(ids, order_count + 1)])
         for process in crowd:
             process.send_signal(signal.SIGCONT)
 
@@ -102,7 +102,7 @@ def each_gets_its_share_and_a_reader_that_keeps_up_does_not_wait_for_one():
 
 
 gc.disable()  # A pause of this script's own would count against serve.
-two_hundred_commands_catch_up_on_half_a_million_updates()
+two_hundred_commands_catch_up(MILLION if IS_IDLE else MILLION // 10)
 draw = random.Random(1)
 for symbols_of in (lambda _: [], lambda _: ["ACME"], lambda number: ["ACME", f"S{number % 10}"]):
     for is_in_snapshot in (False, True):

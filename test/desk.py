@@ -8,6 +8,7 @@ from harness import connect
 
 MILLION = 1_000_000
 MAX_DELAY = 0.020
+IS_IDLE = "IDLE_MACHINE" in os.environ
 
 
 def time_without_a_core():
@@ -21,7 +22,7 @@ def stopwatch(distributor):
     Other scripts run beside this one, so the time on the wall would mostly measure them. That's only
     used by slow/crowds.sh, which runs one at a time.
     """
-    if "IDLE_MACHINE" in os.environ:
+    if IS_IDLE:
         start = time.monotonic()
         return lambda: time.monotonic() - start
     waited = time_without_a_core()

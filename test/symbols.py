@@ -142,6 +142,7 @@ def every_readers_lines_and_figures_match_the_model(draw):
     symbols, open_ids, sequence = ["A", "a", "AB", "B", "BRK.B"], set(), 0
     with Distributor() as distributor:
         followers = [Follower(distributor, f"r{n}", draw.sample(symbols, n % 4)) for n in range(8)]
+        followers += [Follower(distributor, f"{one.name}b", one.symbols[::-1]) for one in followers]
         for _ in range(300):
             burst = ""
             for _ in range(draw.choice([1, 1, 3, 30])):
