@@ -49,7 +49,7 @@ type Distributor {
   discards: Discards = Discards.new(),
   receiving: Rota = Rota.new(250us),
   in_burst: Rota = Rota.new(2ms),
-  catching_up: Rota = Rota.new(2ms),
+  catching_up: Rota = Rota.new(3ms),
   clients: List<Client> = [],
   // The most that it has had at one time.
   most_clients: Size = 0,
@@ -229,7 +229,10 @@ fn wait_for_clients(
 fn Distributor.receive_from(edit self, indexes: [Int]) {
   for index in indexes {
     edit client = @clients[index]
-    if client.is_in_snapshot() and @receiving.puts_off(index) { continue }
+
+    // Both joining and abandoning a snapshot take time.
+    is_costly = client.role is :asking(_) or client.is_in_snapshot()
+    if is_costly and @receiving.puts_off(index) { continue }
     client.receive(@feed, edit @excerpts, edit @discards)
   }
 
@@ -392,12 +395,26 @@ fn Distributor.send_to_all(edit self, phase: Phase) uses Net, Clock {
   @clients.retain(client => not client.is_finished())
   @drop_far_backlogs(phase)
   @drop_unneeded(phase)
+  @sift(phase)
+}
+
+// The steps of `send_to_all` keep the first of these before the readers' turns, and the second
+// after.
+
+spec fn Distributor.has_kept_up(self, phase: Phase) -> Bool {
+  (phase is :live or phase == @source.phase)
+    and all_follow(@clients, @feed, @excerpts, phase)
+    and @excerpts.have_kept_up(@feed)
+}
+
+spec fn Distributor.has_served(self, phase: Phase) -> Bool {
+  @has_kept_up(phase) and all_are_served(@clients, @feed, @excerpts, phase)
 }
 
 fn Distributor.keep_up(edit self, phase: Phase) {
   proved require phase is :live or phase == @source.phase
   proved require all_follow(@clients, @feed, @excerpts, phase)
-  claim all_follow(@clients, @feed, @excerpts, phase) and @excerpts.have_kept_up(@feed)
+  claim @has_kept_up(phase)
 
   @excerpts.keep_up(@feed, edit @discards)
   prove every client in @clients { client.follows_feed(@feed, @excerpts, phase) } by {
@@ -411,9 +428,8 @@ fn Distributor.keep_up(edit self, phase: Phase) {
 }
 
 fn Distributor.make_offers(edit self, phase: Phase) -> Offers {
-  proved require phase is :live or phase == @source.phase
-  proved require all_follow(@clients, @feed, @excerpts, phase) and @excerpts.have_kept_up(@feed)
-  claim all_follow(@clients, @feed, @excerpts, phase) and @excerpts.have_kept_up(@feed)
+  proved require @has_kept_up(phase)
+  claim @has_kept_up(phase)
   claim @excerpts.can_offer(result, @feed)
 
   admitted = @admit_snapshots()
@@ -421,11 +437,8 @@ fn Distributor.make_offers(edit self, phase: Phase) -> Offers {
 }
 
 fn Distributor.drop_far_backlogs(edit self, phase: Phase) {
-  proved require phase is :live or phase == @source.phase
-  proved require all_follow(@clients, @feed, @excerpts, phase)
-    and all_are_served(@clients, @feed, @excerpts, phase)
-  claim all_follow(@clients, @feed, @excerpts, phase)
-    and all_are_served(@clients, @feed, @excerpts, phase)
+  proved require @has_served(phase)
+  claim @has_served(phase)
 
   @feed.drop_far_backlog()
   @feed.forget_changes()
@@ -433,14 +446,18 @@ fn Distributor.drop_far_backlogs(edit self, phase: Phase) {
 }
 
 fn Distributor.drop_unneeded(edit self, phase: Phase) {
-  proved require phase is :live or phase == @source.phase
-  proved require all_follow(@clients, @feed, @excerpts, phase)
-    and all_are_served(@clients, @feed, @excerpts, phase)
-  claim all_follow(@clients, @feed, @excerpts, phase)
-    and all_are_served(@clients, @feed, @excerpts, phase)
+  proved require @has_served(phase)
+  claim @has_served(phase)
 
   needs = @clients.filter_map(client => client.need(@excerpts.journal(client.slot(), @feed)))
   @excerpts.drop_unneeded(needs, edit @discards)
+}
+
+fn Distributor.sift(edit self, phase: Phase) {
+  proved require @has_served(phase)
+  claim @has_served(phase)
+
+  @excerpts.sift()
 }
 
 // Returns the slots whose snapshots begin in this turn.
@@ -458,11 +475,9 @@ fn Distributor.admit_snapshots(edit self) -> List<Slot?> {
 }
 
 fn Distributor.give_turns(edit self, offers: Offers, phase: Phase) {
-  proved require phase is :live or phase == @source.phase
-  proved require all_follow(@clients, @feed, @excerpts, phase) and @excerpts.have_kept_up(@feed)
+  proved require @has_kept_up(phase)
   proved require @excerpts.can_offer(offers, @feed)
-  claim all_follow(@clients, @feed, @excerpts, phase)
-    and all_are_served(@clients, @feed, @excerpts, phase)
+  claim @has_served(phase)
   claim Client.send.calls.size == old @clients.size
   claim every Client.send(client) returned _ {
     any kept in @clients { identical(kept, client) }

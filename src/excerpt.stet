@@ -240,19 +240,23 @@ pub fn Excerpt.is_sifting(self) -> Bool { @draft is not none }
 
 fn Excerpt.is_counting(self) -> Bool { @draft is some(draft) and not draft.is_tallied }
 
-// Returns the snapshot if this finishes it.
-pub fn Excerpt.sift(edit self) -> Snapshot? {
+pub fn Excerpt.sift(edit self) {
   claim @has_same_past(old self)
-  claim if result is some(snapshot) { snapshot.is_from(@journal) }
 
-  edit draft = @draft else return none
+  edit draft = @draft else return
   start = Clock.monotonic()
   loop {
     draft.sieve.sift(@choice)
-    if draft.sieve.is_done() { break }
-    if Clock.monotonic() - start >= sifting_time { return none }
+    if draft.sieve.is_done() or Clock.monotonic() - start >= sifting_time { return }
   }
+}
 
+// Returns none until all of it has been sifted.
+pub fn Excerpt.take_snapshot(edit self) -> Snapshot? {
+  claim @has_same_past(old self)
+  claim if result is some(snapshot) { snapshot.is_from(@journal) }
+
+  if not (try @draft).sieve.is_done() { return none }
   Draft { point, sieve, is_tallied } = try @draft.take()
   proof book.sieve_totals(sieve, @choice, @journal.history[point.version].orders)
   if not is_tallied and edit @tally is some(tally) {

@@ -6,7 +6,8 @@ fn counted(far_bytes: Size) -> (Feed, Excerpt, Point) {
   publish(edit feed, ["add 1 7 A buy 1 1", "add 2 8 B buy 1 {"9".repeat(200)}"])
   var excerpt = Excerpt.new(feed, choice_of("A"))
   excerpt.begin_snapshot(feed)
-  snapshot = excerpt.sift() else panic("it's sifted")
+  excerpt.sift()
+  snapshot = excerpt.take_snapshot() else panic("it's sifted")
   expect snapshot.order_count == 1 and snapshot.point.sequence == 2
   (feed, excerpt, snapshot.point)
 }
@@ -43,7 +44,8 @@ test "a backlog is weighed as soon as the snapshot is sifted, even if that can't
   excerpt.begin_snapshot(feed)
   excerpt.hear(edit feed, ["change 3 7 A buy 1 2", "change 4 7 A buy 1 3"])
   expect excerpt.journal.bytes_after(point) == 42
-  expect excerpt.sift() is not none
+  excerpt.sift()
+  expect excerpt.take_snapshot() is not none
   excerpt.drop_far_backlog(feed)
   expect excerpt.journal.backlog.count() == 1
 }
@@ -51,7 +53,8 @@ test "a backlog is weighed as soon as the snapshot is sifted, even if that can't
 test "a later snapshot doesn't put off the weighing, or count the orders twice" {
   var (feed, excerpt, _) = counted(0)
   excerpt.begin_snapshot(feed)
-  if each(true, false) { _ = excerpt.sift() }
+  excerpt.sift()
+  if each(true, false) { _ = excerpt.take_snapshot() }
   excerpt.hear(edit feed, ["change 3 7 A buy 1 2", "change 4 7 A buy 1 3"])
   expect excerpt.journal.backlog.count() == 1
 }

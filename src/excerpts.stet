@@ -1,5 +1,6 @@
 // The excerpts that readers of chosen symbols follow, and the snapshots that every reader starts
 // from. Readers with the same symbols share one excerpt, so an update is picked out and kept once.
+import ./book { orders_per_step }
 import ./choice { Choice }
 import ./discards { Discards }
 import ./excerpt { Excerpt, Snapshot, sifting_time }
@@ -113,7 +114,7 @@ pub fn Excerpts.are_sifting(self) -> Bool {
   @slots.any(held => held is some(excerpt) and excerpt.is_sifting())
 }
 
-// Begins a snapshot for each of these slots, sifts for a while, and returns all that are finished.
+// Begins a snapshot for each of these slots, and returns all that are finished.
 pub fn Excerpts.make_offers(edit self, feed: Feed, wanted: [Slot?]) -> Offers {
   proved require @have_kept_up(feed)
   claim @have_same_past(old self)
@@ -123,13 +124,15 @@ pub fn Excerpts.make_offers(edit self, feed: Feed, wanted: [Slot?]) -> Offers {
   if feed.is_stale() { return offers }
   if wanted.has(none) { offers[none] = whole_snapshot(feed) }
   @begin_snapshots(feed, wanted)
+
+  // A small list goes out in the turn that it's wanted. Others are sifted after the readers' turns.
+  if not wanted.is_empty() and feed.state.book.order_count <= orders_per_step { @sift() }
+
   for slot, edit held in @slots {
     edit excerpt = held else continue
-    if not excerpt.is_sifting() or @sifting.puts_off(slot) { continue }
-    if take excerpt.sift() is some(snapshot) { offers[slot] = snapshot }
+    if take excerpt.take_snapshot() is some(snapshot) { offers[slot] = snapshot }
   }
 
-  @sifting.end_turn()
   offers
 }
 
@@ -140,6 +143,17 @@ pub fn Excerpts.begin_snapshots(edit self, feed: Feed, wanted: [Slot?]) {
   for slot in wanted {
     if slot is some(at) and edit @slots[at] is some(excerpt) { excerpt.begin_snapshot(feed) }
   }
+}
+
+pub fn Excerpts.sift(edit self) {
+  claim @have_same_past(old self)
+
+  for slot, edit held in @slots {
+    edit excerpt = held else continue
+    if excerpt.is_sifting() and not @sifting.puts_off(slot) { excerpt.sift() }
+  }
+
+  @sifting.end_turn()
 }
 
 fn whole_snapshot(feed: Feed) -> Snapshot {

@@ -3,7 +3,7 @@
 part of book
 
 // This is more than a turn can send, so a list that others get in one turn is sifted in one step.
-const orders_per_step = 8192
+pub const orders_per_step = 8192
 
 // The shards before `sifted` have only the chosen orders, and the totals are of those.
 pub type Sieve {
