@@ -110,31 +110,32 @@ pub fn Book.has_same_orders(self, other: Book) -> Bool {
 }
 
 // Goes through the orders that a Book had at one moment, whatever happens to it afterward. It lets
-// go of each shard as it finishes it, starting from the last.
-pub type Listing { shards: List<Frozen<Shard>>, listed_in_last: Size = 0 }
-  claim are_in_their_shards(@shards)
-  claim @listed_in_last <= (@shards.last()?.orders.size else 0)
+// go of each shard as it finishes it, starting from the last. A copy costs nothing until it's used,
+// so a crowd can all take one in the same turn.
+pub type Listing { shards: Frozen<List<Frozen<Shard>>>, listed_in_last: Size = 0 }
+  claim are_in_their_shards(@shards.value)
+  claim @listed_in_last <= (@shards.value.last()?.orders.size else 0)
 
 pub fn Book.listing(self) -> Listing {
   claim every id: OrderId { result.unlisted(id) == @get(id) }
   claim result.unlisted_count() == @order_count and result.unlisted_bytes() == @byte_size
 
-  Listing { shards: @shards }
+  Listing { shards: Frozen.of(@shards) }
 }
 
 // The order's terms, if it's still to come.
 pub spec fn Listing.unlisted(self, id: OrderId) -> Terms? {
-  shard = try @shards.get(shard_of(id))
+  shard = try @shards.value.get(shard_of(id))
   position = try shard.orders.position(id)
-  if shard_of(id) == @shards.size - 1 and position < @listed_in_last { return none }
+  if shard_of(id) == @shards.value.size - 1 and position < @listed_in_last { return none }
   shard.orders.get(id)
 }
 
-pub spec fn Listing.unlisted_count(self) -> Int { total_count(@shards) - @listed_in_last }
+pub spec fn Listing.unlisted_count(self) -> Int { total_count(@shards.value) - @listed_in_last }
 
 pub spec fn Listing.unlisted_bytes(self) -> Int {
-  last = @shards.last() else return 0
-  total_bytes(@shards) - line_bytes(last.orders.entry_list()[..@listed_in_last])
+  last = @shards.value.last() else return 0
+  total_bytes(@shards.value) - line_bytes(last.orders.entry_list()[..@listed_in_last])
 }
 
 pub fn Listing.next(edit self) -> Order? {
@@ -152,7 +153,7 @@ pub fn Listing.next(edit self) -> Order? {
     @unlisted(id) == if result?.id == id { none } else { (old self).unlisted(id) }
   }
 
-  while @shards.last() is some(shard) {
+  while @shards.value.last() is some(shard) {
     invariant every id: OrderId { @unlisted(id) == (old self).unlisted(id) }
 
     // A shard is only let go once nothing in it is left to count.
@@ -173,8 +174,9 @@ pub fn Listing.next(edit self) -> Order? {
 
 // Lets go of one shard, which frees it unless it's shared. Returns false if none was left.
 pub fn Listing.drop_shard(edit self) -> Bool {
-  claim result == (old @shards.size > 0) and @shards.size == old @shards.size - Int(result)
+  claim result == (old @shards.value.size > 0)
+    and @shards.value.size == old @shards.value.size - Int(result)
 
   @listed_in_last = 0
-  @shards.pop() is not none
+  @shards.edit_value(shards => shards.pop() is not none)
 }

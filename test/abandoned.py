@@ -7,7 +7,7 @@ import select
 import socket
 
 from desk import MILLION, Desk
-from harness import Distributor
+from harness import Distributor, wait_until
 
 
 def eight_stuck_readers_close_at_once():
@@ -52,7 +52,7 @@ def a_crowd_reads_on_after_a_gap_and_a_large_refresh():
         desk.check_delay_after_all(WAYS_TO_ABANDON["read on"], stuck)
         desk.check_delays_for(0.5)
         for connection in stuck:
-            assert b"\nstale gap\nsnapshot " in connection.recv(1 << 18)
+            wait_until(lambda: b"\nstale gap\nsnapshot " in connection.recv(1 << 18, socket.MSG_PEEK))
 
 
 WAYS_TO_ABANDON = {
