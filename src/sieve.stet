@@ -74,5 +74,5 @@ pub fn Sieve.into_listing(take self) -> Listing {
       and every choice: Choice, id: OrderId { result.unlisted(id) == (old self).keeps(choice, id) }
   }
 
-  Listing { shards: @shards }
+  Listing { shards: Frozen.of(@shards) }
 }

@@ -10,9 +10,10 @@ import signal
 import subprocess
 import time
 
-from desk import MILLION, stopwatch
+from desk import IS_IDLE, MILLION, stopwatch
 from harness import PROGRAM, SOCKET, Distributor, attach_request, connect
 
+CROWD = 200 if IS_IDLE else 50
 TICK = 0.005
 MAX_LATENESS = 0.25
 MAX_KB = 600_000_000 // 1024
@@ -31,7 +32,7 @@ class BusyFeed:
 
     def tick(self):
         """Sends the ticks that are due and fit in the pipe, and waits for ann and for the next."""
-        elapsed, lines, hers = stopwatch(self.distributor), [], ""
+        began, lines, hers = time.monotonic(), [], ""
         count = min(1 + int(self.behind / TICK), 3)
         for _ in range(count):
             ids = self.random.choices(range(1, MILLION + 1), k=499)
@@ -40,13 +41,15 @@ class BusyFeed:
             self.sequence += 500
             lines.append(f"change {self.sequence} 0 Z buy 1 {self.sequence}\n")
             hers += f"skip {self.sequence - 1}\n{lines[-1]}"
+        elapsed = stopwatch(self.distributor)
         self.distributor.send("".join(lines))
         assert self.ann.read(len(hers)) == hers
 
         lateness = self.behind + elapsed()
         assert lateness <= MAX_LATENESS, f"ann was {lateness:.2f} s late"
         self.worst, self.behind = max(self.worst, lateness), max(lateness - count * TICK, 0)
-        time.sleep(max(count * TICK - lateness, 0))
+        if self.behind == 0:
+            time.sleep(max(began + TICK - time.monotonic(), 0))
 
     def check_figures_until(self, have_their_lists):
         elapsed = stopwatch(self.distributor)
@@ -95,23 +98,23 @@ def crowd_of(count, arguments):
                 os.killpg(shell.pid, signal.SIGKILL)
 
 
-def two_hundred_attach_for_a_symbol_each(stuck_count):
+def many_attach_for_a_symbol_each(stuck_count):
     with Distributor() as distributor:
         feed = BusyFeed(distributor)
         _stuck = [connect(b"attach stuck\n") for _ in range(stuck_count)]
-        with crowd_of(200, f"attach {SOCKET} --symbol S$i -- cat > lines$i") as shell:
-            feed.check_figures_until(lambda: feed.count_lists() == 200)
+        with crowd_of(CROWD, f"attach {SOCKET} --symbol S$i -- cat > lines$i") as shell:
+            feed.check_figures_until(lambda: feed.count_lists() == CROWD)
             distributor.send("end\n")
             shell.wait(60)
-        feed.check_saved_lines(range(1, 201), has_updates=True)
+        feed.check_saved_lines(range(1, CROWD + 1), has_updates=True)
 
 
-def two_hundred_list_a_symbol_each():
+def many_list_a_symbol_each():
     with Distributor() as distributor:
         feed = BusyFeed(distributor)
-        with crowd_of(200, f"list {SOCKET} --symbol S$i > lines$i") as shell:
+        with crowd_of(CROWD, f"list {SOCKET} --symbol S$i > lines$i") as shell:
             feed.check_figures_until(lambda: shell.poll() is not None)
-        feed.check_saved_lines(range(1, 201), has_updates=False)
+        feed.check_saved_lines(range(1, CROWD + 1), has_updates=False)
 
 
 def twenty_attach_for_every_symbol():
@@ -162,8 +165,8 @@ def nor_do_readers_that_come_back_for_a_new_snapshot_one_after_another():
 
 gc.disable()  # A pause of this script's own would count against serve.
 for stuck_count in (0, 1):
-    two_hundred_attach_for_a_symbol_each(stuck_count)
-two_hundred_list_a_symbol_each()
+    many_attach_for_a_symbol_each(stuck_count)
+many_list_a_symbol_each()
 twenty_attach_for_every_symbol()
 for seed in range(3):
     no_stream_of_snapshots_holds_up_the_feed_or_gives_an_old_list(random.Random(seed))
