@@ -67,7 +67,8 @@ None.
 - Only `stale` interrupts a snapshot, so a reader that's slower than the feed still gets whole lists.
 - On a busy feed, a snapshot that would begin soon after another waits, and then begins with all those
   that have waited. That's up to 0.2 s after the last for each million orders, or 0.8 s while the source
-  is ahead of `serve`. A lone newcomer doesn't wait, and nor does anyone once the feed is over.
+  is ahead of `serve`. After three such groups, the next also waits until `serve` has picked out their
+  symbols' orders. A lone newcomer doesn't wait, and nor does anyone once the feed is over.
 - With a million orders and 100,000 updates a second, 200 newcomers for a symbol each, or twenty for
   every symbol, have their lists within ten seconds. They put no reader over a quarter of a second late,
   and `serve` stays under 600 MB.

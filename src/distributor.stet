@@ -471,7 +471,7 @@ fn Distributor.admit_snapshots(edit self) -> List<Slot?> {
 
   // Once the feed is over, no change can cause a copy.
   if wanted.is_empty() or @source.phase is not :live { return wanted }
-  if @turnstile.admits(@feed, Clock.monotonic()) { wanted } else { [] }
+  if @turnstile.admits(@feed, @excerpts.are_sifting(), Clock.monotonic()) { wanted } else { [] }
 }
 
 fn Distributor.give_turns(edit self, offers: Offers, phase: Phase) {

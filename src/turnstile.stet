@@ -1,6 +1,6 @@
 // Decides when snapshots may begin. Once one has, the next change to each shard has to copy it. So
 // on a busy feed they're begun in groups, and all those in a group share one copy of the list.
-// Nothing here depends on how far an earlier group has got.
+// Nothing here depends on how much any reader has read.
 import ./book { shard_count }
 import ./feed { Feed }
 import ./journal { Version }
@@ -8,7 +8,11 @@ import ./journal { Version }
 // This is about three times as long as it takes to copy that many orders, and later free them.
 const pause_per_million_copies = 200ms
 
-data Group { began_at: MonotonicTime, version: Version }
+// If newcomers come faster than their orders can be picked out, old copies mustn't pile up.
+const max_held_shards = 2 * shard_count
+
+// `held_shards` is how many old shards the earlier groups may still have been sifting.
+data Group { began_at: MonotonicTime, version: Version, held_shards: Size }
 
 pub type Turnstile {
   last_group: Group? = none,
@@ -19,20 +23,23 @@ pub type Turnstile {
 pub fn Turnstile.new() -> Turnstile { Turnstile {} }
 
 // Whether the readers that are waiting may all begin now.
-pub fn Turnstile.admits(edit self, feed: Feed, now: MonotonicTime) -> Bool {
+pub fn Turnstile.admits(edit self, feed: Feed, is_sifting: Bool, now: MonotonicTime) -> Bool {
+  var held_shards = 0
   if @last_group is some(group) {
-    pause = pause_after(feed.journal.version - group.version, feed.state.book.order_count)
+    copied_shards = min(feed.journal.version - group.version, shard_count)
+    pause = pause_after(feed.state.book.order_count * copied_shards / shard_count)
 
     // A feed that's still late gets longer to recover, but its source may never let up.
     if now - group.began_at < if @is_source_ahead { pause * 4 } else { pause } { return false }
+    if is_sifting { held_shards = group.held_shards + copied_shards }
+    if held_shards > max_held_shards { return false }
   }
 
-  @last_group = Group { began_at: now, version: feed.journal.version }
+  @last_group = Group { began_at: now, version: feed.journal.version, held_shards }
   true
 }
 
 // This is next to nothing for a small list or a quiet feed.
-fn pause_after(changes: Size, order_count: Size) -> Duration {
-  copies = order_count * min(changes, shard_count) / shard_count
-  pause_per_million_copies * copies / 1_000_000
+fn pause_after(copied_orders: Size) -> Duration {
+  pause_per_million_copies * copied_orders / 1_000_000
 }

@@ -7,10 +7,26 @@ test "the wait goes by how much of the list may have been copied, and has a limi
   for id in 1..=5000 { publish(edit feed, ["add {id} {id} A buy 1 1"]) }
 
   start = Clock.monotonic()
-  expect turnstile.admits(feed, start)
+  expect turnstile.admits(feed, false, start)
   for id in 1..=changes { publish(edit feed, ["change {5000 + id} {id} A buy 1 2"]) }
 
   due = start + pause * pauses
-  if changes > 0 { expect not turnstile.admits(feed, due - 1us) }
-  expect turnstile.admits(feed, due)
+  if changes > 0 { expect not turnstile.admits(feed, false, due - 1us) }
+  expect turnstile.admits(feed, false, due)
+}
+
+test "a fourth group waits until the sifting has finished, unless the feed is quiet" {
+  changes = each(1, 1024)
+  var feed = Feed.new(0), turnstile = Turnstile.new(), now = Clock.monotonic()
+  for group in 1..=4 {
+    expect turnstile.admits(feed, group > 1, now) == (group < 4 or changes == 1)
+    for _ in 0..changes {
+      id = feed.state.sequence + 1
+      publish(edit feed, ["add {id} {id} A buy 1 1"])
+    }
+
+    now += 1s
+  }
+
+  expect turnstile.admits(feed, false, now)
 }

@@ -124,11 +124,11 @@ def twenty_attach_for_every_symbol():
             feed.check_figures_until(lambda: feed.count_lists() == 20)
 
 
-def no_stream_of_snapshots_holds_up_the_feed_or_gives_an_old_list(draw):
+def no_stream_of_snapshots_holds_up_the_feed_or_gives_an_old_list(ticks_apart, draw):
     """None of these reads its list. Each one leaves, or is stuck, once it has the first line."""
     with Distributor() as distributor:
         feed, attached_at, stuck = BusyFeed(distributor), {}, []
-        choices = [[], ["S1"], ["S2", "S3"], *([f"S{number}"] for number in range(draw.choice([4, 99])))]
+        choices = [[], ["S1"], ["S2", "S3"], *([f"S{number}"] for number in range(draw.choice([4, 499])))]
 
         def have_their_lists():
             for connection in select.select(attached_at, [], [], 0)[0]:
@@ -139,7 +139,6 @@ def no_stream_of_snapshots_holds_up_the_feed_or_gives_an_old_list(draw):
                     stuck.pop().close()
             return not attached_at
 
-        ticks_apart = draw.choice([1, 3, 10])
         for _ in range(300 // ticks_apart):
             attached_at[connect(attach_request("new", draw.choice(choices)))] = feed.sequence
             for _ in range(ticks_apart):
@@ -168,6 +167,6 @@ for stuck_count in (0, 1):
     many_attach_for_a_symbol_each(stuck_count)
 many_list_a_symbol_each()
 twenty_attach_for_every_symbol()
-for seed in range(3):
-    no_stream_of_snapshots_holds_up_the_feed_or_gives_an_old_list(random.Random(seed))
+for seed, ticks_apart in enumerate([1, 3, 10]):
+    no_stream_of_snapshots_holds_up_the_feed_or_gives_an_old_list(ticks_apart, random.Random(seed))
 nor_do_readers_that_come_back_for_a_new_snapshot_one_after_another()
