@@ -41,7 +41,8 @@ None.
 - On a stale feed, `list` prints nothing and exits with 1, even after a cut inside a line. So it does if
   a gap interrupts its snapshot. It doesn't wait for a refresh.
 - Until it has the whole list, `list` is an ordinary reader, which `status` calls `list`. It
-  disconnects before it prints anything. Like `attach`, it exits with 141 if its output is closed.
+  disconnects before it prints anything, and adds 5 to its niceness while it sorts and prints. Like
+  `attach`, it exits with 141 if its output is closed.
 - A reader may choose up to 1,000 different symbols, each of 1 to 64 printable ASCII characters with no
   space. A longer symbol in the feed only reaches readers of every symbol. One that looks like an
   option is written `--symbol=-X`.

@@ -3,6 +3,7 @@
 import error
 import io
 import net
+import unix { Process, ProcessControl }
 import ./book { Book }
 import ./feed { State }
 import ./message { Message, Order, OrderId, Sequence }
@@ -92,6 +93,12 @@ fn receive(distributor: net.Conn) -> State {
   fail error.other("the distributor went away before the end of the list")
 }
 
+// A crowd of lists that all sort at once would otherwise keep the feed waiting for a core.
+fn give_way() {
+  :ok(niceness) = Process.priority() else return
+  _ = ProcessControl.nice(min(niceness + 5, 19))
+}
+
 pub fn print(take distributor: net.Conn) {
   // Nothing is printed until it has the whole list, and has let go of the distributor.
   claim before io.write_stdout(_) { receive returned _ and Net.close called }
@@ -105,5 +112,6 @@ pub fn print(take distributor: net.Conn) {
 
   state = receive(distributor)
   Net.close(distributor)
+  give_way()
   print_snapshot(state.sequence, orders_by_id(state.book))
 }

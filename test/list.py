@@ -56,6 +56,7 @@ def a_million_orders_take_five_seconds_and_a_pager_costs_serve_nothing():
         first = f"snapshot {MILLION} {MILLION}\n"
         assert pager.stdout.readline() == head.stdout.readline() == first
         assert distributor.status()[2:] == []
+        assert os.getpriority(os.PRIO_PROCESS, pager.pid) == min(os.nice(0) + 5, 19)
         head.stdout.close()
         assert head.wait(60) == 141 and head.stderr.read() == ""
         distributor.send("end\n")

@@ -124,6 +124,14 @@ def twenty_attach_for_every_symbol():
             feed.check_figures_until(lambda: feed.count_lists() == 20)
 
 
+def twenty_list_every_symbol():
+    with Distributor() as distributor:
+        feed = BusyFeed(distributor)
+        with crowd_of(20, f"list {SOCKET} | wc -l >> counts") as shell:
+            feed.check_figures_until(lambda: shell.poll() is not None)
+        assert open("counts").read().split() == [str(MILLION + 3)] * 20
+
+
 def no_stream_of_snapshots_holds_up_the_feed_or_gives_an_old_list(ticks_apart, draw):
     """None of these reads its list. Each one leaves, or is stuck, once it has the first line."""
     with Distributor() as distributor:
@@ -167,6 +175,8 @@ for stuck_count in (0, 1):
     many_attach_for_a_symbol_each(stuck_count)
 many_list_a_symbol_each()
 twenty_attach_for_every_symbol()
+if IS_IDLE:  # Only the time on the wall shows that they compete with serve for the cores.
+    twenty_list_every_symbol()
 for seed, ticks_apart in enumerate([1, 3, 10]):
     no_stream_of_snapshots_holds_up_the_feed_or_gives_an_old_list(ticks_apart, random.Random(seed))
 nor_do_readers_that_come_back_for_a_new_snapshot_one_after_another()
