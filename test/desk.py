@@ -1,4 +1,5 @@
 """A desk with a large list, for the scripts that measure what stuck readers cost."""
+import fcntl
 import os
 import random
 import socket
@@ -11,6 +12,12 @@ MAX_DELAY = 0.020
 IS_IDLE = "IDLE_MACHINE" in os.environ
 
 
+# The scripts that use this run one at a time. Each takes and frees hundreds of megabytes, which on a
+# virtual machine can stall another's serve for tens of milliseconds, and that counts as its work.
+TURN = open(__file__)
+fcntl.flock(TURN, fcntl.LOCK_EX)
+
+
 def time_without_a_core():
     with open("/proc/thread-self/schedstat") as counts:
         return int(counts.read().split()[1]) / 1e9
@@ -20,7 +27,7 @@ def stopwatch(distributor):
     """Returns a function that says how long serve has worked since now.
 
     Other scripts run beside this one, so the time on the wall would mostly measure them. That's only
-    used by slow/crowds.sh, which runs one at a time.
+    used by slow/crowds.sh, which runs nothing else.
     """
     if IS_IDLE:
         start = time.monotonic()
