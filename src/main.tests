@@ -207,6 +207,35 @@ test "serve fails if the end comes inside a refresh, whatever that held so far" 
   })
 }
 
+fn expect_serve(input: Str, exit_code: Int, logged: Str = "") {
+  scenarios.run(main, autostart: false, () => {
+    server = run_command("serve feed.sock", input: input)
+    expect server.exit_code == exit_code and server.stdout == ""
+    expect server.stderr.contains(logged)
+  })
+}
+
+test "a refresh mends a gap, even from an earlier sequence number" {
+  refresh = "snapshot 0 1\norder 5 BOLT sell 20 2\nready 0\n"
+  expect_serve("add 1 1 ACME buy 10 1\nremove 3 1\n{refresh}remove 1 5\nend\n", 0, "refreshed")
+}
+
+test "a refresh can't have one order twice, however its id is spelled" {
+  refresh = "snapshot 1 2\norder 5 BOLT sell 20 2\norder 05 BOLT sell 21 2\nready 1\n"
+  expect_serve("add 1 1 ACME buy 10 1\n{refresh}end\n", 1, "stale")
+}
+
+test "a price can be negative, and a quantity can't" {
+  expect_serve("add 1 1 CL/MAY sell -37.63 0.5\r\nremove 2 1\r\nend\r\n", 0)
+  expect_serve("add 1 1 CL/MAY sell 37.63 -5\nend\n", 1, "stale")
+}
+
+test "neither an update nor a skip mends the source's own stale" {
+  expect_serve("add 1 1 ACME buy 10 1\nstale gap\nremove 2 1\nskip 5\nend\n", 1, "stale")
+}
+
+test "an end with no line ending is a cut" { expect_serve("add 1 1 ACME buy 10 1\nend", 1, "cut") }
+
 test "a reader that dies doesn't disturb another" {
   with_distributor(server => {
     (dying, other) = (started("attach feed.sock"), started("attach feed.sock"))
@@ -259,6 +288,13 @@ test "status reports the feed and each reader that's still there" {
     publish(server, "remove 3 7\n")
     expect status()
       == ["stale (gap) at sequence 1: 1 order, 39 bytes as a snapshot", "stale 1 - - 1 -"]
+  })
+}
+
+test "status fails if nobody is serving the socket" {
+  scenarios.run(main, autostart: false, () => {
+    report = run_command("status nobody.sock")
+    expect report.exit_code == 1 and report.stdout == "" and report.stderr.contains("nobody.sock")
   })
 }
 
