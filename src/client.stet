@@ -88,7 +88,7 @@ pub spec fn Client.follows(self, journal: Journal, phase: Phase) -> Bool {
 // The journal that it follows is the one for the symbols that it chose.
 pub spec fn Client.follows_feed(self, feed: Feed, excerpts: Excerpts, phase: Phase) -> Bool {
   :reading(_, reader) = @role else return true
-  excerpts.give(reader.slot, reader.choice)
+  excerpts.is_slot_for(reader.slot, reader.choice)
     and @follows(excerpts.journal(reader.slot, feed), phase)
     and if reader.has_ended { excerpts.have_kept_up(feed) }
 }
@@ -160,7 +160,7 @@ pub fn Client.receive(edit self, feed: Feed, edit excerpts: Excerpts, edit disca
   }
 
   // A newcomer makes no other reader's messages wrong.
-  claim excerpts.add_to(old excerpts, feed)
+  claim excerpts.have_grown_from(old excerpts, feed)
   claim every other: Client, phase: Phase {
     if other.follows_feed(feed, old excerpts, phase) { other.follows_feed(feed, excerpts, phase) }
   }

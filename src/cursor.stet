@@ -156,7 +156,7 @@ pub fn Cursor.leave(take self, edit discards: Discards) {
 }
 
 fn Cursor.abandon_snapshot(edit self, edit discards: Discards) {
-  if take @snapshot.take() is some(snapshot) { discards.add(take snapshot.listing) }
+  if take @snapshot.take() is some(snapshot) { discards.add_listing(take snapshot.listing) }
 }
 
 // Whether this cursor is right about what its reader has seen.

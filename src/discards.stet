@@ -20,7 +20,7 @@ pub type Discards {
 
 pub fn Discards.new() -> Discards { Discards {} }
 
-pub fn Discards.add(edit self, take listing: Listing) {
+pub fn Discards.add_listing(edit self, take listing: Listing) {
   claim identical(@listings, old @listings + [old listing])
 
   @listings.push(listing)

@@ -6,7 +6,7 @@ with Clock = TickingClock { tick: 100us }
 
 // Frees 20 lists of 1,024 shards, at a tick each, and returns how long the longest slice took.
 fn Discards.do_two_seconds_of_work(edit self, turn_time: Duration) -> Duration {
-  for _ in 0..20 { @add(Book.new().listing()) }
+  for _ in 0..20 { @add_listing(Book.new().listing()) }
 
   var longest = 0s
   while not @listings.is_empty() {

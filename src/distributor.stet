@@ -57,7 +57,8 @@ type Distributor {
   claim all_follow(@clients, @feed, @excerpts, @source.phase)
 
 spec fn all_follow(clients: [Client], feed: Feed, excerpts: Excerpts, phase: Phase) -> Bool {
-  excerpts.follow(feed) and every client in clients { client.follows_feed(feed, excerpts, phase) }
+  excerpts.are_following(feed)
+    and every client in clients { client.follows_feed(feed, excerpts, phase) }
 }
 
 spec fn all_are_served(clients: [Client], feed: Feed, excerpts: Excerpts, phase: Phase) -> Bool {
@@ -391,7 +392,7 @@ fn Distributor.send_to_all(edit self, phase: Phase) uses Net, Clock {
   @keep_up(phase)
   offers = @make_offers(phase)
   @give_turns(offers, phase)
-  for _, offer in take offers { @discards.add(take offer.listing) }
+  for _, offer in take offers { @discards.add_listing(take offer.listing) }
   @clients.retain(client => not client.is_finished())
   @drop_far_backlogs(phase)
   @drop_unneeded(phase)

@@ -329,7 +329,7 @@ pub fn Excerpt.leave(take self, edit discards: Discards) {
 }
 
 fn Excerpt.abandon_list(edit self, edit discards: Discards) {
-  if take @draft.take() is some(draft) { discards.add((take draft.sieve).into_listing()) }
+  if take @draft.take() is some(draft) { discards.add_listing((take draft.sieve).into_listing()) }
   discards.add_backlog(@journal.take_backlog())
   @tally = none
 }

@@ -32,7 +32,7 @@ pub fn Excerpts.journal(self, slot: Slot?, feed: Feed) -> read Journal {
   if @get(slot) is some(excerpt) { excerpt.journal } else { feed.journal }
 }
 
-pub spec fn Excerpts.follow(self, feed: Feed) -> Bool {
+pub spec fn Excerpts.are_following(self, feed: Feed) -> Bool {
   every held in @slots {
     if held is some(excerpt) { excerpt.follows(feed) }
   }
@@ -45,16 +45,17 @@ pub spec fn Excerpts.have_kept_up(self, feed: Feed) -> Bool {
 }
 
 // Whether a reader with this slot gets just these symbols.
-pub spec fn Excerpts.give(self, slot: Slot?, choice: Choice?) -> Bool {
+pub spec fn Excerpts.is_slot_for(self, slot: Slot?, choice: Choice?) -> Bool {
   only = choice else return slot is none
   @get(slot) is some(excerpt) and excerpt.choice.is_like(only)
 }
 
 pub spec fn Excerpts.have_same_past(self, earlier: Excerpts) -> Bool {
-  @slots.size == earlier.slots.size and every slot in 0..@slots.size { @keep(slot, earlier) }
+  @slots.size == earlier.slots.size
+    and every slot in 0..@slots.size { @has_same_past_at(slot, earlier) }
 }
 
-pub spec fn Excerpts.keep(self, slot: Int, earlier: Excerpts) -> Bool {
+pub spec fn Excerpts.has_same_past_at(self, slot: Int, earlier: Excerpts) -> Bool {
   match (@slots.get(slot) else none, earlier.slots.get(slot) else none) {
     (some(now), some(before)) => now.has_same_past(before)
     (none, none) => true
@@ -63,8 +64,8 @@ pub spec fn Excerpts.keep(self, slot: Int, earlier: Excerpts) -> Bool {
 }
 
 // Whether these are the earlier ones, and perhaps more that have kept up with the feed.
-pub spec fn Excerpts.add_to(self, earlier: Excerpts, feed: Feed) -> Bool {
-  (if earlier.follow(feed) { @follow(feed) })
+pub spec fn Excerpts.have_grown_from(self, earlier: Excerpts, feed: Feed) -> Bool {
+  (if earlier.are_following(feed) { @are_following(feed) })
     and (if earlier.have_kept_up(feed) { @have_kept_up(feed) })
     and every slot: Slot? {
       earlier.get(slot) is none or identical(@get(slot), earlier.get(slot))
@@ -79,7 +80,7 @@ pub spec fn Excerpts.can_offer(self, offers: Offers, feed: Feed) -> Bool {
 
 // Returns the slot for a new reader.
 pub fn Excerpts.join(edit self, feed: Feed, take choice: Choice?) -> Slot? {
-  claim @give(result, old choice) and @add_to(old self, feed)
+  claim @is_slot_for(result, old choice) and @have_grown_from(old self, feed)
 
   only = try take choice
   same = @slots.find_where(held => held is some(excerpt) and excerpt.choice.has_same_symbols(only))
@@ -93,7 +94,7 @@ pub fn Excerpts.join(edit self, feed: Feed, take choice: Choice?) -> Slot? {
 
 // This has to come between a change to the feed and the readers' turns.
 pub fn Excerpts.keep_up(edit self, feed: Feed, edit discards: Discards) {
-  proved require @follow(feed)
+  proved require @are_following(feed)
   claim @have_kept_up(feed)
   claim if (old self).have_kept_up(feed) { @have_same_past(old self) }
   claim every slot: Slot? {
@@ -171,7 +172,7 @@ pub fn Excerpts.drop_far_backlogs(edit self, feed: Feed) {
   }
 }
 
-spec fn Excerpts.meet(self, need: Need, earlier: Excerpts) -> Bool {
+spec fn Excerpts.is_need_met(self, need: Need, earlier: Excerpts) -> Bool {
   (some(from), some(before)) = (need.backlog_from, earlier.get(need.slot)) else return true
   @get(need.slot) is some(now) and every point: Point {
     if point.version >= from {
@@ -183,11 +184,11 @@ spec fn Excerpts.meet(self, need: Need, earlier: Excerpts) -> Bool {
 // Given the needs of all the readers, this lets go of the excerpts and updates that are left over.
 pub fn Excerpts.drop_unneeded(edit self, needs: [Need], edit discards: Discards) {
   claim @slots.size == old @slots.size
-  claim every slot in 0..@slots.size { @slots[slot] is none or @keep(slot, old self) }
-  claim every need in needs { @keep(need.slot, old self) }
+  claim every slot in 0..@slots.size { @slots[slot] is none or @has_same_past_at(slot, old self) }
+  claim every need in needs { @has_same_past_at(need.slot, old self) }
 
   // However far the others with its symbols have got, no reader loses an update that it asks for.
-  claim every need in needs { @meet(need, old self) }
+  claim every need in needs { @is_need_met(need, old self) }
 
   // An excerpt is never freed on the spot.
   claim every slot in 0..@slots.size {
@@ -214,10 +215,10 @@ pub fn Excerpts.drop_unneeded(edit self, needs: [Need], edit discards: Discards)
 
   for slot, edit held in @slots {
     invariant @slots.size == old @slots.size and every other in 0..@slots.size {
-      @keep(other, old self) or (@slots[other] is none and not is_used[other])
+      @has_same_past_at(other, old self) or (@slots[other] is none and not is_used[other])
     }
 
-    invariant every need in needs { @meet(need, old self) }
+    invariant every need in needs { @is_need_met(need, old self) }
     invariant every other in 0..@slots.size {
       if @slots[other] is none and (old @slots)[other] is some(gone) {
         any Excerpt.leave(left, _) returned _ { identical(left, gone) }

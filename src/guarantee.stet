@@ -24,7 +24,7 @@ pub fn reader_has_exact_list(
   var cursor = Cursor.new(excerpts.journal(slot, feed), feed.state.sequence)
   spec var seen = View {}
   for step in afternoon {
-    invariant excerpts.follow(feed) and excerpts.give(slot, choice)
+    invariant excerpts.are_following(feed) and excerpts.is_slot_for(slot, choice)
     invariant cursor.describes(seen, excerpts.journal(slot, feed))
 
     match step {
@@ -79,7 +79,7 @@ proof fn described_list_is_exact(
   slot: Slot?,
   choice: Choice?,
 ) {
-  require excerpts.follow(feed) and excerpts.give(slot, choice)
+  require excerpts.are_following(feed) and excerpts.is_slot_for(slot, choice)
   require cursor.describes(seen, excerpts.journal(slot, feed))
   claim if seen.list is some(list) { is_exact(list, feed, choice) }
 
@@ -95,7 +95,7 @@ pub proof fn up_to_date_list_is_the_latest(
   slot: Slot?,
   choice: Choice?,
 ) {
-  require excerpts.have_kept_up(feed) and excerpts.give(slot, choice)
+  require excerpts.have_kept_up(feed) and excerpts.is_slot_for(slot, choice)
   claim excerpts.journal(slot, feed).is_stale() == feed.is_stale()
   claim if seen.is_up_to_date(excerpts.journal(slot, feed)) {
     seen.is_stale == feed.is_stale()

@@ -48,8 +48,8 @@ pub fn Reader.new(feed: Feed, edit excerpts: Excerpts, take choice: Choice?) -> 
   claim result.cursor.joined_at
     == Point { version: excerpts.journal(result.slot, feed).version, sequence: feed.state.sequence }
   claim result.messages.is_empty() and not result.has_ended
-  claim identical(result.choice, old choice) and excerpts.give(result.slot, result.choice)
-  claim excerpts.add_to(old excerpts, feed)
+  claim identical(result.choice, old choice) and excerpts.is_slot_for(result.slot, result.choice)
+  claim excerpts.have_grown_from(old excerpts, feed)
 
   spec asked_for = choice
   slot = excerpts.join(feed, choice)

@@ -1,9 +1,9 @@
-// Shares a limited time in each turn among readers that are behind, so that a crowd of them can't
-// hold up the feed. When the time runs out, the next turn goes on from there.
+// Shares a limited time in each turn among numbered jobs, such as clients' requests, readers that
+// are behind or excerpts to sift. When the time runs out, the next turn goes on from there.
 
 pub type Rota {
   time_per_turn: Duration,
-  // The index of the client that this turn starts from.
+  // The index of the job that this turn starts from.
   first: Size = 0,
   deadline: MonotonicTime? = none,
   first_put_off: Size? = none,
@@ -11,7 +11,7 @@ pub type Rota {
 
 pub fn Rota.new(time_per_turn: Duration) -> Rota { Rota { time_per_turn } }
 
-// Whether the client at this index has to wait for a later turn. Ask in the order of the indexes.
+// Whether the job at this index has to wait for a later turn. Ask in the order of the indexes.
 pub fn Rota.puts_off(edit self, index: Size) -> Bool {
   if index < @first or @first_put_off is not none { return true }
   now = Clock.monotonic()

@@ -4,7 +4,7 @@ import streams
 import unix { SignalKind }
 import ./book { Book }
 import ./feed { Event, State }
-import ./heard { Line, draft_after, last_line_means, whole_refresh }
+import ./heard { Line, refresh_so_far, last_line_means, whole_refresh }
 import ./message { Natural, max_line_bytes }
 import ./shard { Tagged }
 
@@ -29,11 +29,11 @@ pub type Source {
   // Every line so far.
   pub readonly heard: ProofOnly<List<Line>> = proof_only([]),
 }
-  claim if draft_after(@heard) is some(draft) {
+  claim if refresh_so_far(@heard) is some(so_far) {
     @refresh is some(refresh)
-      and draft.list.reproduces(refresh.state)
-      and draft.list.orders.size() == refresh.state.book.order_count
-      and draft.promised_orders == refresh.promised_orders
+      and so_far.list.reproduces(refresh.state)
+      and so_far.list.orders.size() == refresh.state.book.order_count
+      and so_far.promised_orders == refresh.promised_orders
   } else {
     @refresh is none
   }

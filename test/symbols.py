@@ -109,7 +109,7 @@ def other_symbols_cost_a_paused_reader_neither_its_backlog_nor_memory():
 
 
 class Follower:
-    """A plain model of what one reader is owed, from the ticket's words."""
+    """A plain model of what one reader is owed, by the rules for choosing symbols in README.md."""
 
     def __init__(self, distributor, name, symbols):
         self.name, self.symbols = name, symbols
