@@ -88,7 +88,7 @@ test "a snapshot of chosen symbols is followed by their updates from while it wa
   var (desk, _) = followed_feed(0)
   reader = desk.join(choice_of("A"))
   desk.excerpts.begin_snapshots(desk.feed, [desk.seats[reader].slot])
-  expect desk.excerpts.are_sifting()
+  expect desk.excerpts.is_any_snapshot_pending()
   publish(edit desk.feed, ["add 2 8 B buy 1 1", "change 3 7 B buy 1 1", "change 4 8 A buy 1 1"])
   _ = desk.lines(reader, 0)
   expect desk.lines(reader)

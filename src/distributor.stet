@@ -210,7 +210,7 @@ fn Distributor.take_turns(edit self, listener: net.Conn) {
 
 // A snapshot has to be made even if nothing else happens.
 fn Distributor.longest_rest(self) -> Duration? {
-  if @excerpts.are_sifting() { return rest_between_slices }
+  if @excerpts.is_any_snapshot_pending() { return rest_between_slices }
   if @clients.any(client => @awaits_snapshot(client)) { rest_at_turnstile } else { none }
 }
 
@@ -465,14 +465,18 @@ fn Distributor.sift(edit self, phase: Phase) {
 fn Distributor.admit_snapshots(edit self) -> List<Slot?> {
   var wanted = List<Slot?>()
   for client in @clients {
-    if @awaits_snapshot(client) and not @excerpts.is_sifting(client.slot()) {
+    if @awaits_snapshot(client) and not @excerpts.has_pending_snapshot(client.slot()) {
       wanted.push(client.slot())
     }
   }
 
   // Once the feed is over, no change can cause a copy.
   if wanted.is_empty() or @source.phase is not :live { return wanted }
-  if @turnstile.admits(@feed, @excerpts.are_sifting(), Clock.monotonic()) { wanted } else { [] }
+  if @turnstile.admits(@feed, @excerpts.is_any_snapshot_pending(), Clock.monotonic()) {
+    wanted
+  } else {
+    []
+  }
 }
 
 fn Distributor.give_turns(edit self, offers: Offers, phase: Phase) {

@@ -23,42 +23,57 @@ pub spec fn Snapshot.is_from(self, journal: Journal) -> Bool {
   }
 }
 
-// A snapshot that can't be sent until its COUNT is known.
-data Draft { point: Point, sieve: Sieve, is_tallied: Bool }
+// A snapshot that has begun and hasn't been taken. It can't be until all of it has been sifted,
+// since its first line has the COUNT.
+data PendingSnapshot { point: Point, sieve: Sieve }
 
 data Tally { order_count: Int = 0, byte_size: Int = 0 }
+
+// An excerpt holds no orders, so it has to learn the size of its list from a snapshot. Its stage
+// says how far that has got, and so what it does with its backlog.
+type Stage =
+  // All its readers need a snapshot that hasn't begun, so it keeps no backlog. It comes back to
+  // this at a gap or a new list, or once no reader has a use for the backlog.
+  | idle
+  // The pending snapshot will give the size, apart from this growth since it began. Until then the
+  // whole backlog is kept, as there's nothing to weigh it against.
+  | measuring(growth: Tally)
+  // The backlog is weighed against this size, which later snapshots leave alone.
+  | measured(size: Tally)
 
 pub type Excerpt {
   pub readonly choice: Choice,
   pub readonly journal: Journal,
   // It has taken in the feed's changes up to here.
   feed_version: Version,
-  draft: Draft? = none,
-  // The size of its list, less the orders of a draft that isn't tallied. It's none while all its
-  // readers need a snapshot that hasn't begun, and so have no use for a backlog.
-  tally: Tally? = none,
+  stage: Stage = :idle,
+  pending: PendingSnapshot? = none,
   // The feed's history, when it last kept up.
   pub readonly whole: ProofOnly<List<Span>>,
 }
   claim @feed_version < @whole.size and is_level(@journal.latest(), @whole[@feed_version], @choice)
   claim every span in @whole { span.first <= span.last }
   claim is_true_to(@journal.history, @whole, @choice)
-  claim if @draft is some(draft) {
-    @journal.has_fresh(draft.point) and every id: OrderId {
-      draft.sieve.keeps(@choice, id) == @journal.history[draft.point.version].orders.get(id)
+  claim if @pending is some(pending) {
+    @journal.has_fresh(pending.point) and every id: OrderId {
+      pending.sieve.keeps(@choice, id) == @journal.history[pending.point.version].orders.get(id)
     }
   }
-  claim @tally is not none or @journal.backlog.count() == 0
-  claim if @tally is some(tally) {
-    uncounted = if @draft is some(draft) and not draft.is_tallied {
-      @journal.history[draft.point.version].orders
-    } else {
-      SpecMap<OrderId, Terms>()
-    }
+  claim match @stage {
+    :idle => @journal.backlog.count() == 0
+    :measuring(growth) => @pending is some(pending)
+      and growth.is_growth(@journal.history[pending.point.version], @journal.latest())
+    :measured(size) => size.is_size_of(@journal.latest())
+  }
 
-    tally.order_count == @journal.latest().orders.size() - uncounted.size()
-      and tally.byte_size == bytes_of(@journal.latest().orders) - bytes_of(uncounted)
-  }
+spec fn Tally.is_size_of(self, list: Span) -> Bool {
+  @order_count == list.orders.size() and @byte_size == bytes_of(list.orders)
+}
+
+spec fn Tally.is_growth(self, earlier: Span, later: Span) -> Bool {
+  @order_count == later.orders.size() - earlier.orders.size()
+    and @byte_size == bytes_of(later.orders) - bytes_of(earlier.orders)
+}
 
 pub spec fn is_chosen_from(part: Span, all: Span, choice: Choice) -> Bool {
   every id: OrderId { part.orders.get(id) == chosen(choice, all.orders.get(id)) }
@@ -169,7 +184,7 @@ fn Excerpt.take_change(edit self, change: Change, edit discards: Discards) {
       discards.add_backlog(@journal.take_backlog())
       @feed_version += 1
       @journal.add_refresh(proof_only(part_of(@whole[@feed_version], @choice)))
-      @tally = none
+      @stage = :idle
     }
     :outage(reason) => {
       @abandon_list(edit discards)
@@ -190,7 +205,7 @@ fn Excerpt.take_update(edit self, update: Edit) {
       and chosen(@choice, update.after?.terms) is none {
     @journal.version == old @journal.version
       and identical(@journal.backlog, old @journal.backlog)
-      and @tally == old @tally
+      and @stage == old @stage
   } else {
     @journal.version == old @journal.version + 1
   }
@@ -213,9 +228,9 @@ fn Excerpt.take_update(edit self, update: Edit) {
   }
 
   own = Update { sequence: update.sequence, id: update.id, action }
-  if @tally is none { @journal.count_update(own) } else { @journal.add_update(own) }
+  if @stage is :idle { @journal.add_unkept_update(own) } else { @journal.add_update(own) }
   proof stays_true(old @journal, @journal, @whole, @feed_version, @choice)
-  if edit @tally is some(tally) {
+  if edit @stage is :measuring(tally) | :measured(tally) {
     tally.order_count += Int(after is not none) - Int(before is not none)
     tally.byte_size += line_size(update.id, after) - line_size(update.id, before)
   }
@@ -225,29 +240,27 @@ fn line_size(id: OrderId, order: read Terms?) -> Size {
   if order is some(terms) { message.order_byte_size(id, terms) } else { 0 }
 }
 
-// Begins a snapshot for `sift` to finish, unless one is under way.
+// Begins a snapshot for `sift` to finish, unless one is pending.
 pub fn Excerpt.begin_snapshot(edit self, feed: Feed) {
   proved require @has_kept_up(feed) and not feed.is_stale()
-  claim @is_sifting() and @has_same_past(old self)
+  claim @has_pending_snapshot() and @has_same_past(old self)
 
-  if @is_sifting() { return }
+  if @has_pending_snapshot() { return }
   point = Point { version: @journal.version, sequence: feed.state.sequence }
-  @draft = Draft { point, sieve: feed.state.book.sieve(), is_tallied: @tally is not none }
-  if @tally is none { @tally = Tally {} }
+  @pending = PendingSnapshot { point, sieve: feed.state.book.sieve() }
+  if @stage is :idle { @stage = :measuring(Tally {}) }
 }
 
-pub fn Excerpt.is_sifting(self) -> Bool { @draft is not none }
-
-fn Excerpt.is_counting(self) -> Bool { @draft is some(draft) and not draft.is_tallied }
+pub fn Excerpt.has_pending_snapshot(self) -> Bool { @pending is not none }
 
 pub fn Excerpt.sift(edit self) {
   claim @has_same_past(old self)
 
-  edit draft = @draft else return
+  edit pending = @pending else return
   start = Clock.monotonic()
   loop {
-    draft.sieve.sift(@choice)
-    if draft.sieve.is_done() or Clock.monotonic() - start >= sifting_time { return }
+    pending.sieve.sift(@choice)
+    if pending.sieve.is_done() or Clock.monotonic() - start >= sifting_time { return }
   }
 }
 
@@ -256,55 +269,55 @@ pub fn Excerpt.take_snapshot(edit self) -> Snapshot? {
   claim @has_same_past(old self)
   claim if result is some(snapshot) { snapshot.is_from(@journal) }
 
-  if not (try @draft).sieve.is_done() { return none }
-  Draft { point, sieve, is_tallied } = try @draft.take()
+  if not (try @pending).sieve.is_done() { return none }
+  PendingSnapshot { point, sieve } = try @pending.take()
   proof book.sieve_totals(sieve, @choice, @journal.history[point.version].orders)
-  if not is_tallied and edit @tally is some(tally) {
-    tally.order_count += sieve.order_count
-    tally.byte_size += sieve.byte_size
+  if @stage is :measuring(growth) {
+    @stage = :measured(Tally {
+      order_count: sieve.order_count + growth.order_count,
+      byte_size: sieve.byte_size + growth.byte_size,
+    })
   }
 
   Snapshot { point, order_count: sieve.order_count, listing: sieve.into_listing() }
 }
 
-// This is the feed's choice between a backlog and a new snapshot, made by the excerpt's own. It has
-// to wait while the snapshot's size is being found.
+// This is the feed's choice between a backlog and a new snapshot, made by the excerpt's own sizes.
 pub fn Excerpt.drop_far_backlog(edit self, feed: Feed) {
   claim @journal.has_same_past(old @journal)
-  claim if @tally is not none and @is_counting() { identical(@journal, old @journal) }
-  claim if @tally is some(counted) and not @is_counting() {
-    orders = @journal.latest().orders
-    counted.order_count == orders.size()
+  claim if @stage is :measured(size) {
+    size.is_size_of(@journal.latest())
       and @journal.backlog.is_trimmed(
         old @journal.backlog,
         max(
           feed.far_bytes,
-          bytes_of(orders) + message.frame_byte_size(feed.state.sequence, counted.order_count),
+          size.byte_size + message.frame_byte_size(feed.state.sequence, size.order_count),
         ),
       )
+  } else {
+    identical(@journal, old @journal)
   }
 
-  tally = @tally else return
-  if @is_counting() { return }
-  frame_size = message.frame_byte_size(feed.state.sequence, tally.order_count)
-  @journal.trim(max(feed.far_bytes, tally.byte_size + frame_size))
+  :measured(size) = @stage else return
+  frame_size = message.frame_byte_size(feed.state.sequence, size.order_count)
+  @journal.trim(max(feed.far_bytes, size.byte_size + frame_size))
 }
 
-// Drops updates from before `needed_from`. If that's none, the later ones only need to be counted.
+// Drops updates from before `needed_from`. If that's none and no snapshot is pending, it goes idle.
 pub fn Excerpt.drop_unneeded(edit self, needed_from: Version?, edit discards: Discards) {
   claim @has_same_past(old self)
 
-  // It keeps all that's needed, and all that will follow the snapshot that it's sifting.
-  claim identical(@draft, old @draft)
+  // It keeps all that's needed, and all that will follow its pending snapshot.
+  claim identical(@pending, old @pending)
   claim every point: Point {
-    if (needed_from is some(from) and point.version >= from) or @draft?.point == point {
+    if (needed_from is some(from) and point.version >= from) or @pending?.point == point {
       @journal.bytes_after(point) == (old @journal).bytes_after(point)
     }
   }
 
-  drafted_at = @draft?.point.version
-  if (needed_from else drafted_at) is some(from) {
-    @journal.drop_some_before(min(from, drafted_at else from))
+  pending_from = @pending?.point.version
+  if (needed_from else pending_from) is some(from) {
+    @journal.drop_some_before(min(from, pending_from else from))
   } else if discards.backlogs.size < max_waiting_backlogs {
     @abandon_list(edit discards)
   }
@@ -312,8 +325,8 @@ pub fn Excerpt.drop_unneeded(edit self, needed_from: Version?, edit discards: Di
 
 // Whether the discards end with the list that it was sifting, its backlog and its choice.
 pub spec fn Excerpt.is_in(self, discards: Discards) -> Bool {
-  (if @draft is some(draft) {
-    identical(discards.listings.last(), some(draft.sieve.into_listing()))
+  (if @pending is some(pending) {
+    identical(discards.listings.last(), some(pending.sieve.into_listing()))
   })
     and (@journal.backlog.count() == 0
       or identical(discards.backlogs.last(), some(@journal.backlog)))
@@ -329,7 +342,10 @@ pub fn Excerpt.leave(take self, edit discards: Discards) {
 }
 
 fn Excerpt.abandon_list(edit self, edit discards: Discards) {
-  if take @draft.take() is some(draft) { discards.add_listing((take draft.sieve).into_listing()) }
+  if take @pending.take() is some(pending) {
+    discards.add_listing((take pending.sieve).into_listing())
+  }
+
   discards.add_backlog(@journal.take_backlog())
-  @tally = none
+  @stage = :idle
 }

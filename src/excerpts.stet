@@ -107,12 +107,12 @@ pub fn Excerpts.keep_up(edit self, feed: Feed, edit discards: Discards) {
   }
 }
 
-pub fn Excerpts.is_sifting(self, slot: Slot?) -> Bool {
-  @get(slot) is some(excerpt) and excerpt.is_sifting()
+pub fn Excerpts.has_pending_snapshot(self, slot: Slot?) -> Bool {
+  @get(slot) is some(excerpt) and excerpt.has_pending_snapshot()
 }
 
-pub fn Excerpts.are_sifting(self) -> Bool {
-  @slots.any(held => held is some(excerpt) and excerpt.is_sifting())
+pub fn Excerpts.is_any_snapshot_pending(self) -> Bool {
+  @slots.any(held => held is some(excerpt) and excerpt.has_pending_snapshot())
 }
 
 // Begins a snapshot for each of these slots, and returns all that are finished.
@@ -151,7 +151,7 @@ pub fn Excerpts.sift(edit self) {
 
   for slot, edit held in @slots {
     edit excerpt = held else continue
-    if excerpt.is_sifting() and not @sifting.puts_off(slot) { excerpt.sift() }
+    if excerpt.has_pending_snapshot() and not @sifting.puts_off(slot) { excerpt.sift() }
   }
 
   @sifting.end_turn()

@@ -140,8 +140,8 @@ pub fn Journal.add_update(edit self, update: Update) {
   @backlog.push(update)
 }
 
-// Counts an update that nobody will be sent.
-pub fn Journal.count_update(edit self, update: Update) {
+// Nobody will be sent this update, so it makes a new version without going into the backlog.
+pub fn Journal.add_unkept_update(edit self, update: Update) {
   proved require @latest().accepts(update) and @backlog.count() == 0
   claim @continues(old self)
 

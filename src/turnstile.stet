@@ -23,7 +23,7 @@ pub type Turnstile {
 pub fn Turnstile.new() -> Turnstile { Turnstile {} }
 
 // Whether the readers that are waiting may all begin now.
-pub fn Turnstile.admits(edit self, feed: Feed, is_sifting: Bool, now: MonotonicTime) -> Bool {
+pub fn Turnstile.admits(edit self, feed: Feed, is_any_pending: Bool, now: MonotonicTime) -> Bool {
   var held_shards = 0
   if @last_group is some(group) {
     copied_shards = min(feed.journal.version - group.version, shard_count)
@@ -31,7 +31,7 @@ pub fn Turnstile.admits(edit self, feed: Feed, is_sifting: Bool, now: MonotonicT
 
     // A feed that's still late gets longer to recover, but its source may never let up.
     if now - group.began_at < if @is_source_ahead { pause * 4 } else { pause } { return false }
-    if is_sifting { held_shards = group.held_shards + copied_shards }
+    if is_any_pending { held_shards = group.held_shards + copied_shards }
     if held_shards > max_held_shards { return false }
   }
 
