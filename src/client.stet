@@ -3,15 +3,15 @@ import net
 import sockets
 import ./choice { Choice }
 import ./discards { Discards }
-import ./excerpt { Snapshot }
 import ./excerpts { Excerpts, Need, Slot }
 import ./feed { Feed }
 import ./gauge { Gauge, unread_charge }
-import ./journal { Journal }
+import ./journal { Journal, Point }
 import ./message { lines_of }
 import ./progress { Progress }
 import ./reader { Reader }
 import ./request
+import ./snapshot { Snapshot }
 import ./source { Phase }
 
 // One turn can send more than one read of the source brings, so a reader can catch up, but a large
@@ -184,10 +184,23 @@ pub fn Client.receive(edit self, feed: Feed, edit excerpts: Excerpts, edit disca
 
   @role = match request.parse(line) {
     some(:attach(name, symbols)) =>
-      :reading(name, Reader.new(feed, edit excerpts, Choice.of(symbols)))
+      :reading(name, new_reader(feed, edit excerpts, Choice.of(symbols)))
     some(:status) => :awaiting_status
     none => :closing
   }
+}
+
+fn new_reader(feed: Feed, edit excerpts: Excerpts, take choice: Choice?) -> Reader {
+  claim result.follows(excerpts.journal(result.slot, feed))
+  claim result.cursor.joined_at
+    == Point { version: excerpts.journal(result.slot, feed).version, sequence: feed.state.sequence }
+  claim result.messages.is_empty() and not result.has_ended
+  claim identical(result.choice, old choice) and excerpts.is_slot_for(result.slot, result.choice)
+  claim excerpts.have_grown_from(old excerpts, feed)
+
+  spec asked_for = choice
+  slot = excerpts.join(feed, choice)
+  Reader.new(excerpts.journal(slot, feed), feed.state.sequence, slot, proof_only(asked_for))
 }
 
 pub fn Client.answer_status(edit self, report: Str) {

@@ -1,8 +1,8 @@
 // One reader's place in the feed, which decides the message that it gets next.
 import ./discards { Discards }
-import ./excerpt { Snapshot }
 import ./journal { Journal, Outage, Point, Version }
 import ./message { Message, OrderId, Sequence }
+import ./snapshot { Snapshot }
 import ./view { View }
 
 // Its points and versions are those of one journal, which is either the feed's or an excerpt's.

@@ -2,6 +2,7 @@ import ./choice { Choice }
 import ./excerpts { Excerpts, Need, Slot }
 import ./feed { Feed }
 import ./helpers { choice_of, publish }
+import ./offers { SnapshotMaker }
 
 data Seat { slot: Slot?, cursor: Cursor }
 
@@ -26,7 +27,10 @@ fn Desk.lines(edit self, who: Size, max_lines: Int = 1000) -> List<Text> {
   edit seat = @seats[who]
   for _ in 0..max_lines {
     is_wanted = seat.cursor.needs_snapshot(@excerpts.journal(seat.slot, @feed))
-    offers = @excerpts.make_offers(@feed, List.filled(Int(is_wanted), seat.slot))
+    awaited = List.filled(Int(is_wanted), seat.slot)
+    var snapshots = SnapshotMaker.new()  // Nobody has to wait at a new one's turnstile.
+    snapshots.sift(edit @excerpts)
+    offers = snapshots.make_offers(awaited, @feed, :steady, edit @excerpts)
     journal = @excerpts.journal(seat.slot, @feed)
     next = seat.cursor.next(journal, offers.get(seat.slot), edit discards) else break
     next.write(edit bytes)

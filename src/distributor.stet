@@ -6,14 +6,15 @@ import unix { SignalKind }
 import ./book { Book }
 import ./client { Client, keeps_following }
 import ./discards { Discards }
-import ./excerpts { Excerpts, Offers, Slot }
+import ./excerpts { Excerpts, Slot }
 import ./feed { Event, Feed }
 import ./gauge { Gauge }
+import ./offers { Offers, SnapshotMaker, are_from_their_journals }
 import ./reader { Reader }
 import ./rota { Rota }
 import ./source { Phase, Source }
 import ./status
-import ./turnstile { Turnstile }
+import ./turnstile { Inflow }
 import ./waiting { WaitingInput }
 
 const read_bytes = 64 << 10
@@ -42,9 +43,11 @@ pub type Outcome = fresh | stale | cut_off
 
 type Distributor {
   source: Source,
+  // This goes by the read in the latest turn.
+  is_source_ahead: Bool = false,
   feed: Feed,
   excerpts: Excerpts = Excerpts.new(),
-  turnstile: Turnstile = Turnstile.new(),
+  snapshots: SnapshotMaker = SnapshotMaker.new(),
   gauge: Gauge,
   discards: Discards = Discards.new(),
   receiving: Rota = Rota.new(250us),
@@ -85,8 +88,8 @@ pub fn run(listener: net.Conn, far_bytes: Size, signals: SignalQueue) -> Outcome
   claim never uses Feed.drop_far_backlog except [Distributor.send_to_all]
 
   // No snapshot gets around the turnstile.
-  claim never uses Book.listing except [Distributor.make_offers]
-  claim never uses Book.sieve except [Distributor.make_offers]
+  claim never uses Book.listing except [SnapshotMaker.make_offers]
+  claim never uses Book.sieve except [SnapshotMaker.make_offers]
 
   // Only the first signal stops the source, and only after the waiting input.
   claim before Source.stop(_, signal) {
@@ -202,7 +205,7 @@ fn Distributor.take_turns(edit self, listener: net.Conn) {
     // This comes first, so that no reader is blamed for updates that it hasn't been offered yet.
     @answer_status_requests()
     @take_input(input)
-    @turnstile.is_source_ahead = input is :ok(bytes) and bytes.size > read_bytes / 2
+    @is_source_ahead = looks_like_a_full_pipe(input)
     @send_to_all(@source.phase)
     @discards.free_slice()
   }
@@ -273,6 +276,17 @@ fn read_source(phase: Phase) -> Stdin.read {
   if phase is :live { return Stdin.read(read_bytes) }
   _ = tasks.sleep(forever)
   :canceled
+}
+
+// A source that's ahead keeps its pipe full. Linux leaves part of a page empty when the next write
+// doesn't fit in it, so a full pipe may give little more than half of a whole read.
+fn looks_like_a_full_pipe(input: Stdin.read) -> Bool {
+  input is :ok(bytes) and bytes.size > read_bytes / 2
+}
+
+fn Distributor.inflow(self) -> Inflow {
+  if @source.phase is not :live { return :over }
+  if @is_source_ahead { :ahead } else { :steady }
 }
 
 // The source may be dead already, with the end of its input waiting behind the last of its lines.
@@ -390,7 +404,7 @@ fn Distributor.send_to_all(edit self, phase: Phase) uses Net, Clock {
   claim Feed.drop_far_backlog called and Excerpts.drop_far_backlogs called
 
   @keep_up(phase)
-  offers = @make_offers(phase)
+  offers = @snapshots.make_offers(@awaited_slots(), @feed, @inflow(), edit @excerpts)
   @give_turns(offers, phase)
   for _, offer in take offers { @discards.add_listing(take offer.listing) }
   @clients.retain(client => not client.is_finished())
@@ -428,15 +442,6 @@ fn Distributor.keep_up(edit self, phase: Phase) {
   }
 }
 
-fn Distributor.make_offers(edit self, phase: Phase) -> Offers {
-  proved require @has_kept_up(phase)
-  claim @has_kept_up(phase)
-  claim @excerpts.can_offer(result, @feed)
-
-  admitted = @admit_snapshots()
-  @excerpts.make_offers(@feed, admitted)
-}
-
 fn Distributor.drop_far_backlogs(edit self, phase: Phase) {
   proved require @has_served(phase)
   claim @has_served(phase)
@@ -458,30 +463,21 @@ fn Distributor.sift(edit self, phase: Phase) {
   proved require @has_served(phase)
   claim @has_served(phase)
 
-  @excerpts.sift()
+  @snapshots.sift(edit @excerpts)
 }
 
-// Returns the slots whose snapshots begin in this turn.
-fn Distributor.admit_snapshots(edit self) -> List<Slot?> {
-  var wanted = List<Slot?>()
+fn Distributor.awaited_slots(self) -> List<Slot?> {
+  var slots = List<Slot?>()
   for client in @clients {
-    if @awaits_snapshot(client) and not @excerpts.has_pending_snapshot(client.slot()) {
-      wanted.push(client.slot())
-    }
+    if @awaits_snapshot(client) { slots.push(client.slot()) }
   }
 
-  // Once the feed is over, no change can cause a copy.
-  if wanted.is_empty() or @source.phase is not :live { return wanted }
-  if @turnstile.admits(@feed, @excerpts.is_any_snapshot_pending(), Clock.monotonic()) {
-    wanted
-  } else {
-    []
-  }
+  slots
 }
 
 fn Distributor.give_turns(edit self, offers: Offers, phase: Phase) {
   proved require @has_kept_up(phase)
-  proved require @excerpts.can_offer(offers, @feed)
+  proved require are_from_their_journals(offers, @feed, @excerpts)
   claim @has_served(phase)
   claim Client.send.calls.size == old @clients.size
   claim every Client.send(client) returned _ {

@@ -2,26 +2,19 @@
 // other symbols take no room in its readers' backlog, and are no part of their lag.
 part excerpt_lemmas
 
-import ./book { Listing, Sieve, bytes_of }
+import ./book { Sieve, bytes_of }
 import ./choice { Choice, chosen }
 import ./discards { Discards }
 import ./feed { Change, Edit, Feed }
 import ./journal { Journal, Point, Span, Version, continues }
 import ./message { Action, OrderId, Terms, Update }
+import ./snapshot { Snapshot }
 
 // How long sifting may go on in a turn.
 pub const sifting_time = 1ms
 
 // While this many backlogs wait to be freed, an excerpt that's still in use doesn't add its own.
 const max_waiting_backlogs = 16
-
-pub data Snapshot { point: Point, order_count: Size, listing: Listing }
-
-pub spec fn Snapshot.is_from(self, journal: Journal) -> Bool {
-  journal.has_fresh(@point) and @order_count == @listing.unlisted_count() and every id: OrderId {
-    @listing.unlisted(id) == journal.history[@point.version].orders.get(id)
-  }
-}
 
 // A snapshot that has begun and hasn't been taken. It can't be until all of it has been sifted,
 // since its first line has the COUNT.

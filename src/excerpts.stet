@@ -1,23 +1,20 @@
-// The excerpts that readers of chosen symbols follow, and the snapshots that every reader starts
-// from. Readers with the same symbols share one excerpt, so an update is picked out and kept once.
-import ./book { orders_per_step }
+// The excerpts that readers of chosen symbols follow. Readers with the same symbols share one
+// excerpt, so an update is picked out and kept once.
 import ./choice { Choice }
 import ./discards { Discards }
-import ./excerpt { Excerpt, Snapshot, sifting_time }
+import ./excerpt { Excerpt }
 import ./feed { Feed }
 import ./journal { Journal, Point, Version }
 import ./rota { Rota }
+import ./snapshot { Snapshot }
 
 // Names an excerpt. A reader of every symbol has none, and follows the feed itself.
 pub type Slot = Size
 
-// The snapshots that readers may take in one turn.
-pub type Offers = Map<Slot?, Snapshot>
-
 // One reader's use of an excerpt. If it's owed a snapshot, it has no use for the backlog.
 pub data Need { slot: Slot, backlog_from: Version? }
 
-pub type Excerpts { slots: List<Excerpt?> = [], sifting: Rota = Rota.new(sifting_time) }
+pub type Excerpts { slots: List<Excerpt?> = [] }
 
 pub fn Excerpts.new() -> Excerpts {
   claim every slot: Slot { result.get(slot) is none }
@@ -72,12 +69,6 @@ pub spec fn Excerpts.have_grown_from(self, earlier: Excerpts, feed: Feed) -> Boo
     }
 }
 
-pub spec fn Excerpts.can_offer(self, offers: Offers, feed: Feed) -> Bool {
-  every slot: Slot? {
-    if offers.get(slot) is some(offer) { offer.is_from(@journal(slot, feed)) }
-  }
-}
-
 // Returns the slot for a new reader.
 pub fn Excerpts.join(edit self, feed: Feed, take choice: Choice?) -> Slot? {
   claim @is_slot_for(result, old choice) and @have_grown_from(old self, feed)
@@ -115,28 +106,6 @@ pub fn Excerpts.is_any_snapshot_pending(self) -> Bool {
   @slots.any(held => held is some(excerpt) and excerpt.has_pending_snapshot())
 }
 
-// Begins a snapshot for each of these slots, and returns all that are finished.
-pub fn Excerpts.make_offers(edit self, feed: Feed, wanted: [Slot?]) -> Offers {
-  proved require @have_kept_up(feed)
-  claim @have_same_past(old self)
-  claim @can_offer(result, feed)
-
-  var offers = Offers()
-  if feed.is_stale() { return offers }
-  if wanted.has(none) { offers[none] = whole_snapshot(feed) }
-  @begin_snapshots(feed, wanted)
-
-  // A small list goes out in the turn that it's wanted. Others are sifted after the readers' turns.
-  if not wanted.is_empty() and feed.state.book.order_count <= orders_per_step { @sift() }
-
-  for slot, edit held in @slots {
-    edit excerpt = held else continue
-    if take excerpt.take_snapshot() is some(snapshot) { offers[slot] = snapshot }
-  }
-
-  offers
-}
-
 pub fn Excerpts.begin_snapshots(edit self, feed: Feed, wanted: [Slot?]) {
   proved require @have_kept_up(feed) and not feed.is_stale()
   claim @have_same_past(old self)
@@ -146,22 +115,33 @@ pub fn Excerpts.begin_snapshots(edit self, feed: Feed, wanted: [Slot?]) {
   }
 }
 
-pub fn Excerpts.sift(edit self) {
+pub fn Excerpts.sift(edit self, edit rota: Rota) {
   claim @have_same_past(old self)
 
   for slot, edit held in @slots {
     edit excerpt = held else continue
-    if excerpt.has_pending_snapshot() and not @sifting.puts_off(slot) { excerpt.sift() }
+    if excerpt.has_pending_snapshot() and not rota.puts_off(slot) { excerpt.sift() }
   }
 
-  @sifting.end_turn()
+  rota.end_turn()
 }
 
-fn whole_snapshot(feed: Feed) -> Snapshot {
-  claim feed.is_stale() or result.is_from(feed.journal)
+// Takes each pending snapshot that has been sifted to its end.
+pub fn Excerpts.take_snapshots(edit self) -> Map<Slot?, Snapshot> {
+  claim @have_same_past(old self)
+  claim every slot: Slot? {
+    if result.get(slot) is some(taken) {
+      @get(slot) is some(excerpt) and taken.is_from(excerpt.journal)
+    }
+  }
 
-  point = Point { version: feed.journal.version, sequence: feed.state.sequence }
-  Snapshot { point, order_count: feed.state.book.order_count, listing: feed.state.book.listing() }
+  var finished = Map<Slot?, Snapshot>()
+  for slot, edit held in @slots {
+    edit excerpt = held else continue
+    if take excerpt.take_snapshot() is some(taken) { finished[slot] = taken }
+  }
+
+  finished
 }
 
 pub fn Excerpts.drop_far_backlogs(edit self, feed: Feed) {

@@ -8,9 +8,11 @@ import ./excerpt
 import ./excerpts { Excerpts, Need, Slot }
 import ./feed { Event, Feed }
 import ./message { OrderId }
+import ./offers { SnapshotMaker }
+import ./turnstile { Inflow }
 import ./view { Replica, View }
 
-pub type Step = publish(Event) | drop_backlog | deliver
+pub type Step = publish(Event) | drop_backlog | deliver(Inflow)
 
 pub fn reader_has_exact_list(
   take morning: Feed,
@@ -20,6 +22,7 @@ pub fn reader_has_exact_list(
   claim result
 
   var feed = morning, excerpts = Excerpts.new(), discards = Discards.new()
+  var snapshots = SnapshotMaker.new()
   slot = excerpts.join(feed, choice)
   var cursor = Cursor.new(excerpts.journal(slot, feed), feed.state.sequence)
   spec var seen = View {}
@@ -37,9 +40,9 @@ pub fn reader_has_exact_list(
           excerpts.drop_unneeded([need], edit discards)
         }
       }
-      :deliver => {
+      :deliver(inflow) => {
         excerpts.keep_up(feed, edit discards)
-        offers = excerpts.make_offers(feed, [slot])
+        offers = snapshots.make_offers([slot], feed, inflow, edit excerpts)
         journal = excerpts.journal(slot, feed)
         if cursor.next(journal, offers.get(slot), edit discards) is some(sent) {
           spec seen = seen.after(sent)

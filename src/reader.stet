@@ -2,13 +2,12 @@
 import ./choice { Choice }
 import ./cursor { Cursor }
 import ./discards { Discards }
-import ./excerpt { Snapshot }
-import ./excerpts { Excerpts, Need, Slot }
-import ./feed { Feed }
+import ./excerpts { Need, Slot }
 import ./gauge { Charge }
 import ./journal { Journal, Point, Version }
-import ./message { Message, lines_of }
+import ./message { Message, Sequence, lines_of }
 import ./progress { Progress }
+import ./snapshot { Snapshot }
 import ./source { Phase }
 import ./view { View }
 
@@ -43,18 +42,19 @@ pub spec fn Reader.is_up_to_date(self, journal: Journal) -> Bool { @seen().is_up
 // Whether it will be credited with all of its messages, once it has emptied its socket.
 pub spec fn Reader.is_accounted_for(self) -> Bool { @progress.last_sent() == @cursor.point }
 
-pub fn Reader.new(feed: Feed, edit excerpts: Excerpts, take choice: Choice?) -> Reader {
-  claim result.follows(excerpts.journal(result.slot, feed))
-  claim result.cursor.joined_at
-    == Point { version: excerpts.journal(result.slot, feed).version, sequence: feed.state.sequence }
+// It joins `journal`, which is the one for its slot, when the feed is at `sequence`.
+pub fn Reader.new(
+  journal: Journal,
+  sequence: Sequence,
+  slot: Slot?,
+  choice: ProofOnly<Choice?>,
+) -> Reader {
+  claim result.follows(journal)
+  claim result.cursor.joined_at == Point { version: journal.version, sequence }
   claim result.messages.is_empty() and not result.has_ended
-  claim identical(result.choice, old choice) and excerpts.is_slot_for(result.slot, result.choice)
-  claim excerpts.have_grown_from(old excerpts, feed)
+  claim identical(result.choice, choice) and result.slot == slot
 
-  spec asked_for = choice
-  slot = excerpts.join(feed, choice)
-  cursor = Cursor.new(excerpts.journal(slot, feed), feed.state.sequence)
-  Reader { choice: proof_only(asked_for), slot, cursor, progress: Progress.new() }
+  Reader { choice, slot, cursor: Cursor.new(journal, sequence), progress: Progress.new() }
 }
 
 // The updates that it has been sent are needed until it has read them, to report their size.

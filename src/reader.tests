@@ -1,14 +1,15 @@
+import ./feed { Feed }
 import ./helpers { publish }
+import ./offers { whole_snapshot }
 
 fn joined(feed: Feed) -> Reader {
-  var unused = Excerpts.new()
-  Reader.new(feed, edit unused, none)
+  Reader.new(feed.journal, feed.state.sequence, slot: none, choice: proof_only(none))
 }
 
 fn Reader.batch(edit self, feed: Feed, phase: Phase = :live) -> List<u8> {
-  var batch = List<u8>(), discards = Discards.new(), unused = Excerpts.new()
-  offers = unused.make_offers(feed, [none])
-  @next_batch(feed.journal, offers.get(none), phase, edit batch, edit discards)
+  var batch = List<u8>(), discards = Discards.new()
+  offer = if feed.is_stale() { none } else { some(whole_snapshot(feed)) }
+  @next_batch(feed.journal, offer, phase, edit batch, edit discards)
   @add_write(Charge(batch.size), ends_batch: true)
   batch
 }

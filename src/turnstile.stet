@@ -14,23 +14,34 @@ const max_held_shards = 2 * shard_count
 // `held_shards` is how many old shards the earlier groups may still have been sifting.
 data Group { began_at: MonotonicTime, version: Version, held_shards: Size }
 
-pub type Turnstile {
-  last_group: Group? = none,
-  // Whether the source seems to have written more than has been taken in.
-  pub is_source_ahead: Bool = false,
-}
+// How the source's lines are coming.
+pub type Inflow =
+  | steady
+  | ahead  // The source seems to have written more than has been taken in.
+  | over
+
+pub type Turnstile { last_group: Group? = none }
 
 pub fn Turnstile.new() -> Turnstile { Turnstile {} }
 
 // Whether the readers that are waiting may all begin now.
-pub fn Turnstile.admits(edit self, feed: Feed, is_any_pending: Bool, now: MonotonicTime) -> Bool {
+pub fn Turnstile.admits(
+  edit self,
+  feed: Feed,
+  inflow: Inflow,
+  is_any_pending: Bool,
+  now: MonotonicTime,
+) -> Bool {
+  // Once the feed is over, no change can cause a copy.
+  if inflow is :over { return true }
+
   var held_shards = 0
   if @last_group is some(group) {
     copied_shards = min(feed.journal.version - group.version, shard_count)
     pause = pause_after(feed.state.book.order_count * copied_shards / shard_count)
 
     // A feed that's still late gets longer to recover, but its source may never let up.
-    if now - group.began_at < if @is_source_ahead { pause * 4 } else { pause } { return false }
+    if now - group.began_at < if inflow is :ahead { pause * 4 } else { pause } { return false }
     if is_any_pending { held_shards = group.held_shards + copied_shards }
     if held_shards > max_held_shards { return false }
   }
