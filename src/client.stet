@@ -9,7 +9,7 @@ import ./gauge { Gauge, unread_charge }
 import ./journal { Journal, Point }
 import ./message { lines_of }
 import ./progress { Progress }
-import ./reader { Reader }
+import ./reader { BatchEnd, Reader }
 import ./request
 import ./snapshot { Snapshot }
 import ./source { Phase }
@@ -213,7 +213,8 @@ pub fn Client.answer_status(edit self, report: Str) {
   @role = :closing
 }
 
-// Sends what the socket has room for, up to one turn's worth.
+// Sends what the socket has room for, up to one turn's worth. A client that's put off to a later
+// turn is sent nothing, and only has its next batch made ready.
 pub fn Client.send(
   edit self,
   journal: Journal,
@@ -236,8 +237,11 @@ pub fn Client.send(
   claim Client.write_unsent.calls.size <= 8
 
   @check_progress()
-  @refill(journal, offer, phase, edit discards, is_put_off)
-  if not is_put_off {
+  if is_put_off {
+    // The offer won't last, so it's taken now. But there's no time to list its orders for a crowd.
+    @refill(journal, offer, phase, edit discards, end: :before_orders)
+  } else {
+    @refill(journal, offer, phase, edit discards)
     @send_batches(journal, offer, phase, edit gauge, edit discards)
   }
 }
@@ -310,7 +314,7 @@ fn Client.refill(
   offer: read Snapshot?,
   phase: Phase,
   edit discards: Discards,
-  is_put_off: Bool = false,
+  end: BatchEnd = :when_full,
 ) {
   proved require if offer is some(offered) { offered.is_from(journal) }
   claim if (old self).has_unsent() { @unsent == old @unsent }
@@ -320,7 +324,7 @@ fn Client.refill(
 
   if @has_unsent() { return }
   if edit @role is :reading(_, reader) {
-    reader.next_batch(journal, offer, phase, edit @unsent, edit discards, is_put_off)
+    reader.next_batch(journal, offer, phase, edit @unsent, edit discards, end)
   }
 }
 

@@ -16,6 +16,11 @@ import ./view { View }
 // until all of it is read, so that's also the most that the report of a reader's lag can trail by.
 const batch_bytes = 16 << 10
 
+// Where a batch stops, if there's still more to send.
+pub type BatchEnd =
+  | when_full
+  | before_orders  // It also stops just after a snapshot's first line.
+
 pub type Standing = joining | current | behind | stale
 
 pub type Reader {
@@ -73,7 +78,7 @@ pub fn Reader.next_batch(
   phase: Phase,
   edit batch: List<u8>,
   edit discards: Discards,
-  is_put_off: Bool = false,
+  end: BatchEnd = :when_full,
 ) {
   // All of the last batch has to have gone. That's why no change of course, to a snapshot or a
   // warning, can cut a message in half.
@@ -141,8 +146,7 @@ pub fn Reader.next_batch(
     // If updates shared this batch, the whole snapshot would count as unread until they were read.
     if next is :ready(_) { break }
 
-    // A crowd can all take a snapshot in one turn, but there's no time to list its orders for each.
-    if is_put_off and next is :snapshot(_, _) { break }
+    if end is :before_orders and next is :snapshot(_, _) { break }
 
     // A `skip` goes with its update, so that nothing can come between them.
     if batch.size >= batch_bytes and next is not :skip(_) { break }

@@ -6,10 +6,15 @@ fn joined(feed: Feed) -> Reader {
   Reader.new(feed.journal, feed.state.sequence, slot: none, choice: proof_only(none))
 }
 
-fn Reader.batch(edit self, feed: Feed, phase: Phase = :live) -> List<u8> {
+fn Reader.batch(
+  edit self,
+  feed: Feed,
+  phase: Phase = :live,
+  end: BatchEnd = :when_full,
+) -> List<u8> {
   var batch = List<u8>(), discards = Discards.new()
   offer = if feed.is_stale() { none } else { some(whole_snapshot(feed)) }
-  @next_batch(feed.journal, offer, phase, edit batch, edit discards)
+  @next_batch(feed.journal, offer, phase, edit batch, edit discards, end)
   @add_write(Charge(batch.size), ends_batch: true)
   batch
 }
@@ -43,6 +48,14 @@ test "a snapshot counts once it's read, even if updates were waiting behind it" 
   unread = reader.batch(feed)
   reader.confirm(Charge(unread.size))
   expect unread == "remove 9 7\n" and reader.lag(feed.journal) == 1
+}
+
+test "a snapshot can be taken in one batch, and have its orders listed in the next" {
+  var feed = Feed.new(1000), reader = joined(feed)
+  publish(edit feed, ["add 1 7 A buy 1 1"])
+  expect reader.batch(feed, end: :before_orders) == "snapshot 1 1\n"
+  publish(edit feed, ["remove 2 7"])
+  expect reader.batch(feed) == "order 7 A buy 1 1\nready 1\n"
 }
 
 test "a reader is stale from the gap until it has read the refresh" {
