@@ -2,19 +2,17 @@
 // up the feed, so it's done in slices, between the turns of the event loop.
 import ./backlog { Backlog }
 import ./book { Listing }
+import ./budget
 import ./choice { Choice }
 
-// A burst takes many turns, and its last update waits for a slice at each. So slices are short,
-// unless the loop is so busy that they've fallen a second behind having half of its time.
-const short_slice = 500us
-const long_slice = 4ms
+// Freeing is overdue once the loop is so busy that it's this far behind having half of the time.
 const patience = 1s
 
 pub type Discards {
   pub readonly listings: List<Listing> = [],
   pub readonly backlogs: List<Backlog> = [],
   pub readonly choices: List<Choice> = [],
-  // A slice that begins after this is a long one.
+  // A slice that begins after this is overdue.
   next_slice_due: MonotonicTime? = none,
 }
 
@@ -47,7 +45,7 @@ pub fn Discards.free_slice(edit self) {
   if @count() == 0 { return }
   start = Clock.monotonic()
   due = @next_slice_due else (start + patience)
-  slice = if start <= due { short_slice } else { long_slice }
+  slice = if start <= due { budget.freeing } else { budget.overdue_freeing }
   while Clock.monotonic() - start < slice and @count() > 0 { @free_piece() }
 
   @next_slice_due = if @count() == 0 { none } else { due + slice * 2 }

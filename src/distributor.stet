@@ -4,6 +4,7 @@ import sockets { SignalQueue }
 import tasks
 import unix { SignalKind }
 import ./book { Book }
+import ./budget
 import ./client { Client, keeps_following }
 import ./discards { Discards }
 import ./excerpts { Excerpts, Slot }
@@ -50,9 +51,9 @@ type Distributor {
   snapshots: SnapshotMaker = SnapshotMaker.new(),
   gauge: Gauge,
   discards: Discards = Discards.new(),
-  receiving: Rota = Rota.new(250us),
-  in_burst: Rota = Rota.new(2ms),
-  catching_up: Rota = Rota.new(3ms),
+  receiving: Rota = Rota.new(budget.receiving),
+  in_burst: Rota = Rota.new(budget.in_burst),
+  catching_up: Rota = Rota.new(budget.catching_up),
   clients: List<Client> = [],
   // The most that it has had at one time.
   most_clients: Size = 0,

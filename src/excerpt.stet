@@ -3,15 +3,13 @@
 part excerpt_lemmas
 
 import ./book { Sieve, bytes_of }
+import ./budget
 import ./choice { Choice, chosen }
 import ./discards { Discards }
 import ./feed { Change, Edit, Feed }
 import ./journal { Journal, Point, Span, Version, continues }
 import ./message { Action, OrderId, Terms, Update }
 import ./snapshot { Snapshot }
-
-// How long sifting may go on in a turn.
-pub const sifting_time = 1ms
 
 // While this many backlogs wait to be freed, an excerpt that's still in use doesn't add its own.
 const max_waiting_backlogs = 16
@@ -253,7 +251,7 @@ pub fn Excerpt.sift(edit self) {
   start = Clock.monotonic()
   loop {
     pending.sieve.sift(@choice)
-    if pending.sieve.is_done() or Clock.monotonic() - start >= sifting_time { return }
+    if pending.sieve.is_done() or Clock.monotonic() - start >= budget.sifting { return }
   }
 }
 

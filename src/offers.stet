@@ -4,7 +4,7 @@
 // 3. The pending ones are sifted, a little in each turn.
 // 4. Once it's finished, it's on offer for one turn. A reader that misses it has to ask again.
 import ./book { orders_per_step }
-import ./excerpt { sifting_time }
+import ./budget
 import ./excerpts { Excerpts, Slot }
 import ./feed { Feed }
 import ./journal { Point }
@@ -23,7 +23,7 @@ pub spec fn are_from_their_journals(offers: Offers, feed: Feed, excerpts: Excerp
 
 pub type SnapshotMaker {
   turnstile: Turnstile = Turnstile.new(),
-  sifting: Rota = Rota.new(sifting_time),
+  sifting: Rota = Rota.new(budget.sifting),
 }
 
 pub fn SnapshotMaker.new() -> SnapshotMaker { SnapshotMaker {} }
