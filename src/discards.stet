@@ -16,6 +16,18 @@ pub type Discards {
   next_slice_due: MonotonicTime? = none,
 }
 
+// Whether all that was set aside earlier still is.
+pub spec fn Discards.have_grown_from(self, earlier: Discards) -> Bool {
+  earlier.listings.is_prefix_of(@listings)
+    and earlier.backlogs.is_prefix_of(@backlogs)
+    and earlier.choices.is_prefix_of(@choices)
+}
+
+// An empty backlog has nothing to free.
+pub spec fn Discards.has_backlog(self, backlog: Backlog) -> Bool {
+  backlog.count() == 0 or any held in @backlogs { identical(held, backlog) }
+}
+
 pub fn Discards.new() -> Discards { Discards {} }
 
 pub fn Discards.add_listing(edit self, take listing: Listing) {

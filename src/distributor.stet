@@ -59,6 +59,18 @@ spec fn all_are_served(clients: [Client], feed: Feed, excerpts: Excerpts, phase:
   }
 }
 
+spec fn all_have_readers(excerpts: Excerpts, clients: [Client]) -> Bool {
+  every slot: Slot {
+    excerpts.get(slot) is none or any client in clients { client.slot() == slot }
+  }
+}
+
+// No reader is owed something that isn't ready to go, and no excerpt is kept for one that has gone.
+spec fn Distributor.may_wait(self) -> Bool {
+  all_are_served(@clients, @feed, @excerpts, @source.phase)
+    and all_have_readers(@excerpts, @clients)
+}
+
 // Serves the feed on standard input until it's over and every reader has been sent all of it.
 // The first signal finishes the feed early, and the program will then end by that signal.
 pub fn run(listener: net.Conn, far_bytes: Size, signals: SignalQueue) -> Outcome {
@@ -107,8 +119,8 @@ pub fn run(listener: net.Conn, far_bytes: Size, signals: SignalQueue) -> Outcome
 }
 
 fn Distributor.serve(edit self, listener: net.Conn) {
-  proved require all_are_served(@clients, @feed, @excerpts, @source.phase)
-  claim all_are_served(@clients, @feed, @excerpts, @source.phase)
+  proved require @may_wait()
+  claim @may_wait()
 
   @take_turns(listener)
 
@@ -119,16 +131,15 @@ fn Distributor.serve(edit self, listener: net.Conn) {
 }
 
 fn Distributor.take_turns(edit self, listener: net.Conn) {
-  // It never waits while a reader is owed something that isn't ready to go.
-  proved require all_are_served(@clients, @feed, @excerpts, @source.phase)
-  claim all_are_served(@clients, @feed, @excerpts, @source.phase)
+  proved require @may_wait()
+  claim @may_wait()
 
   // It takes in all that it reads, and goes on until it's stopped or every reader has finished.
   claim after read_source returned input { was_taken_in(input) }
   claim last is_told_to_stop returned true or last Distributor.is_finished returned true
 
   while not is_told_to_stop() and not @is_finished() {
-    invariant all_are_served(@clients, @feed, @excerpts, @source.phase)
+    invariant @may_wait()
 
     sockets = @clients.map(client => client.socket.id())
     backed_up =

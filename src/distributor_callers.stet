@@ -24,7 +24,7 @@ fn next_caller(listener: net.Conn, lists_to_free: Size, most_clients: Size) -> N
 }
 
 fn Distributor.hear_waiting_callers(edit self, listener: net.Conn) {
-  claim all_are_served(@clients, @feed, @excerpts, @source.phase)
+  claim @may_wait()
 
   @accept_waiting(listener, max_waiting_callers, patience: 1ms)
   for edit client in @clients { client.receive(@feed, edit @excerpts, edit @discards) }

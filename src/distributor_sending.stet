@@ -21,6 +21,11 @@ fn Distributor.send_to_all(edit self, phase: Phase) uses Net, Clock {
   claim before Excerpts.drop_far_backlogs(_, _) { Client.send.calls.size == old @clients.size }
   claim Feed.drop_far_backlog called and Excerpts.drop_far_backlogs called
 
+  // Once a choice's last reader has gone, its excerpt goes too, and its backlog is set aside.
+  claim all_have_readers(@excerpts, @clients)
+  claim last Excerpts.drop_far_backlogs(weighed) returned _
+    and @excerpts.are_lost_backlogs_in(@discards, weighed)
+
   @keep_up(phase)
   offers = @snapshots.make_offers(@awaited_slots(), @feed, @inflow(), edit @excerpts)
   @give_turns(offers, phase)
@@ -72,14 +77,16 @@ fn Distributor.drop_far_backlogs(edit self, phase: Phase) {
 fn Distributor.drop_unneeded(edit self, phase: Phase) {
   proved require @has_served(phase)
   claim @has_served(phase)
+  claim all_have_readers(@excerpts, @clients)
+  claim @excerpts.are_lost_backlogs_in(@discards, old @excerpts)
 
   needs = @clients.filter_map(client => client.need(@excerpts.journal(client.slot(), @feed)))
   @excerpts.drop_unneeded(needs, edit @discards)
 }
 
 fn Distributor.sift(edit self, phase: Phase) {
-  proved require @has_served(phase)
-  claim @has_served(phase)
+  proved require @has_served(phase) and all_have_readers(@excerpts, @clients)
+  claim @has_served(phase) and all_have_readers(@excerpts, @clients)
 
   @snapshots.sift(edit @excerpts)
 }

@@ -29,7 +29,7 @@ fn Distributor.take_waiting_input(edit self, waiting_input: WaitingInput) {
 }
 
 fn Distributor.stop(edit self, signal: SignalKind) {
-  claim all_are_served(@clients, @feed, @excerpts, @source.phase)
+  claim @may_wait()
 
   was_live = @source.phase is :live
   @source.stop(signal)

@@ -296,7 +296,7 @@ pub fn Excerpt.drop_far_backlog(edit self, feed: Feed) {
 
 // Drops updates from before `needed_from`. If that's none and no snapshot is pending, it goes idle.
 pub fn Excerpt.drop_unneeded(edit self, needed_from: Version?, edit discards: Discards) {
-  claim @has_same_past(old self)
+  claim @has_same_past(old self) and discards.have_grown_from(old discards)
 
   // It keeps all that's needed, and all that will follow its pending snapshot.
   claim identical(@pending, old @pending)
@@ -315,7 +315,7 @@ pub fn Excerpt.drop_unneeded(edit self, needed_from: Version?, edit discards: Di
 }
 
 // Whether the discards end with the list that it was sifting, its backlog and its choice.
-pub spec fn Excerpt.is_in(self, discards: Discards) -> Bool {
+pub spec fn Excerpt.is_last_in(self, discards: Discards) -> Bool {
   (if @pending is some(pending) {
     identical(discards.listings.last(), some(pending.sieve.into_listing()))
   })
@@ -326,7 +326,7 @@ pub spec fn Excerpt.is_in(self, discards: Discards) -> Bool {
 
 // Sets aside all that could take long to free.
 pub fn Excerpt.leave(take self, edit discards: Discards) {
-  claim (old self).is_in(discards) and (old discards.listings).is_prefix_of(discards.listings)
+  claim (old self).is_last_in(discards) and discards.have_grown_from(old discards)
 
   @abandon_list(edit discards)
   discards.add_choice(take @choice)

@@ -15,6 +15,14 @@ pub type Slot = Size
 pub data Need { slot: Slot, backlog_from: Version? }
 
 pub type Excerpts { slots: List<Excerpt?> = [] }
+  // Only `drop_unneeded` lets go of an excerpt, so none is freed on the spot.
+  claim every method except [drop_unneeded] {
+    every slot: Slot {
+      if (old self).get(slot) is some(before) {
+        @get(slot) is some(now) and identical(now.choice, before.choice)
+      }
+    }
+  }
 
 pub fn Excerpts.new() -> Excerpts {
   claim every slot: Slot { result.get(slot) is none }
@@ -161,6 +169,15 @@ spec fn Excerpts.is_need_met(self, need: Need, earlier: Excerpts) -> Bool {
   }
 }
 
+// Whether the discards have the backlog of each earlier excerpt that's no longer here.
+pub spec fn Excerpts.are_lost_backlogs_in(self, discards: Discards, earlier: Excerpts) -> Bool {
+  every slot: Slot {
+    if @get(slot) is none and earlier.get(slot) is some(gone) {
+      discards.has_backlog(gone.journal.backlog)
+    }
+  }
+}
+
 // Given the needs of all the readers, this lets go of the excerpts and updates that are left over.
 pub fn Excerpts.drop_unneeded(edit self, needs: [Need], edit discards: Discards) {
   claim @slots.size == old @slots.size
@@ -170,7 +187,13 @@ pub fn Excerpts.drop_unneeded(edit self, needs: [Need], edit discards: Discards)
   // However far the others with its symbols have got, no reader loses an update that it asks for.
   claim every need in needs { @is_need_met(need, old self) }
 
+  // Every excerpt that no reader needs is let go.
+  claim every slot in 0..@slots.size {
+    @slots[slot] is none or any need in needs { need.slot == slot }
+  }
+
   // An excerpt is never freed on the spot.
+  claim @are_lost_backlogs_in(discards, old self)
   claim every slot in 0..@slots.size {
     if @slots[slot] is none and (old @slots)[slot] is some(gone) {
       any Excerpt.leave(left, _) returned _ { identical(left, gone) }
@@ -188,6 +211,10 @@ pub fn Excerpts.drop_unneeded(edit self, needs: [Need], edit discards: Discards)
         }
     }
 
+    invariant every slot in 0..is_used.size {
+      not is_used[slot] or any user in needs { user.slot == slot }
+    }
+
     is_used[need.slot] = true
     from = need.backlog_from else continue
     oldest[need.slot] = min(from, oldest[need.slot] else from)
@@ -198,6 +225,8 @@ pub fn Excerpts.drop_unneeded(edit self, needs: [Need], edit discards: Discards)
       @has_same_past_at(other, old self) or (@slots[other] is none and not is_used[other])
     }
 
+    invariant every other in 0..slot { is_used[other] or @slots[other] is none }
+    invariant @are_lost_backlogs_in(discards, old self)
     invariant every need in needs { @is_need_met(need, old self) }
     invariant every other in 0..@slots.size {
       if @slots[other] is none and (old @slots)[other] is some(gone) {
