@@ -1,16 +1,7 @@
 #!/bin/sh
 # Attaches real commands to the built program, $PROGRAM.
 set -eu
-
-# Waits up to twenty seconds for a test to pass.
-wait_for() {
-  for _ in $(seq 400); do
-    if "$@"; then return; fi
-    sleep 0.05
-  done
-  echo "still not true: $*"
-  exit 1
-}
+. "$(dirname "$0")/helpers.sh"
 
 exit_code_of() { "$@" > /dev/null 2>&1 && echo 0 || echo $?; }
 

@@ -1,18 +1,7 @@
 #!/bin/sh
 # One distributor feeds another, whose reader has to learn whether the first ended or was killed.
 set -eu
-
-# Waits up to twenty seconds for a test to pass.
-wait_for() {
-  for _ in $(seq 400); do
-    if "$@"; then return; fi
-    sleep 0.05
-  done
-  echo "still not true: $*"
-  exit 1
-}
-
-status_has() { "$PROGRAM" status "$1" 2> /dev/null | grep -q "$2"; }
+. "$(dirname "$0")/helpers.sh"
 
 expect_exit() {
   code=0

@@ -10,6 +10,7 @@ import time
 
 PROGRAM = os.environ["PROGRAM"]
 SOCKET = "feed.sock"
+EMPTY_LIST = "snapshot 0 0\nready 0\n"
 
 
 def wait_until(test):
@@ -98,10 +99,35 @@ class Distributor:
     def row(self, name):
         return next((reader for reader in self.rows() if reader["NAME"] == name), None)
 
+    def figures(self, name):
+        """The reader's STATE, SEQUENCE, LAG, BACKLOG and SNAPSHOTS, with spaces between them."""
+        return " ".join(list(self.row(name).values())[1:-1])
+
     def attach(self, name, symbols=()):
         reader = Reader(connect(attach_request(name, symbols)).makefile())
         wait_until(lambda: self.row(name))
         return reader
+
+
+class StandIn:
+    """Listens in the distributor's place, so that a script can answer a command as it likes."""
+
+    def __enter__(self):
+        with contextlib.suppress(FileNotFoundError):
+            os.remove(SOCKET)
+        self.listener = socket.socket(socket.AF_UNIX)
+        self.listener.bind(SOCKET)
+        self.listener.listen()
+        self.listener.settimeout(60)
+        return self
+
+    def __exit__(self, *_):
+        self.listener.close()
+
+    def accept(self, request):
+        connection, _ = self.listener.accept()
+        assert connection.recv(100) == request
+        return connection
 
 
 class Orders:

@@ -38,13 +38,10 @@ class Meter:
         while str(sequence) not in self.offsets:
             self.read(max_bytes)
 
-    def figures(self):
-        row = self.distributor.row(self.name)
-        return [row[column] for column in ("STATE", "SEQUENCE", "LAG", "BACKLOG")]
-
     def expect(self, expected):
-        figures = self.figures()
-        assert figures == expected.split(), f"shown as {figures}, and not {expected}"
+        """For a reader that has only had its first snapshot."""
+        figures = self.distributor.figures(self.name)
+        assert figures == f"{expected} 1", f"shown as {figures}, and not {expected} 1"
 
     def expect_exact(self, updates):
         """For a reader that joined before these updates, which are all that there have been."""
@@ -55,7 +52,7 @@ class Meter:
         self.expect(f"{state} {self.sequence} {len(unread)} {sum(map(len, unread))}")
 
     def expect_close(self):
-        shown = self.figures()[1]
+        shown = self.distributor.row(self.name)["SEQUENCE"]
         assert shown in self.offsets, f"shown at {shown}, which it hasn't read"
         trail = self.offsets[self.sequence] - self.offsets[shown]
         assert trail <= MAX_TRAIL, f"at {self.sequence}, but shown {trail} bytes back, at {shown}"

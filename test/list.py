@@ -1,10 +1,9 @@
 #!/usr/bin/env python3
 """`list` on real sockets: with a million orders, on a moving feed, and as the feed finishes."""
 import os
-import socket
 import subprocess
 
-from harness import PROGRAM, SOCKET, Distributor, Venue
+from harness import PROGRAM, SOCKET, Distributor, StandIn, Venue
 
 MILLION = 1_000_000
 EVERY_ID = range(1, MILLION + 1)
@@ -107,17 +106,12 @@ def lists_of_a_moving_feed_are_exact_and_change_no_readers_lines():
 def it_prints_all_of_its_first_snapshot_or_nothing():
     def answered_with(text):
         lister = start_list()
-        with listener.accept()[0] as connection:
-            assert connection.recv(100) == b"attach list\n"
+        with stand_in.accept(b"attach list\n") as connection:
             connection.sendall(text.encode())
         return lister
 
     start, rest = "snapshot 12 2\norder 10 A buy 1 1\n", "order 9 A buy 1 1\nready 12\n"
-    os.remove(SOCKET)
-    with socket.socket(socket.AF_UNIX) as listener:
-        listener.bind(SOCKET)
-        listener.listen()
-        listener.settimeout(60)
+    with StandIn() as stand_in:
         for size in range(len(start + rest)):
             expect_no_list(answered_with((start + rest)[:size]), "went away")
         expect_no_list(answered_with(start + "stale gap\n"), "stale")

@@ -1,18 +1,8 @@
 #!/bin/sh
 # Four newcomers join a million orders at once, beside a stuck reader, while the source never pauses.
 set -eu
-
-# Waits up to a minute for a test to pass.
-wait_for() {
-  for _ in $(seq 1200); do
-    if "$@"; then return; fi
-    sleep 0.05
-  done
-  echo "still not true: $*"
-  exit 1
-}
-
-status_has() { "$PROGRAM" status feed.sock 2> /dev/null | grep -q "$1"; }
+. "$(dirname "$0")/helpers.sh"
+patience=60
 
 # The updates go round the orders in turn, and each one's quantity is its sequence number. So a
 # reader can work out what the whole list has to be at any point.
@@ -35,7 +25,7 @@ $1 == "ready" { need($2 == at && count == orders); system("touch ready" reader);
 END { exit !has_ended }
 END
 
-wait_for status_has '1,000,000 orders'
+wait_for status_has feed.sock '1,000,000 orders'
 "$PROGRAM" attach feed.sock -- sleep 120 &
 stuck=$!
 readers=
@@ -45,7 +35,7 @@ for reader in 1 2 3 4; do
 done
 
 for reader in 1 2 3 4; do wait_for test -e ready$reader; done
-status_has "^$stuck *joining"
+status_has feed.sock "^$stuck *joining"
 kill $stuck
 touch stop
 for process in $readers $server; do wait "$process"; done

@@ -6,9 +6,7 @@ import subprocess
 import time
 from signal import SIGHUP, SIGINT, SIGTERM
 
-from harness import PROGRAM, SOCKET, Distributor
-
-EMPTY_LIST = "snapshot 0 0\nready 0\n"
+from harness import EMPTY_LIST, PROGRAM, SOCKET, Distributor
 
 
 def list_of(count):

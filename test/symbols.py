@@ -3,9 +3,8 @@
 import random
 import subprocess
 
-from harness import PROGRAM, SOCKET, Distributor, attach_request, connect, wait_until
+from harness import EMPTY_LIST, PROGRAM, SOCKET, Distributor, attach_request, connect, wait_until
 
-EMPTY = "snapshot 0 0\nready 0\n"
 MOVES = """\
 add 1 1 ACME buy 10 100
 add 2 2 BOLT sell 20 50
@@ -32,10 +31,6 @@ def expect(lines, text):
     assert received == text, received[:1000]
 
 
-def figures(distributor, name):
-    return " ".join(list(distributor.row(name).values())[1:-1])
-
-
 def start(*arguments, **options):
     return subprocess.Popen([PROGRAM, *arguments], stdout=subprocess.PIPE, text=True, **options)
 
@@ -43,11 +38,11 @@ def start(*arguments, **options):
 def lag_counts_only_the_readers_own_updates():
     with Distributor() as distributor:
         ann = distributor.attach("ann", ["ACME"]).lines
-        expect(ann, EMPTY)
+        expect(ann, EMPTY_LIST)
         distributor.publish(MOVES, 8)
-        assert figures(distributor, "ann") == "behind 0 4 100 1"
+        assert distributor.figures("ann") == "behind 0 4 100 1"
         expect(ann, MOVES_IN_ACME)
-        assert figures(distributor, "ann") == "current 7 0 0 1"
+        assert distributor.figures("ann") == "current 7 0 0 1"
         distributor.send("add 10 4 BOLT buy 5 1\nsnapshot 20 1\norder 9 BOLT buy 5 1\nready 20\n")
         expect(ann, "stale gap\nsnapshot 20 0\nready 20\n")
 
@@ -55,10 +50,10 @@ def lag_counts_only_the_readers_own_updates():
 def a_refresh_with_no_gap_counts_as_one_in_lag(symbols):
     with Distributor() as distributor:
         ann = distributor.attach("ann", symbols).lines
-        expect(ann, EMPTY)
+        expect(ann, EMPTY_LIST)
         distributor.send("snapshot 0 2\norder 1 BOLT buy 5 1\norder 2 BOLT buy 6 1\nready 0\n")
         distributor.wait_for("2 orders")
-        assert figures(distributor, "ann") == "behind 0 1 - 2"
+        assert distributor.figures("ann") == "behind 0 1 - 2"
 
 
 def chosen_symbols_can_feed_another_distributor(sent, received):
@@ -68,7 +63,7 @@ def chosen_symbols_can_feed_another_distributor(sent, received):
         status = [PROGRAM, "status", "down.sock"]
         wait_until(lambda: up.row("relay") and subprocess.run(status, capture_output=True).stdout)
         reader = start("attach", "down.sock")
-        expect(reader.stdout, EMPTY)
+        expect(reader.stdout, EMPTY_LIST)
         up.send(sent + "end\n")
         assert reader.stdout.read() == received + "end\n"
         assert [process.wait(60) for process in (up.process, relay, down, reader)] == [0] * 4
@@ -104,7 +99,7 @@ def other_symbols_cost_a_paused_reader_neither_its_backlog_nor_memory():
         early_peak = distributor.peak_memory()
         change_bolt(1_000_001, 10_000_000)
         distributor.publish("remove 10000001 1\n", 10_000_001)
-        expect(ann, EMPTY + hers + "skip 10000000\nremove 10000001 1\n")
+        expect(ann, EMPTY_LIST + hers + "skip 10000000\nremove 10000001 1\n")
         assert distributor.peak_memory() <= 2 * early_peak
 
 
@@ -114,7 +109,7 @@ class Follower:
     def __init__(self, distributor, name, symbols):
         self.name, self.symbols = name, symbols
         self.lines = distributor.attach(name, symbols).lines
-        expect(self.lines, EMPTY)
+        expect(self.lines, EMPTY_LIST)
         self.read_to, self.sent_to, self.owed, self.ids = 0, 0, [], set()
 
     def hear(self, sequence, id, terms):
@@ -159,7 +154,7 @@ def every_readers_lines_and_figures_match_the_model(draw):
             distributor.publish(burst, sequence)
             draw.choice(followers).read()
             for follower in followers:
-                assert figures(distributor, follower.name) == follower.figures()
+                assert distributor.figures(follower.name) == follower.figures()
         distributor.send("end\n")
         for follower in followers:
             assert follower.lines.read() == "".join(follower.owed) + "end\n"
