@@ -1,13 +1,12 @@
 #!/usr/bin/env python3
 """What it costs the other readers when some abandon their snapshots of a large list."""
-import gc
 import random
 import re
 import select
 import socket
 
-from desk import MILLION, Desk
-from harness import Distributor, wait_until
+from desk import Desk, begin_measuring
+from harness import MILLION, Distributor, wait_until
 
 
 def eight_stuck_readers_close_at_once():
@@ -37,8 +36,8 @@ def eight_stuck_readers_read_on_after_a_gap_and_its_refresh():
             start = int(rest.split()[1])
             later = range(start + 1, desk.sequence + 1)
             assert rest == (
-                f"snapshot {start} 1\norder 5 ACME buy 10 {start + 1}\nready {start}\n"
-                + "".join(f"change {at} 5 ACME buy 10 {at + 1}\n" for at in later)
+                f"snapshot {start} 1\norder 5 ACME buy 10.25 {start}\nready {start}\n"
+                + "".join(desk.change(at, 5) for at in later)
                 + "end\n"
             )
 
@@ -79,7 +78,7 @@ def no_way_of_abandoning_snapshots_holds_up_the_feed(way, meanwhile):
         desk.check_delays_for(0.5)
 
 
-gc.disable()  # A pause of this script's own would count against serve.
+begin_measuring()
 eight_stuck_readers_close_at_once()
 eight_stuck_readers_read_on_after_a_gap_and_its_refresh()
 a_crowd_reads_on_after_a_gap_and_a_large_refresh()

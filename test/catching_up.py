@@ -1,14 +1,13 @@
 #!/usr/bin/env python3
 """What it costs a reader that keeps up when a crowd catches up on its backlog."""
 import contextlib
-import gc
 import random
 import signal
 import subprocess
 import time
 
-from desk import IS_IDLE, MAX_DELAY, MILLION, Desk, stopwatch
-from harness import PROGRAM, SOCKET, Distributor, attach_request, children, connect, wait_until
+from desk import IS_IDLE, MAX_DELAY, Desk, begin_measuring, stopwatch
+from harness import MILLION, PROGRAM, SOCKET, Distributor, attach_request, children, connect, wait_until
 
 
 def check_99_in_100(delays):
@@ -29,9 +28,8 @@ def two_hundred_commands_catch_up(order_count):
         wait_until(lambda: len(distributor.rows()) == 201 and have_reached(distributor, order_count))
         for process in crowd:
             process.send_signal(signal.SIGSTOP)
-        ids = desk.random.choices(desk.ids, k=order_count // 2)
-        desk.sequence = last = order_count + len(ids)
-        desk.relay([f"change {at} {id} ACME buy 10 1\n" for at, id in enumerate(ids, order_count + 1)])
+        desk.relay(desk.random.choices(desk.ids, k=order_count // 2), terms="buy 10 1")
+        last = desk.sequence
         for process in crowd:
             process.send_signal(signal.SIGCONT)
 
@@ -101,7 +99,7 @@ def each_gets_its_share_and_a_reader_that_keeps_up_does_not_wait_for_one():
             crowd.read()
 
 
-gc.disable()  # A pause of this script's own would count against serve.
+begin_measuring()
 two_hundred_commands_catch_up(MILLION if IS_IDLE else MILLION // 10)
 draw = random.Random(1)
 for symbols_of in (lambda _: [], lambda _: ["ACME"], lambda number: ["ACME", f"S{number % 10}"]):

@@ -11,6 +11,8 @@ import time
 PROGRAM = os.environ["PROGRAM"]
 SOCKET = "feed.sock"
 EMPTY_LIST = "snapshot 0 0\nready 0\n"
+MILLION = 1_000_000
+MARKET_SYMBOLS = 500
 
 
 def wait_until(test):
@@ -32,6 +34,26 @@ def connect(request):
 def attach_request(name, symbols):
     choice = f"only {' '.join(symbols)}\t" if symbols else ""
     return f"{choice}attach {name}\n".encode()
+
+
+def acme(_id):
+    return "ACME"
+
+
+def market_symbol(id):
+    """In the market, the orders go round the symbols S0 to S499."""
+    return f"S{id % MARKET_SYMBOLS}"
+
+
+def market_ids(number):
+    """The orders in the symbol with this number, when the market has a million."""
+    return range(number or MARKET_SYMBOLS, MILLION + 1, MARKET_SYMBOLS)
+
+
+def opening(order_count, symbol_of=acme):
+    """The lines that add orders 1 to order_count, each with its id as its sequence number."""
+    ids = range(1, order_count + 1)
+    return "".join(f"add {id} {id} {symbol_of(id)} buy 10.25 100\n" for id in ids)
 
 
 @contextlib.contextmanager

@@ -3,10 +3,8 @@
 import os
 import subprocess
 
-from harness import PROGRAM, SOCKET, Distributor, StandIn, Venue
-
-MILLION = 1_000_000
-EVERY_ID = range(1, MILLION + 1)
+from harness import MILLION, PROGRAM, SOCKET, Distributor, StandIn, Venue
+from harness import market_ids, market_symbol, opening
 
 
 def start_list(*symbols):
@@ -30,16 +28,15 @@ def snapshot(sequence, orders):
 
 
 def market(ids):
-    return {id: f"S{id % 500} buy 10.25 100" for id in ids}
+    return {id: f"{market_symbol(id)} buy 10.25 100" for id in ids}
 
 
 def open_market(distributor):
-    lines = "".join(f"add {id} {id} {terms}\n" for id, terms in market(EVERY_ID).items())
-    distributor.publish(lines, MILLION)
+    distributor.publish(opening(MILLION, market_symbol), MILLION)
 
 
 def a_million_orders_take_five_seconds_and_a_pager_costs_serve_nothing():
-    expected = snapshot(MILLION, market(EVERY_ID))
+    expected = snapshot(MILLION, market(range(1, MILLION + 1)))
     with Distributor() as distributor:
         open_market(distributor)
 
@@ -73,7 +70,7 @@ def it_works_while_serve_waits_for_a_reader(last_input, summary):
             if summary == "stale":
                 expect_no_list(start_list("S1"), "stale")
             else:
-                expect_list(start_list("S1"), snapshot(MILLION, market(range(1, MILLION, 500))))
+                expect_list(start_list("S1"), snapshot(MILLION, market(market_ids(1))))
 
 
 def lists_of_a_moving_feed_are_exact_and_change_no_readers_lines():

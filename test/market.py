@@ -1,14 +1,13 @@
 #!/usr/bin/env python3
 """Readers of chosen symbols, with a million orders in 500 symbols."""
-import gc
 import select
 
-from desk import MILLION, Desk
-from harness import Distributor, attach_request, connect, wait_until
+from desk import Desk, begin_measuring
+from harness import MILLION, Distributor, attach_request, connect, market_ids, market_symbol, wait_until
 
 
 def market(distributor):
-    return Desk(distributor, MILLION, symbol_of=lambda id: f"S{id % 500}")
+    return Desk(distributor, MILLION, market_symbol)
 
 
 def read_snapshot(lines, sequence, count):
@@ -24,14 +23,14 @@ def each_reader_gets_whichever_is_smaller_for_it():
         desk.ann.close()
         worked = distributor.cpu_time()
         ann = connect(attach_request("ann", ["S1"])).makefile()
-        others = {f"order {id} S1 buy 10.25 100\n" for id in range(501, MILLION, 500)}
+        others = {f"order {id} S1 buy 10.25 100\n" for id in market_ids(1)[1:]}
         assert read_snapshot(ann, MILLION, 2000) == others | {"order 1 S1 buy 10.25 100\n"}
         assert distributor.cpu_time() - worked <= 0.25
 
         bob = distributor.attach("bob").lines
         read_snapshot(bob, MILLION, MILLION)
         last = MILLION + 100_000
-        changes = [f"change {at} 1 S1 buy 10.25 {at}\n" for at in range(MILLION + 1, last + 1)]
+        changes = [desk.change(at, 1) for at in range(MILLION + 1, last + 1)]
         distributor.publish("".join(changes), last)
         distributor.send("end\n")
         assert bob.readlines() == changes + ["end\n"]
@@ -57,7 +56,7 @@ def twenty_readers_do_not_hold_up_the_feed_as_they_join_pause_and_leave(symbol_c
         choices = [[f"S{first + n}" for n in range(symbol_count)] for first in range(20)]
         paused = join_at_once(desk, choices)
         for _ in range(10):
-            desk.relay([desk.change(desk.random.randint(1, 40)) for _ in range(50_000)])
+            desk.relay([desk.random.randint(1, 40) for _ in range(50_000)])
             desk.check_delay(distributor.status)
         desk.check_delay_after_all(lambda connection: connection.close(), paused)
         desk.check_delays_for(0.5)
@@ -79,7 +78,7 @@ def a_gap_or_the_end_can_come_while_newcomers_wait_for_their_snapshots(ending):
                 assert received.removeprefix(snapshot) == "stale gap\nend\n"
 
 
-gc.disable()  # A pause of this script's own would count against serve.
+begin_measuring()
 each_reader_gets_whichever_is_smaller_for_it()
 for symbol_count in (1, 1000):
     twenty_readers_do_not_hold_up_the_feed_as_they_join_pause_and_leave(symbol_count)

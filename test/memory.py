@@ -5,7 +5,7 @@ import socket
 import subprocess
 import time
 
-from desk import Desk
+from desk import Desk, begin_measuring
 from harness import Distributor, connect, wait_until
 
 
@@ -58,6 +58,7 @@ def it_sleeps_once_the_lists_are_freed_and_uses_their_memory_again():
         assert peaks[-1] <= 1.2 * peaks[0], peaks
 
 
+begin_measuring()
 readers_that_hang_and_exit_all_day_do_not_make_it_grow()
 nor_do_they_if_the_source_never_pauses()
 it_sleeps_once_the_lists_are_freed_and_uses_their_memory_again()

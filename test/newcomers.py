@@ -2,7 +2,6 @@
 """What a crowd of newcomers costs a busy feed with a million orders in 500 symbols."""
 import collections
 import contextlib
-import gc
 import os
 import random
 import select
@@ -10,42 +9,37 @@ import signal
 import subprocess
 import time
 
-from desk import IS_IDLE, MILLION, stopwatch
-from harness import PROGRAM, SOCKET, Distributor, attach_request, connect
+from desk import IS_IDLE, Desk, begin_measuring, stopwatch
+from harness import MILLION, PROGRAM, SOCKET, Distributor, attach_request, connect
+from harness import market_ids, market_symbol
 
 CROWD = 200 if IS_IDLE else 50
 TICK = 0.005
 MAX_LATENESS = 0.25
 MAX_KB = 600_000_000 // 1024
-OPENING = "".join(f"add {k} {k} S{k % 500} buy 10.25 100\n" for k in range(1, MILLION + 1))
+ANNS_ORDER = MILLION + 1
 
 
-class BusyFeed:
-    """At each tick, the source changes 499 random orders, and then ann's."""
+def symbol_of(id):
+    return "Z" if id == ANNS_ORDER else market_symbol(id)
+
+
+class BusyFeed(Desk):
+    """At each tick, the source changes 499 random orders in the market, and then ann's."""
 
     def __init__(self, distributor):
-        self.distributor, self.random, self.sequence = distributor, random.Random(1), MILLION + 1
-        distributor.publish(f"{OPENING}add {self.sequence} 0 Z buy 1 1\n", self.sequence)
-        self.ann = distributor.attach("ann", ["Z"]).lines
-        assert [self.ann.readline() for _ in range(3)][-1] == f"ready {self.sequence}\n"
+        super().__init__(distributor, MILLION + 1, symbol_of, anns_symbol="Z")
         self.changes, self.behind, self.worst = [], 0, 0
 
     def tick(self):
         """Sends the ticks that are due and fit in the pipe, and waits for ann and for the next."""
-        began, lines, hers = time.monotonic(), [], ""
+        began, ids = time.monotonic(), []
         count = min(1 + int(self.behind / TICK), 3)
         for _ in range(count):
-            ids = self.random.choices(range(1, MILLION + 1), k=499)
-            self.changes += enumerate(ids, self.sequence + 1)
-            lines += [change(*each) for each in self.changes[-499:]]
-            self.sequence += 500
-            lines.append(f"change {self.sequence} 0 Z buy 1 {self.sequence}\n")
-            hers += f"skip {self.sequence - 1}\n{lines[-1]}"
-        elapsed = stopwatch(self.distributor)
-        self.distributor.send("".join(lines))
-        assert self.ann.read(len(hers)) == hers
+            ids += [*self.random.choices(range(1, MILLION + 1), k=499), ANNS_ORDER]
+        self.changes += enumerate(ids, self.sequence + 1)
 
-        lateness = self.behind + elapsed()
+        lateness = self.behind + self.relay(ids)
         assert lateness <= MAX_LATENESS, f"ann was {lateness:.2f} s late"
         self.worst, self.behind = max(self.worst, lateness), max(lateness - count * TICK, 0)
         if self.behind == 0:
@@ -67,24 +61,20 @@ class BusyFeed:
     def check_saved_lines(self, numbers, has_updates):
         changes = collections.defaultdict(list)
         for at, id in self.changes:
-            changes[id % 500].append((at, id))
+            changes[symbol_of(id)].append((at, id))
         for number in numbers:
             heading, *lines = open(f"lines{number}")
             start = int(heading.split()[1])
-            quantities = dict.fromkeys(range(number, MILLION, 500), 100)
-            quantities.update((id, at) for at, id in changes[number] if at <= start)
+            quantities = dict.fromkeys(market_ids(number), 100)
+            quantities.update((id, at) for at, id in changes[f"S{number}"] if at <= start)
             orders = {f"order {id} S{number} buy 10.25 {each}\n" for id, each in quantities.items()}
             assert heading == f"snapshot {start} 2000\n" and set(lines[:2000]) == orders
             later, last = [], start
-            for at, id in changes[number]:
+            for at, id in changes[f"S{number}"]:
                 if at > start:
-                    later += [f"skip {at - 1}\n"] * (at > last + 1) + [change(at, id)]
+                    later += [f"skip {at - 1}\n"] * (at > last + 1) + [self.change(at, id)]
                     last = at
             assert lines[2000:] == [f"ready {start}\n"] + [*later, "end\n"] * has_updates
-
-
-def change(at, id):
-    return f"change {at} {id} S{id % 500} buy 10.25 {at}\n"
 
 
 @contextlib.contextmanager
@@ -160,8 +150,7 @@ def nor_do_readers_that_come_back_for_a_new_snapshot_one_after_another():
         paused = [distributor.attach(f"r{number}", [f"S{number}"]).lines for number in range(1, 41)]
         feed = BusyFeed(distributor)
         for id in range(1, 41):
-            distributor.send("".join(change(feed.sequence + at, id) for at in range(1, 10_001)))
-            feed.sequence += 10_000
+            feed.relay([id] * 10_000)
         distributor.wait_for(f"sequence {feed.sequence}:")
         for lines in paused:
             lines.buffer.read1(1 << 20)
@@ -170,7 +159,7 @@ def nor_do_readers_that_come_back_for_a_new_snapshot_one_after_another():
         feed.check_figures_until(lambda: all(row["SNAPSHOTS"] != "1" for row in distributor.rows()[:40]))
 
 
-gc.disable()  # A pause of this script's own would count against serve.
+begin_measuring()
 for stuck_count in (0, 1):
     many_attach_for_a_symbol_each(stuck_count)
 many_list_a_symbol_each()

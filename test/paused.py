@@ -1,11 +1,10 @@
 #!/usr/bin/env python3
 """What paused readers cost when they've chosen the same busy symbols."""
-import gc
 import random
 import statistics
 
-from desk import stopwatch
-from harness import Distributor, attach_request, connect
+from desk import Desk, begin_measuring
+from harness import Distributor, attach_request, connect, market_symbol
 
 MAX_BURST_DELAY = 0.005
 MAX_KB = 100_000_000 // 1024
@@ -18,26 +17,16 @@ def ready_reader(name, symbols):
     return lines
 
 
-class Bursts:
-    """A source with 5,000 orders in 500 symbols, and ann, who keeps up with S499."""
+class Bursts(Desk):
+    """A market of 5,000 orders, in which ann keeps up with S499."""
 
     def __init__(self, distributor):
-        self.distributor, self.sequence, self.delays = distributor, 5000, []
-        orders = "".join(f"add {k} {k} S{k % 500} buy 10.25 100\n" for k in range(1, 5001))
-        distributor.publish(orders, 5000)
-        self.ann = ready_reader("ann", ["S499"])
+        super().__init__(distributor, 5000, market_symbol, anns_symbol="S499")
+        self.delays = []
 
     def send(self, ids):
-        """Changes these orders, and then one of ann's. Returns the lines that aren't hers."""
-        numbered = enumerate([*ids, 499], self.sequence + 1)
-        lines = [f"change {at} {id} S{id % 500} buy 10.25 {at}\n" for at, id in numbered]
-        self.sequence += len(lines)
-        elapsed = stopwatch(self.distributor)
-        self.distributor.send("".join(lines))
-        assert self.ann.readline() == f"skip {self.sequence - 1}\n"
-        assert self.ann.readline() == lines.pop()
-        self.delays.append(elapsed())
-        return "".join(lines)
+        """Changes these orders, and then one of ann's."""
+        self.delays.append(self.relay([*ids, 499]))
 
     def check_figures(self):
         delay, peak = statistics.median(self.delays), self.distributor.peak_memory()
@@ -49,7 +38,8 @@ def two_hundred_pause_on_a_busy_symbol():
     with Distributor() as distributor:
         bursts = Bursts(distributor)
         paused = [ready_reader("paused", ["S1"]) for _ in range(200)]
-        changes = bursts.send([1] * 1499)
+        bursts.send([1] * 1499)
+        changes = "".join(bursts.change(at, 1) for at in range(5001, 6500))
         assert [row["LAG"] for row in distributor.rows()] == ["0"] + ["1499"] * 200
         assert paused[0].read(len(changes)) == changes
         assert [row["LAG"] for row in distributor.rows()] == ["0", "0"] + ["1499"] * 199
@@ -78,7 +68,7 @@ def no_crowd_with_a_few_choices_costs_more_however_they_spell_them(draw):
         bursts.check_figures()
 
 
-gc.disable()  # A pause of this script's own would count against serve.
+begin_measuring()
 two_hundred_pause_on_a_busy_symbol()
 for seed in range(5):
     no_crowd_with_a_few_choices_costs_more_however_they_spell_them(random.Random(seed))

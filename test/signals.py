@@ -6,11 +6,7 @@ import subprocess
 import time
 from signal import SIGHUP, SIGINT, SIGTERM
 
-from harness import EMPTY_LIST, PROGRAM, SOCKET, Distributor
-
-
-def list_of(count):
-    return "".join(f"add {id} {id} ACME buy 10.25 100\n" for id in range(1, count + 1))
+from harness import EMPTY_LIST, PROGRAM, SOCKET, Distributor, opening
 
 
 def attach_to_empty_list():
@@ -24,10 +20,10 @@ def the_waiting_input_comes_first(number, source_ends):
     with Distributor(log=subprocess.PIPE) as distributor:
         ann, process = attach_to_empty_list(), distributor.process
         with distributor.held_still():
-            distributor.send(list_of(2) + "end\n" * source_ends)
+            distributor.send(opening(2) + "end\n" * source_ends)
             process.send_signal(number)
         has_end = source_ends or number == SIGTERM
-        assert ann.stdout.read() == list_of(2) + "end\n" * has_end
+        assert ann.stdout.read() == opening(2) + "end\n" * has_end
         assert ann.wait(60) == (0 if has_end else 1)
         assert process.wait(60) == -number
         log = process.stderr.read().decode()
@@ -42,8 +38,8 @@ def a_signal_to_the_whole_pipeline_cuts_the_feed_off(number):
         Distributor(log=subprocess.PIPE, source=cat.stdout, process_group=cat.pid) as distributor,
     ):
         ann = attach_to_empty_list()
-        cat.stdin.write(list_of(2).encode())
-        assert ann.stdout.read(len(list_of(2))) == list_of(2)
+        cat.stdin.write(opening(2).encode())
+        assert ann.stdout.read(len(opening(2))) == opening(2)
         os.killpg(cat.pid, number)
         assert ann.stdout.read() == "" and ann.wait(60) == 1
         assert distributor.process.wait(60) == -number
@@ -52,7 +48,7 @@ def a_signal_to_the_whole_pipeline_cuts_the_feed_off(number):
 
 def the_first_signal_decides(first, second):
     with Distributor() as distributor:
-        distributor.publish(list_of(100_000), 100_000)
+        distributor.publish(opening(100_000), 100_000)
         bob = distributor.attach("bob")
         distributor.process.send_signal(first)
         time.sleep(0.25)  # Stet takes a SIGINT within 0.2 s for an echo of the first signal.
@@ -68,9 +64,9 @@ def a_signal_that_was_ignored_at_startup_stays_ignored(number):
         ann = attach_to_empty_list()
         distributor.process.send_signal(number)
         time.sleep(0.1)
-        distributor.publish(list_of(2), 2)
+        distributor.publish(opening(2), 2)
         distributor.process.terminate()
-        assert ann.stdout.read() == list_of(2) + "end\n"
+        assert ann.stdout.read() == opening(2) + "end\n"
         assert distributor.process.wait(60) == -SIGTERM
 
 
