@@ -107,6 +107,9 @@ class Distributor:
         self.send(text)
         self.wait_for(f"live at sequence {sequence}:")
 
+    def publish_from(self, venue, count):
+        self.publish(venue.updates(count), venue.sequence)
+
     def status(self):
         with connect(b"status\n") as connection:
             return connection.makefile().read().splitlines()

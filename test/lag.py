@@ -62,6 +62,20 @@ def update(number):
     return f"add {number} {number} ACME buy 10.25 100\n"
 
 
+def lag_counts_what_is_unread_in_the_socket():
+    with Distributor() as distributor:
+        venue, reader = Venue(10), distributor.attach("ann")
+        assert distributor.row("ann")["STATE"] == "joining"
+        reader.catch_up(venue)
+        updates = venue.updates(3)
+        distributor.send(updates)
+        distributor.wait_for("sequence 3:")
+        row = distributor.row("ann")
+        assert (row["STATE"], row["LAG"], row["BACKLOG"]) == ("behind", "3", str(len(updates))), row
+        reader.catch_up(venue)
+        assert distributor.row("ann")["LAG"] == "0"
+
+
 def a_paused_reader_is_shown_exactly():
     with Distributor() as distributor:
         ann = Meter(distributor, "ann")
@@ -143,7 +157,7 @@ def single_updates_are_counted_exactly_however_they_are_read(draw):
 def the_report_is_never_ahead_or_far_behind(draw):
     with Distributor("--far", draw.choice(["0", "1000000"]), log=DEVNULL) as distributor:
         venue = varied_venue(draw) if draw.random() < 0.5 else Venue(5000)
-        distributor.publish(venue.updates(draw.choice([0, 3000])), venue.sequence)
+        distributor.publish_from(venue, draw.choice([0, 3000]))
         readers = [Meter(distributor, name) for name in ("ann", "bo")]
         for _ in range(300):
             match draw.choices(["trickle", "burst", "gap", "read"], [3, 2, 1, 20]):
@@ -151,7 +165,7 @@ def the_report_is_never_ahead_or_far_behind(draw):
                     for _ in range(draw.choice([1, 10, 300])):
                         distributor.publish(venue.update(), venue.sequence)
                 case ["burst"]:
-                    distributor.publish(venue.updates(draw.choice([5, 100, 2000])), venue.sequence)
+                    distributor.publish_from(venue, draw.choice([5, 100, 2000]))
                 case ["gap"]:
                     venue.update()  # This one is lost.
                     distributor.publish(venue.refresh() + venue.updates(100), venue.sequence)
@@ -165,6 +179,7 @@ def the_report_is_never_ahead_or_far_behind(draw):
                 reader.expect_close()
 
 
+lag_counts_what_is_unread_in_the_socket()
 a_paused_reader_is_shown_exactly()
 a_steady_lag_stays_steady()
 a_buffered_reader_that_falls_behind_is_shown_closely()

@@ -79,7 +79,7 @@ def lists_of_a_moving_feed_are_exact_and_change_no_readers_lines():
 
     venue = Venue(30_000, symbols="ABC")
     with Distributor() as distributor:
-        distributor.publish(venue.updates(60_000), venue.sequence)
+        distributor.publish_from(venue, 60_000)
         ann = distributor.attach("ann")
         ann.catch_up(venue)
         history, listers = {venue.sequence: dict(venue.orders.terms)}, []
