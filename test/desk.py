@@ -54,9 +54,10 @@ class Desk:
         self.anns_symbol, self.anns_sequence = anns_symbol, order_count
         adds = opening(order_count, symbol_of)
         if anns_symbol:
+            hers = self.anns_snapshot(quantity=100)
             distributor.publish(adds, order_count)
             self.ann = distributor.attach("ann", [anns_symbol]).lines
-            self.expect_snapshot(quantity=100)
+            self.expect_snapshot(hers)
         else:
             self.ann = distributor.attach("ann").lines
             self.expect(EMPTY_LIST)
@@ -74,8 +75,10 @@ class Desk:
         orders = "".join(f"order {id} {self.symbol_of(id)} buy 10.25 {quantity}\n" for id in ids)
         return f"snapshot {self.sequence} {len(ids)}\n{orders}ready {self.sequence}\n"
 
-    def expect_snapshot(self, quantity):
-        text = self.snapshot(list(filter(self.is_anns, self.ids)), quantity)
+    def anns_snapshot(self, quantity):
+        return self.snapshot(list(filter(self.is_anns, self.ids)), quantity)
+
+    def expect_snapshot(self, text):
         received, expected = self.ann.read(len(text)).splitlines(), text.splitlines()
         assert set(received) == set(expected) and received[-1] == expected[-1]
 
@@ -120,7 +123,7 @@ class Desk:
     def refresh(self, sequence, ids):
         self.ids, self.sequence, self.anns_sequence = ids, sequence, sequence
         self.distributor.send(self.snapshot(ids, quantity=sequence))
-        self.expect_snapshot(quantity=sequence)
+        self.expect_snapshot(self.anns_snapshot(quantity=sequence))
 
     def delay_of(self, change_count, action=lambda: None):
         return self.relay([self.random.choice(self.ids) for _ in range(change_count)], action)
