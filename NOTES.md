@@ -14,7 +14,8 @@ These are in a reader's words.
    `end`. Nothing says otherwise until a full refresh has arrived.
 4. No other reader changes my list or holds up my feed, whether it joins, chooses symbols, is slow or
    stuck, catches up or exits. Neither its choice of symbols nor a `list` changes my lines, and my
-   snapshot never waits for it to read. The limits under "Delay and memory" say what counts as held up.
+   snapshot never waits for it to read. The limits under "Delay and memory" say what counts as held up,
+   and README.md gives the costs that are allowed, under "Speed".
 5. I only lose updates to a new snapshot when I'm far behind and my snapshot is smaller than my
    backlog, or when the source itself broke off or replaced the list.
 6. An accepted update that doesn't touch my list never sends me anything, adds to my lag or costs me my
