@@ -142,6 +142,7 @@ pub fn Excerpt.keep_up(edit self, feed: Feed, edit discards: Discards) {
 
   @whole = feed.journal.history
   while @feed_version < feed.journal.version {
+    // Its journal only grows, and the feed still has the changes that are left.
     invariant @follows(feed)
       and identical(@whole, feed.journal.history)
       and @journal.continues(old @journal)

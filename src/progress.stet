@@ -73,6 +73,8 @@ pub fn Progress.confirm(edit self, unread: Charge) {
   spec all = @unconfirmed
   while @unconfirmed.first() is some(batch) and batch.end_charge + unread <= @total_charge {
     invariant @unconfirmed.size <= all.size and charges_rise(@unconfirmed, @total_charge)
+
+    // The reader is credited with the last batch that was taken off.
     invariant @point
       == if @unconfirmed.size == all.size {
         old @point

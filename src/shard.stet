@@ -48,6 +48,7 @@ pub fn Shard.only(self, choice: Choice) -> Shard {
 
   var kept = Shard {}
   for at, tag in @tags {
+    // It has kept as many as it has seen only if all of those were chosen.
     invariant kept.orders.size <= at
     invariant kept.orders.size < at
       or every seen in 0..at { chosen(choice, @orders.value_at(seen)) is not none }
