@@ -300,7 +300,7 @@ pub fn Excerpt.drop_unneeded(edit self, needed_from: Version?, edit discards: Di
   claim @has_same_past(old self) and discards.have_grown_from(old discards)
 
   // It keeps all that's needed, and all that will follow its pending snapshot.
-  claim identical(@pending, old @pending)
+  claim identical(@pending, old @pending) and (@pending is none or @stage == old @stage)
   claim every point: Point {
     if (needed_from is some(from) and point.version >= from) or @pending?.point == point {
       @journal.bytes_after(point) == (old @journal).bytes_after(point)
